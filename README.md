@@ -1,0 +1,3 @@
+# Lamp Dimming Profile Rollout
+
+An HTTP service that computes dusk-offset dimming profiles and pushes them to street-segment controllers.

@@ -1,0 +1,22 @@
+// The routes for road classes, each of which sets a safety minimum for its crossings.
+import error
+import server/http { Request, Response, SignedIn }
+import server/verbs { Verbs }
+import ./state { database, Name, RoadClass }
+
+pub fn add_routes(edit router: http.Router<Text>) {
+  // allow(mass-assignment): an engineer sets all of a class.
+  router.write("PUT /classes/:name", put)
+  router.read("GET /classes/:name", show)
+}
+
+fn put(caller: SignedIn<Text>, request: Request, name: Name, class: RoadClass) -> Response {
+  database.write(request, caller, (state, _) => {
+    state.classes.put(name, class)
+    http.json_of(200, class)
+  })
+}
+
+fn show(_: SignedIn<Text>, request: Request, name: Name) -> RoadClass {
+  error.found(database.read(request, state => state.classes.get(name)))
+}

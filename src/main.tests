@@ -1,0 +1,13 @@
+import server/scenarios { anonymous }
+import ./scene { with_server }
+
+with scenarios
+
+test "only an engineer can see or change anything" {
+  with_server(() => {
+    stranger = each(anonymous(), anonymous().with_header("authorization", "Bearer a-wrong-guess"))
+    expect stranger.get("/classes/arterial").status() == 401
+    expect stranger.put("/classes/arterial", `{"safety_minimum":0}`).status() == 401
+    expect stranger.get("/healthz").status() == 200
+  })
+}
