@@ -7,10 +7,12 @@ import server/config
 import server/http
 import server/saved_state
 import ./classes
+import ./profiles
 import ./state { database }
 
 fn add_routes(edit router: http.Router<Text>) {
   classes.add_routes(edit router)
+  profiles.add_routes(edit router)
   router.health("/healthz", () => true)
 }
 

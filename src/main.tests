@@ -8,6 +8,8 @@ test "only an engineer can see or change anything" {
     stranger = each(anonymous(), anonymous().with_header("authorization", "Bearer a-wrong-guess"))
     expect stranger.get("/classes/arterial").status() == 401
     expect stranger.put("/classes/arterial", `{"safety_minimum":0}`).status() == 401
+    expect stranger.get("/profiles/saver").status() == 401
+    expect stranger.put("/profiles/saver", "\{}").status() == 401
     expect stranger.get("/healthz").status() == 200
   })
 }

@@ -2,6 +2,7 @@
 import json { Json }
 import server/saved_state { Tx }
 import server/store
+import ./schedule { Level, Steps }
 
 const name_bytes = ascii_set_where(c => c is 'a'..='z' | 'A'..='Z' | '0'..='9' | '-' | '_')
 
@@ -10,12 +11,13 @@ pub type Name = Text
   where 1 <= it.size <= 64 and it.bytes.all(c => name_bytes.has(c)),
     "must be 1 to 64 letters, digits, - or _"
 
-// A percentage of a lamp's full output.
-pub type Level = Int where 0 <= it <= 100
-
 pub data RoadClass is Json { safety_minimum: Level }
+pub data Profile is Json { steps: Steps }
 
-pub type State { pub classes: store.Table<Name, RoadClass> = store.Table() }
+pub type State {
+  pub classes: store.Table<Name, RoadClass> = store.Table(),
+  pub profiles: store.Table<Name, Profile> = store.Table(),
+}
 
 pub State is store.Tables
 
@@ -24,7 +26,7 @@ pub State is saved_state.Stored {
   // saved.
   fn rules(before: State, after: State, edit tx: Tx) {
     // A new table won't compile until it's listed here. Give it a rule, or write `name: _`.
-    State { classes } = after
+    State { classes, profiles: _ } = after
 
     classes_stay = classes.all_changes(before.classes, (_, _, class) => class is not none)
     kept_classes = tx.keeps_rule("a class is never removed", classes_stay)

@@ -1,0 +1,43 @@
+// Turns a profile's steps into a schedule, which is one night's switching times and levels.
+import json { Json }
+
+// A percentage of a lamp's full output.
+pub type Level = Int where 0 <= it <= 100
+
+pub type MinutesAfterDusk = Int where 0 <= it < 24 * 60
+pub data Step is Json { minutes_after_dusk: MinutesAfterDusk, level: Level }
+
+pub type Steps = List<Step>
+  where 1 <= it.size <= 48 and is_in_order(it),
+    "must be 1 to 48 steps, each later than the one before"
+
+fn is_in_order(steps: [Step]) -> Bool {
+  every i in 1..steps.size {
+    steps[i - 1].minutes_after_dusk < steps[i].minutes_after_dusk
+  }
+}
+
+pub data Switch is Json { at: Moment, level: Level }
+
+pub type Schedule { pub readonly switches: List<Switch> }
+  claim every switch in @switches { 0 <= switch.level <= 100 }
+  claim every i in 1..@switches.size { @switches[i - 1].at < @switches[i].at }
+
+// Gives each step its time. One that would dim below `floor` dims only that far.
+pub fn Schedule.plan(steps: Steps, dusk: Moment, floor: Level) -> Schedule {
+  require dusk <= Moment.from_seconds(1 << 36)  // Times stop increasing at the end of their range.
+  claim result.switches.size == steps.size
+  claim every i, step in steps {
+    result.switches[i].at - dusk == 1m * step.minutes_after_dusk
+      and result.switches[i].level == if step.level < floor { floor } else { step.level }
+  }
+
+  claim every switch in result.switches { switch.level >= floor }
+
+  Schedule {
+    switches: steps.map(step => Switch {
+      at: dusk + 1m * step.minutes_after_dusk,
+      level: max(step.level, floor),
+    }),
+  }
+}
