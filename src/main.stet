@@ -8,11 +8,13 @@ import server/http
 import server/saved_state
 import ./classes
 import ./profiles
+import ./segments
 import ./state { database }
 
 fn add_routes(edit router: http.Router<Text>) {
   classes.add_routes(edit router)
   profiles.add_routes(edit router)
+  segments.add_routes(edit router)
   router.health("/healthz", () => true)
 }
 

@@ -10,6 +10,9 @@ test "only an engineer can see or change anything" {
     expect stranger.put("/classes/arterial", `{"safety_minimum":0}`).status() == 401
     expect stranger.get("/profiles/saver").status() == 401
     expect stranger.put("/profiles/saver", "\{}").status() == 401
+    expect stranger.post("/segments", `{"segments":[]}`).status() == 401
+    expect stranger.get("/segments/elm").status() == 401
+    expect stranger.get("/segments/elm/schedule?profile=saver&night=2027-03-01").status() == 401
     expect stranger.get("/healthz").status() == 200
   })
 }

@@ -1,5 +1,6 @@
 // Helpers for the tests that run the real server on a simulated network, disk and clock.
-import server/scenarios { TestClient, as_user }
+import json
+import server/scenarios { Reply, TestClient, as_user }
 import ./main
 
 const token = "ann-0123456789abcdef"
@@ -10,4 +11,39 @@ pub fn with_server(scene: fn()) {
 
 pub fn engineer() -> TestClient {
   as_user("ann").with_header("authorization", "Bearer {token}")
+}
+
+pub fn set_minimum(class: Str, level: Int) {
+  body = json.object().put("safety_minimum", level).finish()
+  expect engineer().put("/classes/{class}", body).status() == 200
+}
+
+// By default, a segment is in London.
+pub fn segment(
+  id: Str,
+  has_crossing: Bool = false,
+  class: Str = "arterial",
+  latitude: F64 = 51.507,
+  longitude: F64 = -0.128,
+) -> Text {
+  json.object()
+    .put("id", id)
+    .put("latitude", latitude)
+    .put("longitude", longitude)
+    .put("class", class)
+    .put("has_crossing", has_crossing)
+    .finish()
+}
+
+pub fn put_segments(segments: [Text]) -> Reply {
+  engineer().post("/segments", "\{\"segments\":[{segments.join(",")}]}")
+}
+
+// Arterial crossings stay at 60%, and the profile "saver" dims to 70% and then 40%. Of the three
+// segments, only high has a crossing.
+pub fn set_up_city() {
+  set_minimum("arterial", 60)
+  steps = `{"steps":[{"minutes_after_dusk":120,"level":70},{"minutes_after_dusk":300,"level":40}]}`
+  expect engineer().put("/profiles/saver", steps).status() == 200
+  expect put_segments([segment("elm"), segment("high", true), segment("oak")]).status() == 204
 }

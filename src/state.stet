@@ -2,7 +2,8 @@
 import json { Json }
 import server/saved_state { Tx }
 import server/store
-import ./schedule { Level, Steps }
+import ./dusk { Latitude, Longitude, Night }
+import ./schedule { Level, Schedule, Steps }
 
 const name_bytes = ascii_set_where(c => c is 'a'..='z' | 'A'..='Z' | '0'..='9' | '-' | '_')
 
@@ -13,24 +14,56 @@ pub type Name = Text
 
 pub data RoadClass is Json { safety_minimum: Level }
 pub data Profile is Json { steps: Steps }
+pub data Segment { latitude: Latitude, longitude: Longitude, class: Name, has_crossing: Bool }
+
+pub fn Segment.dusk(self, night: Night) -> Moment? { dusk.dusk(@latitude, @longitude, night) }
 
 pub type State {
   pub classes: store.Table<Name, RoadClass> = store.Table(),
   pub profiles: store.Table<Name, Profile> = store.Table(),
+  pub segments: store.Table<Name, Segment> = store.Table(),
 }
 
 pub State is store.Tables
+
+// Returns the lowest level that the segment may be dimmed to.
+pub fn State.floor_of(self, segment: Segment) -> Level {
+  if not segment.has_crossing { return 0 }
+  class = @classes.get(segment.class) else panic("a segment's class exists")
+  class.safety_minimum
+}
+
+// The safety rule, in the words of SPEC.md.
+pub spec fn State.is_safe(self, segment: Segment, schedule: Schedule) -> Bool {
+  if segment.has_crossing {
+    @classes.row(segment.class) is some(class)
+      and every switch in schedule.switches { switch.level >= class.safety_minimum }
+  }
+}
+
+pub fn State.schedule_for(self, segment: Segment, steps: Steps, dusk: Moment) -> Schedule {
+  claim @is_safe(segment, result)
+  claim if not segment.has_crossing {
+    result.switches.size == steps.size
+      and every i, step in steps { result.switches[i].level == step.level }
+  }
+
+  Schedule.plan(steps, dusk, @floor_of(segment))
+}
 
 pub State is saved_state.Stored {
   // This runs after every change, whichever route or job made it. If a rule is broken, nothing is
   // saved.
   fn rules(before: State, after: State, edit tx: Tx) {
     // A new table won't compile until it's listed here. Give it a rule, or write `name: _`.
-    State { classes, profiles: _ } = after
+    State { classes, profiles: _, segments } = after
 
     classes_stay = classes.all_changes(before.classes, (_, _, class) => class is not none)
     kept_classes = tx.keeps_rule("a class is never removed", classes_stay)
     proved require kept_classes
+
+    has_class = segments.all_new_values(before.segments, it => it.class, name => classes.has(name))
+    tx.guard_rule("a segment's class exists", has_class)
   }
 }
 

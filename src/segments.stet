@@ -1,0 +1,87 @@
+// The routes for street segments.
+import error
+import json { Json }
+import server/http { Request, Response, SignedIn }
+import server/verbs { Verbs }
+import ./dusk { Latitude, Longitude, Night }
+import ./schedule { Switch }
+import ./state { database, Name, Segment }
+
+// How many segments one request may name. They're saved in one change, which other writers wait
+// for.
+pub const max_segments = 10_000
+
+// For the routes that take that many.
+pub const bulk_options = http.Options { max_body: 4 << 20, time_limit: 1m }
+
+pub fn add_routes(edit router: http.Router<Text>) {
+  router.with(bulk_options, group => group.write("POST /segments", put_all))
+  router.read("GET /segments/:id", show)
+  router.read("GET /segments/:id/schedule", preview)
+}
+
+// has_crossing has no default, so that a crossing can't be lost by leaving it out.
+data NamedSegment is Json {
+  id: Name,
+  latitude: Latitude,
+  longitude: Longitude,
+  class: Name,
+  has_crossing: Bool,
+}
+
+type NamedSegments = List<NamedSegment> where it.size <= max_segments
+data Batch is Json { segments: NamedSegments }
+
+// Fails if an id comes twice in a request's "segments".
+pub fn check_distinct(ids: [Name]) {
+  var seen = Set<Name>()
+  for index, id in ids {
+    if seen.has(id) {
+      fail refusal(index, "repeated_segment", "that segment is listed twice")
+    }
+
+    seen.add(id)
+  }
+}
+
+// Refuses a request because of one of its "segments".
+pub fn refusal(index: Int, code: error.Sentence, reason: error.Sentence) -> error.Error {
+  error.with_field(error.new(422, reason, code), "segments[{index}]")
+}
+
+fn put_all(caller: SignedIn<Text>, request: Request, batch: Batch) -> Response {
+  check_distinct(batch.segments.map(segment => segment.id))
+  database.write(request, caller, (state, _) => {
+    for index, named in batch.segments {
+      NamedSegment { id, latitude, longitude, class, has_crossing } = named
+      if not state.classes.has(class) {
+        fail refusal(index, "unknown_class", "that segment's class doesn't exist")
+      }
+
+      state.segments.put(id, Segment { latitude, longitude, class, has_crossing })
+    }
+
+    http.empty(204)
+  })
+}
+
+fn show(_: SignedIn<Text>, request: Request, id: Name) -> NamedSegment {
+  Segment { latitude, longitude, class, has_crossing } =
+    error.found(database.read(request, state => state.segments.get(id)))
+  NamedSegment { id, latitude, longitude, class, has_crossing }
+}
+
+data Wanted is http.Query { profile: Name, night: Night }
+data Preview is Json { dusk: Moment, switches: List<Switch> }
+
+// Shows what a rollout would push to this segment.
+fn preview(_: SignedIn<Text>, request: Request, id: Name, wanted: Wanted) -> Preview {
+  database.read(request, state => {
+    segment = error.found(state.segments.get(id))
+    profile = state.profiles.get(wanted.profile)
+      else fail error.new(422, "that profile doesn't exist", "unknown_profile")
+    dusk = segment.dusk(wanted.night)
+      else fail error.new(422, "that segment has no dusk that night", "no_dusk")
+    Preview { dusk, switches: state.schedule_for(segment, profile.steps, dusk).switches }
+  })
+}
