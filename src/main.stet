@@ -8,6 +8,7 @@ import server/http
 import server/saved_state
 import ./classes
 import ./profiles
+import ./rollouts
 import ./segments
 import ./state { database }
 
@@ -15,6 +16,7 @@ fn add_routes(edit router: http.Router<Text>) {
   classes.add_routes(edit router)
   profiles.add_routes(edit router)
   segments.add_routes(edit router)
+  rollouts.add_routes(edit router)
   router.health("/healthz", () => true)
 }
 

@@ -13,6 +13,10 @@ test "only an engineer can see or change anything" {
     expect stranger.post("/segments", `{"segments":[]}`).status() == 401
     expect stranger.get("/segments/elm").status() == 401
     expect stranger.get("/segments/elm/schedule?profile=saver&night=2027-03-01").status() == 401
+    expect stranger.post("/rollouts", "\{}").status() == 401
+    expect stranger.get("/rollouts").status() == 401
+    expect stranger.get("/rollouts/1").status() == 401
+    expect stranger.get("/rollouts/1/segments").status() == 401
     expect stranger.get("/healthz").status() == 200
   })
 }

@@ -47,3 +47,9 @@ pub fn set_up_city() {
   expect engineer().put("/profiles/saver", steps).status() == 200
   expect put_segments([segment("elm"), segment("high", true), segment("oak")]).status() == 204
 }
+
+// A scene begins on the morning of 2027-03-01.
+pub fn roll_out(ids: List<Text>, night: Str = "2027-03-01", profile: Str = "saver") -> Reply {
+  body = json.object().put("profile", profile).put("night", night).put("segments", ids).finish()
+  engineer().post("/rollouts", body)
+}

@@ -1,5 +1,6 @@
 // Turns a profile's steps into a schedule, which is one night's switching times and levels.
 import json { Json }
+import server/store
 
 // A percentage of a lamp's full output.
 pub type Level = Int where 0 <= it <= 100
@@ -22,6 +23,8 @@ pub data Switch is Json { at: Moment, level: Level }
 pub type Schedule { pub readonly switches: List<Switch> }
   claim every switch in @switches { 0 <= switch.level <= 100 }
   claim every i in 1..@switches.size { @switches[i - 1].at < @switches[i].at }
+
+pub Schedule is store.Row
 
 // Gives each step its time. One that would dim below `floor` dims only that far.
 pub fn Schedule.plan(steps: Steps, dusk: Moment, floor: Level) -> Schedule {

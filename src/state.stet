@@ -18,10 +18,30 @@ pub data Segment { latitude: Latitude, longitude: Longitude, class: Name, has_cr
 
 pub fn Segment.dusk(self, night: Night) -> Moment? { dusk.dusk(@latitude, @longitude, night) }
 
+// Each rollout's is higher than the last.
+pub type RolloutId = Int
+
+pub data Rollout { profile: Name, night: Night, started_at: Moment }
+
+pub type Status = pending | confirmed
+
+// What one rollout has planned for one segment.
+pub data Push { schedule: Schedule, status: Status = :pending }
+pub type PushKey = (RolloutId, Name)
+
+pub data PushIndexes { status: store.Index<(RolloutId, Text)> }
+
+PushIndexes is store.Indexes<PushKey, Push> {
+  fn add_keys(edit self, key: PushKey, push: Push) { @status.add((key.0, push.status.name)) }
+}
+
 pub type State {
   pub classes: store.Table<Name, RoadClass> = store.Table(),
   pub profiles: store.Table<Name, Profile> = store.Table(),
   pub segments: store.Table<Name, Segment> = store.Table(),
+  pub rollouts: store.Table<RolloutId, Rollout> = store.Table(),
+  pub pushes: store.Table<PushKey, Push, store.InMemory, PushIndexes> = store.Table(),
+  pub last_rollout: RolloutId = 0,
 }
 
 pub State is store.Tables
@@ -51,12 +71,16 @@ pub fn State.schedule_for(self, segment: Segment, steps: Steps, dusk: Moment) ->
   Schedule.plan(steps, dusk, @floor_of(segment))
 }
 
+pub fn State.count_pushes(self, rollout: RolloutId, status: Status) -> Int {
+  @pushes.count_by(it => it.status, (rollout, status.name))
+}
+
 pub State is saved_state.Stored {
   // This runs after every change, whichever route or job made it. If a rule is broken, nothing is
   // saved.
   fn rules(before: State, after: State, edit tx: Tx) {
     // A new table won't compile until it's listed here. Give it a rule, or write `name: _`.
-    State { classes, profiles: _, segments } = after
+    State { classes, profiles: _, segments, rollouts: _, pushes, last_rollout: _ } = after
 
     classes_stay = classes.all_changes(before.classes, (_, _, class) => class is not none)
     kept_classes = tx.keeps_rule("a class is never removed", classes_stay)
@@ -64,6 +88,14 @@ pub State is saved_state.Stored {
 
     has_class = segments.all_new_values(before.segments, it => it.class, name => classes.has(name))
     tx.guard_rule("a segment's class exists", has_class)
+
+    plan_is_fixed = pushes.all_changes(before.pushes, (key, old_push, new_push) => {
+      was = old_push else return key.0 > before.last_rollout
+      new_push is some(push) and push.schedule == was.schedule
+    })
+
+    kept_plan = tx.keeps_rule("a rollout's plan never changes", plan_is_fixed)
+    proved require kept_plan
   }
 }
 

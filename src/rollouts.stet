@@ -1,0 +1,135 @@
+// The routes for rollouts. A rollout plans one push for each of its segments.
+import error
+import json { Json }
+import server/http { Created, Request, Response, SignedIn }
+import server/saved_state { Tx }
+import server/verbs { Verbs }
+import ./dusk { Night }
+import ./schedule { Schedule, Switch }
+import ./segments
+import ./state { database, Name, Push, PushKey, Rollout, RolloutId, State, Status }
+
+pub fn add_routes(edit router: http.Router<Text>) {
+  router.with(segments.bulk_options, group => group.write("POST /rollouts", create))
+  router.read("GET /rollouts", list)
+  router.read("GET /rollouts/:id", show)
+  router.read("GET /rollouts/:id/segments", list_pushes)
+}
+
+type SegmentIds = List<Name> where 1 <= it.size <= segments.max_segments
+data NewRollout is Json { profile: Name, night: Night, segments: SegmentIds }
+
+fn create(caller: SignedIn<Text>, request: Request, new: NewRollout) -> Response {
+  segments.check_distinct(new.segments)
+  database.write(request, caller, (state, tx) => {
+    schedules = plan(state, new)
+    rollout = Rollout { profile: new.profile, night: new.night, started_at: tx.now }
+    id = start(edit state, edit tx, rollout, schedules)
+    Created(progress(state, id, rollout)).respond()
+  })
+}
+
+fn plan(state: State, new: NewRollout) -> List<(Name, Schedule)> {
+  profile = state.profiles.get(new.profile)
+    else fail error.new(422, "that profile doesn't exist", "unknown_profile")
+
+  var schedules = List<(Name, Schedule)>()
+  for index, id in new.segments {
+    segment = state.segments.get(id)
+      else fail segments.refusal(index, "unknown_segment", "that segment doesn't exist")
+    dusk = segment.dusk(new.night)
+      else fail segments.refusal(index, "no_dusk", "that segment has no dusk that night")
+    schedules.push((id, state.schedule_for(segment, profile.steps, dusk)))
+  }
+
+  schedules
+}
+
+fn start(
+  edit state: State,
+  edit tx: Tx,
+  rollout: Rollout,
+  schedules: [(Name, Schedule)],
+) -> RolloutId {
+  state.last_rollout += 1
+  id = state.last_rollout
+  state.rollouts.insert(id, rollout)
+  for (segment, schedule) in schedules {
+    invariant every key: PushKey {
+      if key.0 != id or (old state).pushes.has(key) {
+        identical(state.pushes.row(key), (old state).pushes.row(key))
+      }
+    }
+
+    state.pushes.insert((id, segment), Push { schedule })
+  }
+
+  tx.log_after_commit("started rollout {id} for {schedules.size} segments")
+  id
+}
+
+data Progress is Json {
+  id: RolloutId,
+  profile: Name,
+  night: Night,
+  started_at: Moment,
+  planned: Int,
+  confirmed: Int,
+  pending: Int,
+}
+
+fn progress(state: State, id: RolloutId, rollout: Rollout) -> Progress {
+  Progress {
+    id,
+    profile: rollout.profile,
+    night: rollout.night,
+    started_at: rollout.started_at,
+    planned: state.pushes.count_under(id),
+    confirmed: state.count_pushes(id, :confirmed),
+    pending: state.count_pushes(id, :pending),
+  }
+}
+
+fn show(_: SignedIn<Text>, request: Request, id: RolloutId) -> Progress {
+  database.read(request, state => progress(state, id, error.found(state.rollouts.get(id))))
+}
+
+type PageSize = Int where 1 <= it <= 1000
+data RolloutsWanted is http.Query { from: Text = "", limit: PageSize = 100 }
+data Rollouts is Json { rollouts: List<Progress>, next: Text? }
+
+fn list(_: SignedIn<Text>, request: Request, wanted: RolloutsWanted) -> Rollouts {
+  database.read(request, state => {
+    newest_first = state.rollouts.all().reversed()
+    page = newest_first.page(wanted.from, wanted.limit, (id, row) => some(progress(state, id, row)))
+    Rollouts { rollouts: page.items, next: page.next }
+  })
+}
+
+data PushesWanted is http.Query { status: Status?, from: Text = "", limit: PageSize = 100 }
+data PushView is Json { id: Name, status: Status, switches: List<Switch> }
+data PushViews is Json { segments: List<PushView>, next: Text? }
+
+fn view(key: PushKey, push: Push) -> PushView? {
+  PushView { id: key.1, status: push.status, switches: push.schedule.switches }
+}
+
+fn list_pushes(
+  _: SignedIn<Text>,
+  request: Request,
+  id: RolloutId,
+  wanted: PushesWanted,
+) -> PushViews {
+  database.read(request, state => {
+    if not state.rollouts.has(id) { fail error.not_found() }
+    page = if wanted.status is some(status) {
+      state.pushes
+        .all_with_key(it => it.status, (id, status.name))
+        .page(wanted.from, wanted.limit, view)
+    } else {
+      state.pushes.all().under(id).page(wanted.from, wanted.limit, view)
+    }
+
+    PushViews { segments: page.items, next: page.next }
+  })
+}
