@@ -1,4 +1,5 @@
 // Rolls out dimming profiles to street segments. NOTES.md has the rules that must always hold.
+import client
 import cores
 import settings
 import system
@@ -7,7 +8,9 @@ import server/config
 import server/http
 import server/saved_state
 import ./classes
+import ./gateway
 import ./profiles
+import ./pusher
 import ./rollouts
 import ./segments
 import ./state { database }
@@ -17,6 +20,7 @@ fn add_routes(edit router: http.Router<Text>) {
   profiles.add_routes(edit router)
   segments.add_routes(edit router)
   rollouts.add_routes(edit router)
+  router.background(() => pusher.run())
   router.health("/healthz", () => true)
 }
 
@@ -25,21 +29,24 @@ pub fn main() {
   host = settings.host("HOST") else "127.0.0.1"
   port = settings.port("PORT") else 8080
   engineers = config.tokens_from_env("ENGINEER_TOKENS")
+  controllers = gateway.from_settings()
   http_config = http.Config { max_body: 65_536 }
 
   // Check the settings first, since opening the data may upgrade it, and that can't be undone.
   http_config.validate(host)
-  with saved_state.Store = database.open() {
+  with saved_state.Store = database.open(), settings.Given = settings.give(controllers) {
     cores.each(config.core_count(port), _ => {
-      http.serve(
-        host,
-        port,
-        http_config,
-        request => auth.by_token(request.bearer(), engineers),
-        http.coded_errors,
-        add_routes,
-        store: database.upkeep(),
-      )
+      with Http = client.new_pool() {
+        http.serve(
+          host,
+          port,
+          http_config,
+          request => auth.by_token(request.bearer(), engineers),
+          http.coded_errors,
+          add_routes,
+          store: database.upkeep(),
+        )
+      }
     })
   }
 }

@@ -5,6 +5,7 @@ import server/http { Created, Request, Response, SignedIn }
 import server/saved_state { Tx }
 import server/verbs { Verbs }
 import ./dusk { Night }
+import ./pusher
 import ./schedule { Schedule, Switch }
 import ./segments
 import ./state { database, Name, Push, PushKey, Rollout, RolloutId, State, Status }
@@ -23,7 +24,8 @@ fn create(caller: SignedIn<Text>, request: Request, new: NewRollout) -> Response
   segments.check_distinct(new.segments)
   database.write(request, caller, (state, tx) => {
     schedules = plan(state, new)
-    rollout = Rollout { profile: new.profile, night: new.night, started_at: tx.now }
+    revision = next_revision(edit state, tx.now)
+    rollout = Rollout { profile: new.profile, night: new.night, started_at: tx.now, revision }
     id = start(edit state, edit tx, rollout, schedules)
     Created(progress(state, id, rollout)).respond()
   })
@@ -45,6 +47,12 @@ fn plan(state: State, new: NewRollout) -> List<(Name, Schedule)> {
   schedules
 }
 
+// Revisions follow the clock, so that they still increase after a backup has been restored.
+fn next_revision(edit state: State, now: Moment) -> Int {
+  state.last_revision = max(state.last_revision + 1, now.ms())
+  state.last_revision
+}
+
 fn start(
   edit state: State,
   edit tx: Tx,
@@ -62,6 +70,7 @@ fn start(
     }
 
     state.pushes.insert((id, segment), Push { schedule })
+    pusher.enqueue(edit tx, id, segment)
   }
 
   tx.log_after_commit("started rollout {id} for {schedules.size} segments")

@@ -1,12 +1,18 @@
 // Helpers for the tests that run the real server on a simulated network, disk and clock.
 import json
-import server/scenarios { Reply, TestClient, as_user }
+import server/scenarios { Reply, TestClient, as_user, becomes_true, peer_address }
 import ./main
 
 const token = "ann-0123456789abcdef"
 
 pub fn with_server(scene: fn()) {
-  scenarios.run(main.main, settings: ["ENGINEER_TOKENS=ann:{token}"], scene)
+  settings: [Str] = [
+    "ENGINEER_TOKENS=ann:{token}",
+    "GATEWAY_URL={peer_address("gateway")}",
+    "GATEWAY_TOKEN=gateway-0123456789",
+  ]
+
+  scenarios.run(main.main, settings: settings, scene)
 }
 
 pub fn engineer() -> TestClient {
@@ -52,4 +58,13 @@ pub fn set_up_city() {
 pub fn roll_out(ids: List<Text>, night: Str = "2027-03-01", profile: Str = "saver") -> Reply {
   body = json.object().put("profile", profile).put("night", night).put("segments", ids).finish()
   engineer().post("/rollouts", body)
+}
+
+pub fn finishes(rollout: Int) -> Bool {
+  becomes_true(10m, () => engineer().get("/rollouts/{rollout}").int_at("pending") == 0)
+}
+
+pub fn segments_with(rollout: Int, status: Str) -> List<Text> {
+  reply = engineer().get("/rollouts/{rollout}/segments?status={status}")
+  List.filled_by(reply.int_at("segments.size"), index => reply.text_at("segments.{index}.id"))
 }

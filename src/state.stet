@@ -21,7 +21,7 @@ pub fn Segment.dusk(self, night: Night) -> Moment? { dusk.dusk(@latitude, @longi
 // Each rollout's is higher than the last.
 pub type RolloutId = Int
 
-pub data Rollout { profile: Name, night: Night, started_at: Moment }
+pub data Rollout { profile: Name, night: Night, started_at: Moment, revision: Int }
 
 pub type Status = pending | confirmed
 
@@ -42,6 +42,7 @@ pub type State {
   pub rollouts: store.Table<RolloutId, Rollout> = store.Table(),
   pub pushes: store.Table<PushKey, Push, store.InMemory, PushIndexes> = store.Table(),
   pub last_rollout: RolloutId = 0,
+  pub last_revision: Int = 0,
 }
 
 pub State is store.Tables
@@ -76,11 +77,21 @@ pub fn State.count_pushes(self, rollout: RolloutId, status: Status) -> Int {
 }
 
 pub State is saved_state.Stored {
+  keeps_jobs = true
+
   // This runs after every change, whichever route or job made it. If a rule is broken, nothing is
   // saved.
   fn rules(before: State, after: State, edit tx: Tx) {
     // A new table won't compile until it's listed here. Give it a rule, or write `name: _`.
-    State { classes, profiles: _, segments, rollouts: _, pushes, last_rollout: _ } = after
+    State {
+      classes,
+      profiles: _,
+      segments,
+      rollouts: _,
+      pushes,
+      last_rollout: _,
+      last_revision: _,
+    } = after
 
     classes_stay = classes.all_changes(before.classes, (_, _, class) => class is not none)
     kept_classes = tx.keeps_rule("a class is never removed", classes_stay)
@@ -96,6 +107,13 @@ pub State is saved_state.Stored {
 
     kept_plan = tx.keeps_rule("a rollout's plan never changes", plan_is_fixed)
     proved require kept_plan
+
+    stays_confirmed = pushes.all_changes(before.pushes, (_, old_push, new_push) => {
+      old_push?.status != some(:confirmed) or new_push?.status == some(:confirmed)
+    })
+
+    kept_confirmed = tx.keeps_rule("a confirmation is never undone", stays_confirmed)
+    proved require kept_confirmed
   }
 }
 

@@ -1,0 +1,31 @@
+// A fake of the gateway and the controllers behind it.
+import json
+import server/scenarios { FakeResponse, PeerRequest, Peers }
+import ./gateway { Message }
+
+pub data Arrival { message: Message, at: Moment }
+
+pub shared type Controllers {
+  pub arrivals: List<Arrival> = [],
+  pub offline: Set<Text> = Set(),   // The gateway responds with 502 for these segments.
+  pub garbling: Set<Text> = Set(),  // These get a level wrong, and confirm that.
+}
+
+pub Controllers is Peers {
+  fn respond(edit self, request: PeerRequest) -> FakeResponse {
+    message = json.decode<Message>(request.body) catch _ { panic("a push is a Message") }
+    expect request.route == ["PUT", "segments", message.segment, "schedule"]
+    @arrivals.push(Arrival { message, at: request.at })
+
+    if @offline.has(message.segment) { return FakeResponse { status: 502 } }
+    if @garbling.has(message.segment) {
+      return FakeResponse { body: request.body.replace(`"level":70`, `"level":7`) }
+    }
+
+    FakeResponse { body: request.body }
+  }
+}
+
+pub fn segments_of(arrivals: [Arrival]) -> List<Text> {
+  arrivals.map(arrival => Text(arrival.message.segment)).sorted()
+}

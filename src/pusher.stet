@@ -1,0 +1,80 @@
+// Pushes the planned schedules in the background. Each pending push has one saved job, which is
+// added in the change that plans it and removed in the change that confirms it. So after a restart,
+// the jobs that are left are the planned pushes minus the confirmed ones.
+import json { Json }
+import logging
+import settings
+import server/jobs
+import server/saved_state { Tx }
+import ./gateway { Gateway, Message }
+import ./state { database, Name, RolloutId, State }
+
+data Target { rollout: RolloutId, segment: Name }
+Target is Json { is_saved = true }
+
+data Pushes {}
+
+Pushes is jobs.Queue {
+  name = "pushes"
+  Value = Target
+}
+
+// The rollout owns the job, so rollouts take turns.
+pub inline fn enqueue(edit tx: Tx, rollout: RolloutId, segment: Name) {
+  Pushes {}.add(edit tx, "{rollout}", Target { rollout, segment })
+}
+
+pub fn run() {
+  options = jobs.Options { waits: jobs.doubling(1s, 5m), give_up: :not_ever, max_concurrent: 64 }
+
+  // With :exact, the controllers that are failing don't slow down the rest.
+  Pushes {}.run(database, :exact, job => push(job.value), record, options)
+}
+
+// Returns what to send to a segment, or none if it needs nothing.
+fn message_for(state: State, target: Target) -> Message? {
+  spec planned = state.pushes.row((target.rollout, target.segment))
+  claim (result is not none) == (planned?.status == some(:pending))
+  claim if result is some(message) {
+    message.rollout == target.rollout
+      and message.segment == target.segment
+      and planned is some(push)
+      and message.switches == push.schedule.switches
+  }
+
+  push = try state.pushes.get((target.rollout, target.segment))
+  if push.status is not :pending { return none }
+  rollout = state.rollouts.get(target.rollout) else panic("a push's rollout exists")
+  Message {
+    rollout: target.rollout,
+    segment: target.segment,
+    night: rollout.night,
+    revision: rollout.revision,
+    switches: push.schedule.switches,
+  }
+}
+
+// Returns whether the segment's controller confirmed. If this fails, the job is tried again.
+fn push(target: Target) -> Bool {
+  message = message_for(database.state(), target) else return false
+  fields: List<(LogLine, LogLine)> = [
+    ("rollout", "{target.rollout}"),
+    ("segment", "{target.segment}"),
+  ]
+  with Log = logging.ExtraFields { fields } {
+    logging.info("push")
+    settings.Given<Gateway>.get().push(message) catch e {
+      logging.warn("unconfirmed", [("reason", "{e}")])
+      fail e
+    }
+
+    logging.info("confirmed")
+  }
+
+  true
+}
+
+fn record(edit state: State, edit _tx: Tx, target: Target, is_confirmed: Bool) {
+  if not is_confirmed { return }
+  _ = state.pushes.update((target.rollout, target.segment), push => { push.status = :confirmed })
+}
