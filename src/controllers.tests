@@ -9,6 +9,8 @@ pub shared type Controllers {
   pub arrivals: List<Arrival> = [],
   pub offline: Set<Text> = Set(),   // The gateway responds with 502 for these segments.
   pub garbling: Set<Text> = Set(),  // These get a level wrong, and confirm that.
+  pub stalling: Set<Text> = Set(),  // These don't respond in time.
+  pub busy_until: Moment = Moment.epoch(),
 }
 
 pub Controllers is Peers {
@@ -17,6 +19,12 @@ pub Controllers is Peers {
     expect request.route == ["PUT", "segments", message.segment, "schedule"]
     @arrivals.push(Arrival { message, at: request.at })
 
+    if request.at < @busy_until {
+      seconds = (@busy_until - request.at).ms().ceil_div(1000)
+      return FakeResponse { status: 429, headers: [("retry-after", "{seconds}")] }
+    }
+
+    if @stalling.has(message.segment) { return FakeResponse { status: 504, delay_ms: 30_000 } }
     if @offline.has(message.segment) { return FakeResponse { status: 502 } }
     if @garbling.has(message.segment) {
       return FakeResponse { body: request.body.replace(`"level":70`, `"level":7`) }
@@ -28,4 +36,9 @@ pub Controllers is Peers {
 
 pub fn segments_of(arrivals: [Arrival]) -> List<Text> {
   arrivals.map(arrival => Text(arrival.message.segment)).sorted()
+}
+
+// Returns whether no `period` had more than `limit` requests.
+pub fn keeps_to(arrivals: [Arrival], limit: Int, period: Duration) -> Bool {
+  every i in limit..arrivals.size { arrivals[i].at - arrivals[i - limit].at >= period }
 }

@@ -1,6 +1,7 @@
 // The client for the gateway, through which every segment's controller is reached.
 import error
 import json { Json }
+import settings
 import web
 import ./dusk { Night }
 import ./schedule { Switch }
@@ -16,10 +17,23 @@ pub data Message is Json {
   switches: List<Switch>,
 }
 
-pub type Gateway { api: web.Client }
+const timeout = 10s
+
+// `spacing` is the shortest time between two requests that keeps to the gateway's limit.
+pub type Gateway { api: web.Client, pub readonly spacing: Duration } where 1ms <= spacing <= 1m
 
 pub fn from_settings() -> Gateway {
-  Gateway { api: web.from_env(url: "GATEWAY_URL", bearer: "GATEWAY_TOKEN") }
+  api = web.from_env(url: "GATEWAY_URL", bearer: "GATEWAY_TOKEN")
+  per_minute = settings.int("GATEWAY_REQUESTS_PER_MINUTE", 1, 60_000) else 600
+  Gateway { api: web.Client { ..api, timeout }, spacing: 1m / per_minute }
+}
+
+// Returns how many pushes have to be under way to use every turn, even if they all time out.
+pub fn Gateway.pushes_at_once(self) -> Int { min(timeout / @spacing + 2, 256) }
+
+// Returns how long the gateway wants to be left alone, if that's why a push failed.
+pub fn requested_pause(failure: error.Error) -> Duration? {
+  if failure.code == "429" { max(failure.wait(), 1s) } else { none }
 }
 
 // Makes one request, and fails unless the controller confirms this very message.

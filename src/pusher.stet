@@ -3,6 +3,7 @@
 // the jobs that are left are the planned pushes minus the confirmed ones.
 import json { Json }
 import logging
+import rate_limit
 import settings
 import server/jobs
 import server/saved_state { Tx }
@@ -24,11 +25,25 @@ pub inline fn enqueue(edit tx: Tx, rollout: RolloutId, segment: Name) {
   Pushes {}.add(edit tx, "{rollout}", Target { rollout, segment })
 }
 
-pub fn run() {
-  options = jobs.Options { waits: jobs.doubling(1s, 5m), give_up: :not_ever, max_concurrent: 64 }
+locked port GatewayLimit = rate_limit.Limiter
 
-  // With :exact, the controllers that are failing don't slow down the rest.
-  Pushes {}.run(database, :exact, job => push(job.value), record, options)
+pub fn run() {
+  controllers = settings.Given<Gateway>.get()
+  options = jobs.Options {
+    waits: jobs.doubling(1s, 5m),
+    give_up: :not_ever,
+    max_concurrent: controllers.pushes_at_once(),
+    try_timeout: 5m,  // This includes the wait for a turn.
+  }
+
+  // Even spacing keeps to the limit over whatever period the gateway counts.
+  limit = rate_limit.WindowLimit { n: 1, per: controllers.spacing }
+  with GatewayLimit = rate_limit.Limiter.new(limit) {
+    GatewayLimit.pause(controllers.spacing)  // The last process may have only just sent one.
+
+    // With :exact, the controllers that are failing don't slow down the rest.
+    Pushes {}.run(database, :exact, job => push(job.value), record, options)
+  }
 }
 
 // Returns what to send to a segment, or none if it needs nothing.
@@ -56,6 +71,11 @@ fn message_for(state: State, target: Target) -> Message? {
 
 // Returns whether the segment's controller confirmed. If this fails, the job is tried again.
 fn push(target: Target) -> Bool {
+  claim before Gateway.push(_, _) { rate_limit.wait_for_turn returned _ }
+  claim Gateway.push.calls.size <= 1
+
+  // The wait may be long, so the state is read after it.
+  rate_limit.wait_for_turn(GatewayLimit) catch _ { fail jobs.again_in(1s) }
   message = message_for(database.state(), target) else return false
   fields: List<(LogLine, LogLine)> = [
     ("rollout", "{target.rollout}"),
@@ -65,6 +85,7 @@ fn push(target: Target) -> Bool {
     logging.info("push")
     settings.Given<Gateway>.get().push(message) catch e {
       logging.warn("unconfirmed", [("reason", "{e}")])
+      if gateway.requested_pause(e) is some(pause) { GatewayLimit.pause(pause) }
       fail e
     }
 

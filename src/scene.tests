@@ -68,3 +68,10 @@ pub fn segments_with(rollout: Int, status: Str) -> List<Text> {
   reply = engineer().get("/rollouts/{rollout}/segments?status={status}")
   List.filled_by(reply.int_at("segments.size"), index => reply.text_at("segments.{index}.id"))
 }
+
+// Adds segments named s100, s101 and so on, and returns their ids.
+pub fn add_segments(count: Int) -> List<Text> {
+  ids = List.filled_by(count, index => "s{100 + index}")
+  expect put_segments(ids.map(id => segment(id))).status() == 204
+  ids
+}
