@@ -17,7 +17,8 @@ pub data Message is Json {
   switches: List<Switch>,
 }
 
-const timeout = 10s
+// This is a little shorter than the time for which a shutdown waits for the pushes under way.
+const timeout = 8s
 
 // `spacing` is the shortest time between two requests that keeps to the gateway's limit.
 pub type Gateway { api: web.Client, pub readonly spacing: Duration } where 1ms <= spacing <= 1m

@@ -5,6 +5,8 @@ import json { Json }
 import logging
 import rate_limit
 import settings
+import tasks
+import server/http
 import server/jobs
 import server/saved_state { Tx }
 import ./gateway { Gateway, Message }
@@ -69,13 +71,27 @@ fn message_for(state: State, target: Target) -> Message? {
   }
 }
 
+// Returns whether a push may begin now. None does after SIGTERM, since the shutdown could cut it
+// off before its confirmation was recorded.
+fn wait_for_turn() -> Bool {
+  (has_turn, _) = tasks.race(
+    () => {
+      rate_limit.wait_for_turn(GatewayLimit) catch _ { return false }
+      true
+    },
+    () => Signal.wait_for_term(),
+  )
+
+  has_turn and not http.is_stopping()
+}
+
 // Returns whether the segment's controller confirmed. If this fails, the job is tried again.
 fn push(target: Target) -> Bool {
-  claim before Gateway.push(_, _) { rate_limit.wait_for_turn returned _ }
+  claim before Gateway.push(_, _) { wait_for_turn returned true }
   claim Gateway.push.calls.size <= 1
 
   // The wait may be long, so the state is read after it.
-  rate_limit.wait_for_turn(GatewayLimit) catch _ { fail jobs.again_in(1s) }
+  if not wait_for_turn() { fail jobs.again_in(1s) }
   message = message_for(database.state(), target) else return false
   fields: List<(LogLine, LogLine)> = [
     ("rollout", "{target.rollout}"),
