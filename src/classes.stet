@@ -2,6 +2,7 @@
 import error
 import server/http { Request, Response, SignedIn }
 import server/verbs { Verbs }
+import ./corrections
 import ./state { database, Name, RoadClass }
 
 pub fn add_routes(edit router: http.Router<Text>) {
@@ -11,7 +12,11 @@ pub fn add_routes(edit router: http.Router<Text>) {
 }
 
 fn put(caller: SignedIn<Text>, request: Request, name: Name, class: RoadClass) -> Response {
-  database.write(request, caller, (state, _) => {
+  database.write(request, caller, (state, tx) => {
+    if state.classes.get(name) is some(was) and class.safety_minimum > was.safety_minimum {
+      corrections.request_reviews(edit state, tx.now)
+    }
+
     state.classes.put(name, class)
     http.json_of(200, class)
   })

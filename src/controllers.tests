@@ -42,3 +42,10 @@ pub fn segments_of(arrivals: [Arrival]) -> List<Text> {
 pub fn keeps_to(arrivals: [Arrival], limit: Int, period: Duration) -> Bool {
   every i in limit..arrivals.size { arrivals[i].at - arrivals[i - limit].at >= period }
 }
+
+// Returns the levels that a segment's controller follows in a night, given what has reached it.
+pub fn levels_in_force(arrivals: [Arrival], id: Str, night: Str) -> List<Int> {
+  messages = arrivals.map(it => it.message).filter(it => it.segment == id and "{it.night}" == night)
+  latest = messages.max_by(it => it.revision) else return []
+  latest.switches.map(switch => Int(switch.level))
+}

@@ -8,6 +8,7 @@ import server/config
 import server/http
 import server/saved_state
 import ./classes
+import ./corrections
 import ./gateway
 import ./profiles
 import ./pusher
@@ -21,6 +22,7 @@ fn add_routes(edit router: http.Router<Text>) {
   segments.add_routes(edit router)
   rollouts.add_routes(edit router)
   router.background(() => pusher.run())
+  router.background(() => corrections.run())
   router.health("/healthz", () => true)
 }
 

@@ -48,27 +48,40 @@ pub fn run() {
   }
 }
 
-// Returns what to send to a segment, or none if it needs nothing.
-fn message_for(state: State, target: Target) -> Message? {
+type Action = send(Message) | await_review | nothing
+
+// Decides what a segment needs now. Its floor may have risen since its push was planned.
+fn action_for(state: State, target: Target) -> Action {
   spec planned = state.pushes.row((target.rollout, target.segment))
-  claim (result is not none) == (planned?.status == some(:pending))
-  claim if result is some(message) {
+  claim (result is not :nothing) == (planned?.status == some(:pending))
+  claim if result is not :nothing {
+    planned is some(push)
+      and state.segments.row(target.segment) is some(segment)
+      and (result is :send(_)) == state.is_safe(segment, push.schedule)
+  }
+
+  claim if result is :send(message) {
     message.rollout == target.rollout
       and message.segment == target.segment
       and planned is some(push)
+      and message.night == push.night
       and message.switches == push.schedule.switches
   }
 
-  push = try state.pushes.get((target.rollout, target.segment))
-  if push.status is not :pending { return none }
+  push = state.pushes.get((target.rollout, target.segment)) else return :nothing
+  if push.status is not :pending { return :nothing }
+
+  segment = state.segments.get(target.segment) else panic("a push's segment exists")
+  if push.schedule.dims_below(state.floor_of(segment)) { return :await_review }
+
   rollout = state.rollouts.get(target.rollout) else panic("a push's rollout exists")
-  Message {
+  :send(Message {
     rollout: target.rollout,
     segment: target.segment,
-    night: rollout.night,
+    night: push.night,
     revision: rollout.revision,
     switches: push.schedule.switches,
-  }
+  })
 }
 
 // Returns whether a push may begin now. None does after SIGTERM, since the shutdown could cut it
@@ -88,11 +101,22 @@ fn wait_for_turn() -> Bool {
 // Returns whether the segment's controller confirmed. If this fails, the job is tried again.
 fn push(target: Target) -> Bool {
   claim before Gateway.push(_, _) { wait_for_turn returned true }
-  claim Gateway.push.calls.size <= 1
+  claim before Gateway.push(_, sent) {
+    last action_for(_, target) returned :send(chosen) and chosen == sent
+  }
 
-  // The wait may be long, so the state is read after it.
+  claim Gateway.push.calls.size <= 1
+  claim if succeeds and result { Gateway.push returned _ }
+
+  // A push that was withdrawn needs no turn. The wait may be long, so the rest decide after it.
+  if action_for(database.state(), target) is :nothing { return false }
   if not wait_for_turn() { fail jobs.again_in(1s) }
-  message = message_for(database.state(), target) else return false
+  message = match action_for(database.state(), target) {
+    :send(message) => message
+    :await_review => fail jobs.again_in(1s)
+    :nothing => return false
+  }
+
   fields: List<(LogLine, LogLine)> = [
     ("rollout", "{target.rollout}"),
     ("segment", "{target.segment}"),

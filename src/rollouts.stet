@@ -24,10 +24,8 @@ fn create(caller: SignedIn<Text>, request: Request, new: NewRollout) -> Response
   segments.check_distinct(new.segments)
   database.write(request, caller, (state, tx) => {
     schedules = plan(state, new)
-    revision = next_revision(edit state, tx.now)
-    rollout = Rollout { profile: new.profile, night: new.night, started_at: tx.now, revision }
-    id = start(edit state, edit tx, rollout, schedules)
-    Created(progress(state, id, rollout)).respond()
+    id = start(edit state, edit tx, new.profile, new.night, schedules)
+    Created(progress(state, id, state.rollouts.get(id) else panic("it was just saved"))).respond()
   })
 }
 
@@ -47,21 +45,22 @@ fn plan(state: State, new: NewRollout) -> List<(Name, Schedule)> {
   schedules
 }
 
-// Revisions follow the clock, so that they still increase after a backup has been restored.
-fn next_revision(edit state: State, now: Moment) -> Int {
-  state.last_revision = max(state.last_revision + 1, now.ms())
-  state.last_revision
-}
-
-fn start(
+// Saves a rollout, along with a job for each of its pushes.
+pub fn start(
   edit state: State,
   edit tx: Tx,
-  rollout: Rollout,
+  profile: Name,
+  night: Night,
   schedules: [(Name, Schedule)],
+  corrects: RolloutId? = none,
 ) -> RolloutId {
-  state.last_rollout += 1
-  id = state.last_rollout
-  state.rollouts.insert(id, rollout)
+  // Revisions follow the clock, so that they still increase after a backup has been restored.
+  revision = max(state.last_revision + 1, tx.now.ms())
+  id = state.last_rollout + 1
+  state.last_revision = revision
+  state.last_rollout = id
+  state.rollouts.insert(id, Rollout { profile, night, started_at: tx.now, revision, corrects })
+
   for (segment, schedule) in schedules {
     invariant every key: PushKey {
       if key.0 != id or (old state).pushes.has(key) {
@@ -69,7 +68,7 @@ fn start(
       }
     }
 
-    state.pushes.insert((id, segment), Push { schedule })
+    state.pushes.insert((id, segment), Push { night, schedule })
     pusher.enqueue(edit tx, id, segment)
   }
 
@@ -82,9 +81,11 @@ data Progress is Json {
   profile: Name,
   night: Night,
   started_at: Moment,
+  corrects: RolloutId?,
   planned: Int,
   confirmed: Int,
   pending: Int,
+  withdrawn: Int,
 }
 
 fn progress(state: State, id: RolloutId, rollout: Rollout) -> Progress {
@@ -93,9 +94,11 @@ fn progress(state: State, id: RolloutId, rollout: Rollout) -> Progress {
     profile: rollout.profile,
     night: rollout.night,
     started_at: rollout.started_at,
+    corrects: rollout.corrects,
     planned: state.pushes.count_under(id),
     confirmed: state.count_pushes(id, :confirmed),
     pending: state.count_pushes(id, :pending),
+    withdrawn: state.count_pushes(id, :withdrawn),
   }
 }
 

@@ -44,3 +44,15 @@ pub fn Schedule.plan(steps: Steps, dusk: Moment, floor: Level) -> Schedule {
     }),
   }
 }
+
+pub fn Schedule.dims_below(self, floor: Level) -> Bool { @switches.any(it => it.level < floor) }
+
+pub fn Schedule.raised_to(self, floor: Level) -> Schedule {
+  claim result.switches.size == @switches.size
+  claim every i, switch in @switches {
+    result.switches[i].at == switch.at
+      and result.switches[i].level == if switch.level < floor { floor } else { switch.level }
+  }
+
+  Schedule { switches: @switches.map(it => Switch { at: it.at, level: max(it.level, floor) }) }
+}

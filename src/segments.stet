@@ -3,6 +3,7 @@ import error
 import json { Json }
 import server/http { Request, Response, SignedIn }
 import server/verbs { Verbs }
+import ./corrections
 import ./dusk { Latitude, Longitude, Night }
 import ./schedule { Switch }
 import ./state { database, Name, Segment }
@@ -51,16 +52,23 @@ pub fn refusal(index: Int, code: error.Sentence, reason: error.Sentence) -> erro
 
 fn put_all(caller: SignedIn<Text>, request: Request, batch: Batch) -> Response {
   check_distinct(batch.segments.map(segment => segment.id))
-  database.write(request, caller, (state, _) => {
+  database.write(request, caller, (state, tx) => {
+    var raises_a_floor = false
     for index, named in batch.segments {
       NamedSegment { id, latitude, longitude, class, has_crossing } = named
       if not state.classes.has(class) {
         fail refusal(index, "unknown_class", "that segment's class doesn't exist")
       }
 
-      state.segments.put(id, Segment { latitude, longitude, class, has_crossing })
+      segment = Segment { latitude, longitude, class, has_crossing }
+      if state.segments.get(id) is some(was) and state.floor_of(segment) > state.floor_of(was) {
+        raises_a_floor = true
+      }
+
+      state.segments.put(id, segment)
     }
 
+    if raises_a_floor { corrections.request_reviews(edit state, tx.now) }
     http.empty(204)
   })
 }

@@ -21,25 +21,44 @@ pub fn Segment.dusk(self, night: Night) -> Moment? { dusk.dusk(@latitude, @longi
 // Each rollout's is higher than the last.
 pub type RolloutId = Int
 
-pub data Rollout { profile: Name, night: Night, started_at: Moment, revision: Int }
+pub data Rollout {
+  profile: Name,
+  night: Night,
+  started_at: Moment,
+  revision: Int,
+  corrects: RolloutId?,  // the rollout whose schedules had become too dark
+  needs_review: Bool = false,
+}
 
-pub type Status = pending | confirmed
+pub data RolloutIndexes { reviews: store.Due }
+
+RolloutIndexes is store.Indexes<RolloutId, Rollout> {
+  fn add_keys(edit self, _id: RolloutId, rollout: Rollout) {
+    if rollout.needs_review { @reviews.add(Moment.epoch()) }  // so that it's due at once
+  }
+}
+
+// A push is withdrawn if it has become too dark before it's confirmed (see corrections.stet).
+pub type Status = pending | confirmed | withdrawn
 
 // What one rollout has planned for one segment.
-pub data Push { schedule: Schedule, status: Status = :pending }
+pub data Push { night: Night, schedule: Schedule, status: Status = :pending }
 pub type PushKey = (RolloutId, Name)
 
-pub data PushIndexes { status: store.Index<(RolloutId, Text)> }
+pub data PushIndexes { status: store.Index<(RolloutId, Text)>, night: store.Index<(Night, Name)> }
 
 PushIndexes is store.Indexes<PushKey, Push> {
-  fn add_keys(edit self, key: PushKey, push: Push) { @status.add((key.0, push.status.name)) }
+  fn add_keys(edit self, key: PushKey, push: Push) {
+    @status.add((key.0, push.status.name))
+    @night.add((push.night, key.1))
+  }
 }
 
 pub type State {
   pub classes: store.Table<Name, RoadClass> = store.Table(),
   pub profiles: store.Table<Name, Profile> = store.Table(),
   pub segments: store.Table<Name, Segment> = store.Table(),
-  pub rollouts: store.Table<RolloutId, Rollout> = store.Table(),
+  pub rollouts: store.Table<RolloutId, Rollout, store.InMemory, RolloutIndexes> = store.Table(),
   pub pushes: store.Table<PushKey, Push, store.InMemory, PushIndexes> = store.Table(),
   pub last_rollout: RolloutId = 0,
   pub last_revision: Int = 0,
@@ -76,6 +95,12 @@ pub fn State.count_pushes(self, rollout: RolloutId, status: Status) -> Int {
   @pushes.count_by(it => it.status, (rollout, status.name))
 }
 
+// Returns the last rollout to have planned that night for the segment.
+pub fn State.latest_rollout(self, night: Night, segment: Name) -> RolloutId? {
+  keys = @pushes.all_with_key(it => it.night, (night, segment)).reversed().limit(1).keys()
+  keys.first().map(key => key.0)
+}
+
 pub State is saved_state.Stored {
   keeps_jobs = true
 
@@ -102,7 +127,7 @@ pub State is saved_state.Stored {
 
     plan_is_fixed = pushes.all_changes(before.pushes, (key, old_push, new_push) => {
       was = old_push else return key.0 > before.last_rollout
-      new_push is some(push) and push.schedule == was.schedule
+      new_push is some(push) and push.night == was.night and push.schedule == was.schedule
     })
 
     kept_plan = tx.keeps_rule("a rollout's plan never changes", plan_is_fixed)

@@ -1,0 +1,62 @@
+// A segment can gain a crossing, or its class a higher minimum, after its schedule was planned.
+// The rollouts that still matter are then reviewed, each in a change of its own. A schedule that
+// has become too dark is withdrawn if it's still pending, and a new rollout replaces it.
+import server/jobs
+import server/saved_state { Tx }
+import ./dusk
+import ./rollouts
+import ./schedule { Schedule }
+import ./state { database, Name, Push, PushKey, RolloutId, State }
+
+// Call this in any change that raises a segment's floor.
+pub fn request_reviews(edit state: State, now: Moment) {
+  for id, rollout in state.rollouts.all().to_map() {
+    if not dusk.is_over(rollout.night, now) or state.count_pushes(id, :pending) > 0 {
+      _ = state.rollouts.update(id, row => { row.needs_review = true })
+    }
+  }
+}
+
+pub fn run() {
+  jobs.when_due(database, state => state.rollouts.times(it => it.reviews), review)
+}
+
+fn review(edit state: State, edit tx: Tx, id: RolloutId) {
+  var rollout = state.rollouts.get(id) else panic("a row that's due is there")
+  rollout.needs_review = false
+  state.rollouts.put(id, rollout)
+
+  too_dark = too_dark_in(state, id)
+  for (segment, _) in too_dark {
+    invariant every key: PushKey {
+      (was, now) = ((old state).pushes.row(key), state.pushes.row(key))
+      identical(now, was)
+        or (was is some(push)
+          and push.status is :pending
+          and identical(now, some(Push { ..push, status: :withdrawn })))
+    }
+
+    _ = state.pushes.update((id, segment), push => {
+      if push.status is :pending { push.status = :withdrawn }
+    })
+  }
+
+  // Correcting any but a segment's latest plan would bring back one that has been replaced.
+  in_force = too_dark.filter(((segment, _)) => state.latest_rollout(rollout.night, segment) == id)
+  if not in_force.is_empty() and not dusk.is_over(rollout.night, tx.now) {
+    _ = rollouts.start(edit state, edit tx, rollout.profile, rollout.night, in_force, corrects: id)
+  }
+}
+
+// Returns the rollout's segments whose schedules dim below their floors, each with one that
+// doesn't.
+fn too_dark_in(state: State, id: RolloutId) -> List<(Name, Schedule)> {
+  var found = List<(Name, Schedule)>()
+  for row in state.pushes.all().under(id) {
+    (segment, schedule) = (row.key().1, row.value().schedule)
+    floor = state.floor_of(state.segments.get(segment) else panic("a push's segment exists"))
+    if schedule.dims_below(floor) { found.push((segment, schedule.raised_to(floor))) }
+  }
+
+  found
+}

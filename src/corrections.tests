@@ -1,0 +1,112 @@
+import tasks
+import server/scenarios { Peers, becomes_true, day, move_clock, set_peer, wait }
+import ./controllers { Controllers, levels_in_force, segments_of }
+import ./scene {
+  engineer, finishes, put_segments, roll_out, segment, segments_with, set_minimum, set_up_city,
+  with_server,
+}
+
+with scenarios, Peers = Controllers {}
+
+fn levels(id: Str, night: Str = "2027-03-01") -> List<Int> {
+  levels_in_force(Peers.arrivals, id, night)
+}
+
+fn rollout_count() -> Int { engineer().get("/rollouts").int_at("rollouts.size") }
+
+test "a confirmed schedule is corrected when its segment gains a crossing" {
+  with_server(() => {
+    set_up_city()
+    _ = roll_out(["elm", "high", "oak"])
+    expect finishes(1)
+    expect levels("elm") == [70, 40]
+
+    _ = put_segments([segment("elm", true)])
+    wait(5s)
+    expect levels("elm") == [70, 60] and levels("oak") == [70, 40]
+    expect segments_with(1, "confirmed") == ["elm", "high", "oak"]
+    expect segments_with(2, "confirmed") == ["elm"]
+    expect engineer().get("/rollouts/2").int_at("corrects") == 1
+  })
+}
+
+test "a pending schedule that has become too dark is never sent again" {
+  with_server(() => {
+    set_up_city()
+    Peers.offline.add("high")
+    _ = roll_out(["elm", "high"])
+    wait(2s)
+    set_minimum("arterial", 80)
+    Peers.arrivals.clear()
+    Peers.offline.clear()
+    wait(10m)
+
+    expect segments_of(Peers.arrivals) == ["high"] and levels("high") == [80, 80]
+    expect segments_with(1, "withdrawn") == ["high"] and finishes(1)
+  })
+}
+
+test "only the latest plan for each night that isn't over is corrected" {
+  with_server(() => {
+    set_up_city()
+    late = `{"steps":[{"minutes_after_dusk":400,"level":10}]}`
+    expect engineer().put("/profiles/late", late).status() == 200
+    _ = roll_out(["high"], night: "2027-03-01")
+    _ = roll_out(["high"], night: "2027-03-05")
+    _ = roll_out(["high"], night: "2027-03-06")
+    _ = roll_out(["high"], night: "2027-03-06", profile: "late")
+    wait(5s)
+    move_clock(day * 4 + 16h)  // It's 01:00 in the night of the 5th.
+
+    set_minimum("express", 65)
+    _ = put_segments([segment("high", true, class: "express")])
+    wait(5s)
+    expect levels("high", "2027-03-01") == [70, 60]
+    expect levels("high", "2027-03-05") == [70, 65]
+    expect levels("high", "2027-03-06") == [65]
+    expect rollout_count() == 6
+  })
+}
+
+test "a change that leaves every schedule safe corrects nothing" {
+  with_server(() => {
+    set_up_city()
+    _ = roll_out(["elm", "high"])
+    set_minimum("arterial", 30)
+    _ = put_segments([segment("elm", true)])
+    set_minimum("arterial", 40)
+    wait(5s)
+    expect rollout_count() == 1 and segments_with(1, "confirmed") == ["elm", "high"]
+  })
+}
+
+test "a crossing ends up safe when its minimum rises during a rollout" {
+  set_time_limit(5m)
+  with_server(() => {
+    set_up_city()
+    set_peer("gateway", :slow(each(0s, 1s)))
+    simulate(only: [], () => {
+      _ = tasks.all(() => roll_out(["high"]), () => set_minimum("arterial", 65))
+      set_minimum("arterial", 75)
+      wait(3s)
+    })
+
+    expect levels("high") == [75, 75]
+  })
+}
+
+test "whatever fails, a minimum that was saved reaches the controller" {
+  set_time_limit(10m)
+  with_server(() => {
+    set_up_city()
+    _ = roll_out(["high"])
+    expect finishes(1)
+    simulate(() => {
+      _ = engineer().put("/classes/arterial", `{"safety_minimum":65}`)
+      wait(1s)
+    })
+
+    minimum = engineer().get("/classes/arterial").int_at("safety_minimum")
+    expect becomes_true(10m, () => levels("high") == [70, minimum])
+  })
+}
