@@ -17,6 +17,7 @@ test "only an engineer can see or change anything" {
     expect stranger.get("/rollouts").status() == 401
     expect stranger.get("/rollouts/1").status() == 401
     expect stranger.get("/rollouts/1/segments").status() == 401
+    expect stranger.delete("/rollouts/1").status() == 401
     expect stranger.get("/healthz").status() == 200
   })
 }

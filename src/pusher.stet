@@ -27,6 +27,10 @@ pub inline fn enqueue(edit tx: Tx, rollout: RolloutId, segment: Name) {
   Pushes {}.add(edit tx, "{rollout}", Target { rollout, segment })
 }
 
+pub inline fn cancel_all(edit tx: Tx, rollout: RolloutId) {
+  Pushes {}.remove_for(edit tx, "{rollout}")
+}
+
 locked port GatewayLimit = rate_limit.Limiter
 
 pub fn run() {

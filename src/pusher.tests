@@ -1,6 +1,6 @@
 import tasks
 import server/scenarios {
-  Peers, becomes_true, checkpoint, day, kill, move_clock, set_peer, start, wait,
+  Peers, becomes_true, checkpoint, day, kill, move_clock, set_peer, start, stored_rows, wait,
 }
 import ./controllers { Controllers, keeps_to, segments_of }
 import ./scene {
@@ -111,5 +111,27 @@ test "controllers that hang don't hold up the others" {
     _ = roll_out(ids)
     wait(8s)
     expect segments_with(1, "confirmed") == ids[40..]
+  })
+}
+
+test "a rollout can be deleted once its night is over, which ends its retries alone" {
+  with_server(() => {
+    set_up_city()
+    Peers.offline.extend(["elm", "oak"])
+    _ = roll_out(["elm", "high"])
+    _ = roll_out(["oak"])
+    wait(5s)
+    expect engineer().delete("/rollouts/1").text_at("error") == "not_over"
+
+    move_clock(day * 3)
+    expect engineer().delete("/rollouts/1").status() == 204
+    wait(1s)
+    Peers.arrivals.clear()
+    Peers.offline.clear()
+    wait(10m)
+    expect segments_of(Peers.arrivals) == ["oak"]
+    expect engineer().get("/rollouts/1").status() == 404
+    expect stored_rows("pushes").size == 1
+    expect roll_out(["elm"]).int_at("id") == 3
   })
 }

@@ -11,7 +11,11 @@ import ./segments
 import ./state { database, Name, Push, PushKey, Rollout, RolloutId, State, Status }
 
 pub fn add_routes(edit router: http.Router<Text>) {
-  router.with(segments.bulk_options, group => group.write("POST /rollouts", create))
+  router.with(segments.bulk_options, group => {
+    group.write("POST /rollouts", create)
+    group.write("DELETE /rollouts/:id", delete)
+  })
+
   router.read("GET /rollouts", list)
   router.read("GET /rollouts/:id", show)
   router.read("GET /rollouts/:id/segments", list_pushes)
@@ -74,6 +78,21 @@ pub fn start(
 
   tx.log_after_commit("started rollout {id} for {schedules.size} segments")
   id
+}
+
+// Frees a past rollout's rows, and stops the retries to controllers that never confirmed it.
+fn delete(caller: SignedIn<Text>, request: Request, id: RolloutId) -> Response {
+  database.write(request, caller, (state, tx) => {
+    rollout = error.found(state.rollouts.get(id))
+    if not dusk.is_over(rollout.night, tx.now) {
+      fail error.conflict("that rollout's night isn't over", code: "not_over")
+    }
+
+    state.rollouts.remove(id)
+    _ = state.pushes.remove_range(:under(id))
+    pusher.cancel_all(edit tx, id)
+    http.empty(204)
+  })
 }
 
 data Progress is Json {

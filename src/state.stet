@@ -108,15 +108,8 @@ pub State is saved_state.Stored {
   // saved.
   fn rules(before: State, after: State, edit tx: Tx) {
     // A new table won't compile until it's listed here. Give it a rule, or write `name: _`.
-    State {
-      classes,
-      profiles: _,
-      segments,
-      rollouts: _,
-      pushes,
-      last_rollout: _,
-      last_revision: _,
-    } = after
+    State { classes, profiles: _, segments, rollouts, pushes, last_rollout: _, last_revision: _ } =
+      after
 
     classes_stay = classes.all_changes(before.classes, (_, _, class) => class is not none)
     kept_classes = tx.keeps_rule("a class is never removed", classes_stay)
@@ -127,18 +120,28 @@ pub State is saved_state.Stored {
 
     plan_is_fixed = pushes.all_changes(before.pushes, (key, old_push, new_push) => {
       was = old_push else return key.0 > before.last_rollout
-      new_push is some(push) and push.night == was.night and push.schedule == was.schedule
+      push = new_push else return not rollouts.has(key.0)
+      push.night == was.night and push.schedule == was.schedule
     })
 
     kept_plan = tx.keeps_rule("a rollout's plan never changes", plan_is_fixed)
     proved require kept_plan
 
     stays_confirmed = pushes.all_changes(before.pushes, (_, old_push, new_push) => {
-      old_push?.status != some(:confirmed) or new_push?.status == some(:confirmed)
+      push = new_push else return true  // The rule above covers this.
+      old_push?.status != some(:confirmed) or push.status is :confirmed
     })
 
     kept_confirmed = tx.keeps_rule("a confirmation is never undone", stays_confirmed)
     proved require kept_confirmed
+
+    // Until then, its schedules may have to be corrected.
+    lasts_the_night = rollouts.all_changes(before.rollouts, (id, old_rollout, _) => {
+      was = old_rollout else return true
+      rollouts.has(id) or dusk.is_over(was.night, tx.now)
+    })
+
+    tx.guard_rule("a rollout stays until its night is over", lasts_the_night)
   }
 }
 

@@ -1,0 +1,55 @@
+// Each test breaks a rule in `State.rules` on purpose, so that it's noticed if the rule is
+// weakened.
+import time
+import ./schedule { Step }
+
+const first_night = time.Date { year: 2027, month: 3, day: 1 }
+const elm = Segment { latitude: 51.5, longitude: 0.0, class: "lane", has_crossing: true }
+
+fn push_at(level: Level, status: Status) -> Push {
+  steps: Steps = [Step { minutes_after_dusk: 0, level }]
+  Push { night: first_night, schedule: Schedule.plan(steps, Moment.epoch(), 0), status }
+}
+
+// Returns whether the rules allow this change to a state in which elm has confirmed rollout 1.
+fn allows(change: fn(edit State), now: Moment = first_night.start_of_day()) -> Bool {
+  var before = State { last_rollout: 1 }
+  before.classes.insert("lane", RoadClass { safety_minimum: 30 })
+  before.segments.insert("elm", elm)
+  before.rollouts.insert(1, Rollout {
+    profile: "saver",
+    night: first_night,
+    started_at: now,
+    revision: 1,
+    corrects: none,
+  })
+
+  before.pushes.insert((1, "elm"), push_at(50, :confirmed))
+
+  var after = copy before, tx = saved_state.fake_tx("", now)
+  change(edit after)
+  saved_state.run_rules(before, after, edit tx)
+  tx.broken_rule is none
+}
+
+test "a segment always has a class" {
+  expect allows(state => state.segments.put("oak", elm))
+  expect not allows(state => state.segments.put("oak", Segment { ..elm, class: "other" }))
+  expect not allows(state => state.classes.remove("lane"))
+}
+
+test "a rollout's plan never changes" {
+  expect not allows(state => state.pushes.put((1, "elm"), push_at(49, :confirmed)))
+  expect not allows(state => state.pushes.put((1, "oak"), push_at(50, :pending)))
+  expect not allows(state => state.pushes.remove((1, "elm")))
+}
+
+test "a confirmation is never undone" {
+  status = each(Status.pending, Status.withdrawn)
+  expect not allows(state => state.pushes.put((1, "elm"), push_at(50, status)))
+}
+
+test "a rollout stays until its night is over" {
+  expect not allows(state => state.rollouts.remove(1), first_night.start_of_day() + 60h)
+  expect allows(state => state.rollouts.remove(1), first_night.start_of_day() + 72h)
+}
