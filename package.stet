@@ -7,3 +7,6 @@ limits src/main.stet
   may read $BACKUP_SENT
   // `including` lets an operator link a subfolder to another disk, which they name in MORE_DATA.
   may edit ($DATA or data) including $MORE_DATA
+  // Every request to the gateway has had its turn, and its safety check, in src/pusher.
+  only src/gateway may use web.Client.request
+  only src/pusher may use src/gateway.Gateway.push

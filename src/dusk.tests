@@ -61,3 +61,14 @@ test "dusk agrees with the sunrise equation" (
   found = dusk(F64(north), F64(east), night) else panic("there's a dusk at this latitude")
   expect -3m <= found - textbook_dusk(F64(north), F64(east), night) <= 3m
 }
+
+test "anywhere on earth, a night isn't over until its last possible step has passed" (
+  latitude: Latitude,
+  longitude: Longitude,
+  day: DayOfCentury,
+) {
+  night = night_of("2000-01-01").plus_days(day) else panic("that's a date")
+  for east in [longitude, -180.0, 180.0] {
+    if dusk(latitude, east, night) is some(at) { expect not is_over(night, at + 24h) }
+  }
+}

@@ -10,7 +10,7 @@ import server/http
 import server/jobs
 import server/saved_state { Tx }
 import ./gateway { Gateway, Message }
-import ./state { database, Name, RolloutId, State }
+import ./state { database, Name, RolloutId, State, Status }
 
 data Target { rollout: RolloutId, segment: Name }
 Target is Json { is_saved = true }
@@ -140,6 +140,12 @@ fn push(target: Target) -> Bool {
 }
 
 fn record(edit state: State, edit _tx: Tx, target: Target, is_confirmed: Bool) {
+  spec key = (target.rollout, target.segment)
+  claim state.pushes.differs_only_at(old state.pushes, key)
+  claim if (old state.pushes).row(key) is some(was) {
+    state.pushes.row(key)?.status == some(if is_confirmed { Status.confirmed } else { was.status })
+  }
+
   if not is_confirmed { return }
   _ = state.pushes.update((target.rollout, target.segment), push => { push.status = :confirmed })
 }
