@@ -83,9 +83,12 @@ pub spec fn State.is_safe(self, segment: Segment, schedule: Schedule) -> Bool {
 
 pub fn State.schedule_for(self, segment: Segment, steps: Steps, dusk: Moment) -> Schedule {
   claim @is_safe(segment, result)
-  claim if not segment.has_crossing {
-    result.switches.size == steps.size
-      and every i, step in steps { result.switches[i].level == step.level }
+  claim result.switches.size == steps.size
+  claim every i, step in steps {
+    switch = result.switches[i]
+    minimum = if segment.has_crossing { @classes.row(segment.class)?.safety_minimum } else { none }
+    switch.at - dusk == 1m * step.minutes_after_dusk
+      and switch.level == max(step.level, minimum else 0)
   }
 
   Schedule.plan(steps, dusk, @floor_of(segment))
