@@ -51,6 +51,8 @@ fn review(edit state: State, edit tx: Tx, id: RolloutId) {
 // Returns the rollout's segments whose schedules dim below their floors, each with one that
 // doesn't.
 fn too_dark_in(state: State, id: RolloutId) -> List<(Name, Schedule)> {
+  claim every item in result { state.is_safe_for(item.0, item.1) }
+
   var found = List<(Name, Schedule)>()
   for row in state.pushes.all().under(id) {
     (segment, schedule) = (row.key().1, row.value().schedule)

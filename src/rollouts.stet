@@ -34,6 +34,10 @@ fn create(caller: SignedIn<Text>, request: Request, new: NewRollout) -> Response
 }
 
 fn plan(state: State, new: NewRollout) -> List<(Name, Schedule)> {
+  claim if succeeds {
+    every item in result { state.is_safe_for(item.0, item.1) }
+  }
+
   profile = state.profiles.get(new.profile)
     else fail error.new(422, "that profile doesn't exist", "unknown_profile")
 
@@ -58,6 +62,8 @@ pub fn start(
   schedules: [(Name, Schedule)],
   corrects: RolloutId? = none,
 ) -> RolloutId {
+  proved require every item in schedules { state.is_safe_for(item.0, item.1) }
+
   // Revisions follow the clock, so that they still increase after a backup has been restored.
   revision = max(state.last_revision + 1, tx.now.ms())
   id = state.last_rollout + 1
@@ -69,6 +75,10 @@ pub fn start(
     invariant every key: PushKey {
       if key.0 != id or (old state).pushes.has(key) {
         identical(state.pushes.row(key), (old state).pushes.row(key))
+      } else if state.pushes.row(key) is some(push) {
+        push.status is :pending
+          and push.night == night
+          and (old state).is_safe_for(key.1, push.schedule)
       }
     }
 

@@ -81,6 +81,17 @@ pub spec fn State.is_safe(self, segment: Segment, schedule: Schedule) -> Bool {
   }
 }
 
+pub spec fn State.is_safe_for(self, id: Name, schedule: Schedule) -> Bool {
+  @segments.row(id) is some(segment) and @is_safe(segment, schedule)
+}
+
+// Returns whether that segment exists, and the schedule doesn't dim it below its floor.
+fn State.allows(self, id: Name, schedule: Schedule) -> Bool {
+  claim result == @is_safe_for(id, schedule)
+
+  @segments.get(id) is some(segment) and not schedule.dims_below(@floor_of(segment))
+}
+
 pub fn State.schedule_for(self, segment: Segment, steps: Steps, dusk: Moment) -> Schedule {
   claim @is_safe(segment, result)
   claim result.switches.size == steps.size
@@ -120,6 +131,14 @@ pub State is saved_state.Stored {
 
     has_class = segments.all_new_values(before.segments, it => it.class, name => classes.has(name))
     tx.guard_rule("a segment's class exists", has_class)
+
+    begins_safe = pushes.all_changes(before.pushes, (key, old_push, new_push) => {
+      if old_push is not none { return true }
+      new_push is some(push) and push.status is :pending and after.allows(key.1, push.schedule)
+    })
+
+    kept_safe = tx.keeps_rule("a push begins safe and pending", begins_safe)
+    proved require kept_safe
 
     plan_is_fixed = pushes.all_changes(before.pushes, (key, old_push, new_push) => {
       was = old_push else return key.0 > before.last_rollout

@@ -11,20 +11,27 @@ fn push_at(level: Level, status: Status) -> Push {
   Push { night: first_night, schedule: Schedule.plan(steps, Moment.epoch(), 0), status }
 }
 
-// Returns whether the rules allow this change to a state in which elm has confirmed rollout 1.
-fn allows(change: fn(edit State), now: Moment = first_night.start_of_day()) -> Bool {
-  var before = State { last_rollout: 1 }
-  before.classes.insert("lane", RoadClass { safety_minimum: 30 })
-  before.segments.insert("elm", elm)
-  before.rollouts.insert(1, Rollout {
+// Adds the next rollout, as `rollouts.start` would, with this push for one segment.
+fn add_rollout(edit state: State, push: Push, segment: Name = "elm") {
+  state.last_rollout += 1
+  state.last_revision += 1
+  state.rollouts.insert(state.last_rollout, Rollout {
     profile: "saver",
     night: first_night,
-    started_at: now,
-    revision: 1,
+    started_at: first_night.start_of_day(),
+    revision: state.last_revision,
     corrects: none,
   })
 
-  before.pushes.insert((1, "elm"), push_at(50, :confirmed))
+  state.pushes.insert((state.last_rollout, segment), push)
+}
+
+// Returns whether the rules allow this change to a state in which elm has confirmed rollout 1.
+fn allows(change: fn(edit State), now: Moment = first_night.start_of_day()) -> Bool {
+  var before = State {}
+  before.classes.insert("lane", RoadClass { safety_minimum: 30 })
+  before.segments.insert("elm", elm)
+  add_rollout(edit before, push_at(50, :confirmed))
 
   var after = copy before, tx = saved_state.fake_tx("", now)
   change(edit after)
@@ -36,6 +43,14 @@ test "a segment always has a class" {
   expect allows(state => state.segments.put("oak", elm))
   expect not allows(state => state.segments.put("oak", Segment { ..elm, class: "other" }))
   expect not allows(state => state.classes.remove("lane"))
+}
+
+test "a push begins safe and pending" {
+  expect allows(state => add_rollout(edit state, push_at(30, :pending)))
+  expect not allows(state => add_rollout(edit state, push_at(29, :pending)))
+  expect not allows(state => add_rollout(edit state, push_at(30, :pending), "unknown"))
+  status = each(Status.confirmed, Status.withdrawn)
+  expect not allows(state => add_rollout(edit state, push_at(30, status)))
 }
 
 test "a rollout's plan never changes" {
