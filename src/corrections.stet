@@ -33,6 +33,7 @@ fn review(edit state: State, edit tx: Tx, id: RolloutId) {
       identical(now, was)
         or (was is some(push)
           and push.status is :pending
+          and (old state).is_too_dark(key)
           and identical(now, some(Push { ..push, status: :withdrawn })))
     }
 
@@ -52,6 +53,7 @@ fn review(edit state: State, edit tx: Tx, id: RolloutId) {
 // doesn't.
 fn too_dark_in(state: State, id: RolloutId) -> List<(Name, Schedule)> {
   claim every item in result { state.is_safe_for(item.0, item.1) }
+  claim every item in result { state.is_too_dark((id, item.0)) }
 
   var found = List<(Name, Schedule)>()
   for row in state.pushes.all().under(id) {

@@ -67,6 +67,7 @@ fn action_for(state: State, target: Target) -> Action {
   claim if result is :send(message) {
     message.rollout == target.rollout
       and message.segment == target.segment
+      and state.rollouts.row(target.rollout)?.revision == some(message.revision)
       and planned is some(push)
       and message.night == push.night
       and message.switches == push.schedule.switches

@@ -85,6 +85,10 @@ pub spec fn State.is_safe_for(self, id: Name, schedule: Schedule) -> Bool {
   @segments.row(id) is some(segment) and @is_safe(segment, schedule)
 }
 
+pub spec fn State.is_too_dark(self, key: PushKey) -> Bool {
+  @pushes.row(key) is some(push) and not @is_safe_for(key.1, push.schedule)
+}
+
 // Returns whether that segment exists, and the schedule doesn't dim it below its floor.
 fn State.allows(self, id: Name, schedule: Schedule) -> Bool {
   claim result == @is_safe_for(id, schedule)
@@ -122,8 +126,7 @@ pub State is saved_state.Stored {
   // saved.
   fn rules(before: State, after: State, edit tx: Tx) {
     // A new table won't compile until it's listed here. Give it a rule, or write `name: _`.
-    State { classes, profiles: _, segments, rollouts, pushes, last_rollout: _, last_revision: _ } =
-      after
+    State { classes, profiles: _, segments, rollouts, pushes, last_rollout, last_revision } = after
 
     classes_stay = classes.all_changes(before.classes, (_, _, class) => class is not none)
     kept_classes = tx.keeps_rule("a class is never removed", classes_stay)
@@ -156,6 +159,46 @@ pub State is saved_state.Stored {
 
     kept_confirmed = tx.keeps_rule("a confirmation is never undone", stays_confirmed)
     proved require kept_confirmed
+
+    never_reopens = pushes.all_changes(before.pushes, (_, old_push, new_push) => {
+      was = old_push else return true
+      was.status is :pending or new_push?.status != some(:pending)
+    })
+
+    kept_closed = tx.keeps_rule("a push never becomes pending again", never_reopens)
+    proved require kept_closed
+
+    withdraws_too_dark = pushes.all_changes(before.pushes, (key, old_push, new_push) => {
+      push = new_push else return true
+      if push.status is not :withdrawn or old_push?.status == some(:withdrawn) { return true }
+      not after.allows(key.1, push.schedule)
+    })
+
+    kept_rest = tx.keeps_rule("only a push that's too dark is withdrawn", withdraws_too_dark)
+    proved require kept_rest
+
+    // A push that's repeated has to be the same message.
+    rollout_is_fixed = rollouts.all_changes(before.rollouts, (_, old_rollout, new_rollout) => {
+      was = old_rollout else return true
+      rollout = new_rollout else return true
+      rollout == Rollout { ..was, needs_review: rollout.needs_review }
+    })
+
+    kept_rollout = tx.keeps_rule("a rollout's night and revision never change", rollout_is_fixed)
+    proved require kept_rollout
+
+    // A controller follows the highest revision, and a review takes the highest id to be that one.
+    counts_up = last_rollout >= before.last_rollout
+      and last_revision >= before.last_revision
+      and rollouts.all_changes(before.rollouts, (id, old_rollout, new_rollout) => {
+        if old_rollout is not none { return true }
+        new_rollout is some(rollout)
+          and before.last_rollout < id == last_rollout
+          and before.last_revision < rollout.revision == last_revision
+      })
+
+    kept_order = tx.keeps_rule("a new rollout has the highest id and revision yet", counts_up)
+    proved require kept_order
 
     // Until then, its schedules may have to be corrected.
     lasts_the_night = rollouts.all_changes(before.rollouts, (id, old_rollout, _) => {

@@ -4,6 +4,7 @@ import time
 import ./schedule { Step }
 
 const first_night = time.Date { year: 2027, month: 3, day: 1 }
+const second_night = time.Date { year: 2027, month: 3, day: 2 }
 const elm = Segment { latitude: 51.5, longitude: 0.0, class: "lane", has_crossing: true }
 
 fn push_at(level: Level, status: Status) -> Push {
@@ -26,12 +27,24 @@ fn add_rollout(edit state: State, push: Push, segment: Name = "elm") {
   state.pushes.insert((state.last_rollout, segment), push)
 }
 
-// Returns whether the rules allow this change to a state in which elm has confirmed rollout 1.
-fn allows(change: fn(edit State), now: Moment = first_night.start_of_day()) -> Bool {
+fn edit_rollout(edit state: State, id: RolloutId, change: fn(edit Rollout)) {
+  expect state.rollouts.update(id, change)
+}
+
+fn set_minimum(edit state: State, safety_minimum: Level) {
+  state.classes.put("lane", RoadClass { safety_minimum })
+}
+
+// Returns whether the rules allow this change to a state in which rollout 1 dims elm to 50%.
+fn allows(
+  change: fn(edit State),
+  now: Moment = first_night.start_of_day(),
+  status: Status = :confirmed,
+) -> Bool {
   var before = State {}
   before.classes.insert("lane", RoadClass { safety_minimum: 30 })
   before.segments.insert("elm", elm)
-  add_rollout(edit before, push_at(50, :confirmed))
+  add_rollout(edit before, push_at(50, status))
 
   var after = copy before, tx = saved_state.fake_tx("", now)
   change(edit after)
@@ -62,6 +75,45 @@ test "a rollout's plan never changes" {
 test "a confirmation is never undone" {
   status = each(Status.pending, Status.withdrawn)
   expect not allows(state => state.pushes.put((1, "elm"), push_at(50, status)))
+}
+
+test "a withdrawn push can still be confirmed, but is never pending again" {
+  expect allows(state => state.pushes.put((1, "elm"), push_at(50, :confirmed)), status: :withdrawn)
+  expect not allows(
+    state => state.pushes.put((1, "elm"), push_at(50, :pending)),
+    status: :withdrawn,
+  )
+}
+
+test "only a push that's too dark is withdrawn" {
+  minimum: Level = each(50, 51)
+  is_allowed = allows(status: :pending, state => {
+    set_minimum(edit state, minimum)
+    state.pushes.put((1, "elm"), push_at(50, :withdrawn))
+  })
+
+  expect is_allowed == (minimum == 51)
+}
+
+test "a rollout's night and revision never change" {
+  expect allows(state => edit_rollout(edit state, 1, it => { it.needs_review = true }))
+  expect not allows(state => edit_rollout(edit state, 1, it => { it.night = second_night }))
+  expect not allows(state => edit_rollout(edit state, 1, it => { it.revision = 0 }))
+}
+
+test "a new rollout has the highest id and revision yet" {
+  expect not allows(state => { state.last_rollout = 0 })
+  expect not allows(state => { state.last_revision = 0 })
+  expect not allows(state => state.rollouts.put(0, state.rollouts.get(1) else panic("it's there")))
+  expect not allows(state => {
+    state.last_revision -= 1
+    add_rollout(edit state, push_at(50, :pending))
+  })
+
+  expect not allows(state => {
+    add_rollout(edit state, push_at(50, :pending))
+    state.last_rollout -= 1
+  })
 }
 
 test "a rollout stays until its night is over" {
