@@ -54,7 +54,13 @@ fn put_all(caller: SignedIn<Text>, request: Request, batch: Batch) -> Response {
   check_distinct(batch.segments.map(segment => segment.id))
   database.write(request, caller, (state, tx) => {
     var raises_a_floor = false
+    spec before = state.segments
     for index, named in batch.segments {
+      invariant every key: Name {
+        identical(state.segments.row(key), before.row(key))
+          or (state.segments.row(key) is some(saved) and state.classes.has(saved.class))
+      }
+
       NamedSegment { id, latitude, longitude, class, has_crossing } = named
       if not state.classes.has(class) {
         fail refusal(index, "unknown_class", "that segment's class doesn't exist")

@@ -126,14 +126,29 @@ pub State is saved_state.Stored {
   // saved.
   fn rules(before: State, after: State, edit tx: Tx) {
     // A new table won't compile until it's listed here. Give it a rule, or write `name: _`.
-    State { classes, profiles: _, segments, rollouts, pushes, last_rollout, last_revision } = after
+    State { classes, profiles, segments, rollouts, pushes, last_rollout, last_revision } = after
 
-    classes_stay = classes.all_changes(before.classes, (_, _, class) => class is not none)
-    kept_classes = tx.keeps_rule("a class is never removed", classes_stay)
-    proved require kept_classes
+    city_stays = classes.all_changes(before.classes, (_, _, class) => class is not none)
+      and profiles.all_changes(before.profiles, (_, _, profile) => profile is not none)
+      and segments.all_changes(before.segments, (_, _, segment) => segment is not none)
+    kept_city = tx.keeps_rule("a class, profile or segment is never removed", city_stays)
+    proved require kept_city
 
     has_class = segments.all_new_values(before.segments, it => it.class, name => classes.has(name))
-    tx.guard_rule("a segment's class exists", has_class)
+    kept_class = tx.keeps_rule("a segment's class exists", has_class)
+    proved require kept_class
+
+    has_rollout = pushes.all_changes(before.pushes, (key, old_push, new_push) => {
+      old_push is not none or rollouts.get(key.0)?.night == new_push?.night
+    })
+
+    leaves_no_pushes = rollouts.all_changes(before.rollouts, (id, _, rollout) => {
+      rollout is not none or pushes.count_under(id) == 0
+    })
+
+    kept_owner =
+      tx.keeps_rule("a push has a rollout for its night", has_rollout and leaves_no_pushes)
+    proved require kept_owner
 
     begins_safe = pushes.all_changes(before.pushes, (key, old_push, new_push) => {
       if old_push is not none { return true }
@@ -206,7 +221,8 @@ pub State is saved_state.Stored {
       rollouts.has(id) or dusk.is_over(was.night, tx.now)
     })
 
-    tx.guard_rule("a rollout stays until its night is over", lasts_the_night)
+    kept_night = tx.keeps_rule("a rollout stays until its night is over", lasts_the_night)
+    proved require kept_night
   }
 }
 

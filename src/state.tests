@@ -7,9 +7,10 @@ const first_night = time.Date { year: 2027, month: 3, day: 1 }
 const second_night = time.Date { year: 2027, month: 3, day: 2 }
 const elm = Segment { latitude: 51.5, longitude: 0.0, class: "lane", has_crossing: true }
 
-fn push_at(level: Level, status: Status) -> Push {
-  steps: Steps = [Step { minutes_after_dusk: 0, level }]
-  Push { night: first_night, schedule: Schedule.plan(steps, Moment.epoch(), 0), status }
+fn steps_at(level: Level) -> Steps { [Step { minutes_after_dusk: 0, level }] }
+
+fn push_at(level: Level, status: Status, night: Night = first_night) -> Push {
+  Push { night, schedule: Schedule.plan(steps_at(level), Moment.epoch(), 0), status }
 }
 
 // Adds the next rollout, as `rollouts.start` would, with this push for one segment.
@@ -25,6 +26,11 @@ fn add_rollout(edit state: State, push: Push, segment: Name = "elm") {
   })
 
   state.pushes.insert((state.last_rollout, segment), push)
+}
+
+fn remove_rollout(edit state: State, id: RolloutId) {
+  state.rollouts.remove(id)
+  _ = state.pushes.remove_range(:under(id))
 }
 
 fn edit_rollout(edit state: State, id: RolloutId, change: fn(edit Rollout)) {
@@ -43,6 +49,7 @@ fn allows(
 ) -> Bool {
   var before = State {}
   before.classes.insert("lane", RoadClass { safety_minimum: 30 })
+  before.profiles.insert("saver", Profile { steps: steps_at(50) })
   before.segments.insert("elm", elm)
   add_rollout(edit before, push_at(50, status))
 
@@ -56,6 +63,17 @@ test "a segment always has a class" {
   expect allows(state => state.segments.put("oak", elm))
   expect not allows(state => state.segments.put("oak", Segment { ..elm, class: "other" }))
   expect not allows(state => state.classes.remove("lane"))
+}
+
+test "a profile or a segment is never removed" {
+  expect not allows(state => state.profiles.remove("saver"))
+  expect not allows(state => state.segments.remove("elm"))
+}
+
+test "a push has a rollout for its night" {
+  expect not allows(state => state.pushes.put((2, "elm"), push_at(50, :pending)))
+  expect not allows(state => add_rollout(edit state, push_at(50, :pending, second_night)))
+  expect not allows(state => state.rollouts.remove(1), first_night.start_of_day() + 72h)
 }
 
 test "a push begins safe and pending" {
@@ -117,6 +135,6 @@ test "a new rollout has the highest id and revision yet" {
 }
 
 test "a rollout stays until its night is over" {
-  expect not allows(state => state.rollouts.remove(1), first_night.start_of_day() + 60h)
-  expect allows(state => state.rollouts.remove(1), first_night.start_of_day() + 72h)
+  expect not allows(state => remove_rollout(edit state, 1), first_night.start_of_day() + 60h)
+  expect allows(state => remove_rollout(edit state, 1), first_night.start_of_day() + 72h)
 }
