@@ -27,6 +27,9 @@ test "a confirmed schedule is corrected when its segment gains a crossing" {
     expect segments_with(1, "confirmed") == ["elm", "high", "oak"]
     expect segments_with(2, "confirmed") == ["elm"]
     expect engineer().get("/rollouts/2").int_at("corrects") == 1
+
+    sent = Peers.arrivals.map(it => it.message).filter(it => it.segment == "elm")
+    expect sent.size == 2 and sent[0].switches.map(it => it.at) == sent[1].switches.map(it => it.at)
   })
 }
 

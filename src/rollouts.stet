@@ -63,6 +63,15 @@ pub fn start(
   corrects: RolloutId? = none,
 ) -> RolloutId {
   proved require every item in schedules { state.is_safe_for(item.0, item.1) }
+  claim result == old state.last_rollout + 1
+  claim every item in schedules {
+    identical(state.pushes.row((result, item.0)), some(Push { night, schedule: item.1 }))
+  }
+
+  claim every key: PushKey {
+    identical(state.pushes.row(key), (old state).pushes.row(key))
+      or (key.0 == result and any item in schedules { item.0 == key.1 })
+  }
 
   // Revisions follow the clock, so that they still increase after a backup has been restored.
   revision = max(state.last_revision + 1, tx.now.ms())
@@ -71,13 +80,18 @@ pub fn start(
   state.last_rollout = id
   state.rollouts.insert(id, Rollout { profile, night, started_at: tx.now, revision, corrects })
 
-  for (segment, schedule) in schedules {
+  for done, (segment, schedule) in schedules {
+    invariant every item in schedules[..done] {
+      identical(state.pushes.row((id, item.0)), some(Push { night, schedule: item.1 }))
+    }
+
     invariant every key: PushKey {
       if key.0 != id or (old state).pushes.has(key) {
         identical(state.pushes.row(key), (old state).pushes.row(key))
       } else if state.pushes.row(key) is some(push) {
         push.status is :pending
           and push.night == night
+          and (any item in schedules { item.0 == key.1 })
           and (old state).is_safe_for(key.1, push.schedule)
       }
     }
