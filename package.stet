@@ -10,3 +10,4 @@ limits src/main.stet
   // Every request to the gateway has had its turn, and its safety check, in src/pusher.
   only src/gateway may use web.Client.request
   only src/pusher may use src/gateway.Gateway.push
+  nobody may use saved_state.Tx.skip_proof

@@ -6,12 +6,69 @@ import server/saved_state { Tx }
 import ./dusk
 import ./rollouts
 import ./schedule { Schedule }
-import ./state { database, Name, Push, PushKey, RolloutId, State }
+import ./state { database, Name, Push, PushKey, Rollout, RolloutId, State }
 
-// Call this in any change that raises a segment's floor.
+// A push is in force if it's the one that its controller should follow, now or later.
+spec fn is_in_force(state: State, key: PushKey, now: Moment) -> Bool {
+  state.pushes.row(key) is some(push)
+    and not dusk.is_over(push.night, now)
+    and state.is_latest(key.0, push.night, key.1)
+}
+
+// What every change keeps true (see `State.rules`): if a push is too dark, and is either pending or
+// in force, its rollout is waiting for a review. And none that's in force has been withdrawn.
+pub spec fn misses_nothing(state: State, now: Moment) -> Bool {
+  every key: PushKey {
+    if state.pushes.row(key) is some(push) {
+      matters = push.status is :pending or is_in_force(state, key, now)
+      key.0 <= state.last_rollout
+        and state.rollouts.row(key.0) is some(rollout)
+        and rollout.night == push.night
+        and (if matters and state.is_too_dark(key) { rollout.needs_review })
+        and (if push.status is :withdrawn { not is_in_force(state, key, now) })
+    }
+  }
+}
+
+pub proof fn a_new_store_misses_nothing(now: Moment) { claim misses_nothing(State {}, now) }
+
+pub proof fn waiting_misses_nothing(state: State, now: Moment, later: Moment) {
+  require now <= later, misses_nothing(state, now)
+  claim misses_nothing(state, later)
+}
+
+// Call this in any change that raises a segment's floor. Without it, that change won't prove.
 pub fn request_reviews(edit state: State, now: Moment) {
-  for id, rollout in state.rollouts.all().to_map() {
-    if not dusk.is_over(rollout.night, now) or state.count_pushes(id, :pending) > 0 {
+  claim identical(state, State { ..old state, rollouts: state.rollouts })
+  claim every id: RolloutId {
+    (was, row) = ((old state).rollouts.row(id), state.rollouts.row(id))
+    identical(row, was)
+      or (was is some(rollout) and identical(row, some(Rollout { ..rollout, needs_review: true })))
+  }
+
+  claim every key: PushKey {
+    if state.pushes.row(key) is some(push) and state.rollouts.row(key.0) is some(rollout) {
+      rollout.needs_review or (dusk.is_over(rollout.night, now) and push.status is not :pending)
+    }
+  }
+
+  rollouts_before = state.rollouts.all().to_map()
+  for id, rollout in rollouts_before {
+    invariant every other: RolloutId {
+      (was, row) = ((old state).rollouts.row(other), state.rollouts.row(other))
+      identical(row, was)
+        or (was is some(it) and identical(row, some(Rollout { ..it, needs_review: true })))
+    }
+
+    invariant every key: PushKey {
+      if state.pushes.row(key) is some(push)
+          and state.rollouts.row(key.0) is some(row)
+          and not _rest.has(key.0) {
+        row.needs_review or (dusk.is_over(row.night, now) and push.status is not :pending)
+      }
+    }
+
+    if not dusk.is_over(rollout.night, now) or state.has_pending(id) {
       _ = state.rollouts.update(id, row => { row.needs_review = true })
     }
   }
@@ -22,8 +79,6 @@ pub fn run() {
 }
 
 fn review(edit state: State, edit tx: Tx, id: RolloutId) {
-  spec next = (old state).last_rollout + 1
-
   // No push that's too dark is left pending.
   claim every segment: Name {
     if (old state).is_too_dark((id, segment)) {
@@ -37,7 +92,8 @@ fn review(edit state: State, edit tx: Tx, id: RolloutId) {
         and not dusk.is_over(rollout.night, old tx.now)
         and (old state).is_too_dark((id, segment))
         and (old state).is_latest(id, rollout.night, segment) {
-      state.pushes.row((next, segment)) is some(push)
+      state.pushes.row((state.last_rollout, segment)) is some(push)
+        and state.last_rollout > (old state).last_rollout
         and push.status is :pending
         and push.night == rollout.night
         and is_correction(old state, (id, segment), push.schedule)
@@ -47,7 +103,7 @@ fn review(edit state: State, edit tx: Tx, id: RolloutId) {
   // It plans nothing else, so a schedule that an engineer has replaced never comes back.
   claim every key: PushKey {
     if state.pushes.row(key) is some(push) and (old state).pushes.row(key) is none {
-      key.0 == next
+      key.0 == state.last_rollout
         and (old state).is_too_dark((id, key.1))
         and (old state).is_latest(id, push.night, key.1)
     }
@@ -58,16 +114,36 @@ fn review(edit state: State, edit tx: Tx, id: RolloutId) {
   state.rollouts.put(id, rollout)
 
   too_dark = too_dark_in(state, id)
-  for done, (segment, _) in too_dark {
-    invariant every key: PushKey {
-      (was, now) = ((old state).pushes.row(key), state.pushes.row(key))
-      identical(now, was)
-        or (was is some(push)
-          and push.status is :pending
-          and (old state).is_too_dark(key)
-          and identical(now, some(Push { ..push, status: :withdrawn })))
-    }
+  withdraw(edit state, id, too_dark)
 
+  // Correcting any but a segment's latest plan would bring back one that has been replaced.
+  in_force = too_dark.filter(((segment, _)) => state.latest_rollout(rollout.night, segment) == id)
+  if not in_force.is_empty() and not dusk.is_over(rollout.night, tx.now) {
+    _ = rollouts.start(edit state, edit tx, rollout.profile, rollout.night, in_force, corrects: id)
+  }
+
+  prove if misses_nothing(old state, tx.now) {
+    every segment: Name {
+      if (old state).is_too_dark((id, segment)) { not is_in_force(state, (id, segment), tx.now) }
+    }
+  }
+
+  prove every key: PushKey {
+    if (old state).pushes.row(key) is not none and is_in_force(state, key, tx.now) {
+      is_in_force(old state, key, tx.now)
+    }
+  }
+
+  prove if misses_nothing(old state, tx.now) { misses_nothing(state, tx.now) }
+}
+
+fn withdraw(edit state: State, id: RolloutId, too_dark: [(Name, Schedule)]) {
+  proved require every item in too_dark { state.is_too_dark((id, item.0)) }
+  claim only_withdraws(old state, state, id)
+  claim every item in too_dark { state.pushes.row((id, item.0))?.status != some(:pending) }
+
+  for done, (segment, _) in too_dark {
+    invariant only_withdraws(old state, state, id)
     invariant every item in too_dark[..done] {
       state.pushes.row((id, item.0))?.status != some(:pending)
     }
@@ -76,11 +152,17 @@ fn review(edit state: State, edit tx: Tx, id: RolloutId) {
       if push.status is :pending { push.status = :withdrawn }
     })
   }
+}
 
-  // Correcting any but a segment's latest plan would bring back one that has been replaced.
-  in_force = too_dark.filter(((segment, _)) => state.latest_rollout(rollout.night, segment) == id)
-  if not in_force.is_empty() and not dusk.is_over(rollout.night, tx.now) {
-    _ = rollouts.start(edit state, edit tx, rollout.profile, rollout.night, in_force, corrects: id)
+spec fn only_withdraws(before: State, after: State, id: RolloutId) -> Bool {
+  every key: PushKey {
+    (was, now) = (before.pushes.row(key), after.pushes.row(key))
+    identical(now, was)
+      or (key.0 == id
+        and before.is_too_dark(key)
+        and was is some(push)
+        and push.status is :pending
+        and identical(now, some(Push { ..push, status: :withdrawn })))
   }
 }
 

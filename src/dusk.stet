@@ -71,4 +71,8 @@ pub fn dusk(latitude: Latitude, longitude: Longitude, night: Night) -> Moment? {
 
 // Returns whether all of that night's switching times have passed, wherever the segment is. Dusk
 // can be about 36 hours after the date begins in UTC, and a step 24 hours after that.
-pub fn is_over(night: Night, now: Moment) -> Bool { now >= night.start_of_day() + 72h }
+pub fn is_over(night: Night, now: Moment) -> Bool {
+  claim never panics
+
+  now >= night.start_of_day() + 72h
+}

@@ -6,7 +6,7 @@ import server/verbs { Verbs }
 import ./corrections
 import ./dusk { Latitude, Longitude, Night }
 import ./schedule { Switch }
-import ./state { database, Name, Segment }
+import ./state { database, Name, PushKey, Segment }
 
 // How many segments one request may name. They're saved in one change, which other writers wait
 // for.
@@ -54,11 +54,15 @@ fn put_all(caller: SignedIn<Text>, request: Request, batch: Batch) -> Response {
   check_distinct(batch.segments.map(segment => segment.id))
   database.write(request, caller, (state, tx) => {
     var raises_a_floor = false
-    spec before = state.segments
+    spec before = state
     for index, named in batch.segments {
       invariant every key: Name {
-        identical(state.segments.row(key), before.row(key))
+        identical(state.segments.row(key), before.segments.row(key))
           or (state.segments.row(key) is some(saved) and state.classes.has(saved.class))
+      }
+
+      invariant raises_a_floor or every key: PushKey {
+        if state.is_too_dark(key) { before.is_too_dark(key) }
       }
 
       NamedSegment { id, latitude, longitude, class, has_crossing } = named

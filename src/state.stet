@@ -2,6 +2,7 @@
 import json { Json }
 import server/saved_state { Tx }
 import server/store
+import ./corrections
 import ./dusk { Latitude, Longitude, Night }
 import ./schedule { Level, Schedule, Steps }
 
@@ -111,6 +112,14 @@ pub fn State.schedule_for(self, segment: Segment, steps: Steps, dusk: Moment) ->
 
 pub fn State.count_pushes(self, rollout: RolloutId, status: Status) -> Int {
   @pushes.count_by(it => it.status, (rollout, status.name))
+}
+
+pub fn State.has_pending(self, rollout: RolloutId) -> Bool {
+  claim every segment: Name {
+    if @pushes.row((rollout, segment))?.status == some(:pending) { result }
+  }
+
+  @count_pushes(rollout, :pending) > 0
 }
 
 pub spec fn State.plans(self, id: RolloutId, night: Night, segment: Name) -> Bool {
@@ -238,6 +247,12 @@ pub State is saved_state.Stored {
 
     kept_night = tx.keeps_rule("a rollout stays until its night is over", lasts_the_night)
     proved require kept_night
+
+    if not tx.skips_proof {
+      proved require if corrections.misses_nothing(before, tx.now) {
+        corrections.misses_nothing(after, tx.now)
+      }
+    }
   }
 }
 
