@@ -16,6 +16,10 @@ import ./rollouts
 import ./segments
 import ./state { database }
 
+// A job is added only along with its push, and nothing but a job pushes.
+claim never uses pusher.enqueue except [rollouts.start]
+claim never uses gateway.Gateway.push except [pusher.push]
+
 fn add_routes(edit router: http.Router<Text>) {
   classes.add_routes(edit router)
   profiles.add_routes(edit router)

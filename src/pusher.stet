@@ -24,16 +24,24 @@ Pushes is jobs.Queue {
 
 // The rollout owns the job, so rollouts take turns.
 pub inline fn enqueue(edit tx: Tx, rollout: RolloutId, segment: Name) {
+  claim jobs.Queue.add.calls.size == 1
+
   Pushes {}.add(edit tx, "{rollout}", Target { rollout, segment })
 }
 
-pub inline fn cancel_all(edit tx: Tx, rollout: RolloutId) {
+pub inline fn cancel_all(state: State, edit tx: Tx, rollout: RolloutId) {
+  proved require not state.rollouts.has(rollout)
+
   Pushes {}.remove_for(edit tx, "{rollout}")
 }
+
+pub fn count_jobs(tx: Tx, rollout: RolloutId) -> Int { Pushes {}.count_for(tx, "{rollout}") }
 
 locked port GatewayLimit = rate_limit.Limiter
 
 pub fn run() {
+  claim before jobs.Queue.run(_, _, _, _, _, options) { options.give_up is :not_ever }
+
   controllers = settings.Given<Gateway>.get()
   options = jobs.Options {
     waits: jobs.doubling(1s, 5m),
@@ -92,6 +100,8 @@ fn action_for(state: State, target: Target) -> Action {
 // Returns whether a push may begin now. None does after SIGTERM, since the shutdown could cut it
 // off before its confirmation was recorded.
 fn wait_for_turn() -> Bool {
+  claim if result { rate_limit.wait_for_turn returned _ }
+
   (has_turn, _) = tasks.race(
     () => {
       rate_limit.wait_for_turn(GatewayLimit) catch _ { return false }
@@ -111,7 +121,10 @@ fn push(target: Target) -> Bool {
   }
 
   claim Gateway.push.calls.size <= 1
-  claim if succeeds and result { Gateway.push returned _ }
+  claim (succeeds and result) == (Gateway.push returned _)
+
+  // Returning ends the job, so a push that's still pending has to fail.
+  claim if succeeds and not result { last action_for(_, target) returned :nothing }
 
   // A push that was withdrawn needs no turn. The wait may be long, so the rest decide after it.
   if action_for(database.state(), target) is :nothing { return false }

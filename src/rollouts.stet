@@ -73,6 +73,12 @@ pub fn start(
       or (key.0 == result and any item in schedules { item.0 == key.1 })
   }
 
+  claim pusher.enqueue.calls.size == schedules.size
+  claim before pusher.enqueue(_, rollout, segment) {
+    rollout == old state.last_rollout + 1
+      and schedules.get(pusher.enqueue.calls.size)?.0 == some(segment)
+  }
+
   // Revisions follow the clock, so that they still increase after a backup has been restored.
   revision = max(state.last_revision + 1, tx.now.ms())
   id = state.last_rollout + 1
@@ -81,6 +87,7 @@ pub fn start(
   state.rollouts.insert(id, Rollout { profile, night, started_at: tx.now, revision, corrects })
 
   for done, (segment, schedule) in schedules {
+    invariant pusher.enqueue.calls.size == done
     invariant every item in schedules[..done] {
       identical(state.pushes.row((id, item.0)), some(Push { night, schedule: item.1 }))
     }
@@ -114,7 +121,7 @@ fn delete(caller: SignedIn<Text>, request: Request, id: RolloutId) -> Response {
 
     state.rollouts.remove(id)
     _ = state.pushes.remove_range(:under(id))
-    pusher.cancel_all(edit tx, id)
+    pusher.cancel_all(state, edit tx, id)
     http.empty(204)
   })
 }

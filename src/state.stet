@@ -4,6 +4,7 @@ import server/saved_state { Tx }
 import server/store
 import ./corrections
 import ./dusk { Latitude, Longitude, Night }
+import ./pusher
 import ./schedule { Level, Schedule, Steps }
 
 const name_bytes = ascii_set_where(c => c is 'a'..='z' | 'A'..='Z' | '0'..='9' | '-' | '_')
@@ -247,6 +248,14 @@ pub State is saved_state.Stored {
 
     kept_night = tx.keeps_rule("a rollout stays until its night is over", lasts_the_night)
     proved require kept_night
+
+    // The prover can't see into the queue. pusher.stet's claims cover a job between these two ends.
+    has_jobs = rollouts.all_changes(before.rollouts, (id, old_rollout, new_rollout) => {
+      if old_rollout is not none and new_rollout is not none { return true }
+      pusher.count_jobs(tx, id) == pushes.count_under(id)
+    })
+
+    tx.guard_rule("a rollout begins with a job for each push, and leaves none", has_jobs)
 
     if not tx.skips_proof {
       proved require if corrections.misses_nothing(before, tx.now) {

@@ -42,10 +42,13 @@ fn set_minimum(edit state: State, safety_minimum: Level) {
 }
 
 // Returns whether the rules allow this change to a state in which rollout 1 dims elm to 50%.
+// That rollout has `old_jobs` jobs, and any that's added gets `jobs`.
 fn allows(
   change: fn(edit State),
   now: Moment = first_night.start_of_day(),
   status: Status = :confirmed,
+  old_jobs: Size = 0,
+  jobs: Size = 1,
 ) -> Bool {
   var before = State {}
   before.classes.insert("lane", RoadClass { safety_minimum: 30 })
@@ -54,7 +57,12 @@ fn allows(
   add_rollout(edit before, push_at(50, status))
 
   var after = copy before, tx = saved_state.fake_tx("", now)
+  for _ in 0..old_jobs { pusher.enqueue(edit tx, 1, "elm") }
   change(edit after)
+  if after.rollouts.has(2) {
+    for _ in 0..jobs { pusher.enqueue(edit tx, 2, "elm") }
+  }
+
   saved_state.run_rules(before, after, edit tx)
   tx.broken_rule is none
 }
@@ -132,6 +140,19 @@ test "a new rollout has the highest id and revision yet" {
     add_rollout(edit state, push_at(50, :pending))
     state.last_rollout -= 1
   })
+}
+
+test "a rollout begins with a job for each push" {
+  jobs: Size = each(0, 1, 2)
+  expect allows(state => add_rollout(edit state, push_at(50, :pending)), jobs: jobs) == (jobs == 1)
+}
+
+test "a rollout that's removed leaves no job" {
+  expect not allows(
+    state => remove_rollout(edit state, 1),
+    first_night.start_of_day() + 72h,
+    old_jobs: 1,
+  )
 }
 
 test "a rollout stays until its night is over" {
