@@ -6,7 +6,7 @@ import server/saved_state { Tx }
 import ./dusk
 import ./rollouts
 import ./schedule { Schedule }
-import ./state { database, Name, Push, PushKey, Rollout, RolloutId, State }
+import ./state { database, Name, PushKey, Rollout, RolloutId, State }
 
 // A push is in force if it's the one that its controller should follow, now or later.
 spec fn is_in_force(state: State, key: PushKey, now: Moment) -> Bool {
@@ -149,7 +149,7 @@ fn withdraw(edit state: State, id: RolloutId, too_dark: [(Name, Schedule)]) {
     }
 
     _ = state.pushes.update((id, segment), push => {
-      if push.status is :pending { push.status = :withdrawn }
+      if push.status is :pending { push = push.withdrawn() }
     })
   }
 }
@@ -162,7 +162,7 @@ spec fn only_withdraws(before: State, after: State, id: RolloutId) -> Bool {
         and before.is_too_dark(key)
         and was is some(push)
         and push.status is :pending
-        and identical(now, some(Push { ..push, status: :withdrawn })))
+        and identical(now, some(push.withdrawn())))
   }
 }
 

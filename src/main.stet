@@ -20,6 +20,10 @@ import ./state { database }
 claim never uses pusher.enqueue except [rollouts.start]
 claim never uses gateway.Gateway.push except [pusher.push]
 
+// A segment is marked as confirmed only where its job's answer is saved.
+claim never uses state.Push.confirm except [pusher.record]
+claim never uses pusher.record except [pusher.run]
+
 fn add_routes(edit router: http.Router<Text>) {
   classes.add_routes(edit router)
   profiles.add_routes(edit router)

@@ -161,5 +161,5 @@ fn record(edit state: State, edit _tx: Tx, target: Target, is_confirmed: Bool) {
   }
 
   if not is_confirmed { return }
-  _ = state.pushes.update((target.rollout, target.segment), push => { push.status = :confirmed })
+  _ = state.pushes.update((target.rollout, target.segment), push => push.confirm())
 }

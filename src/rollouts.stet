@@ -65,7 +65,7 @@ pub fn start(
   proved require every item in schedules { state.is_safe_for(item.0, item.1) }
   claim result == old state.last_rollout + 1
   claim every item in schedules {
-    identical(state.pushes.row((result, item.0)), some(Push { night, schedule: item.1 }))
+    identical(state.pushes.row((result, item.0)), some(Push(night, item.1)))
   }
 
   claim every key: PushKey {
@@ -89,7 +89,7 @@ pub fn start(
   for done, (segment, schedule) in schedules {
     invariant pusher.enqueue.calls.size == done
     invariant every item in schedules[..done] {
-      identical(state.pushes.row((id, item.0)), some(Push { night, schedule: item.1 }))
+      identical(state.pushes.row((id, item.0)), some(Push(night, item.1)))
     }
 
     invariant every key: PushKey {
@@ -103,7 +103,7 @@ pub fn start(
       }
     }
 
-    state.pushes.insert((id, segment), Push { night, schedule })
+    state.pushes.insert((id, segment), Push(night, schedule))
     pusher.enqueue(edit tx, id, segment)
   }
 

@@ -44,7 +44,21 @@ RolloutIndexes is store.Indexes<RolloutId, Rollout> {
 pub type Status = pending | confirmed | withdrawn
 
 // What one rollout has planned for one segment.
-pub data Push { night: Night, schedule: Schedule, status: Status = :pending }
+pub type Push {
+  pub readonly night: Night,
+  pub readonly schedule: Schedule,
+  pub readonly status: Status = :pending,
+}
+
+pub Push is store.Row
+pub Push is Equal
+
+pub fn Push.new(night: Night, take schedule: Schedule) -> Push { Push { night, schedule } }
+pub fn Push.withdrawn(take self) -> Push { Push { ..self, status: :withdrawn } }
+
+// main.stet says who may call this.
+pub fn Push.confirm(edit self) { @status = :confirmed }
+
 pub type PushKey = (RolloutId, Name)
 
 pub data PushIndexes { status: store.Index<(RolloutId, Text)>, night: store.Index<(Night, Name)> }
