@@ -56,6 +56,9 @@ fn turning_time(degrees: F64) -> Int {
 // Returns dusk to the second. Far from the equator there may be none, in a summer night that never
 // gets that dark, or after a winter day that never gets that light.
 pub fn dusk(latitude: Latitude, longitude: Longitude, night: Night) -> Moment? {
+  // So a rollout is never deleted, or left uncorrected, while it has a switch to come.
+  claim if result is some(at) { not is_over(night, at + 1m * 1439) }
+
   // The sun sinks from noon to midnight, so dusk can be found by halving that span.
   var light = solar_noon(longitude, night)
   var dark = light + seconds_per_day / 2
