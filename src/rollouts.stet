@@ -38,6 +38,14 @@ fn plan(state: State, new: NewRollout) -> List<(Name, Schedule)> {
     every item in result { state.is_safe_for(item.0, item.1) }
   }
 
+  claim succeeds
+    == (state.profiles.has(new.profile)
+      and every id in new.segments { dusk_of(state, id, new.night) is not none })
+  claim if succeeds {
+    result.size == new.segments.size
+      and every i, id in new.segments { result[i].0 == id and follows(state, new, id, result[i].1) }
+  }
+
   profile = state.profiles.get(new.profile)
     else fail error.new(422, "that profile doesn't exist", "unknown_profile")
 
@@ -51,6 +59,18 @@ fn plan(state: State, new: NewRollout) -> List<(Name, Schedule)> {
   }
 
   schedules
+}
+
+spec fn dusk_of(state: State, id: Name, night: Night) -> Moment? {
+  state.segments.row(id)?.dusk(night)
+}
+
+// The schedule is the one that the profile gives that segment, from its own dusk that night.
+spec fn follows(state: State, new: NewRollout, id: Name, schedule: Schedule) -> Bool {
+  state.profiles.row(new.profile) is some(profile)
+    and state.segments.row(id) is some(segment)
+    and segment.dusk(new.night) is some(dusk)
+    and schedule == state.schedule_for(segment, profile.steps, dusk)
 }
 
 // Saves a rollout, along with a job for each of its pushes.
