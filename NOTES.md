@@ -13,6 +13,9 @@
 - **When is a segment confirmed?** We take it to be once the confirmation is on disk. A push whose
   reply is lost, or that's under way at a kill or a power loss, is sent again unchanged. At SIGTERM,
   those under way are finished first.
+- **Should a 429's pause outlast a restart?** It doesn't: after a restart the next push is sent, and
+  the gateway can ask again. If the pause were saved, one wrong Retry-After could hold back every
+  safety correction, with no way to end it.
 - **Which dusk?** We use civil dusk, when the sun sinks to 6° below the horizon. If one of a
   rollout's segments has none that night, as in a northern summer, the whole rollout is refused.
 - **What are the classes and their safety minimums?** SPEC.md gives none, so none are built in.
@@ -39,7 +42,8 @@
 - A later rollout for the same segment and night replaces an earlier one at the controller. The
   earlier one is still pushed until it's confirmed.
 - An unconfirmed push is retried until its rollout is deleted, after waits that double from a second
-  to five minutes. A restart doesn't shorten a wait.
+  to five minutes. A restart doesn't shorten a wait. If SIGTERM finds a push in line for its turn,
+  that counts as a failed try.
 - Pushes are evenly spaced, about a tenth slower than the gateway's limit, and rollouts take turns.
   A 429 pauses them all for its Retry-After, or a second at least.
 - A request that names an unknown segment, class or profile, or one segment twice, gets 422 and saves

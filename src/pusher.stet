@@ -1,6 +1,7 @@
 // Pushes the planned schedules in the background. Each pending push has one saved job, which is
 // added in the change that plans it and removed in the change that confirms it. So after a restart,
 // the jobs that are left are the planned pushes minus the confirmed ones.
+import error
 import json { Json }
 import logging
 import rate_limit
@@ -47,7 +48,7 @@ pub fn run() {
     waits: jobs.doubling(1s, 5m),
     give_up: :not_ever,
     max_concurrent: controllers.pushes_at_once(),
-    try_timeout: 5m,  // This includes the wait for a turn.
+    try_timeout: forever,  // The gateway may ask for any pause, and the request has its own limit.
   }
 
   // Even spacing keeps to the limit over whatever period the gateway counts.
@@ -128,10 +129,10 @@ fn push(target: Target) -> Bool {
 
   // A push that was withdrawn needs no turn. The wait may be long, so the rest decide after it.
   if action_for(database.state(), target) is :nothing { return false }
-  if not wait_for_turn() { fail jobs.again_in(1s) }
+  if not wait_for_turn() { fail error.other("it had no turn before the shutdown") }
   message = match action_for(database.state(), target) {
     :send(message) => message
-    :await_review => fail jobs.again_in(1s)
+    :await_review => fail error.other("it has become too dark, and awaits a review")
     :nothing => return false
   }
 

@@ -1,0 +1,131 @@
+// When pushes are made: the waits between tries, and whose turn it is.
+import server/scenarios {
+  Peers, becomes_true, checkpoint, kill, power_loss, send_sigterm, start, wait,
+}
+import ./controllers { Controllers }
+import ./scene { add_segments, finishes, roll_out, segments_with, set_up_city, with_server }
+
+with scenarios, Peers = Controllers {}
+
+const doubling = [1, 2, 4, 8, 16, 32, 64, 128, 256, 300, 300]
+
+// Returns the whole seconds between one try for that segment and the next.
+fn waits_of(id: Str) -> List<Int> {
+  tries = Peers.arrivals.filter(it => it.message.segment == id)
+  List.filled_by(max(tries.size - 1, 0), i => (tries[i + 1].at - tries[i].at).seconds())
+}
+
+fn wait_for_waits(id: Str, count: Int) {
+  expect becomes_true(20m, () => waits_of(id).size >= count)
+}
+
+type Ending = kill | power_loss | sigterm
+
+fn stop(ending: Ending) {
+  match ending {
+    :kill => kill()
+    :power_loss => power_loss()
+    :sigterm => send_sigterm()
+  }
+}
+
+// Has elm fail five times, and then the gateway ask for a pause that outlasts elm's next wait.
+fn hold_up_elm(pause: Duration) {
+  set_up_city()
+  Peers.offline.add("elm")
+  _ = roll_out(["elm"])
+  wait_for_waits("elm", 4)
+  Peers.busy_until = Moment.from_ms(checkpoint().at) + pause
+  _ = roll_out(["oak"])
+}
+
+test "the waits between tries double from a second to five minutes" {
+  with_server(() => {
+    set_up_city()
+    Peers.offline.add("elm")
+    _ = roll_out(["elm"])
+    wait_for_waits("elm", doubling.size)
+    expect waits_of("elm") == doubling
+  })
+}
+
+test "a restart doesn't shorten a wait, or those after it" {
+  with_server(() => {
+    set_up_city()
+    Peers.offline.add("elm")
+    _ = roll_out(["elm"])
+    wait_for_waits("elm", 4)
+    wait(3s)
+    stop(each(Ending.all))
+    start([])
+    wait_for_waits("elm", 6)
+    expect waits_of("elm") == doubling[..6]
+  })
+}
+
+test "the waits go on doubling after a restart that finds a push in line for its turn" {
+  with_server(() => {
+    hold_up_elm(30s)
+    wait(29s)
+    ending = each(Ending.all)
+    stop(ending)
+    wait(1s)
+    start([])
+    wait_for_waits("elm", 6)
+
+    // SIGTERM ends the try that was in line, which counts as a failure.
+    expect waits_of("elm")[4..] == if ending is :sigterm { [29 + 32, 64] } else { [30, 32] }
+  })
+}
+
+test "the waits go on doubling after the gateway's pause, however long" {
+  with_server(() => {
+    pause = each(30s, 6m)
+    hold_up_elm(pause)
+    wait_for_waits("elm", 6)
+    expect waits_of("elm")[4..] == [pause.seconds(), 32]
+  })
+}
+
+test "after a restart, one push finds out that the gateway still wants its pause" {
+  with_server(() => {
+    set_up_city()
+    Peers.busy_until = Moment.from_ms(checkpoint().at) + 2m
+    _ = roll_out(["elm", "high", "oak"])
+    wait(5s)
+    stop(each(Ending.all))
+    Peers.arrivals.clear()
+    start([])
+    expect finishes(1)
+    expect Peers.arrivals.count(arrival => arrival.at < Peers.busy_until) == 1
+  })
+}
+
+test "a small rollout isn't held up by a large one" {
+  with_server(() => {
+    set_up_city()
+    _ = roll_out(add_segments(300))
+    wait(1s)
+    _ = roll_out(["elm", "high", "oak"])
+
+    // The large one takes 33 seconds, and has at most 8 seconds' worth of pushes in line.
+    wait(8s)
+    expect segments_with(2, "confirmed") == ["elm", "high", "oak"]
+  })
+}
+
+test "two large rollouts take turns" {
+  with_server(() => {
+    set_up_city()
+    ids = add_segments(300)
+    for _ in 0..2 { _ = roll_out(ids) }
+    wait(45s)
+
+    // Once those that were already in line have gone, each gets a fair part of any hundred turns.
+    turns = Peers.arrivals.map(it => it.message.rollout)
+    expect turns.size > 400
+    for from in 82..300 {
+      expect 35 <= turns[from..from + 100].count(id => id == 1) <= 65
+    }
+  })
+}
