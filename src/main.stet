@@ -25,6 +25,10 @@ claim never uses state.Push.confirm except [pusher.record]
 claim never uses pusher.record except [pusher.run]
 
 fn add_routes(edit router: http.Router<Text>) {
+  claim before http.Router.adds(_, route, _) {
+    route.entry is :credential or route.text == "GET /healthz"
+  }
+
   classes.add_routes(edit router)
   profiles.add_routes(edit router)
   segments.add_routes(edit router)

@@ -3,13 +3,14 @@ import json
 import server/scenarios { Reply, TestClient, as_user, becomes_true, peer_address }
 import ./main
 
-const token = "ann-0123456789abcdef"
+pub const token = "ann-0123456789abcdef"
+pub const gateway_token = "gateway-0123456789"
 
 pub fn with_server(scene: fn()) {
   settings: [Str] = [
     "ENGINEER_TOKENS=ann:{token}",
     "GATEWAY_URL={peer_address("gateway")}",
-    "GATEWAY_TOKEN=gateway-0123456789",
+    "GATEWAY_TOKEN={gateway_token}",
   ]
 
   scenarios.run(main.main, settings: settings, scene)
