@@ -44,7 +44,8 @@
 - An unconfirmed push is retried until its rollout is deleted, after waits that double from a second
   to five minutes. A restart doesn't shorten a wait. If SIGTERM finds a push in line for its turn,
   that counts as a failed try.
-- Pushes are evenly spaced, about a tenth slower than the gateway's limit, and rollouts take turns.
+- Pushes are evenly spaced, about a tenth slower than the gateway's limit, and rollouts take turns,
+  after the few seconds' worth of pushes that are already in line.
   A 429 pauses them all for its Retry-After, or a second at least.
 - A request that names an unknown segment, class or profile, or one segment twice, gets 422 and saves
   nothing.

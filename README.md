@@ -46,16 +46,31 @@ Each push is a `PUT /segments/:id/schedule` to the gateway. The example's crossi
 The controller confirms by responding, within 8 seconds, with a 2xx and the same JSON. Anything else leaves the segment pending. A push may arrive late or twice, so for each night a controller has to follow the highest `revision` that it has been sent. The log has a `push` line for each try, and then a `confirmed` or an `unconfirmed` one, each with `rollout` and `segment` fields.
 
 ## How sure it is
-**Proved,** taking the store and the HTTP client at their word:
-- A schedule's levels are between 0 and 100, and its times strictly increase. Each time is the given dusk plus its step's offset, and each level is its step's, raised only as far as the segment's minimum.
-- The decision to push is made only for a pending segment, with the schedule planned for it. It's never made for a schedule that dims a crossing below its class's minimum at that moment. Every push follows such a decision.
-- A push succeeds only if the reply repeats the message, and recording that changes no other segment's status.
-- As long as a rollout exists, its planned schedules never change, and a confirmation is never undone.
+The proofs take Stet's store, job queue, rate limiter and HTTP libraries at their word.
 
-**Checked at run time:** every input's range, that a segment's class exists, and that a rollout isn't deleted before its night is over.
+**Proved of schedules and pushes:**
+- A schedule's levels are between 0 and 100, and its times strictly increase. Each time is the given dusk plus its step's offset, and each level is its step's, raised only as far as the segment's minimum.
+- Planning gives each segment that was asked for its schedule, from its own dusk that night. It fails only if the profile, a segment or a dusk is missing. No switch comes after its night counts as over.
+- The decision to push is made only for a pending segment, with the schedule, night and revision planned for it. It's never made for a schedule that dims a crossing below its class's minimum at that moment. Every push follows such a decision, and a turn from the rate limiter.
+- A push succeeds only if the reply repeats the message. Only the code that saves a job's answer can mark a segment as confirmed, and it changes no other segment's status.
+- Starting a rollout adds one job for each of its pushes, and nothing else adds one. A try reports that its job is finished only if the controller confirmed or the push is no longer pending. The queue is told never to give up, and jobs are canceled only once their rollout is deleted.
+- Every route but the health check requires a signed-in caller.
+
+**Proved of every change to the stored data,** whichever route or job makes it, and checked again as each one is saved:
+- A new push is pending, belongs to a rollout for its night, and doesn't dim a crossing below its minimum.
+- As long as a rollout exists, its night, revision and planned schedules never change. A confirmation is never undone, a push never becomes pending again, and only one that's too dark is withdrawn.
+- A new rollout has a higher id and revision than any saved before it. It's deleted only once its night is over, along with its pushes.
+- Classes, profiles and segments are never removed, and a segment's class exists.
+
+**Proved of corrections:**
+- If a schedule is too dark, and is either pending or its segment's latest for a night that isn't over, its rollout is marked for review. This holds of a new store, and every change keeps it. It isn't checked at run time, and it assumes that the clock isn't set back into a night that had counted as over.
+- A review withdraws each of that rollout's pending pushes that's too dark. Unless the night is over, it plans a correction for each too-dark schedule that's its segment's latest, and for no other. The correction keeps the times, and raises only the levels below the minimum.
+
+**Checked at run time:** every input's range, and that a rollout begins with as many jobs as pushes and leaves none when it's deleted.
 
 **Only tested:**
-- Dusk, to within two minutes of a few known times, and three of another formula.
-- That confirmations outlast kills, power losses and disk faults, and that a resumed rollout pushes exactly the rest. test/largest_rollout.py does this with the built server and 10,000 segments.
-- That a schedule which was already sent is corrected when its segment gains a crossing or its minimum rises.
-- The pacing, the log, the routes' replies and the tokens.
+- Dusk. By Meeus's fuller method, the sun is then within 0.02° of 6° below the horizon, and a night has no dusk only if the sun doesn't pass that by more. Up to 60 degrees of latitude, that's within 20 seconds. Beyond, it can be a few minutes on nights that barely get dark. Every night of three years is tried from 55 to 66 degrees, and generated ones everywhere. Nothing here was compared with a printed almanac.
+- That the queue keeps and runs the jobs, each for the right segment, and that a review that's asked for is run. So it's only tested that confirmations outlast kills, power losses and disk faults, that a resumed rollout pushes exactly the rest, and that a correction reaches its controller. src/model.tests compares generated requests, outages and restarts with a plain model, and test/largest_rollout.py takes the built server through 10,000 segments.
+- The spacing of pushes, the pause after a 429, the doubling waits across restarts, and that rollouts take turns.
+- That a route saves what was asked for or planned, the routes' replies, what's sent to the gateway, and the log.
+- That only an engineer's token signs in, that a stranger's replies don't reveal a rollout, and that no token is logged or saved.

@@ -122,6 +122,7 @@ fn review(edit state: State, edit tx: Tx, id: RolloutId) {
     _ = rollouts.start(edit state, edit tx, rollout.profile, rollout.night, in_force, corrects: id)
   }
 
+  // What was too dark is no longer in force, and no older push has come into force.
   prove if misses_nothing(old state, tx.now) {
     every segment: Name {
       if (old state).is_too_dark((id, segment)) { not is_in_force(state, (id, segment), tx.now) }

@@ -271,6 +271,7 @@ pub State is saved_state.Stored {
 
     tx.guard_rule("a rollout begins with a job for each push, and leaves none", has_jobs)
 
+    // This is about rows that a change doesn't touch, so it's proved, and not checked as it runs.
     if not tx.skips_proof {
       proved require if corrections.misses_nothing(before, tx.now) {
         corrections.misses_nothing(after, tx.now)
