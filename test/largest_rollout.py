@@ -1,85 +1,9 @@
 #!/usr/bin/env python3
 """Runs the largest rollout through the built server, with a kill and a SIGTERM on the way."""
-import http.server
-import json
-import os
-import subprocess
-import threading
-import time
-import urllib.error
-import urllib.request
+from harness import NIGHT, STEPS, call, pushes, start, wait_until
 
-TOKEN = "ann-0123456789abcdef"
 IDS = [f"{n:064}" for n in range(10_000)]
-STEPS = [{"minutes_after_dusk": 30 * n, "level": 100 - 2 * n} for n in range(48)]
 CROSSINGS = set(IDS[::10])
-NIGHT = time.strftime("%Y-%m-%d", time.gmtime())
-
-pushes = []  # (rollout, segment, lowest level), in order of arrival
-
-
-class Gateway(http.server.BaseHTTPRequestHandler):
-    protocol_version = "HTTP/1.1"
-    disable_nagle_algorithm = True
-
-    def do_PUT(self):
-        body = self.rfile.read(int(self.headers["content-length"]))
-        message = json.loads(body)
-        assert self.headers["authorization"] == "Bearer [REDACTED]"
-        lowest = min(switch["level"] for switch in message["switches"])
-        pushes.append((message["rollout"], message["segment"], lowest))
-        self.send_response(200)
-        self.send_header("content-length", str(len(body)))
-        self.end_headers()
-        self.wfile.write(body)
-
-    def log_message(self, *_):
-        pass
-
-
-class GatewayServer(http.server.ThreadingHTTPServer):
-    request_queue_size = 512
-
-    def handle_error(self, *_):
-        pass  # A kill resets connections. Any other error leaves a push unconfirmed.
-
-
-def start(per_minute):
-    settings = {
-        "ENGINEER_TOKENS": f"ann:{TOKEN}",
-        "GATEWAY_URL": f"http://127.0.0.1:{gateway.server_port}",
-        "GATEWAY_TOKEN": "[REDACTED]",
-        "GATEWAY_REQUESTS_PER_MINUTE": str(per_minute),
-    }
-    with open("server.log", "a") as log:
-        process = subprocess.Popen(
-            [os.environ["PROGRAM"]], env=os.environ | settings, stdout=subprocess.PIPE, stderr=log
-        )
-    assert process.stdout.readline().startswith(b"ready"), open("server.log").read()[-2000:]
-    return process
-
-
-def call(method, path, body=None, status=200):
-    request = urllib.request.Request(
-        os.environ["URL"] + path,
-        method=method,
-        data=body and json.dumps(body).encode(),
-        headers={"authorization": f"Bearer {TOKEN}", "content-type": "application/json"},
-    )
-    try:
-        reply = urllib.request.urlopen(request, timeout=60)
-    except urllib.error.HTTPError as refusal:
-        reply = refusal
-    text = reply.read()
-    assert reply.status == status, (method, path, reply.status, text[:200])
-    return json.loads(text) if text else None
-
-
-def wait_until(condition):
-    deadline = time.monotonic() + 180
-    while not condition():
-        assert time.monotonic() < deadline, "timed out"
-        time.sleep(0.05)
 
 
 def confirmed():
@@ -96,8 +20,6 @@ def segment(n, name):
     return {"id": name, **place, "class": "arterial", "has_crossing": name in CROSSINGS}
 
 
-gateway = GatewayServer(("127.0.0.1", 0), Gateway)
-threading.Thread(target=gateway.serve_forever, daemon=True).start()
 server = start(60_000)
 try:
     call("PUT", "/classes/arterial", {"safety_minimum": 50})

@@ -1,0 +1,91 @@
+"""For the scripts in this folder: a gateway that confirms every push, and the built server."""
+import http.server
+import json
+import os
+import subprocess
+import threading
+import time
+import urllib.error
+import urllib.request
+
+TOKEN = "ann-0123456789abcdef"
+NIGHT = time.strftime("%Y-%m-%d", time.gmtime())
+
+# The longest profile. Its last level is 6.
+STEPS = [{"minutes_after_dusk": 30 * n, "level": 100 - 2 * n} for n in range(48)]
+
+pushes = []  # (rollout, segment, lowest level), in order of arrival
+
+
+class Gateway(http.server.BaseHTTPRequestHandler):
+    protocol_version = "HTTP/1.1"
+    disable_nagle_algorithm = True
+
+    def do_PUT(self):
+        body = self.rfile.read(int(self.headers["content-length"]))
+        message = json.loads(body)
+        assert self.headers["authorization"] == "Bearer [REDACTED]"
+        lowest = min(switch["level"] for switch in message["switches"])
+        pushes.append((message["rollout"], message["segment"], lowest))
+        self.send_response(200)
+        self.send_header("content-length", str(len(body)))
+        self.end_headers()
+        self.wfile.write(body)
+
+    def log_message(self, *_):
+        pass
+
+
+class GatewayServer(http.server.ThreadingHTTPServer):
+    request_queue_size = 512
+
+    def handle_error(self, *_):
+        pass  # A kill resets connections. Any other error leaves a push unconfirmed.
+
+
+def start(per_minute, **more_settings):
+    settings = {
+        "ENGINEER_TOKENS": f"ann:{TOKEN}",
+        "GATEWAY_URL": f"http://127.0.0.1:{gateway.server_port}",
+        "GATEWAY_TOKEN": "[REDACTED]",
+        "GATEWAY_REQUESTS_PER_MINUTE": str(per_minute),
+        **more_settings,
+    }
+    with open("server.log", "a") as log:
+        process = subprocess.Popen(
+            [os.environ["PROGRAM"]], env=os.environ | settings, stdout=subprocess.PIPE, stderr=log
+        )
+    assert process.stdout.readline().startswith(b"ready"), open("server.log").read()[-2000:]
+    return process
+
+
+def send(method, path, body=None):
+    request = urllib.request.Request(
+        os.environ["URL"] + path,
+        method=method,
+        data=body and json.dumps(body).encode(),
+        headers={"authorization": f"Bearer {TOKEN}", "content-type": "application/json"},
+    )
+    try:
+        reply = urllib.request.urlopen(request, timeout=60)
+    except urllib.error.HTTPError as refusal:
+        reply = refusal
+    text = reply.read()
+    return reply.status, json.loads(text) if text else None
+
+
+def call(method, path, body=None, status=200):
+    got, reply = send(method, path, body)
+    assert got == status, (method, path, got, str(reply)[:200])
+    return reply
+
+
+def wait_until(condition):
+    deadline = time.monotonic() + 180
+    while not condition():
+        assert time.monotonic() < deadline, "timed out"
+        time.sleep(0.05)
+
+
+gateway = GatewayServer(("127.0.0.1", 0), Gateway)
+threading.Thread(target=gateway.serve_forever, daemon=True).start()
