@@ -13,6 +13,7 @@ An HTTP service for a city's lighting department. It works out dusk for each str
 | `GATEWAY_URL`, `GATEWAY_TOKEN` | The controller gateway and its bearer token. It has to use https unless it's on this machine |
 | `GATEWAY_REQUESTS_PER_MINUTE` | The gateway's limit, from 1 to 60,000. The default is 600 |
 | `HOST`, `PORT`, `DATA` | Where it listens and keeps its data. The defaults are 127.0.0.1, 8080 and data |
+| `STET_MEMORY` | Its memory limit, such as `2G`. The default is the container's or the machine's. Give it at least 512M to correct the largest rollout |
 
 Describe the city, and roll out "70% at dusk plus 2 hours, 40% at dusk plus 5 hours":
 
@@ -35,7 +36,7 @@ Describe the city, and roll out "70% at dusk plus 2 hours, 40% at dusk plus 5 ho
 | `DELETE /rollouts/:id` | Removes a past rollout, and ends its retries |
 | `GET /healthz` | A health check, which needs no token |
 
-A list takes `limit`, and has a `next` if there's more, which you pass as `from`. Rollouts stay in memory until they're deleted, at about 13 MB for the largest.
+A list takes `limit`, and has a `next` if there's more, which you pass as `from`. Rollouts stay in memory until they're deleted, at about 13 MB for the largest. Once three eighths of the memory limit is in use, a new rollout gets 507 `no_room`, so that there's still room for safety corrections. Delete past rollouts, or raise the limit.
 
 ## What a controller gets
 Each push is a `PUT /segments/:id/schedule` to the gateway. The example's crossing is held at 60%:
@@ -71,6 +72,7 @@ The proofs take Stet's store, job queue, rate limiter and HTTP libraries at thei
 **Only tested:**
 - Dusk. By Meeus's fuller method, the sun is then within 0.02° of 6° below the horizon, and a night has no dusk only if the sun doesn't pass that by more. Up to 60 degrees of latitude, that's within 20 seconds. Beyond, it can be a few minutes on nights that barely get dark. Every night of three years is tried from 55 to 66 degrees, and generated ones everywhere. Nothing here was compared with a printed almanac.
 - That the queue keeps and runs the jobs, each for the right segment, and that a review that's asked for is run. So it's only tested that confirmations outlast kills, power losses and disk faults, that a resumed rollout pushes exactly the rest, and that a correction reaches its controller. src/model.tests compares generated requests, outages and restarts with a plain model, and test/largest_rollout.py takes the built server through 10,000 segments.
+- That a correction can be saved when there's no room for new rollouts (test/full_store.py). If corrections use up their own room too, the next one waits, and only the log says so, with `reviews is stuck`.
 - The spacing of pushes, the pause after a 429, the doubling waits across restarts, and that rollouts take turns.
 - That a route saves what was asked for or planned, the routes' replies, what's sent to the gateway, and the log.
 - That only an engineer's token signs in, that a stranger's replies don't reveal a rollout, and that no token is logged or saved.

@@ -109,6 +109,9 @@ fn review(edit state: State, edit tx: Tx, id: RolloutId) {
     }
   }
 
+  // If even the room that's kept for corrections has been used up, a small one may still fit.
+  tx.allow_when_full()
+
   var rollout = state.rollouts.get(id) else panic("a row that's due is there")
   rollout.needs_review = false
   state.rollouts.put(id, rollout)
