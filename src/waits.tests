@@ -1,6 +1,6 @@
 // When pushes are made: the waits between tries, and whose turn it is.
 import server/scenarios {
-  Peers, becomes_true, checkpoint, kill, power_loss, send_sigterm, start, wait,
+  Peers, becomes_true, checkpoint, day, kill, move_clock, power_loss, send_sigterm, start, wait,
 }
 import ./controllers { Controllers }
 import ./scene { add_segments, finishes, roll_out, segments_with, set_up_city, with_server }
@@ -127,5 +127,21 @@ test "two large rollouts take turns" {
     for from in 82..300 {
       expect 35 <= turns[from..from + 100].count(id => id == 1) <= 65
     }
+  })
+}
+
+test "dead controllers' pushes for past nights don't hold up tonight's rollout" {
+  with_server(() => {
+    set_up_city()
+    ids = add_segments(120)
+    (dead, working) = (copy ids[..20], copy ids[20..])
+    Peers.offline.extend(dead)
+    for date in 1..=10 { _ = roll_out(dead, night: "2027-03-{date.zero_pad(2)}") }
+    move_clock(day * 13)
+
+    // With the gateway to itself, it would take 11 seconds.
+    _ = roll_out(working, night: "2027-03-14")
+    wait(25s)
+    expect segments_with(11, "confirmed") == working
   })
 }
