@@ -3,7 +3,9 @@ import server/scenarios {
   Peers, becomes_true, checkpoint, day, kill, move_clock, power_loss, send_sigterm, start, wait,
 }
 import ./controllers { Controllers }
-import ./scene { add_segments, finishes, roll_out, segments_with, set_up_city, with_server }
+import ./scene {
+  add_segments, finishes, put_segments, roll_out, segment, segments_with, set_up_city, with_server,
+}
 
 with scenarios, Peers = Controllers {}
 
@@ -143,5 +145,55 @@ test "dead controllers' pushes for past nights don't hold up tonight's rollout" 
     _ = roll_out(working, night: "2027-03-14")
     wait(25s)
     expect segments_with(11, "confirmed") == working
+  })
+}
+
+type Nights = Int where 1 <= it <= 20
+type Fault = offline | garbling | stalling
+
+// What dead controllers have left pending, in one rollout for each of some nights that are over.
+data Backlog { nights: Nights, fault: Fault, was_planned_in_time: Bool, then: Ending? }
+
+test "whatever is pending from past nights, tonight's pushes go first and the rest still go" (
+  backlog: Backlog,
+  is_correction: Bool,
+) {
+  set_time_limit(10m)
+  with_server(() => {
+    set_up_city()
+    ids = add_segments(70)
+    (dead, working) = (copy ids[..10], copy ids[10..])
+    _ = roll_out(working, night: "2027-03-25")
+    expect finishes(1)
+
+    match backlog.fault {
+      :offline => Peers.offline.extend(dead)
+      :garbling => Peers.garbling.extend(dead)
+      :stalling => Peers.stalling.extend(dead)
+    }
+
+    month = if backlog.was_planned_in_time { "2027-03" } else { "2027-01" }
+    for date in 1..=backlog.nights { _ = roll_out(dead, night: "{month}-{date.zero_pad(2)}") }
+    move_clock(day * 24)
+    if backlog.then is some(ending) {
+      stop(ending)
+      start([])
+    }
+
+    if is_correction {
+      _ = put_segments(working.map(id => segment(id, true)))
+    } else {
+      _ = roll_out(working, night: "2027-03-25")
+    }
+
+    // Those that were already in line may take 9 seconds. Then 60 pushes take 68 turns at most.
+    wait(17s)
+    expect segments_with(backlog.nights + 2, "confirmed") == working
+
+    Peers.offline.clear()
+    Peers.garbling.clear()
+    Peers.stalling.clear()
+    wait(6m)
+    for id in 2..backlog.nights + 2 { expect segments_with(id, "confirmed") == dead }
   })
 }
