@@ -42,11 +42,12 @@
 - A later rollout for the same segment and night replaces an earlier one at the controller. The
   earlier one is still pushed until it's confirmed.
 - An unconfirmed push is retried until its rollout is deleted, after waits that double from a second
-  to five minutes. A restart doesn't shorten a wait. If SIGTERM finds a push in line for its turn,
-  that counts as a failed try.
+  to five minutes, and every five minutes once its night is over. A restart doesn't shorten a wait.
+  If SIGTERM finds a push in line for its turn, that counts as a failed try.
 - Pushes are evenly spaced, about a tenth slower than the gateway's limit, and rollouts take turns,
-  after the few seconds' worth of pushes that are already in line.
-  A 429 pauses them all for its Retry-After, or a second at least.
+  after the few seconds' worth of pushes that are already in line. While others are waiting, pushes
+  for nights that are over get one turn in nine between them.
+- A 429 pauses every push for its Retry-After, or a second at least.
 - A request that names an unknown segment, class or profile, or one segment twice, gets 422 and saves
   nothing.
 - Names and ids are 1 to 64 letters, digits, `-` or `_`. Classes, profiles and segments can be

@@ -54,7 +54,7 @@ The proofs take Stet's store, job queue, rate limiter and HTTP libraries at thei
 - Planning gives each segment that was asked for its schedule, from its own dusk that night. It fails only if the profile, a segment or a dusk is missing. No switch comes after its night counts as over.
 - The decision to push is made only for a pending segment, with the schedule, night and revision planned for it. It's never made for a schedule that dims a crossing below its class's minimum at that moment. Every push follows such a decision, and a turn from the rate limiter.
 - A push succeeds only if the reply repeats the message. Only the code that saves a job's answer can mark a segment as confirmed, and it changes no other segment's status.
-- Starting a rollout adds one job for each of its pushes, and nothing else adds one. A try reports that its job is finished only if the controller confirmed or the push is no longer pending. The queue is told never to give up, and jobs are canceled only once their rollout is deleted.
+- Starting a rollout adds one job for each of its pushes, and any other is added only in place of one that ends. A try ends its job only if the controller confirmed, the push is no longer pending, or the job moves to the queue for past nights. The queue is told never to give up, and jobs are canceled only once their rollout is deleted.
 - Every route but the health check requires a signed-in caller.
 
 **Proved of every change to the stored data,** whichever route or job makes it, and checked again as each one is saved:
@@ -73,6 +73,6 @@ The proofs take Stet's store, job queue, rate limiter and HTTP libraries at thei
 - Dusk. By Meeus's fuller method, the sun is then within 0.02° of 6° below the horizon, and a night has no dusk only if the sun doesn't pass that by more. Up to 60 degrees of latitude, that's within 20 seconds. Beyond, it can be a few minutes on nights that barely get dark. Every night of three years is tried from 55 to 66 degrees, and generated ones everywhere. Nothing here was compared with a printed almanac.
 - That the queue keeps and runs the jobs, each for the right segment, and that a review that's asked for is run. So it's only tested that confirmations outlast kills, power losses and disk faults, that a resumed rollout pushes exactly the rest, and that a correction reaches its controller. src/model.tests compares generated requests, outages and restarts with a plain model, and test/largest_rollout.py takes the built server through 10,000 segments.
 - That a correction can be saved when there's no room for new rollouts (test/full_store.py). If corrections use up their own room too, the next one waits, and only the log says so, with `reviews is stuck`.
-- The spacing of pushes, the pause after a 429, the doubling waits across restarts, and that rollouts take turns.
+- The spacing of pushes, the pause after a 429, the doubling waits across restarts, that rollouts take turns, and that past nights don't hold up the rest.
 - That a route saves what was asked for or planned, the routes' replies, what's sent to the gateway, and the log.
 - That only an engineer's token signs in, that a stranger's replies don't reveal a rollout, and that no token is logged or saved.

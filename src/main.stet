@@ -6,6 +6,7 @@ import system
 import server/auth
 import server/config
 import server/http
+import server/jobs
 import server/saved_state
 import ./classes
 import ./corrections
@@ -16,13 +17,16 @@ import ./rollouts
 import ./segments
 import ./state { database }
 
-// A job is added only along with its push, and nothing but a job pushes.
+// A job is added only along with its push, or in place of another, and nothing but a job pushes.
+claim never uses jobs.Queue.add except [pusher.enqueue, pusher.requeue_as_late]
+claim never uses pusher.requeue_as_late except [pusher.save]
 claim never uses pusher.enqueue except [rollouts.start]
 claim never uses gateway.Gateway.push except [pusher.push]
 
 // A segment is marked as confirmed only where its job's answer is saved.
 claim never uses state.Push.confirm except [pusher.record]
-claim never uses pusher.record except [pusher.run]
+claim never uses pusher.record except [pusher.save]
+claim never uses pusher.save except [pusher.run]
 
 fn add_routes(edit router: http.Router<Text>) {
   claim before http.Router.adds(_, route, _) {

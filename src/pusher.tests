@@ -124,6 +124,7 @@ test "a rollout can be deleted once its night is over, which ends its retries al
     expect engineer().delete("/rollouts/1").text_at("error") == "not_over"
 
     move_clock(day * 3)
+    wait(each(0s, 10m))  // By the later time, the jobs have moved to the queue for late pushes.
     expect engineer().delete("/rollouts/1").status() == 204
     wait(1s)
     Peers.arrivals.clear()

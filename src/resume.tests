@@ -110,3 +110,24 @@ test "whatever fails, a request that's repeated with its key starts one whole ro
     expect engineer().get("/rollouts").int_at("rollouts.size") == 1
   })
 }
+
+test "whatever fails as a push is put behind tonight's, it keeps exactly one job" {
+  set_time_limit(10m)
+  with_server(() => {
+    set_up_city()
+    Peers.offline.add("elm")
+    body = `{"profile":"saver","night":"2027-02-01","segments":["elm"]}`
+    client = engineer().with_header("idempotency-key", "last-month")
+    simulate(() => {
+      _ = client.post("/rollouts", body)
+      wait(500ms)
+    })
+
+    expect client.post("/rollouts", body).int_at("id") == 1
+    wait(1m)
+    Peers.offline.clear()
+    Peers.arrivals.clear()
+    wait(11m)
+    expect segments_of(Peers.arrivals) == ["elm"] and segments_with(1, "confirmed") == ["elm"]
+  })
+}

@@ -197,3 +197,26 @@ test "whatever is pending from past nights, tonight's pushes go first and the re
     for id in 2..backlog.nights + 2 { expect segments_with(id, "confirmed") == dead }
   })
 }
+
+test "a push for a night that's over is tried every five minutes" {
+  with_server(() => {
+    set_up_city()
+    Peers.offline.add("elm")
+    _ = roll_out(["elm"], night: "2027-02-01")
+    wait_for_waits("elm", 3)
+    expect waits_of("elm") == [300, 300, 300]
+  })
+}
+
+test "pushes for nights that are over get one turn in nine, and any that are spare" {
+  with_server(() => {
+    set_up_city()
+    ids = add_segments(180)
+    _ = roll_out(ids)
+    _ = roll_out(ids, night: "2027-02-01")
+    wait(41s)
+
+    turns = Peers.arrivals.map(it => it.message.rollout)
+    expect turns.size == 360 and turns[10..190].count(id => id == 2) == 20
+  })
+}
