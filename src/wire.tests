@@ -73,3 +73,22 @@ test "a confirmation that's cut short or is another's doesn't count, and is made
     )
   }
 }
+
+test "a 429 pauses the pushes for its Retry-After, whatever becomes of its body" {
+  (length, sent) = each((4, 4), (50, 4), (70_000, 70_000))
+  with Signal = FakeSignal { at_ms: 60_000 } {
+    _ = tasks.all(
+      () => {
+        _ = tasks.sleep(1s)
+        start_rollout()
+        head =
+          "HTTP/1.1 429 Busy\r\nretry-after: 20\r\nconnection: close\r\ncontent-length: {length}"
+        _ = fakes.serve_once(9000, "{head}\r\n\r\n{"x".repeat(sent)}")
+        refused_at = Clock.now()
+        _ = controller("\{}")
+        expect (Clock.now() - refused_at).seconds() == 20
+      },
+      () => main.main(),
+    )
+  }
+}
