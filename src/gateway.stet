@@ -43,7 +43,13 @@ pub fn Gateway.push(self, message: Message) {
     any web.Response.parse_json<Message>(_) returned received { received == message }
   }
 
-  call = web.Request { method: "PUT", body: :json(json.encode(message)), max_body: 65_536 }
+  call = web.Request {
+    method: "PUT",
+    body: :json(json.encode(message)),
+    max_body: 65_536,
+    truncate_body: true,  // Otherwise a 429 whose body is long or broken loses its Retry-After.
+  }
+
   response = @api.request("/segments/{message.segment}/schedule", call)
   if response.parse_json<Message>() != message {
     fail error.other("the controller confirmed something other than what it was sent")

@@ -92,3 +92,18 @@ test "a 429 pauses the pushes for its Retry-After, whatever becomes of its body"
     )
   }
 }
+
+test "a reply that's too long to read is no confirmation, even if it begins with one" {
+  with Signal = FakeSignal { at_ms: 30_000 } {
+    _ = tasks.all(
+      () => {
+        _ = tasks.sleep(1s)
+        start_rollout()
+        pushed = controller("\{}")
+        for _ in 0..4 { _ = controller("{pushed}{" ".repeat(70_000)}rejected") }
+        expect call("GET /rollouts/1").contains(`"confirmed":0,"pending":2`)
+      },
+      () => main.main(),
+    )
+  }
+}
