@@ -52,7 +52,7 @@ The proofs take Stet's store, job queue, rate limiter and HTTP libraries at thei
 **Proved of schedules and pushes:**
 - A schedule's levels are between 0 and 100, and its times strictly increase. Each time is the given dusk plus its step's offset, and each level is its step's, raised only as far as the segment's minimum.
 - Planning gives each segment that was asked for its schedule, from its own dusk that night. It fails only if the profile, a segment or a dusk is missing. No switch comes after its night counts as over.
-- The decision to push is made only for a pending segment, with the schedule, night and revision planned for it. It's never made for a schedule that dims a crossing below its class's minimum at that moment. Every push follows such a decision, and a turn from the rate limiter.
+- The decision to push is made only for a pending segment, with the schedule, night and revision planned for it. It's never made for a schedule that dims a crossing below its class's minimum at that moment. Every push has a turn from the rate limiter, and that decision is made after the wait for it.
 - A push succeeds only if the reply repeats the message. Only the code that saves a job's answer can mark a segment as confirmed, and it changes no other segment's status.
 - Starting a rollout adds one job for each of its pushes, and any other is added only in place of one that ends. A try ends its job only if the controller confirmed, the push is no longer pending, or the job moves to the queue for past nights. The queue is told never to give up, and jobs are canceled only once their rollout is deleted.
 - Every route but the health check requires a signed-in caller.

@@ -1,5 +1,5 @@
 import tasks
-import server/scenarios { Peers, becomes_true, day, move_clock, set_peer, wait }
+import server/scenarios { Peers, becomes_true, checkpoint, day, move_clock, set_peer, wait }
 import ./controllers { Controllers, levels_in_force, segments_of }
 import ./scene {
   engineer, finishes, put_segments, roll_out, segment, segments_with, set_minimum, set_up_city,
@@ -46,6 +46,22 @@ test "a pending schedule that has become too dark is never sent again" {
 
     expect segments_of(Peers.arrivals) == ["high"] and levels("high") == [80, 80]
     expect segments_with(1, "withdrawn") == ["high"] and finishes(1)
+  })
+}
+
+test "a push that becomes too dark while it's in line for its turn isn't sent" {
+  with_server(() => {
+    set_up_city()
+    Peers.busy_until = Moment.from_ms(checkpoint().at) + 30s
+    _ = roll_out(["high"], night: "2027-03-01")
+    _ = roll_out(["high"], night: "2027-02-02")
+    wait(10s)
+    set_minimum("arterial", 80)
+    Peers.arrivals.clear()
+    wait(10m)
+
+    expect Peers.arrivals.all(it => it.message.switches.all(switch => switch.level == 80))
+    expect segments_with(1, "withdrawn") == ["high"] and segments_with(2, "withdrawn") == ["high"]
   })
 }
 

@@ -23,6 +23,9 @@ claim never uses pusher.requeue_as_late except [pusher.save]
 claim never uses pusher.enqueue except [rollouts.start]
 claim never uses gateway.Gateway.push except [pusher.push]
 
+// Jobs are canceled only where it's proved that their rollout is gone.
+claim never uses jobs.Queue.remove_for except [pusher.cancel_all]
+
 // A segment is marked as confirmed only where its job's answer is saved.
 claim never uses state.Push.confirm except [pusher.record]
 claim never uses pusher.record except [pusher.save]

@@ -187,6 +187,9 @@ fn push(target: Target, goes_first: Bool) -> Bool {
     last action_for(_, target) returned :send(chosen) and chosen == sent
   }
 
+  // A floor can rise during the wait, so a decision from before it won't do.
+  claim after wait_for_turn returned true { action_for called }
+
   claim Gateway.push.calls.size <= 1
   claim (succeeds and result) == (Gateway.push returned _)
 
