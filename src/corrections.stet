@@ -148,6 +148,8 @@ fn withdraw(edit state: State, id: RolloutId, too_dark: [(Name, Schedule)]) {
 
   for done, (segment, _) in too_dark {
     invariant only_withdraws(old state, state, id)
+
+    // None of those that it has been through is still pending.
     invariant every item in too_dark[..done] {
       state.pushes.row((id, item.0))?.status != some(:pending)
     }

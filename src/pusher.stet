@@ -109,6 +109,7 @@ fn push_late(target: Target) -> Answer {
 
 fn save(edit state: State, edit tx: Tx, target: Target, answer: Answer) {
   claim requeue_as_late.calls.size == if answer is :late { 1 } else { 0 }
+  claim record.calls.size == if answer is :late { 0 } else { 1 }
   claim before record(_, _, recorded, is_confirmed) {
     recorded == target and answer == :done(is_confirmed)
   }
