@@ -38,6 +38,8 @@ Describe the city, and roll out "70% at dusk plus 2 hours, 40% at dusk plus 5 ho
 
 A list takes `limit`, and has a `next` if there's more, which you pass as `from`. Rollouts stay in memory until they're deleted, at about 13 MB for the largest. Once three eighths of the memory limit is in use, a new rollout gets 507 `no_room`, so that there's still room for safety corrections. Delete past rollouts, or raise the limit.
 
+If the clock was days fast when a minimum rose or a crossing was added, tonight counted as over, and wasn't corrected. Put the clock right, and roll tonight out again, along with any other night that the clock had passed.
+
 ## What a controller gets
 Each push is a `PUT /segments/:id/schedule` to the gateway. The example's crossing is held at 60%:
 
