@@ -1,5 +1,6 @@
 // Helpers for the tests that run the real server on a simulated network, disk and clock.
 import json
+import time
 import server/scenarios { Reply, TestClient, as_user, becomes_true, peer_address }
 import ./main
 
@@ -75,4 +76,9 @@ pub fn add_segments(count: Int) -> List<Text> {
   ids = List.filled_by(count, index => "s{100 + index}")
   expect put_segments(ids.map(id => segment(id))).status() == 204
   ids
+}
+
+// Returns the night that's this many days after the one on which a scene begins.
+pub fn night_after(days: Int) -> Text {
+  "{time.Date { year: 2027, month: 3, day: 1 }.plus_days(days) else panic("that's a date")}"
 }
