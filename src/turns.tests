@@ -1,6 +1,6 @@
 // Pushes for near nights go ahead of the rest.
 import server/scenarios { Peers, becomes_true, checkpoint, kill, start, wait }
-import ./controllers { Controllers, keeps_to }
+import ./controllers { Arrival, Controllers, keeps_to }
 import ./scene {
   add_segments, engineer, night_after, put_segments, roll_out, segment, set_minimum, set_up_city,
   with_server,
@@ -57,5 +57,76 @@ test "later nights use the whole limit when no near push is due" {
     _ = roll_out(add_segments(200), night_after(7))
     wait(23s)
     expect confirmed(1) == 200 and keeps_to(Peers.arrivals, 10, 1s)
+  })
+}
+
+type LaterNights = Int where 1 <= it <= 20
+type PastNights = Int where 0 <= it <= 5
+type DaysAhead = Int where -2 <= it <= 1  // the nights that are near as a scene begins
+
+data Plans { later: LaterNights, past: PastNights, later_ones_fail: Bool, restarts: Bool }
+
+fn count_for(arrivals: [Arrival], night: Str) -> Int {
+  arrivals.count(it => "{it.message.night}" == night)
+}
+
+test "whatever else is planned, a near night gets four turns in five, and nothing starves" (
+  plans: Plans,
+  near: DaysAhead,
+  is_correction: Bool,
+) {
+  set_time_limit(10m)
+  with_server(() => {
+    set_up_city()
+    ids = add_segments(210)
+    (others, own) = (copy ids[..30], copy ids[30..])
+    night = night_after(near)
+    if is_correction {
+      _ = roll_out(own, night)
+      wait(21s)
+    }
+
+    if plans.later_ones_fail { Peers.offline.extend(others) }
+    for days in 0..plans.past { _ = roll_out(others, night_after(-3 - days)) }
+    for days in 0..plans.later { _ = roll_out(others, night_after(2 + days)) }
+    _ = if is_correction {
+      put_segments(own.map(id => segment(id, true)))
+    } else {
+      roll_out(own, night)
+    }
+
+    if plans.restarts {
+      kill()
+      start([])
+    }
+
+    wait(1s)
+    since = Peers.arrivals.size
+    wait(19s)
+    turns = Peers.arrivals[since..]
+    expect turns.size >= 170 and count_for(turns, night) * 5 >= turns.size * 4
+    expect turns.any(it => "{it.message.night}" >= night_after(2))
+    expect turns.any(it => "{it.message.night}" < night_after(-2)) == (plans.past > 0)
+
+    Peers.offline.clear()
+    wait(7m)
+    rollouts = engineer().get("/rollouts")
+    for index in 0..rollouts.int_at("rollouts.size") {
+      expect rollouts.int_at("rollouts.{index}.pending") == 0
+    }
+
+    expect keeps_to(Peers.arrivals, 10, 1s)
+  })
+}
+
+test "when no near push is due, past nights get one turn in nine, and later nights the rest" {
+  with_server(() => {
+    set_up_city()
+    ids = add_segments(180)
+    _ = roll_out(ids, night_after(7))
+    _ = roll_out(ids, night_after(-7))
+    wait(41s)
+    expect Peers.arrivals.size == 360
+    expect count_for(Peers.arrivals[10..190], night_after(-7)) == 20
   })
 }
