@@ -32,6 +32,8 @@ None.
 - A rollout is for one night, which is named by its evening's date in the segment's solar time, in
   the years 2000 to 2099. A past night is accepted. All times are in UTC. Where the date line bends,
   as in Samoa, that date is a day behind the local one.
+- A night is *near* from 24 hours before its date begins in UTC until it's over, and *later* before
+  that.
 - A night counts as over 72 hours after its date begins in UTC. Its rollouts can be deleted only then,
   and only by hand. If a fast clock makes it count as over when a minimum rises, it isn't corrected,
   even once the clock is put right.
@@ -44,8 +46,9 @@ None.
   to five minutes, and every five minutes once its night is over. A restart doesn't shorten a wait.
   If SIGTERM finds a push in line for its turn, that counts as a failed try.
 - Pushes are evenly spaced, about a tenth slower than the gateway's limit, and rollouts take turns,
-  after the few seconds' worth of pushes that are already in line. While others are waiting, pushes
-  for nights that are over get one turn in nine between them.
+  after the few seconds' worth of pushes that are already in line. Near nights get eight turns in
+  nine while their pushes are due. Of the turns that they leave, later nights get eight in nine, and
+  nights that are over get the rest. No turn is kept for pushes that aren't due.
 - A 429 pauses every push for its Retry-After, from a second to a day. A restart ends the pause.
 - A request that names an unknown segment, class or profile, or one segment twice, gets 422 and saves
   nothing.

@@ -79,3 +79,12 @@ pub fn is_over(night: Night, now: Moment) -> Bool {
 
   now >= night.start_of_day() + 72h
 }
+
+// A night is later, then near, and then over. Near nights come first, for turns and for room.
+pub type Stage = later | near | over
+
+pub fn near_from(night: Night) -> Moment { night.start_of_day() - 24h }
+
+pub fn stage(night: Night, now: Moment) -> Stage {
+  if is_over(night, now) { :over } else if now >= near_from(night) { :near } else { :later }
+}

@@ -176,3 +176,10 @@ test "anywhere on earth, a night isn't over until its last possible step has pas
     if dusk(latitude, east, night) is some(at) { expect not is_over(night, at + 24h) }
   }
 }
+
+test "a night is near from a day before its date begins, until three days after" {
+  night = night_of("2027-03-03")
+  begins = night.start_of_day()
+  expect stage(night, begins - 24h - 1ms) is :later and stage(night, begins - 24h) is :near
+  expect stage(night, begins + 72h - 1ms) is :near and stage(night, begins + 72h) is :over
+}

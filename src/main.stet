@@ -18,8 +18,8 @@ import ./segments
 import ./state { database }
 
 // A job is added only along with its push, or in place of another, and nothing but a job pushes.
-claim never uses jobs.Queue.add except [pusher.enqueue, pusher.requeue_as_late]
-claim never uses pusher.requeue_as_late except [pusher.save]
+claim never uses jobs.Queue.add except [pusher.add_job]
+claim never uses pusher.add_job except [pusher.enqueue, pusher.save]
 claim never uses pusher.enqueue except [rollouts.start]
 claim never uses gateway.Gateway.push except [pusher.push]
 

@@ -2,59 +2,84 @@
 // added in the change that plans it and removed in the change that confirms it. So after a restart,
 // the jobs that are left are the planned pushes minus the confirmed ones.
 //
-// A dead controller leaves a job behind every night. So that those can't crowd out the pushes that
-// still matter, a job moves to a second queue once its night is over.
+// There's a queue for each stage of a night, so that neither the nights that are planned ahead nor
+// what dead controllers leave behind can crowd out tonight. A job moves when its night does.
 import error
 import json { Json }
 import logging
 import rate_limit
+import semaphore
 import settings
 import tasks
 import server/http
 import server/jobs
 import server/saved_state { Tx }
-import ./dusk
+import ./dusk { Stage }
 import ./gateway { Gateway, Message }
 import ./state { database, Name, RolloutId, State, Status }
 
 data Target { rollout: RolloutId, segment: Name }
 Target is Json { is_saved = true }
 
-data Pushes {}
+data LaterPushes {}
 
-Pushes is jobs.Queue {
-  name = "pushes"
+LaterPushes is jobs.Queue {
+  name = "pushes"  // Older builds kept near nights' jobs here too.
   Value = Target
 }
 
-data LatePushes {}
+data NearPushes {}
 
-LatePushes is jobs.Queue {
+NearPushes is jobs.Queue {
+  name = "near_pushes"
+  Value = Target
+}
+
+data PastPushes {}
+
+PastPushes is jobs.Queue {
   name = "late_pushes"
   Value = Target
 }
 
 // The rollout owns the job, so rollouts take turns.
-pub inline fn enqueue(edit tx: Tx, rollout: RolloutId, segment: Name) {
+inline fn add_job(edit tx: Tx, queue: Stage, target: Target) {
   claim jobs.Queue.add.calls.size == 1
 
-  Pushes {}.add(edit tx, "{rollout}", Target { rollout, segment })
+  match queue {
+    :later => LaterPushes {}.add(edit tx, "{target.rollout}", target)
+    :near => NearPushes {}.add(edit tx, "{target.rollout}", target)
+    :over => PastPushes {}.add(edit tx, "{target.rollout}", target)
+  }
+}
+
+pub inline fn enqueue(edit tx: Tx, rollout: RolloutId, segment: Name, queue: Stage) {
+  claim jobs.Queue.add.calls.size == 1
+
+  add_job(edit tx, queue, Target { rollout, segment })
 }
 
 pub inline fn cancel_all(state: State, edit tx: Tx, rollout: RolloutId) {
   proved require not state.rollouts.has(rollout)
 
-  Pushes {}.remove_for(edit tx, "{rollout}")
-  LatePushes {}.remove_for(edit tx, "{rollout}")
+  LaterPushes {}.remove_for(edit tx, "{rollout}")
+  NearPushes {}.remove_for(edit tx, "{rollout}")
+  PastPushes {}.remove_for(edit tx, "{rollout}")
 }
 
 pub fn count_jobs(tx: Tx, rollout: RolloutId) -> Int {
-  Pushes {}.count_for(tx, "{rollout}") + LatePushes {}.count_for(tx, "{rollout}")
+  LaterPushes {}.count_for(tx, "{rollout}")
+    + NearPushes {}.count_for(tx, "{rollout}")
+    + PastPushes {}.count_for(tx, "{rollout}")
 }
 
 const longest_wait = 5m
 
 locked port GatewayLimit = rate_limit.Limiter
+
+// The limiter has two lines, and near nights have the first. These are the places in the second.
+shared port LaterPlaces = semaphore.Semaphore
+shared port PastPlaces = semaphore.Semaphore
 
 pub fn run() {
   claim before jobs.Queue.run(_, _, _, _, _, options) { options.give_up is :not_ever }
@@ -67,76 +92,59 @@ pub fn run() {
     try_timeout: forever,  // The gateway may ask for any pause, and the request has its own limit.
   }
 
-  late_options = jobs.Options { ..options, waits: [longest_wait] }
+  past_options = jobs.Options { ..options, waits: [longest_wait] }
 
   // Even spacing keeps to the limit over whatever period the gateway counts.
   limit = rate_limit.WindowLimit { n: 1, per: controllers.spacing }
-  with GatewayLimit = rate_limit.Limiter.new(limit) {
+  with GatewayLimit = rate_limit.Limiter.new(limit),
+      LaterPlaces = semaphore.Semaphore.new(8),
+      PastPlaces = semaphore.Semaphore.new(1) {
     GatewayLimit.pause(controllers.spacing)  // The last process may have only just sent one.
 
     // With :exact, the controllers that are failing don't slow down the rest.
     _ = tasks.all(
-      () => Pushes {}.run(database, :exact, job => push_unless_late(job.value), save, options),
-      () => LatePushes {}.run(database, :exact, job => push_late(job.value), save, late_options),
+      () => NearPushes {}.run(database, :exact, job => push(job.value, :near), save, options),
+      () => LaterPushes {}.run(database, :exact, job => push(job.value, :later), save, options),
+      () => PastPushes {}.run(database, :exact, job => push(job.value, :over), save, past_options),
     )
   }
 }
 
-type Answer = late | done(is_confirmed: Bool)
-
-fn push_unless_late(target: Target) -> Answer {
-  claim push.calls.size <= 1
-  claim if succeeds {
-    match result {
-      :late => push never called
-      :done(is_confirmed) => last push(target, _) returned answer and answer == is_confirmed
-    }
-  }
-
-  rollout = database.state().rollouts.get(target.rollout)
-  if rollout is some(found) and dusk.is_over(found.night, Clock.now()) { return :late }
-  :done(push(target, goes_first: true))
-}
-
-fn push_late(target: Target) -> Answer {
-  claim push.calls.size <= 1
-  claim if succeeds {
-    last push(target, _) returned answer and result == :done(answer)
-  }
-
-  :done(push(target, goes_first: false))
-}
+// How a try ends its job, without a confirmation.
+type Skip = not_pending | belongs_in(Stage)
+type Answer = confirmed | skipped(Skip)
 
 fn save(edit state: State, edit tx: Tx, target: Target, answer: Answer) {
-  claim requeue_as_late.calls.size == if answer is :late { 1 } else { 0 }
-  claim record.calls.size == if answer is :late { 0 } else { 1 }
-  claim before record(_, _, recorded, is_confirmed) {
-    recorded == target and answer == :done(is_confirmed)
-  }
+  claim add_job.calls.size == if answer is :skipped(:belongs_in(_)) { 1 } else { 0 }
+  claim before add_job(_, _, moved) { moved == target }
+  claim record.calls.size == if answer is :confirmed { 1 } else { 0 }
+  claim before record(_, recorded) { recorded == target }
 
   match answer {
-    :late => requeue_as_late(edit tx, target)
-    :done(is_confirmed) => record(edit state, edit tx, target, is_confirmed)
+    :confirmed => record(edit state, target)
+    :skipped(:not_pending) => {}
+    :skipped(:belongs_in(queue)) => {
+      tx.allow_when_full()  // It only moves a job, and to wait for room would hold up the queue.
+      add_job(edit tx, queue, target)
+    }
   }
 }
 
-inline fn requeue_as_late(edit tx: Tx, target: Target) {
-  claim jobs.Queue.add.calls.size == 1
+type Action = send(Message) | await_review | skip(Skip)
 
-  tx.allow_when_full()  // It only moves a job, and to wait for room would hold up the queue.
-  LatePushes {}.add(edit tx, "{target.rollout}", target)
-}
-
-type Action = send(Message) | await_review | nothing
-
-// Decides what a segment needs now. Its floor may have risen since its push was planned.
-fn action_for(state: State, target: Target) -> Action {
+// Decides what a segment needs now. Its floor may have risen, or its night moved on, since its job
+// was added.
+fn action_for(state: State, target: Target, queue: Stage, now: Moment) -> Action {
   spec planned = state.pushes.row((target.rollout, target.segment))
-  claim (result is not :nothing) == (planned?.status == some(:pending))
-  claim if result is not :nothing {
+  claim (result is not :skip(:not_pending)) == (planned?.status == some(:pending))
+  claim if result is not :skip(:not_pending) {
     planned is some(push)
       and state.segments.row(target.segment) is some(segment)
-      and (result is :send(_)) == state.is_safe(segment, push.schedule)
+      and (result is :await_review) != state.is_safe(segment, push.schedule)
+  }
+
+  claim if result is :skip(:belongs_in(stage)) {
+    planned is some(push) and stage == dusk.stage(push.night, now) and stage != queue
   }
 
   claim if result is :send(message) {
@@ -144,15 +152,19 @@ fn action_for(state: State, target: Target) -> Action {
       and message.segment == target.segment
       and state.rollouts.row(target.rollout)?.revision == some(message.revision)
       and planned is some(push)
+      and dusk.stage(push.night, now) == queue
       and message.night == push.night
       and message.switches == push.schedule.switches
   }
 
-  push = state.pushes.get((target.rollout, target.segment)) else return :nothing
-  if push.status is not :pending { return :nothing }
+  push = state.pushes.get((target.rollout, target.segment)) else return :skip(:not_pending)
+  if push.status is not :pending { return :skip(:not_pending) }
 
   segment = state.segments.get(target.segment) else panic("a push's segment exists")
   if push.schedule.dims_below(state.floor_of(segment)) { return :await_review }
+
+  stage = dusk.stage(push.night, now)
+  if stage != queue { return :skip(:belongs_in(stage)) }
 
   rollout = state.rollouts.get(target.rollout) else panic("a push's rollout exists")
   :send(Message {
@@ -164,15 +176,26 @@ fn action_for(state: State, target: Target) -> Action {
   })
 }
 
+// The limiter gives its line of follow-ups eight turns in nine. The other line is served in order,
+// so later and past nights share it as they do its places.
+fn wait_in_line(queue: Stage) {
+  claim if succeeds { rate_limit.wait_for_turn returned _ }
+
+  match queue {
+    :near => rate_limit.wait_for_turn(GatewayLimit, is_follow_up: true)
+    :later => semaphore.with_permit(LaterPlaces, () => rate_limit.wait_for_turn(GatewayLimit))
+    :over => semaphore.with_permit(PastPlaces, () => rate_limit.wait_for_turn(GatewayLimit))
+  }
+}
+
 // Returns whether a push may begin now. None does after SIGTERM, since the shutdown could cut it
 // off before its confirmation was recorded.
-fn wait_for_turn(goes_first: Bool) -> Bool {
+fn wait_for_turn(queue: Stage) -> Bool {
   claim if result { rate_limit.wait_for_turn returned _ }
 
   (has_turn, _) = tasks.race(
     () => {
-      // The limiter gives its line of follow-ups eight turns in nine.
-      rate_limit.wait_for_turn(GatewayLimit, is_follow_up: goes_first) catch _ { return false }
+      wait_in_line(queue) catch _ { return false }
       true
     },
     () => Signal.wait_for_term(),
@@ -181,29 +204,31 @@ fn wait_for_turn(goes_first: Bool) -> Bool {
   has_turn and not http.is_stopping()
 }
 
-// Returns whether the segment's controller confirmed. If this fails, the job is tried again.
-fn push(target: Target, goes_first: Bool) -> Bool {
-  claim before Gateway.push(_, _) { wait_for_turn returned true }
+// Makes one try. If this fails, the job is tried again.
+fn push(target: Target, queue: Stage) -> Answer {
+  claim before Gateway.push(_, _) { wait_for_turn(queue) returned true }
   claim before Gateway.push(_, sent) {
-    last action_for(_, target) returned :send(chosen) and chosen == sent
+    last action_for(_, target, queue, _) returned :send(chosen) and chosen == sent
   }
 
   // A floor can rise during the wait, so a decision from before it won't do.
   claim after wait_for_turn returned true { action_for called }
 
   claim Gateway.push.calls.size <= 1
-  claim (succeeds and result) == (Gateway.push returned _)
+  claim (succeeds and result is :confirmed) == (Gateway.push returned _)
 
-  // Returning ends the job, so a push that's still pending has to fail.
-  claim if succeeds and not result { last action_for(_, target) returned :nothing }
+  // Returning ends the job, so a push that has to stay in its queue fails.
+  claim if succeeds and result is :skipped(why) {
+    last action_for(_, target, queue, _) returned :skip(chosen) and chosen == why
+  }
 
-  // A push that was withdrawn needs no turn. The wait may be long, so the rest decide after it.
-  if action_for(database.state(), target) is :nothing { return false }
-  if not wait_for_turn(goes_first) { fail error.other("it had no turn before the shutdown") }
-  message = match action_for(database.state(), target) {
+  // A push that's skipped needs no turn. The wait may be long, so the rest decide after it.
+  if action_for(database.state(), target, queue, Clock.now()) is :skip(why) { return :skipped(why) }
+  if not wait_for_turn(queue) { fail error.other("it had no turn before the shutdown") }
+  message = match action_for(database.state(), target, queue, Clock.now()) {
     :send(message) => message
     :await_review => fail error.other("it has become too dark, and awaits a review")
-    :nothing => return false
+    :skip(why) => return :skipped(why)
   }
 
   fields: List<(LogLine, LogLine)> = [
@@ -221,16 +246,13 @@ fn push(target: Target, goes_first: Bool) -> Bool {
     logging.info("confirmed")
   }
 
-  true
+  :confirmed
 }
 
-fn record(edit state: State, edit _tx: Tx, target: Target, is_confirmed: Bool) {
+fn record(edit state: State, target: Target) {
   spec key = (target.rollout, target.segment)
   claim state.pushes.differs_only_at(old state.pushes, key)
-  claim if (old state.pushes).row(key) is some(was) {
-    state.pushes.row(key)?.status == some(if is_confirmed { Status.confirmed } else { was.status })
-  }
+  claim if (old state.pushes).has(key) { state.pushes.row(key)?.status == some(:confirmed) }
 
-  if not is_confirmed { return }
   _ = state.pushes.update((target.rollout, target.segment), push => push.confirm())
 }

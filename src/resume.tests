@@ -1,7 +1,7 @@
 // A rollout is terminated partway through, and has to resume where it left off.
 import server/scenarios {
-  Peers, becomes_true, checkpoint, kill, power_loss, send_sigterm, set_disk_fault, set_peer, start,
-  wait,
+  Peers, becomes_true, checkpoint, kill, move_clock, power_loss, send_sigterm, set_disk_fault,
+  set_peer, start, wait,
 }
 import ./controllers { Controllers, segments_of }
 import ./scene {
@@ -116,11 +116,12 @@ test "whatever fails as a push is put behind tonight's, it keeps exactly one job
   with_server(() => {
     set_up_city()
     Peers.offline.add("elm")
-    body = `{"profile":"saver","night":"2027-02-01","segments":["elm"]}`
-    client = engineer().with_header("idempotency-key", "last-month")
+    body = `{"profile":"saver","night":"2027-02-27","segments":["elm"]}`
+    client = engineer().with_header("idempotency-key", "saturday")
+    move_clock(15h - 500ms)  // That night is over between the push's first try and its second.
     simulate(() => {
       _ = client.post("/rollouts", body)
-      wait(500ms)
+      wait(1500ms)
     })
 
     expect client.post("/rollouts", body).int_at("id") == 1

@@ -112,7 +112,7 @@ pub fn start(
   }
 
   claim pusher.enqueue.calls.size == schedules.size
-  claim before pusher.enqueue(_, rollout, segment) {
+  claim before pusher.enqueue(_, rollout, segment, _) {
     rollout == old state.last_rollout + 1
       and schedules.get(pusher.enqueue.calls.size)?.0 == some(segment)
   }
@@ -142,7 +142,7 @@ pub fn start(
     }
 
     state.pushes.insert((id, segment), Push(night, schedule))
-    pusher.enqueue(edit tx, id, segment)
+    pusher.enqueue(edit tx, id, segment, dusk.stage(night, tx.now))
   }
 
   tx.log_after_commit("started rollout {id} for {schedules.size} segments")

@@ -57,10 +57,10 @@ fn allows(
   add_rollout(edit before, push_at(50, status))
 
   var after = copy before, tx = saved_state.fake_tx("", now)
-  for _ in 0..old_jobs { pusher.enqueue(edit tx, 1, "elm") }
+  for _ in 0..old_jobs { pusher.enqueue(edit tx, 1, "elm", :near) }
   change(edit after)
   if after.rollouts.has(2) {
-    for _ in 0..jobs { pusher.enqueue(edit tx, 2, "elm") }
+    for _ in 0..jobs { pusher.enqueue(edit tx, 2, "elm", :near) }
   }
 
   saved_state.run_rules(before, after, edit tx)
