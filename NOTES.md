@@ -33,7 +33,7 @@ None.
   the years 2000 to 2099. A past night is accepted. All times are in UTC. Where the date line bends,
   as in Samoa, that date is a day behind the local one.
 - A night is *near* from 24 hours before its date begins in UTC until it's over, and *later* before
-  that.
+  that. Its pending pushes go ahead within a minute of its becoming near, or of the next start.
 - A night counts as over 72 hours after its date begins in UTC. Its rollouts can be deleted only then,
   and only by hand. If a fast clock makes it count as over when a minimum rises, it isn't corrected,
   even once the clock is put right.

@@ -12,4 +12,4 @@ limits src/main.stet
   only src/pusher may use src/gateway.Gateway.push
   nobody may use saved_state.Tx.skip_proof
   // A pending push keeps its job, and `again_in` would start its waits afresh.
-  nobody may use jobs.give_up, jobs.Queue.cancel, jobs.again_in
+  nobody may use jobs.give_up, jobs.again_in

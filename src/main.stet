@@ -19,12 +19,13 @@ import ./state { database }
 
 // A job is added only along with its push, or in place of another, and nothing but a job pushes.
 claim never uses jobs.Queue.add except [pusher.add_job]
-claim never uses pusher.add_job except [pusher.enqueue, pusher.save]
+claim never uses pusher.add_job except [pusher.enqueue, pusher.save, pusher.move_some]
 claim never uses pusher.enqueue except [rollouts.start]
 claim never uses gateway.Gateway.push except [pusher.push]
 
-// Jobs are canceled only where it's proved that their rollout is gone.
+// Jobs are canceled only where it's proved that their rollout is gone, or that they're replaced.
 claim never uses jobs.Queue.remove_for except [pusher.cancel_all]
+claim never uses jobs.Queue.cancel except [pusher.move_some]
 
 // A segment is marked as confirmed only where its job's answer is saved.
 claim never uses state.Push.confirm except [pusher.record]

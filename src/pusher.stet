@@ -13,10 +13,11 @@ import settings
 import tasks
 import server/http
 import server/jobs
+import server/rules
 import server/saved_state { Tx }
 import ./dusk { Stage }
 import ./gateway { Gateway, Message }
-import ./state { database, Name, RolloutId, State, Status }
+import ./state { database, Name, PushKey, RolloutId, State, Status }
 
 data Target { rollout: RolloutId, segment: Name }
 Target is Json { is_saved = true }
@@ -98,7 +99,8 @@ pub fn run() {
   limit = rate_limit.WindowLimit { n: 1, per: controllers.spacing }
   with GatewayLimit = rate_limit.Limiter.new(limit),
       LaterPlaces = semaphore.Semaphore.new(8),
-      PastPlaces = semaphore.Semaphore.new(1) {
+      PastPlaces = semaphore.Semaphore.new(1),
+      Tries = LaterTries {} {
     GatewayLimit.pause(controllers.spacing)  // The last process may have only just sent one.
 
     // With :exact, the controllers that are failing don't slow down the rest.
@@ -106,8 +108,66 @@ pub fn run() {
       () => NearPushes {}.run(database, :exact, job => push(job.value, :near), save, options),
       () => LaterPushes {}.run(database, :exact, job => push(job.value, :later), save, options),
       () => PastPushes {}.run(database, :exact, job => push(job.value, :over), save, past_options),
+      () => keep_near_nights_ahead(),
     )
   }
+}
+
+// What keeps a push from being sent twice when its job is taken from the later queue. A try goes on
+// after that, but its answer isn't saved.
+shared type LaterTries {
+  sent: Set<PushKey> = Set(),          // whose confirmations may have yet to be saved
+  moves: Map<RolloutId, Int> = Map(),  // how many times each rollout's jobs have been moved
+}
+
+shared port Tries = LaterTries { add_sent, remove_sent, all_sent, add_move, count_moves }
+
+fn LaterTries.add_sent(edit self, key: PushKey) { @sent.add(key) }
+fn LaterTries.remove_sent(edit self, key: PushKey) { _ = @sent.swap_remove(key) }
+fn LaterTries.all_sent(self) -> List<PushKey> { @sent.keys() }
+fn LaterTries.add_move(edit self, rollout: RolloutId) { @moves.increment(rollout) }
+fn LaterTries.count_moves(self, rollout: RolloutId) -> Int { @moves.get(rollout) else 0 }
+
+// A job that's tried in the wrong queue moves itself. But a backlog of later nights could keep it
+// from being tried for hours, so the jobs of a night that has become near are moved in bulk.
+fn keep_near_nights_ahead() {
+  loop {
+    for key in Tries.all_sent() {
+      status = database.state().pushes.get(key)?.status
+      if status is none or status == some(:confirmed) { Tries.remove_sent(key) }
+    }
+
+    bring_forward() catch e {
+      logging.warn("couldn't move near nights ahead", [("reason", "{e}")])
+    }
+
+    if tasks.sleep(5s) is not :woke { return }
+  }
+}
+
+fn bring_forward() {
+  if database.jobs().count(LaterPushes {}) == 0 { return }
+  behind = database.change(rules.no_caller(), (state, tx) => {
+    state.near_rollouts(tx.now).filter(id => LaterPushes {}.count_for(tx, "{id}") > 0)
+  })
+
+  for id in behind {
+    // Now that its night is near, the later queue sends no more of them.
+    if Tries.all_sent().any(key => key.0 == id) { continue }
+    while database.change(rules.no_caller(), (_, tx) => move_some(edit tx, id)) {}
+    Tries.add_move(id)
+  }
+}
+
+// Moves as many jobs as other writers can wait for, and returns whether there may be more.
+inline fn move_some(edit tx: Tx, rollout: RolloutId) -> Bool {
+  tx.allow_when_full()
+  for _ in 0..1000 {
+    job = LaterPushes {}.first_for(tx, "{rollout}") else return false
+    if LaterPushes {}.cancel(edit tx, job) { add_job(edit tx, :near, job.value) }
+  }
+
+  true
 }
 
 // How a try ends its job, without a confirmation.
@@ -224,11 +284,20 @@ fn push(target: Target, queue: Stage) -> Answer {
 
   // A push that's skipped needs no turn. The wait may be long, so the rest decide after it.
   if action_for(database.state(), target, queue, Clock.now()) is :skip(why) { return :skipped(why) }
+  moves = Tries.count_moves(target.rollout)
   if not wait_for_turn(queue) { fail error.other("it had no turn before the shutdown") }
   message = match action_for(database.state(), target, queue, Clock.now()) {
     :send(message) => message
     :await_review => fail error.other("it has become too dark, and awaits a review")
     :skip(why) => return :skipped(why)
+  }
+
+  // Nothing may wait between that decision and this.
+  key = (target.rollout, target.segment)
+  if queue is :later {
+    // The clock can be set back after a move, and then the night looks later again.
+    if Tries.count_moves(target.rollout) != moves { fail error.other("its job has been moved") }
+    Tries.add_sent(key)
   }
 
   fields: List<(LogLine, LogLine)> = [
@@ -238,6 +307,7 @@ fn push(target: Target, queue: Stage) -> Answer {
   with Log = logging.ExtraFields { fields } {
     logging.info("push")
     settings.Given<Gateway>.get().push(message) catch e {
+      Tries.remove_sent(key)
       logging.warn("unconfirmed", [("reason", "{e}")])
       if gateway.requested_pause(e) is some(pause) { GatewayLimit.pause(pause) }
       fail e

@@ -132,3 +132,22 @@ test "whatever fails as a push is put behind tonight's, it keeps exactly one job
     expect segments_of(Peers.arrivals) == ["elm"] and segments_with(1, "confirmed") == ["elm"]
   })
 }
+
+test "whatever fails as a night becomes near, each of its pushes keeps exactly one job" {
+  set_time_limit(10m)
+  with_server(() => {
+    set_up_city()
+    Peers.offline.extend(["elm", "oak"])
+    _ = roll_out(["elm", "high", "oak"], night: "2027-03-03")
+    wait(40s)
+    move_clock(15h)
+    simulate(() => wait(6s))
+
+    wait(1m)
+    Peers.offline.clear()
+    Peers.arrivals.clear()
+    wait(11m)
+    expect segments_of(Peers.arrivals) == ["elm", "oak"]
+    expect segments_with(1, "confirmed") == ["elm", "high", "oak"]
+  })
+}

@@ -32,11 +32,12 @@ pub data Rollout {
   needs_review: Bool = false,
 }
 
-pub data RolloutIndexes { reviews: store.Due }
+pub data RolloutIndexes { reviews: store.Due, near_from: store.Index<Moment> }
 
 RolloutIndexes is store.Indexes<RolloutId, Rollout> {
   fn add_keys(edit self, _id: RolloutId, rollout: Rollout) {
     if rollout.needs_review { @reviews.add(Moment.epoch()) }  // so that it's due at once
+    @near_from.add(dusk.near_from(rollout.night))
   }
 }
 
@@ -135,6 +136,16 @@ pub fn State.has_pending(self, rollout: RolloutId) -> Bool {
   }
 
   @count_pushes(rollout, :pending) > 0
+}
+
+pub fn State.near_rollouts(self, now: Moment) -> List<RolloutId> {
+  var ids = List<RolloutId>()
+  for row in @rollouts.all_by(it => it.near_from).through(now).reversed() {
+    if dusk.is_over(row.value().night, now) { break }
+    ids.push(row.key())
+  }
+
+  ids
 }
 
 pub spec fn State.plans(self, id: RolloutId, night: Night, segment: Name) -> Bool {

@@ -1,9 +1,13 @@
 // Pushes for near nights go ahead of the rest.
-import server/scenarios { Peers, becomes_true, checkpoint, kill, start, wait }
+import time
+import server/scenarios {
+  Peers, becomes_true, checkpoint, kill, move_clock, send_sigterm, set_disk_fault, set_peer, start,
+  wait,
+}
 import ./controllers { Arrival, Controllers, keeps_to }
 import ./scene {
-  add_segments, engineer, night_after, put_segments, roll_out, segment, set_minimum, set_up_city,
-  with_server,
+  add_segments, engineer, finishes, night_after, put_segments, roll_out, segment, set_minimum,
+  set_up_city, with_server,
 }
 
 with scenarios, Peers = Controllers {}
@@ -128,5 +132,70 @@ test "when no near push is due, past nights get one turn in nine, and later nigh
     wait(41s)
     expect Peers.arrivals.size == 360
     expect count_for(Peers.arrivals[10..190], night_after(-7)) == 20
+  })
+}
+
+// A scene's first midnight, when the night of 2027-03-03 becomes near.
+const midnight = time.Date { year: 2027, month: 3, day: 2 }.start_of_day()
+
+fn until(moment: Moment) -> Duration { moment - Moment.from_ms(checkpoint().at) }
+
+test "a night goes ahead once it's near, whether or not the service was running" {
+  set_time_limit(5m)
+  with_server(() => {
+    set_up_city()
+    ids = add_segments(1000)
+    move_clock(until(midnight - 2m))
+    for days in 2..=19 { _ = roll_out(ids, night_after(days)) }
+    if each(false, true) {
+      wait(1m)
+      send_sigterm()
+      wait(6m)
+      start([])
+    } else {
+      wait(2m)
+    }
+
+    wait(1m)
+    since = Peers.arrivals.size
+    expect confirmed(1) < 700
+    wait(2m)
+    expect confirmed(1) == 1000
+    last = Peers.arrivals.find_last_where(it => it.message.rollout == 1) else panic("it was pushed")
+    expect count_for(Peers.arrivals[since..=last], night_after(2)) * 5 >= (last + 1 - since) * 4
+    expect has_no_repeats() and keeps_to(Peers.arrivals, 10, 1s)
+  })
+}
+
+test "pushes that are under way as their night becomes near aren't repeated" {
+  with_server(() => {
+    set_up_city()
+    ids = add_segments(100)
+    set_peer("gateway", :slow(each(5ms, 7s)))
+    move_clock(until(midnight - 3s))
+    for days in 2..=4 { _ = roll_out(ids, night_after(days)) }
+    if each(false, true) {
+      wait(2s)
+      set_disk_fault(:full)
+      wait(each(23s, 26s, 62s))
+      set_disk_fault(:ok)
+    }
+
+    for id in 1..=3 { expect finishes(id) }
+    expect Peers.arrivals.size == 300 and keeps_to(Peers.arrivals, 10, 1s)
+  })
+}
+
+test "a night that a fast clock made near goes behind again once the clock is put right" {
+  with_server(() => {
+    set_up_city()
+    ids = add_segments(300)
+    _ = roll_out(ids, night_after(7))
+    move_clock(24h * 7)
+    wait(10s)
+    move_clock(24h * -7)
+    _ = roll_out(copy ids[..100])
+    wait(21s)
+    expect confirmed(2) == 100 and finishes(1) and has_no_repeats()
   })
 }
