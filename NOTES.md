@@ -44,7 +44,8 @@ None.
   earlier one is still pushed until it's confirmed.
 - An unconfirmed push is retried until its rollout is deleted, after waits that double from a second
   to five minutes, and every five minutes once its night is over. A restart doesn't shorten a wait.
-  If SIGTERM finds a push in line for its turn, that counts as a failed try.
+  If SIGTERM finds a push in line for its turn, that counts as a failed try. A push may be tried once
+  early as its night becomes near. Its waits then go on doubling, along with any time that it's held up.
 - Pushes are evenly spaced, about a tenth slower than the gateway's limit, and rollouts take turns,
   after the few seconds' worth of pushes that are already in line. Near nights get eight turns in
   nine while their pushes are due. Of the turns that they leave, later nights get eight in nine, and

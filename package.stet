@@ -11,5 +11,5 @@ limits src/main.stet
   only src/gateway may use web.Client.request
   only src/pusher may use src/gateway.Gateway.push
   nobody may use saved_state.Tx.skip_proof
-  // A pending push keeps its job, and `again_in` would start its waits afresh.
-  nobody may use jobs.give_up, jobs.again_in
+  // A pending push keeps its job.
+  nobody may use jobs.give_up

@@ -27,6 +27,9 @@ claim never uses gateway.Gateway.push except [pusher.push]
 claim never uses jobs.Queue.remove_for except [pusher.cancel_all]
 claim never uses jobs.Queue.cancel except [pusher.move_some]
 
+// This would start a job's waits afresh, unless it keeps track of them itself.
+claim never uses jobs.again_in except [pusher.try_job]
+
 // A segment is marked as confirmed only where its job's answer is saved.
 claim never uses state.Push.confirm except [pusher.record]
 claim never uses pusher.record except [pusher.save]

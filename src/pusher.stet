@@ -19,7 +19,9 @@ import ./dusk { Stage }
 import ./gateway { Gateway, Message }
 import ./state { database, Name, PushKey, RolloutId, State, Status }
 
-data Target { rollout: RolloutId, segment: Name }
+// A job that's moved loses its count of tries. If it has failed before, its next wait is the time
+// since `failing_since`, which doubles in the same way.
+data Target { rollout: RolloutId, segment: Name, failing_since: Moment? = none }
 Target is Json { is_saved = true }
 
 data LaterPushes {}
@@ -75,6 +77,7 @@ pub fn count_jobs(tx: Tx, rollout: RolloutId) -> Int {
 }
 
 const longest_wait = 5m
+const waits = jobs.doubling(1s, longest_wait)
 
 locked port GatewayLimit = rate_limit.Limiter
 
@@ -87,7 +90,7 @@ pub fn run() {
 
   controllers = settings.Given<Gateway>.get()
   options = jobs.Options {
-    waits: jobs.doubling(1s, longest_wait),
+    waits,
     give_up: :not_ever,
     max_concurrent: controllers.pushes_at_once(),
     try_timeout: forever,  // The gateway may ask for any pause, and the request has its own limit.
@@ -105,9 +108,9 @@ pub fn run() {
 
     // With :exact, the controllers that are failing don't slow down the rest.
     _ = tasks.all(
-      () => NearPushes {}.run(database, :exact, job => push(job.value, :near), save, options),
-      () => LaterPushes {}.run(database, :exact, job => push(job.value, :later), save, options),
-      () => PastPushes {}.run(database, :exact, job => push(job.value, :over), save, past_options),
+      () => NearPushes {}.run(database, :exact, job => try_job(job, :near), save, options),
+      () => LaterPushes {}.run(database, :exact, job => try_job(job, :later), save, options),
+      () => PastPushes {}.run(database, :exact, job => try_job(job, :over), save, past_options),
       () => keep_near_nights_ahead(),
     )
   }
@@ -164,7 +167,7 @@ inline fn move_some(edit tx: Tx, rollout: RolloutId) -> Bool {
   tx.allow_when_full()
   for _ in 0..1000 {
     job = LaterPushes {}.first_for(tx, "{rollout}") else return false
-    if LaterPushes {}.cancel(edit tx, job) { add_job(edit tx, :near, job.value) }
+    if LaterPushes {}.cancel(edit tx, job) { add_job(edit tx, :near, as_moved(job, tx.now)) }
   }
 
   true
@@ -174,18 +177,47 @@ inline fn move_some(edit tx: Tx, rollout: RolloutId) -> Bool {
 type Skip = not_pending | belongs_in(Stage)
 type Answer = confirmed | skipped(Skip)
 
-fn save(edit state: State, edit tx: Tx, target: Target, answer: Answer) {
-  claim add_job.calls.size == if answer is :skipped(:belongs_in(_)) { 1 } else { 0 }
-  claim before add_job(_, _, moved) { moved == target }
-  claim record.calls.size == if answer is :confirmed { 1 } else { 0 }
+// What `save` needs of a try, since it isn't given the job.
+data Outcome { answer: Answer, if_moved: Target }
+
+fn as_moved(job: jobs.Job<Target>, now: Moment) -> Target {
+  claim result.rollout == job.value.rollout and result.segment == job.value.segment
+
+  if job.earlier_tries == 0 or job.value.failing_since is not none { return job.value }
+  Target { ..job.value, failing_since: now - (waits.get(job.earlier_tries) else longest_wait) }
+}
+
+fn try_job(job: jobs.Job<Target>, queue: Stage) -> Outcome {
+  claim push.calls.size == 1
+  claim if succeeds {
+    last push(target, _) returned answer
+      and target == job.value
+      and answer == result.answer
+      and result.if_moved.rollout == target.rollout
+      and result.if_moved.segment == target.segment
+  }
+
+  answer = push(job.value, queue) catch e {
+    if queue is :over { fail e }
+    since = job.value.failing_since else fail e
+    fail jobs.again_in(min(max(Clock.now() - since, 1s), longest_wait))
+  }
+
+  Outcome { answer, if_moved: as_moved(job, Clock.now()) }
+}
+
+fn save(edit state: State, edit tx: Tx, target: Target, outcome: Outcome) {
+  claim add_job.calls.size == if outcome.answer is :skipped(:belongs_in(_)) { 1 } else { 0 }
+  claim before add_job(_, _, moved) { moved == outcome.if_moved }
+  claim record.calls.size == if outcome.answer is :confirmed { 1 } else { 0 }
   claim before record(_, recorded) { recorded == target }
 
-  match answer {
+  match outcome.answer {
     :confirmed => record(edit state, target)
     :skipped(:not_pending) => {}
     :skipped(:belongs_in(queue)) => {
       tx.allow_when_full()  // It only moves a job, and to wait for room would hold up the queue.
-      add_job(edit tx, queue, target)
+      add_job(edit tx, queue, outcome.if_moved)
     }
   }
 }

@@ -89,6 +89,28 @@ test "the waits go on doubling after the gateway's pause, however long" {
   })
 }
 
+test "a push is tried early just once as its night becomes near, and its waits go on doubling" {
+  with_server(() => {
+    set_up_city()
+    Peers.offline.add("elm")
+    _ = roll_out(["elm"], night: "2027-03-03")
+    count = each(4, 7, 10)
+    wait_for_waits("elm", count)
+    move_clock(15h)
+    wait_for_waits("elm", count + 2)
+    if each(false, true) {
+      kill()
+      start([])
+    }
+
+    wait_for_waits("elm", count + 4)
+    expect waits_of("elm")[count] <= 15h.seconds() + 5
+    for next in count + 1..count + 4 {
+      expect 0 <= waits_of("elm")[next] - min(1 << next, 300) <= 1
+    }
+  })
+}
+
 test "after a restart, one push finds out that the gateway still wants its pause" {
   with_server(() => {
     set_up_city()
