@@ -1,6 +1,6 @@
 #!/usr/bin/env python3
 """Fills the built server with rollouts, and checks that it can still keep every crossing safe."""
-from harness import NIGHT, STEPS, call, pushes, send, start, wait_until
+from harness import NIGHT, STEPS, call, lowest_level, pushes, send, start, wait_until
 
 MEMORY = "512M"
 IDS = [f"{n:064}" for n in range(10_000)]
@@ -30,11 +30,7 @@ def expect_correction(count, level):
     def newest():
         return call("GET", "/rollouts?limit=1")["rollouts"][0]
 
-    def lowest(rollout):
-        [first] = call("GET", f"/rollouts/{rollout['id']}/segments?limit=1")["segments"]
-        return min(switch["level"] for switch in first["switches"])
-
-    wait_until(lambda: (it := newest())["planned"] == count and lowest(it) == level, seconds=60)
+    wait_until(lambda: (it := newest())["planned"] == count and lowest_level(it) == level, 60)
     assert "corrects" in newest()
     return newest()["id"]
 

@@ -1,4 +1,5 @@
 """For the scripts in this folder: a gateway that confirms every push, and the built server."""
+import datetime
 import http.server
 import json
 import os
@@ -78,6 +79,55 @@ def call(method, path, body=None, status=200):
     got, reply = send(method, path, body)
     assert got == status, (method, path, got, str(reply)[:200])
     return reply
+
+
+def night_after(days):
+    return str(datetime.date.fromisoformat(NIGHT) + datetime.timedelta(days))
+
+
+def all_rollouts():
+    """Returns every rollout's progress, newest first."""
+    found, cursor = [], ""
+    while cursor is not None:
+        page = call("GET", f"/rollouts?limit=1000&from={cursor}")
+        found += page["rollouts"]
+        cursor = page.get("next")
+    return found
+
+
+def lowest_level(rollout):
+    """Returns the lowest level that a rollout plans for its first segment."""
+    [first] = call("GET", f"/rollouts/{rollout['id']}/segments?limit=1")["segments"]
+    return min(switch["level"] for switch in first["switches"])
+
+
+def nights_at(level, among):
+    """Returns which of those nights have a latest rollout that dims just as far as that level."""
+    latest = {it["night"]: it for it in reversed(all_rollouts())}
+    return {night for night in among if lowest_level(latest[night]) == level}
+
+
+def check_corrected_or_shown(level, nights):
+    """Checks that each night is either at that level, or shown as awaiting correction."""
+
+    def awaiting():
+        return [it["night"] for it in all_rollouts() if it["awaits_correction"]]
+
+    def settled():
+        shown = awaiting()
+        corrected = nights_at(level, nights)
+        count = count_awaiting()
+        assert corrected | set(shown) == set(nights)
+        if awaiting() != shown:
+            return False
+        assert count == len(shown) and not corrected & set(shown)
+        return True
+
+    wait_until(settled)
+
+
+def count_awaiting():
+    return call("GET", "/rollouts?limit=1")["awaiting_correction"]
 
 
 def wait_until(condition, seconds=180):
