@@ -13,6 +13,7 @@ None.
    that were withdrawn to keep rule 2.
 6. The gateway never gets more requests than its limit allows.
 7. Only the department's engineers can see or change anything.
+8. A crossing that's planned too dark is either corrected or shown as awaiting correction.
 
 ## Other rules
 - One HTTP gateway is in front of all the controllers, with the protocol in README.md. A controller

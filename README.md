@@ -31,7 +31,7 @@ Describe the city, and roll out "70% at dusk plus 2 hours, 40% at dusk plus 5 ho
 | `POST /segments`, `GET /segments/:id` | Adds or replaces up to 10,000 segments, and shows one |
 | `GET /segments/:id/schedule?profile=&night=` | Previews a segment's dusk and switching times |
 | `POST /rollouts` | Starts a rollout to up to 10,000 segments. Send an `idempotency-key` header to make a retry safe |
-| `GET /rollouts`, `GET /rollouts/:id` | How many segments are planned, confirmed, pending and withdrawn |
+| `GET /rollouts`, `GET /rollouts/:id` | How many segments are planned, confirmed, pending and withdrawn, and `awaits_correction`. The list also has `awaiting_correction`, which counts those on all pages |
 | `GET /rollouts/:id/segments` | Each segment's status and schedule. `?status=pending` narrows it |
 | `DELETE /rollouts/:id` | Removes a past rollout, and ends its retries |
 | `GET /healthz` | A health check, which needs no token |

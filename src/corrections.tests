@@ -99,6 +99,24 @@ test "a change that leaves every schedule safe corrects nothing" {
   })
 }
 
+test "nothing awaits correction before a rise, or once the correction exists" {
+  with_server(() => {
+    set_up_city()
+    set_minimum("arterial", 50)
+    expect roll_out(["high"], night: "2027-03-08").json_at("awaits_correction") == "false"
+    expect engineer().get("/rollouts/1").json_at("awaits_correction") == "false"
+
+    set_minimum("arterial", 60)
+    expect becomes_true(5s, () => rollout_count() == 2)
+    listed = engineer().get("/rollouts")
+    for index in 0..2 {
+      expect listed.json_at("rollouts.{index}.awaits_correction") == "false"
+    }
+
+    expect listed.int_at("awaiting_correction") == 0
+  })
+}
+
 test "a crossing ends up safe when its minimum rises during a rollout" {
   set_time_limit(5m)
   with_server(() => {

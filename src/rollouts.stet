@@ -174,9 +174,12 @@ data Progress is Json {
   confirmed: Int,
   pending: Int,
   withdrawn: Int,
+  awaits_correction: Bool,
 }
 
 fn progress(state: State, id: RolloutId, rollout: Rollout) -> Progress {
+  claim result.awaits_correction == rollout.needs_review
+
   Progress {
     id,
     profile: rollout.profile,
@@ -187,6 +190,7 @@ fn progress(state: State, id: RolloutId, rollout: Rollout) -> Progress {
     confirmed: state.count_pushes(id, :confirmed),
     pending: state.count_pushes(id, :pending),
     withdrawn: state.count_pushes(id, :withdrawn),
+    awaits_correction: rollout.needs_review,
   }
 }
 
@@ -196,13 +200,14 @@ fn show(_: SignedIn<Text>, request: Request, id: RolloutId) -> Progress {
 
 type PageSize = Int where 1 <= it <= 1000
 data RolloutsWanted is http.Query { from: Text = "", limit: PageSize = 100 }
-data Rollouts is Json { rollouts: List<Progress>, next: Text? }
+data Rollouts is Json { rollouts: List<Progress>, next: Text?, awaiting_correction: Int }
 
 fn list(_: SignedIn<Text>, request: Request, wanted: RolloutsWanted) -> Rollouts {
   database.read(request, state => {
     newest_first = state.rollouts.all().reversed()
     page = newest_first.page(wanted.from, wanted.limit, (id, row) => some(progress(state, id, row)))
-    Rollouts { rollouts: page.items, next: page.next }
+    awaiting_correction = state.rollouts.all_by(it => it.reviews.index).count()
+    Rollouts { rollouts: page.items, next: page.next, awaiting_correction }
   })
 }
 
