@@ -14,6 +14,8 @@ None.
 6. The gateway never gets more requests than its limit allows.
 7. Only the department's engineers can see or change anything.
 8. A crossing that's planned too dark is either corrected or shown as awaiting correction.
+9. However many later nights are planned, they take neither the turns nor the room kept for near
+   nights.
 
 ## Other rules
 - One HTTP gateway is in front of all the controllers, with the protocol in README.md. A controller
@@ -27,6 +29,9 @@ None.
   night that isn't over, a new rollout (marked `corrects`) pushes the segment's latest schedule
   raised to the minimum, even if the old one was confirmed. The controller keeps what it has until
   that reaches it.
+- A correction that has no room waits, and is made by itself once there's room, or once its night is
+  near and the kept room will hold it. Later nights get room soonest first. A correction is worked
+  out when it's made, so one covers several rises, and it's dropped if the minimum falls back first.
 - A segment is confirmed once the confirmation is on disk. A push whose reply is lost, or that's
   under way at a kill or a power loss, is sent again unchanged. At SIGTERM, those under way are
   finished first.

@@ -13,8 +13,12 @@ pub fn add_routes(edit router: http.Router<Text>) {
 
 fn put(caller: SignedIn<Text>, request: Request, name: Name, class: RoadClass) -> Response {
   database.write(request, caller, (state, tx) => {
-    if state.classes.get(name) is some(was) and class.safety_minimum > was.safety_minimum {
-      corrections.request_reviews(edit state, tx.now)
+    if state.classes.get(name) is some(was) {
+      if class.safety_minimum > was.safety_minimum {
+        corrections.request_reviews(edit state, tx.now)
+      }
+
+      if class.safety_minimum < was.safety_minimum { corrections.look_again(edit state) }
     }
 
     state.classes.put(name, class)

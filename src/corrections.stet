@@ -1,10 +1,16 @@
 // A segment can gain a crossing, or its class a higher minimum, after its schedule was planned.
 // The rollouts that still matter are then reviewed, each in a change of its own. A schedule that
 // has become too dark is withdrawn if it's still pending, and a new rollout replaces it.
+//
+// A later night's review waits if its correction would take the room that's kept for near nights.
+import logging
+import tasks
 import server/jobs
+import server/rules
 import server/saved_state { Tx }
 import ./dusk
 import ./rollouts
+import ./room
 import ./schedule { Schedule }
 import ./state { database, Name, PushKey, Rollout, RolloutId, State }
 
@@ -74,8 +80,70 @@ pub fn request_reviews(edit state: State, now: Moment) {
   }
 }
 
+// Call this in any change after which a correction that's waiting for room may not be needed.
+pub fn look_again(edit state: State) {
+  for id, rollout in state.rollouts.all_by(it => it.reviews.index).to_map() {
+    if rollout.awaits_room {
+      _ = state.rollouts.update(id, row => { row.awaits_room = false })
+    }
+  }
+}
+
+// Reviews the nights that are near or over, for which any room will do.
 pub fn run() {
   jobs.when_due(database, state => state.rollouts.times(it => it.reviews), review)
+}
+
+// Reviews the later nights, soonest first. Nothing says when there's room again, so it keeps
+// looking.
+pub fn run_later() {
+  loop {
+    for id in later_reviews(database.state(), room.is_spare(), Clock.now()) {
+      room.for_change(has_room => {
+        database.change(
+          rules.no_caller(),
+          (state, tx) => review_later(edit state, edit tx, id, has_room),
+        )
+      }) catch e {
+        logging.warn("couldn't review a later night", [("rollout", "{id}"), ("reason", "{e}")])
+        if tasks.sleep(1s) is not :woke { return }
+      }
+    }
+
+    if tasks.sleep(1s) is not :woke { return }
+  }
+}
+
+fn later_reviews(state: State, has_room: Bool, now: Moment) -> List<RolloutId> {
+  if has_room {
+    state.rollouts.all_by(it => it.reviews.index).after(now).keys()
+  } else {
+    state.rollouts.all_by(it => it.unseen).after(now).keys()
+  }
+}
+
+fn review_later(edit state: State, edit tx: Tx, id: RolloutId, has_room: Bool) {
+  // Without room, it plans nothing.
+  claim has_room or every key: PushKey { state.pushes.has(key) == (old state).pushes.has(key) }
+
+  rollout = state.rollouts.get(id) else return
+  if not rollout.needs_review { return }
+  if has_room or not needs_correction(state, id) { return review(edit state, edit tx, id) }
+
+  tx.allow_when_full()
+  _ = state.rollouts.update(id, row => { row.awaits_room = true })
+}
+
+fn needs_correction(state: State, id: RolloutId) -> Bool {
+  for row in state.pushes.all().under(id) {
+    (segment, push) = (row.key().1, row.value())
+    if not state.allows(segment, push.schedule)
+        and state.latest_rollout(push.night, segment) == id {
+      return true
+    }
+  }
+
+  false
 }
 
 fn review(edit state: State, edit tx: Tx, id: RolloutId) {
@@ -114,6 +182,7 @@ fn review(edit state: State, edit tx: Tx, id: RolloutId) {
 
   var rollout = state.rollouts.get(id) else panic("a row that's due is there")
   rollout.needs_review = false
+  rollout.awaits_room = false
   state.rollouts.put(id, rollout)
 
   too_dark = too_dark_in(state, id)

@@ -14,6 +14,7 @@ import ./gateway
 import ./profiles
 import ./pusher
 import ./rollouts
+import ./room
 import ./segments
 import ./state { database }
 
@@ -46,6 +47,7 @@ fn add_routes(edit router: http.Router<Text>) {
   rollouts.add_routes(edit router)
   router.background(() => pusher.run())
   router.background(() => corrections.run())
+  router.background(() => corrections.run_later())
   router.health("/healthz", () => true)
 }
 
@@ -59,7 +61,9 @@ pub fn main() {
 
   // Check the settings first, since opening the data may upgrade it, and that can't be undone.
   http_config.validate(host)
-  with saved_state.Store = database.open(), settings.Given = settings.give(controllers) {
+  with saved_state.Store = database.open(),
+      settings.Given = settings.give(controllers),
+      room.Turn = room.one_at_a_time() {
     cores.each(config.core_count(port), _ => {
       with Http = client.new_pool() {
         http.serve(

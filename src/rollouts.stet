@@ -1,12 +1,13 @@
 // The routes for rollouts. A rollout plans one push for each of its segments.
 import error
 import json { Json }
-import runtime
 import server/http { Created, Request, Response, SignedIn }
 import server/saved_state { Tx }
 import server/verbs { Verbs }
+import ./corrections
 import ./dusk { Night }
 import ./pusher
+import ./room
 import ./schedule { Schedule, Switch }
 import ./segments
 import ./state { database, Name, Push, PushKey, Rollout, RolloutId, State, Status }
@@ -27,23 +28,17 @@ data NewRollout is Json { profile: Name, night: Night, segments: SegmentIds }
 
 fn create(caller: SignedIn<Text>, request: Request, new: NewRollout) -> Response {
   segments.check_distinct(new.segments)
-  has_room = has_room_for_rollouts()
-  database.write(request, caller, (state, tx) => {
-    // This is inside the write so that a repeat of an earlier request still gets its first reply.
-    if not has_room { fail no_room() }
+  room.for_change(has_room => {
+    database.write(request, caller, (state, tx) => {
+      // This is inside the write so that a repeat of an earlier request still gets its first reply.
+      if not has_room { fail no_room() }
 
-    schedules = plan(state, new)
-    id = start(edit state, edit tx, new.profile, new.night, schedules)
-    Created(progress(state, id, state.rollouts.get(id) else panic("it was just saved"))).respond()
+      corrections.look_again(edit state)  // This may replace a schedule that's waiting.
+      schedules = plan(state, new)
+      id = start(edit state, edit tx, new.profile, new.night, schedules)
+      Created(progress(state, id, state.rollouts.get(id) else panic("it was just saved"))).respond()
+    })
   })
-}
-
-// The store is full at three quarters of the memory limit. Engineers' rollouts get only half of
-// that, since correcting them can take as much again.
-fn has_room_for_rollouts() -> Bool {
-  limit = runtime.read(:memory_limit) else return true
-  used = runtime.read(:memory_long_lived) else return true
-  used < limit / 8 * 3
 }
 
 fn no_room() -> error.Error {

@@ -53,6 +53,8 @@ pub fn refusal(index: Int, code: error.Sentence, reason: error.Sentence) -> erro
 fn put_all(caller: SignedIn<Text>, request: Request, batch: Batch) -> Response {
   check_distinct(batch.segments.map(segment => segment.id))
   database.write(request, caller, (state, tx) => {
+    corrections.look_again(edit state)  // This may lower a floor.
+
     var raises_a_floor = false
     spec before = state
     for index, named in batch.segments {

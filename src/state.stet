@@ -30,14 +30,22 @@ pub data Rollout {
   revision: Int,
   corrects: RolloutId?,  // the rollout whose schedules had become too dark
   needs_review: Bool = false,
+  awaits_room: Bool = false,  // A review would have to add a correction, and there was no room.
 }
 
-pub data RolloutIndexes { reviews: store.Due, near_from: store.Index<Moment> }
+// Each is by the time when the rollout's night becomes near.
+pub data RolloutIndexes {
+  near_from: store.Index<Moment>,
+  reviews: store.Due,
+  unseen: store.Index<Moment>,  // the reviews that aren't known to need room
+}
 
 RolloutIndexes is store.Indexes<RolloutId, Rollout> {
   fn add_keys(edit self, _id: RolloutId, rollout: Rollout) {
-    if rollout.needs_review { @reviews.add(Moment.epoch()) }  // so that it's due at once
-    @near_from.add(dusk.near_from(rollout.night))
+    near_from = dusk.near_from(rollout.night)
+    @near_from.add(near_from)
+    if rollout.needs_review { @reviews.add(near_from) }
+    if rollout.needs_review and not rollout.awaits_room { @unseen.add(near_from) }
   }
 }
 
@@ -107,7 +115,7 @@ pub spec fn State.is_too_dark(self, key: PushKey) -> Bool {
 }
 
 // Returns whether that segment exists, and the schedule doesn't dim it below its floor.
-fn State.allows(self, id: Name, schedule: Schedule) -> Bool {
+pub fn State.allows(self, id: Name, schedule: Schedule) -> Bool {
   claim result == @is_safe_for(id, schedule)
 
   @segments.get(id) is some(segment) and not schedule.dims_below(@floor_of(segment))
@@ -246,7 +254,8 @@ pub State is saved_state.Stored {
     rollout_is_fixed = rollouts.all_changes(before.rollouts, (_, old_rollout, new_rollout) => {
       was = old_rollout else return true
       rollout = new_rollout else return true
-      rollout == Rollout { ..was, needs_review: rollout.needs_review }
+      rollout
+        == Rollout { ..was, needs_review: rollout.needs_review, awaits_room: rollout.awaits_room }
     })
 
     kept_rollout = tx.keeps_rule("a rollout's night and revision never change", rollout_is_fixed)

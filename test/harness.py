@@ -120,8 +120,8 @@ def check_corrected_or_shown(level, nights):
         assert corrected | set(shown) == set(nights)
         if awaiting() != shown:
             return False
-        assert count == len(shown) and not corrected & set(shown)
-        return True
+        assert count == len(shown)
+        return not corrected & set(shown)  # A rollout is shown until it has been looked at.
 
     wait_until(settled)
 

@@ -1,0 +1,112 @@
+// A scene has no memory limit, so these fake one. The scripts in test/ fill the real thing.
+import server/scenarios { Peers, becomes_true, day, kill, move_clock, start, wait }
+import ./controllers { Controllers, levels_in_force }
+import ./scene {
+  engineer, night_after, put_segments, roll_out, segment, set_minimum, set_up_city, with_server,
+}
+
+locked type FakeMemory { percent_used: Int = 0 }
+
+FakeMemory is Memory {
+  fn usage(self) -> Usage? { Usage { used: @percent_used << 20, limit: 100 << 20 } }
+}
+
+with scenarios, Peers = Controllers {}, Memory = FakeMemory {}
+
+fn levels(id: Str, days: Int) -> List<Int> {
+  levels_in_force(Peers.arrivals, id, night_after(days))
+}
+
+// Returns the rollouts that say that they await correction, and checks the count of them.
+fn awaiting() -> List<Int> {
+  listed = engineer().get("/rollouts")
+  ids = List
+    .filled_by(listed.int_at("rollouts.size"), index => "rollouts.{index}")
+    .filter(path => listed.json_at("{path}.awaits_correction") == "true")
+    .map(path => listed.int_at("{path}.id"))
+  expect engineer().get("/rollouts?limit=1").int_at("awaiting_correction") == ids.size
+  ids.sorted()
+}
+
+// Plans the crossing for four nights, and raises its minimum when only the kept room is left. The
+// fifth rollout has no crossing.
+fn raise_without_room() {
+  set_up_city()
+  for days in 0..4 { _ = roll_out(["high"], night_after(days)) }
+  _ = roll_out(["elm"], night_after(4))
+  wait(2s)
+  Memory.percent_used = 38
+  set_minimum("arterial", 65)
+  wait(3s)
+}
+
+test "with only the kept room left, near nights are corrected, and later ones are shown" {
+  with_server(() => {
+    raise_without_room()
+    wait(5m)
+    expect levels("high", 0) == [70, 65] and levels("high", 1) == [70, 65]
+    expect levels("high", 2) == [70, 60] and levels("high", 3) == [70, 60]
+    expect awaiting() == [3, 4]
+    expect engineer().get("/rollouts/3").json_at("awaits_correction") == "true"
+  })
+}
+
+test "a correction that's waiting is made once there's room, to the minimum as it is then" {
+  with_server(() => {
+    raise_without_room()
+    set_minimum("arterial", 75)
+    if each(false, true) {
+      kill()
+      start([])
+    }
+
+    Memory.percent_used = 37
+    wait(3s)
+    for days in 0..4 { expect levels("high", days) == [75, 75] }
+    expect awaiting() == []
+  })
+}
+
+test "a correction that's waiting is made once its night is near" {
+  with_server(() => {
+    raise_without_room()
+    move_clock(15h - 1m)
+    wait(50s)
+    expect awaiting() == [3, 4]
+    wait(15s)
+    expect awaiting() == [4] and levels("high", 2) == [70, 65]
+  })
+}
+
+test "a correction that's no longer needed stops waiting" {
+  with_server(() => {
+    raise_without_room()
+    if each(false, true) {
+      set_minimum("arterial", 60)
+    } else {
+      _ = put_segments([segment("high")])
+    }
+
+    wait(2s)
+    expect awaiting() == [] and levels("high", 2) == [70, 60]
+  })
+}
+
+test "a night that's rolled out again stops waiting for room" {
+  with_server(() => {
+    raise_without_room()
+    Memory.percent_used = 37
+    expect roll_out(["high"], night_after(3)).status() == 201
+    Memory.percent_used = 38
+    wait(2s)
+    expect awaiting() == [3] and levels("high", 3) == [70, 65]
+  })
+}
+
+test "a new rollout is refused from three eighths of the limit" {
+  with_server(() => {
+    set_up_city()
+    Memory.percent_used = 38
+    expect roll_out(["elm"], night_after(each(0, 7))).text_at("error") == "no_room"
+  })
+}
