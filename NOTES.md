@@ -32,6 +32,7 @@ None.
 - A correction that has no room waits, and is made by itself once there's room, or once its night is
   near and the kept room will hold it. Later nights get room soonest first. A correction is worked
   out when it's made, so one covers several rises, and it's dropped if the minimum falls back first.
+  Meanwhile its too-dark pushes stay pending, but aren't sent and take no turns.
 - A segment is confirmed once the confirmation is on disk. A push whose reply is lost, or that's
   under way at a kill or a power loss, is sent again unchanged. At SIGTERM, those under way are
   finished first.

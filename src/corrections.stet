@@ -9,6 +9,7 @@ import server/jobs
 import server/rules
 import server/saved_state { Tx }
 import ./dusk
+import ./pusher
 import ./rollouts
 import ./room
 import ./schedule { Schedule }
@@ -91,7 +92,12 @@ pub fn look_again(edit state: State) {
 
 // Reviews the nights that are near or over, for which any room will do.
 pub fn run() {
-  jobs.when_due(database, state => state.rollouts.times(it => it.reviews), review)
+  jobs.when_due(database, state => state.rollouts.times(it => it.reviews), review_near)
+}
+
+fn review_near(edit state: State, edit tx: Tx, id: RolloutId) {
+  review(edit state, edit tx, id)
+  pusher.release_all(edit state, edit tx, id)
 }
 
 // Reviews the later nights, soonest first. Nothing says when there's room again, so it keeps
@@ -128,10 +134,14 @@ fn review_later(edit state: State, edit tx: Tx, id: RolloutId, has_room: Bool) {
 
   rollout = state.rollouts.get(id) else return
   if not rollout.needs_review { return }
-  if has_room or not needs_correction(state, id) { return review(edit state, edit tx, id) }
+  if has_room or not needs_correction(state, id) {
+    review(edit state, edit tx, id)
+  } else {
+    tx.allow_when_full()
+    _ = state.rollouts.update(id, row => { row.awaits_room = true })
+  }
 
-  tx.allow_when_full()
-  _ = state.rollouts.update(id, row => { row.awaits_room = true })
+  pusher.release_all(edit state, edit tx, id)
 }
 
 fn needs_correction(state: State, id: RolloutId) -> Bool {

@@ -20,7 +20,14 @@ import ./state { database }
 
 // A job is added only along with its push, or in place of another, and nothing but a job pushes.
 claim never uses jobs.Queue.add except [pusher.add_job]
-claim never uses pusher.add_job except [pusher.enqueue, pusher.save, pusher.move_some]
+
+claim never uses pusher.add_job except [
+  pusher.enqueue,
+  pusher.save,
+  pusher.move_some,
+  pusher.release,
+]
+
 claim never uses pusher.enqueue except [rollouts.start]
 claim never uses gateway.Gateway.push except [pusher.push]
 

@@ -4,6 +4,7 @@
 //
 // There's a queue for each stage of a night, so that neither the nights that are planned ahead nor
 // what dead controllers leave behind can crowd out tonight. A job moves when its night does.
+// One whose push is too dark is held in a table instead, since its review may wait long for room.
 import error
 import json { Json }
 import logging
@@ -17,7 +18,7 @@ import server/rules
 import server/saved_state { Tx }
 import ./dusk { Stage }
 import ./gateway { Gateway, Message }
-import ./state { database, Name, PushKey, RolloutId, State, Status }
+import ./state { database, Held, Name, PushKey, RolloutId, State, Status }
 
 // A job that's moved loses its count of tries. If it has failed before, its next wait is the time
 // since `failing_since`, which doubles in the same way.
@@ -62,9 +63,10 @@ pub inline fn enqueue(edit tx: Tx, rollout: RolloutId, segment: Name, queue: Sta
   add_job(edit tx, queue, Target { rollout, segment })
 }
 
-pub inline fn cancel_all(state: State, edit tx: Tx, rollout: RolloutId) {
+pub inline fn cancel_all(edit state: State, edit tx: Tx, rollout: RolloutId) {
   proved require not state.rollouts.has(rollout)
 
+  _ = state.held.remove_range(:under(rollout))
   LaterPushes {}.remove_for(edit tx, "{rollout}")
   NearPushes {}.remove_for(edit tx, "{rollout}")
   PastPushes {}.remove_for(edit tx, "{rollout}")
@@ -174,7 +176,7 @@ inline fn move_some(edit tx: Tx, rollout: RolloutId) -> Bool {
 }
 
 // How a try ends its job, without a confirmation.
-type Skip = not_pending | belongs_in(Stage)
+type Skip = not_pending | too_dark | belongs_in(Stage)
 type Answer = confirmed | skipped(Skip)
 
 // What `save` needs of a try, since it isn't given the job.
@@ -207,14 +209,17 @@ fn try_job(job: jobs.Job<Target>, queue: Stage) -> Outcome {
 }
 
 fn save(edit state: State, edit tx: Tx, target: Target, outcome: Outcome) {
-  claim add_job.calls.size == if outcome.answer is :skipped(:belongs_in(_)) { 1 } else { 0 }
+  claim add_job.calls.size + hold.calls.size
+    == if outcome.answer is :skipped(:too_dark | :belongs_in(_)) { 1 } else { 0 }
   claim before add_job(_, _, moved) { moved == outcome.if_moved }
+  claim before hold(_, _, held) { held == outcome.if_moved }
   claim record.calls.size == if outcome.answer is :confirmed { 1 } else { 0 }
   claim before record(_, recorded) { recorded == target }
 
   match outcome.answer {
     :confirmed => record(edit state, target)
     :skipped(:not_pending) => {}
+    :skipped(:too_dark) => hold(edit state, edit tx, outcome.if_moved)
     :skipped(:belongs_in(queue)) => {
       tx.allow_when_full()  // It only moves a job, and to wait for room would hold up the queue.
       add_job(edit tx, queue, outcome.if_moved)
@@ -222,7 +227,31 @@ fn save(edit state: State, edit tx: Tx, target: Target, outcome: Outcome) {
   }
 }
 
-type Action = send(Message) | await_review | skip(Skip)
+fn hold(edit state: State, edit tx: Tx, target: Target) {
+  tx.allow_when_full()  // The row is smaller than the job that it replaces.
+  key = (target.rollout, target.segment)
+  state.held.put(key, Held { failing_since: target.failing_since })
+  release(edit state, edit tx, key)  // The review may have come since the try.
+}
+
+// Call this whenever a rollout has been looked at.
+pub fn release_all(edit state: State, edit tx: Tx, rollout: RolloutId) {
+  for key in state.held.all().under(rollout).keys() { release(edit state, edit tx, key) }
+}
+
+// Lets go of a held push unless it's still too dark. If it's pending, it gets its job back.
+fn release(edit state: State, edit tx: Tx, key: PushKey) {
+  held = state.held.get(key) else return
+  if state.pushes.get(key) is some(push) and push.status is :pending {
+    if not state.allows(key.1, push.schedule) { return }
+    target = Target { rollout: key.0, segment: key.1, failing_since: held.failing_since }
+    add_job(edit tx, dusk.stage(push.night, tx.now), target)
+  }
+
+  state.held.remove(key)
+}
+
+type Action = send(Message) | skip(Skip)
 
 // Decides what a segment needs now. Its floor may have risen, or its night moved on, since its job
 // was added.
@@ -232,7 +261,7 @@ fn action_for(state: State, target: Target, queue: Stage, now: Moment) -> Action
   claim if result is not :skip(:not_pending) {
     planned is some(push)
       and state.segments.row(target.segment) is some(segment)
-      and (result is :await_review) != state.is_safe(segment, push.schedule)
+      and (result is :skip(:too_dark)) != state.is_safe(segment, push.schedule)
   }
 
   claim if result is :skip(:belongs_in(stage)) {
@@ -253,7 +282,7 @@ fn action_for(state: State, target: Target, queue: Stage, now: Moment) -> Action
   if push.status is not :pending { return :skip(:not_pending) }
 
   segment = state.segments.get(target.segment) else panic("a push's segment exists")
-  if push.schedule.dims_below(state.floor_of(segment)) { return :await_review }
+  if push.schedule.dims_below(state.floor_of(segment)) { return :skip(:too_dark) }
 
   stage = dusk.stage(push.night, now)
   if stage != queue { return :skip(:belongs_in(stage)) }
@@ -320,7 +349,6 @@ fn push(target: Target, queue: Stage) -> Answer {
   if not wait_for_turn(queue) { fail error.other("it had no turn before the shutdown") }
   message = match action_for(database.state(), target, queue, Clock.now()) {
     :send(message) => message
-    :await_review => fail error.other("it has become too dark, and awaits a review")
     :skip(why) => return :skipped(why)
   }
 

@@ -154,7 +154,7 @@ fn delete(caller: SignedIn<Text>, request: Request, id: RolloutId) -> Response {
 
     state.rollouts.remove(id)
     _ = state.pushes.remove_range(:under(id))
-    pusher.cancel_all(state, edit tx, id)
+    pusher.cancel_all(edit state, edit tx, id)
     http.empty(204)
   })
 }

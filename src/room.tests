@@ -1,8 +1,11 @@
 // A scene has no memory limit, so these fake one. The scripts in test/ fill the real thing.
-import server/scenarios { Peers, becomes_true, day, kill, move_clock, start, wait }
-import ./controllers { Controllers, levels_in_force }
+import server/scenarios {
+  Peers, checkpoint, day, kill, move_clock, send_sigterm, start, stored_rows, wait,
+}
+import ./controllers { Controllers, levels_in_force, segments_of }
 import ./scene {
-  engineer, night_after, put_segments, roll_out, segment, set_minimum, set_up_city, with_server,
+  add_segments, engineer, finishes, segments_with, night_after, put_segments, roll_out, segment,
+  set_minimum, set_up_city, with_server,
 }
 
 locked type FakeMemory { percent_used: Int = 0 }
@@ -108,5 +111,70 @@ test "a new rollout is refused from three eighths of the limit" {
     set_up_city()
     Memory.percent_used = 38
     expect roll_out(["elm"], night_after(each(0, 7))).text_at("error") == "no_room"
+  })
+}
+
+// Leaves 200 crossings and then elm pending in rollout 1, for a night whose correction has no room.
+// Rollout 2 has 200 more segments, which are safe.
+fn raise_while_pending() -> List<Text> {
+  set_up_city()
+  ids = add_segments(400)
+  crossings = copy ids[..200]
+  _ = put_segments(crossings.map(id => segment(id, true)))
+  Peers.busy_until = Moment.from_ms(checkpoint().at) + 5s
+  _ = roll_out(crossings + ["elm"], night_after(7))
+  _ = roll_out(copy ids[200..], night_after(8))
+  Memory.percent_used = 38
+  set_minimum("arterial", 65)
+  wait(1s)
+  Peers.arrivals.clear()
+  crossings
+}
+
+test "pushes that await correction aren't sent, and take no turns from those that are safe" {
+  with_server(() => {
+    crossings = raise_while_pending()
+
+    // After the pause, the safe ones take 22 seconds, and those that were in line up to 9.
+    wait(35s)
+    expect engineer().get("/rollouts/2").int_at("confirmed") == 200
+    wait(10m)
+    expect segments_with(1, "confirmed") == ["elm"] and awaiting() == [1]
+    expect segments_of(Peers.arrivals).all(id => not crossings.has(id))
+  })
+}
+
+type Outcome = gets_room | becomes_near | minimum_falls
+
+test "however a correction's wait ends, each of its crossings is pushed once" {
+  with_server(() => {
+    crossings = raise_while_pending()
+    wait(each(0s, 10s, 10m))
+    if each(false, true) {
+      send_sigterm()
+      start([])
+    }
+
+    outcome = each(Outcome.all)
+    match outcome {
+      :gets_room => Memory.percent_used = 37
+      :becomes_near => move_clock(day * 6)
+      :minimum_falls => set_minimum("arterial", 60)
+    }
+
+    wait(2m)
+    expect segments_of(Peers.arrivals).filter(id => crossings.has(id)) == crossings
+    expect levels(crossings[0], 7) == [70, if outcome is :minimum_falls { 60 } else { 65 }]
+    expect awaiting() == [] and finishes(1) and stored_rows("held").is_empty()
+  })
+}
+
+test "a push that's safe again is sent, though the rest of its rollout still awaits correction" {
+  with_server(() => {
+    crossings = raise_while_pending()
+    wait(1m)
+    _ = put_segments([segment(crossings[0])])
+    wait(2s)
+    expect segments_with(1, "confirmed") == ["elm", crossings[0]] and awaiting() == [1]
   })
 }

@@ -79,12 +79,16 @@ PushIndexes is store.Indexes<PushKey, Push> {
   }
 }
 
+// What's left of a job while its push is too dark, and waits for a review (see pusher.stet).
+pub data Held { failing_since: Moment? }
+
 pub type State {
   pub classes: store.Table<Name, RoadClass> = store.Table(),
   pub profiles: store.Table<Name, Profile> = store.Table(),
   pub segments: store.Table<Name, Segment> = store.Table(),
   pub rollouts: store.Table<RolloutId, Rollout, store.InMemory, RolloutIndexes> = store.Table(),
   pub pushes: store.Table<PushKey, Push, store.InMemory, PushIndexes> = store.Table(),
+  pub held: store.Table<PushKey, Held> = store.Table(),
   pub last_rollout: RolloutId = 0,
   pub last_revision: Int = 0,
 }
@@ -184,7 +188,8 @@ pub State is saved_state.Stored {
   // saved.
   fn rules(before: State, after: State, edit tx: Tx) {
     // A new table won't compile until it's listed here. Give it a rule, or write `name: _`.
-    State { classes, profiles, segments, rollouts, pushes, last_rollout, last_revision } = after
+    State { classes, profiles, segments, rollouts, pushes, held, last_rollout, last_revision } =
+      after
 
     city_stays = classes.all_changes(before.classes, (_, _, class) => class is not none)
       and profiles.all_changes(before.profiles, (_, _, profile) => profile is not none)
@@ -286,7 +291,7 @@ pub State is saved_state.Stored {
     // The prover can't see into the queue. pusher.stet's claims cover a job between these two ends.
     has_jobs = rollouts.all_changes(before.rollouts, (id, old_rollout, new_rollout) => {
       if old_rollout is not none and new_rollout is not none { return true }
-      pusher.count_jobs(tx, id) == pushes.count_under(id)
+      pusher.count_jobs(tx, id) + held.count_under(id) == pushes.count_under(id)
     })
 
     tx.guard_rule("a rollout begins with a job for each push, and leaves none", has_jobs)
