@@ -129,8 +129,14 @@ fn later_reviews(state: State, has_room: Bool, now: Moment) -> List<RolloutId> {
 }
 
 fn review_later(edit state: State, edit tx: Tx, id: RolloutId, has_room: Bool) {
-  // Without room, it plans nothing.
-  claim has_room or every key: PushKey { state.pushes.has(key) == (old state).pushes.has(key) }
+  // Without room it plans nothing, and that's the only reason to put a review off.
+  claim has_room or every key: PushKey {
+    if state.pushes.has(key) { (old state).pushes.has(key) }
+  }
+
+  claim if (old state).rollouts.row(id)?.needs_review == some(true) {
+    review called or (not has_room and any segment: Name { has_to_correct(old state, id, segment) })
+  }
 
   rollout = state.rollouts.get(id) else return
   if not rollout.needs_review { return }
@@ -144,8 +150,20 @@ fn review_later(edit state: State, edit tx: Tx, id: RolloutId, has_room: Bool) {
   pusher.release_all(edit state, edit tx, id)
 }
 
+spec fn has_to_correct(state: State, id: RolloutId, segment: Name) -> Bool {
+  state.pushes.row((id, segment)) is some(push)
+    and state.is_too_dark((id, segment))
+    and state.is_latest(id, push.night, segment)
+}
+
 fn needs_correction(state: State, id: RolloutId) -> Bool {
+  claim result == any segment: Name { has_to_correct(state, id, segment) }
+
   for row in state.pushes.all().under(id) {
+    invariant every name: Name {
+      if has_to_correct(state, id, name) { _rest.rows_left().get((id, name)) is not none }
+    }
+
     (segment, push) = (row.key().1, row.value())
     if not state.allows(segment, push.schedule)
         and state.latest_rollout(push.night, segment) == id {

@@ -24,16 +24,20 @@ claim never uses jobs.Queue.add except [pusher.add_job]
 claim never uses pusher.add_job except [
   pusher.enqueue,
   pusher.save,
-  pusher.move_some,
+  pusher.move_ahead,
   pusher.release,
 ]
 
 claim never uses pusher.enqueue except [rollouts.start]
 claim never uses gateway.Gateway.push except [pusher.push]
 
+// Only a near night's review adds a rollout without asking for room.
+claim never uses rollouts.start except [rollouts.create, corrections.review]
+claim never uses corrections.review except [corrections.review_near, corrections.review_later]
+
 // Jobs are canceled only where it's proved that their rollout is gone, or that they're replaced.
 claim never uses jobs.Queue.remove_for except [pusher.cancel_all]
-claim never uses jobs.Queue.cancel except [pusher.move_some]
+claim never uses jobs.Queue.cancel except [pusher.move_ahead]
 
 // This would start a job's waits afresh, unless it keeps track of them itself.
 claim never uses jobs.again_in except [pusher.try_job]

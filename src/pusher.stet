@@ -169,10 +169,19 @@ inline fn move_some(edit tx: Tx, rollout: RolloutId) -> Bool {
   tx.allow_when_full()
   for _ in 0..1000 {
     job = LaterPushes {}.first_for(tx, "{rollout}") else return false
-    if LaterPushes {}.cancel(edit tx, job) { add_job(edit tx, :near, as_moved(job, tx.now)) }
+    move_ahead(edit tx, job)
   }
 
   true
+}
+
+inline fn move_ahead(edit tx: Tx, job: jobs.Job<Target>) {
+  claim add_job.calls.size == if jobs.Queue.cancel<LaterPushes> returned true { 1 } else { 0 }
+  claim before add_job(_, _, target) {
+    target.rollout == job.value.rollout and target.segment == job.value.segment
+  }
+
+  if LaterPushes {}.cancel(edit tx, job) { add_job(edit tx, :near, as_moved(job, tx.now)) }
 }
 
 // How a try ends its job, without a confirmation.
@@ -209,8 +218,12 @@ fn try_job(job: jobs.Job<Target>, queue: Stage) -> Outcome {
 }
 
 fn save(edit state: State, edit tx: Tx, target: Target, outcome: Outcome) {
-  claim add_job.calls.size + hold.calls.size
-    == if outcome.answer is :skipped(:too_dark | :belongs_in(_)) { 1 } else { 0 }
+  claim match outcome.answer {
+    :skipped(:belongs_in(_)) => add_job.calls.size == 1
+    :skipped(:too_dark) => hold.calls.size == 1 and add_job.calls.size <= 1
+    :skipped(:not_pending) | :confirmed => add_job never called and hold never called
+  }
+
   claim before add_job(_, _, moved) { moved == outcome.if_moved }
   claim before hold(_, _, held) { held == outcome.if_moved }
   claim record.calls.size == if outcome.answer is :confirmed { 1 } else { 0 }
@@ -228,10 +241,19 @@ fn save(edit state: State, edit tx: Tx, target: Target, outcome: Outcome) {
 }
 
 fn hold(edit state: State, edit tx: Tx, target: Target) {
+  claim is_accounted_for(state, (target.rollout, target.segment), add_job.calls.size)
+
   tx.allow_when_full()  // The row is smaller than the job that it replaces.
   key = (target.rollout, target.segment)
   state.held.put(key, Held { failing_since: target.failing_since })
   release(edit state, edit tx, key)  // The review may have come since the try.
+}
+
+// A pending push is held if it's too dark, and otherwise has one new job. Any other has neither.
+spec fn is_accounted_for(state: State, key: PushKey, new_jobs: Int) -> Bool {
+  is_pending = state.pushes.row(key)?.status == some(:pending)
+  state.held.has(key) == (is_pending and state.is_too_dark(key))
+    and new_jobs == if is_pending and not state.is_too_dark(key) { 1 } else { 0 }
 }
 
 // Call this whenever a rollout has been looked at.
@@ -241,6 +263,13 @@ pub fn release_all(edit state: State, edit tx: Tx, rollout: RolloutId) {
 
 // Lets go of a held push unless it's still too dark. If it's pending, it gets its job back.
 fn release(edit state: State, edit tx: Tx, key: PushKey) {
+  claim state.held.differs_only_at(old state.held, key)
+  claim if (old state).held.has(key) {
+    is_accounted_for(state, key, add_job.calls.size)
+  } else {
+    add_job never called
+  }
+
   held = state.held.get(key) else return
   if state.pushes.get(key) is some(push) and push.status is :pending {
     if not state.allows(key.1, push.schedule) { return }
