@@ -53,6 +53,7 @@ None.
   to five minutes, and every five minutes once its night is over. A restart doesn't shorten a wait.
   If SIGTERM finds a push in line for its turn, that counts as a failed try. A push may be tried once
   early as its night becomes near. Its waits then go on doubling, along with any time that it's held up.
+  So do a later night's while only the kept room is left, but those begin afresh once that ends.
 - Pushes are evenly spaced, about a tenth slower than the gateway's limit, and rollouts take turns,
   after the few seconds' worth of pushes that are already in line. Near nights get eight turns in
   nine while their pushes are due. Of the turns that they leave, later nights get eight in nine, and

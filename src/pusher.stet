@@ -18,6 +18,7 @@ import server/rules
 import server/saved_state { Tx }
 import ./dusk { Stage }
 import ./gateway { Gateway, Message }
+import ./room
 import ./state { database, Held, Name, PushKey, RolloutId, State, Status }
 
 // A job that's moved loses its count of tries. If it has failed before, its next wait is the time
@@ -198,6 +199,15 @@ fn as_moved(job: jobs.Job<Target>, now: Moment) -> Target {
   Target { ..job.value, failing_since: now - (waits.get(job.earlier_tries) else longest_wait) }
 }
 
+// Returns the time that a job's waits grow from, if the queue isn't to count its failure.
+fn own_waits_from(job: jobs.Job<Target>, queue: Stage) -> Moment? {
+  if queue is :over { return none }
+  if job.value.failing_since is some(since) { return since }
+
+  // A failure that's counted is saved with its reason. In an outage, those add up.
+  if queue is :later and not room.is_spare() { job.added_at - 1s } else { none }
+}
+
 fn try_job(job: jobs.Job<Target>, queue: Stage) -> Outcome {
   claim push.calls.size == 1
   claim if succeeds {
@@ -209,8 +219,7 @@ fn try_job(job: jobs.Job<Target>, queue: Stage) -> Outcome {
   }
 
   answer = push(job.value, queue) catch e {
-    if queue is :over { fail e }
-    since = job.value.failing_since else fail e
+    since = own_waits_from(job, queue) else fail e
     fail jobs.again_in(min(max(Clock.now() - since, 1s), longest_wait))
   }
 

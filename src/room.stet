@@ -4,6 +4,7 @@ import error
 import runtime
 import semaphore
 import tasks
+import ./state { database }
 
 pub data Usage { used: Int, limit: Int }
 
@@ -21,10 +22,13 @@ ThisProcess is Memory {
 
 default Memory = ThisProcess {}
 
-// Returns whether memory is short of the room that's kept.
+// A held push grows by less than this if it gets its job back, which can't wait for room.
+const bytes_per_release = 100
+
+// Returns whether there's any room apart from what's kept.
 pub fn is_spare() -> Bool {
   usage = Memory.usage() else return true
-  usage.used < usage.limit / 8 * 3
+  usage.used + database.state().held.size() * bytes_per_release < usage.limit / 8 * 3
 }
 
 pub locked port Turn = semaphore.Semaphore

@@ -1,6 +1,6 @@
 // A scene has no memory limit, so these fake one. The scripts in test/ fill the real thing.
 import server/scenarios {
-  Peers, checkpoint, day, kill, move_clock, send_sigterm, start, stored_rows, wait,
+  Peers, checkpoint, day, kill, move_clock, send_sigterm, set_peer, start, stored_rows, wait,
 }
 import ./controllers { Controllers, levels_in_force, segments_of }
 import ./scene {
@@ -8,10 +8,12 @@ import ./scene {
   set_minimum, set_up_city, with_server,
 }
 
-locked type FakeMemory { percent_used: Int = 0 }
+locked type FakeMemory { percent_used: Int = 0, more_bytes: Int = 0 }
 
 FakeMemory is Memory {
-  fn usage(self) -> Usage? { Usage { used: @percent_used << 20, limit: 100 << 20 } }
+  fn usage(self) -> Usage? {
+    Usage { used: (@percent_used << 20) + @more_bytes, limit: 100 << 20 }
+  }
 }
 
 with scenarios, Peers = Controllers {}, Memory = FakeMemory {}
@@ -176,5 +178,37 @@ test "a push that's safe again is sent, though the rest of its rollout still awa
     _ = put_segments([segment(crossings[0])])
     wait(2s)
     expect segments_with(1, "confirmed") == ["elm", crossings[0]] and awaiting() == [1]
+  })
+}
+
+test "room is set aside for the pushes that are held, in case they get their jobs back" {
+  with_server(() => {
+    _ = raise_while_pending()
+    wait(1m)
+    Memory.percent_used = 37
+    Memory.more_bytes = (1 << 19) - 1000  // This is just short of three eighths.
+    wait(5s)
+    expect awaiting() == [1]
+  })
+}
+
+test "a later night's failures don't take the kept room, and its waits still double" {
+  with_server(() => {
+    set_up_city()
+    Peers.offline.add("elm")
+    set_peer("gateway", :slow(50ms))  // so that memory is short by the first failure
+    since = checkpoint()
+    _ = roll_out(["elm"], night_after(7))
+    Memory.percent_used = 38
+    for _ in 0..3 { wait(10m) }  // A longer wait would move the clock in jumps.
+    expect not since.was_logged("so it will be retried")
+
+    tries = Peers.arrivals.map(it => it.at)
+    for n in 0..11 {
+      // Each wait is the time so far and a second, so the gateway's delays add to those after them.
+      gap = tries[n + 1] - tries[n]
+      expect gap >= min(1s * (1 << n), 5m)
+      expect gap <= min(tries[n] - Moment.from_ms(since.at) + 1s, 5m) + 250ms
+    }
   })
 }
