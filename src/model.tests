@@ -1,10 +1,13 @@
 // Generated requests, outages and restarts, against a plain model of what the lamps should do.
 import server/access_test { Customer }
 import server/request_search
-import server/scenarios { Peers, kill, power_loss, send_sigterm, start, wait }
+import server/scenarios {
+  Peers, checkpoint, kill, move_clock, power_loss, send_sigterm, start, wait,
+}
 import ./controllers { Controllers, levels_in_force }
 import ./scene {
-  engineer, put_segments, roll_out, segment, segments_with, set_minimum, set_up_city, with_server,
+  engineer, midnight, put_segments, roll_out, segment, segments_with, set_minimum, set_up_city,
+  with_server,
 }
 
 with scenarios, Peers = Controllers {}
@@ -22,6 +25,8 @@ table Minimum | level: Int {
 table Evening | date: Str {
   tonight     | "2027-03-01"
   tomorrow    | "2027-03-02"
+  day_after   | "2027-03-03"  // This becomes near at the first midnight.
+  next_week   | "2027-03-08"
 }
 
 type Action =
@@ -29,6 +34,7 @@ type Action =
   | put_segment(Street, Class, has_crossing: Bool)
   | roll_out(Evening, Street?)  // to both, if it names none
   | toggle_outage(Street)
+  | reach_midnight
   | kill
   | power_loss
   | sigterm
@@ -68,6 +74,7 @@ fn City.act(edit self, action: Action) {
         Peers.offline.add(street.name)
       }
     }
+    :reach_midnight => move_clock(max(midnight - Moment.from_ms(checkpoint().at), 0s))
     :kill => {
       kill()
       start([])
@@ -117,6 +124,7 @@ test "the lamps end up as a plain model says, and a restart pushes exactly what'
       since = Peers.arrivals.size
       wait(2s)
 
+      expect engineer().get("/rollouts").int_at("awaiting_correction") == 0
       expect pushes_since(before).all(push => not confirmed.has(push))
       for arrival in Peers.arrivals[since..] {
         floor = city.floor(Street.from_name(arrival.message.segment) else panic("it's a street"))

@@ -78,6 +78,9 @@ pub fn add_segments(count: Int) -> List<Text> {
   ids
 }
 
+// A scene's first midnight, when the night of 2027-03-03 becomes near.
+pub const midnight = time.Date { year: 2027, month: 3, day: 2 }.start_of_day()
+
 // Returns the night that's this many days after the one on which a scene begins.
 pub fn night_after(days: Int) -> Text {
   "{time.Date { year: 2027, month: 3, day: 1 }.plus_days(days) else panic("that's a date")}"

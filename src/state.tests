@@ -155,6 +155,13 @@ test "a rollout that's removed leaves no job" {
   )
 }
 
+test "a rollout that's removed leaves no push held" {
+  expect not allows(now: first_night.start_of_day() + 72h, state => {
+    state.held.put((1, "elm"), Held { failing_since: none })
+    remove_rollout(edit state, 1)
+  })
+}
+
 test "a rollout stays until its night is over" {
   expect not allows(state => remove_rollout(edit state, 1), first_night.start_of_day() + 60h)
   expect allows(state => remove_rollout(edit state, 1), first_night.start_of_day() + 72h)

@@ -1,13 +1,12 @@
 // Pushes for near nights go ahead of the rest.
-import time
 import server/scenarios {
   Peers, becomes_true, checkpoint, kill, move_clock, send_sigterm, set_disk_fault, set_peer, start,
   wait,
 }
 import ./controllers { Arrival, Controllers, keeps_to }
 import ./scene {
-  add_segments, engineer, finishes, night_after, put_segments, roll_out, segment, set_minimum,
-  set_up_city, with_server,
+  add_segments, engineer, finishes, midnight, night_after, put_segments, roll_out, segment,
+  set_minimum, set_up_city, with_server,
 }
 
 with scenarios, Peers = Controllers {}
@@ -134,9 +133,6 @@ test "when no near push is due, past nights get one turn in nine, and later nigh
     expect count_for(Peers.arrivals[10..190], night_after(-7)) == 20
   })
 }
-
-// A scene's first midnight, when the night of 2027-03-03 becomes near.
-const midnight = time.Date { year: 2027, month: 3, day: 2 }.start_of_day()
 
 fn until(moment: Moment) -> Duration { moment - Moment.from_ms(checkpoint().at) }
 
