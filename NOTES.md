@@ -10,7 +10,7 @@ None.
 4. A confirmation that was recorded is never lost, and that segment is never pushed again in that
    rollout.
 5. A resumed rollout pushes exactly its planned segments minus its confirmed ones, apart from any
-   that were withdrawn to keep rule 2.
+   that are withdrawn or awaiting correction to keep rule 2.
 6. The gateway never gets more requests than its limit allows.
 7. Only the department's engineers can see or change anything.
 8. A crossing that's planned too dark is either corrected or shown as awaiting correction.
@@ -41,9 +41,9 @@ None.
   as in Samoa, that date is a day behind the local one.
 - A night is *near* from 24 hours before its date begins in UTC until it's over, and *later* before
   that. Its pending pushes go ahead within a minute of its becoming near, or of the next start.
-- A night counts as over 72 hours after its date begins in UTC. Its rollouts can be deleted only then,
-  and only by hand. If a fast clock makes it count as over when a minimum rises, it isn't corrected,
-  even once the clock is put right.
+- A night counts as over 72 hours after its date begins in UTC. Its rollouts can be deleted only
+  then, and only by hand. If a fast clock makes it count as over when a minimum rises, it isn't
+  corrected, or shown as awaiting correction, even once the clock is put right.
 - A step that's below a crossing's minimum is raised to it, and not refused. A segment without a
   crossing has no minimum.
 - Editing a profile, moving a segment or lowering a minimum affects only later rollouts.
@@ -51,9 +51,11 @@ None.
   earlier one is still pushed until it's confirmed.
 - An unconfirmed push is retried until its rollout is deleted, after waits that double from a second
   to five minutes, and every five minutes once its night is over. A restart doesn't shorten a wait.
-  If SIGTERM finds a push in line for its turn, that counts as a failed try. A push may be tried once
-  early as its night becomes near. Its waits then go on doubling, along with any time that it's held up.
-  So do a later night's while only the kept room is left, but those begin afresh once that ends.
+  If SIGTERM finds a push in line for its turn, that counts as a failed try.
+- A push that's waiting to be retried may be tried once early as its night becomes near. Its waits
+  then go on doubling, and also grow by any time that it's held up. A later night's waits grow in
+  that way while only the kept room is left, and begin again at a second once that ends or the night
+  is near, because to count its failures would take room (rule 9).
 - Pushes are evenly spaced, about a tenth slower than the gateway's limit, and rollouts take turns,
   after the few seconds' worth of pushes that are already in line. Near nights get eight turns in
   nine while their pushes are due. Of the turns that they leave, later nights get eight in nine, and

@@ -36,7 +36,18 @@ Describe the city, and roll out "70% at dusk plus 2 hours, 40% at dusk plus 5 ho
 | `DELETE /rollouts/:id` | Removes a past rollout, and ends its retries |
 | `GET /healthz` | A health check, which needs no token |
 
-A list takes `limit`, and has a `next` if there's more, which you pass as `from`. Rollouts stay in memory until they're deleted, at about 13 MB for the largest. Once three eighths of the memory limit is in use, a new rollout gets 507 `no_room`, so that there's still room for safety corrections. Delete past rollouts, or raise the limit.
+A list takes `limit`, and has a `next` if there's more, which you pass as `from`.
+
+## Near nights, and room for corrections
+A night is *near* from 24 hours before its date begins in UTC until it's over. Near nights' pushes get eight turns in nine, however many later nights are planned.
+
+When a minimum rises or a segment gains a crossing, each night that's planned too dark gets a new rollout that corrects it. Until then, its rollout has `awaits_correction` true, and its too-dark pushes aren't sent. Just after a rise, other rollouts show true as well, until they've been looked at.
+
+Rollouts stay in memory until they're deleted, at about 13 MB for the largest. Once three eighths of the memory limit is in use, a new rollout gets 507 `no_room`, and a later night's correction waits. It's made by itself once there's room, or once its night is near.
+
+**The kept room** is the next three eighths, and only near nights' corrections may use it. Each rise takes one correction for each near night, and a large one needs more while it's being saved. With 512M, there's room for about 300 corrections of 2,000 crossings with four steps, or at least 7 of 10,000 crossings with 48. The room grows with the limit.
+
+**If a near night's rollout still awaits correction after a minute,** the kept room is used up, and its crossings are too dark. Delete rollouts whose nights are over, or restart with a higher `STET_MEMORY`. The correction is then made within a minute, with no request.
 
 If the clock was days fast when a minimum rose or a crossing was added, tonight counted as over, and wasn't corrected. Put the clock right, and roll tonight out again, along with any other night that the clock had passed.
 
@@ -56,7 +67,7 @@ The proofs take Stet's store, job queue, rate limiter and HTTP libraries at thei
 - Planning gives each segment that was asked for its schedule, from its own dusk that night. It fails only if the profile, a segment or a dusk is missing. No switch comes after its night counts as over.
 - The decision to push is made only for a pending segment, with the schedule, night and revision planned for it. It's never made for a schedule that dims a crossing below its class's minimum at that moment. Every push has a turn from the rate limiter, and that decision is made after the wait for it.
 - A push succeeds only if the reply repeats the message. Only the code that saves a job's answer can mark a segment as confirmed, and it changes no other segment's status.
-- Starting a rollout adds one job for each of its pushes, and any other is added only in place of one that ends. A try ends its job only if the controller confirmed, the push is no longer pending, or the job moves to the queue for past nights. The queue is told never to give up, and jobs are canceled only once their rollout is deleted.
+- Starting a rollout adds one job for each of its pushes, and any other is added only in place of one that ends or was held. A try ends its job only if the controller confirmed, the push is no longer pending, the job moves to the queue for its night, or the push is too dark and is held. A held push that's let go while it's pending gets a job back. The queue is told never to give up, and a job is canceled only to be replaced, or once its rollout is deleted.
 - Every route but the health check requires a signed-in caller.
 
 **Proved of every change to the stored data,** whichever route or job makes it, and checked again as each one is saved:
@@ -66,15 +77,16 @@ The proofs take Stet's store, job queue, rate limiter and HTTP libraries at thei
 - Classes, profiles and segments are never removed, and a segment's class exists.
 
 **Proved of corrections:**
-- If a schedule is too dark, and is either pending or its segment's latest for a night that isn't over, its rollout is marked for review. This holds of a new store, and every change keeps it. It isn't checked at run time, and it assumes that the clock isn't set back into a night that had counted as over.
+- If a schedule is too dark, and is either pending or its segment's latest for a night that isn't over, its rollout is marked for review, and that mark is what its progress gives as `awaits_correction`. This holds of a new store, and every change keeps it. It isn't checked at run time, and it assumes that the clock isn't set back into a night that had counted as over.
 - A review withdraws each of that rollout's pending pushes that's too dark. Unless the night is over, it plans a correction for each too-dark schedule that's its segment's latest, and for no other. The correction keeps the times, and raises only the levels below the minimum.
+- A later night's review that's told there's no room plans nothing, and it's put off only if there's also something to correct. Measuring the room is only tested.
 
 **Checked at run time:** every input's range, and that a rollout begins with as many jobs as pushes and leaves none when it's deleted.
 
 **Only tested:**
 - Dusk. By Meeus's fuller method, the sun is then within 0.02° of 6° below the horizon, and a night has no dusk only if the sun doesn't pass that by more. Up to 60 degrees of latitude, that's within 20 seconds. Beyond, it can be a few minutes on nights that barely get dark. Every night of three years is tried from 55 to 66 degrees, and generated ones everywhere. Nothing here was compared with a printed almanac.
 - That the queue keeps and runs the jobs, each for the right segment, and that a review that's asked for is run. So it's only tested that confirmations outlast kills, power losses and disk faults, that a resumed rollout pushes exactly the rest, and that a correction reaches its controller. src/model.tests compares generated requests, outages and restarts with a plain model, and test/largest_rollout.py takes the built server through 10,000 segments.
-- That a correction can be saved when there's no room for new rollouts (test/full_store.py). If corrections use up their own room too, the next one waits, and only the log says so, with `reviews is stuck`.
-- The spacing of pushes, the pause after a 429, the doubling waits across restarts, that rollouts take turns, and that past nights don't hold up the rest.
+- That near nights are corrected however the rest of memory was filled, and how much the kept room holds (test/full_store.py, test/later_nights.py and test/kept_room.py). That a correction that waits is made in the end, that held pushes are let go, and the count in `awaiting_correction` (src/room.tests).
+- The spacing of pushes, the pause after a 429, the doubling waits across restarts, that rollouts take turns, and the shares of near, later and past nights. That a night goes ahead as it becomes near, with no push lost or repeated (src/turns.tests).
 - That a route saves what was asked for or planned, the routes' replies, what's sent to the gateway, and the log.
 - That only an engineer's token signs in, that a stranger's replies don't reveal a rollout, and that no token is logged or saved.
