@@ -47,7 +47,7 @@ Rollouts stay in memory until they're deleted, at about 13 MB for the largest. O
 
 **The kept room** is the next three eighths, and only near nights' corrections may use it. Each rise takes one correction for each near night, and a large one needs more while it's being saved. With 512M, there's room for about 300 corrections of 2,000 crossings with four steps, or at least 7 of 10,000 crossings with 48. The room grows with the limit.
 
-**If a near night's rollout still awaits correction after a minute,** the kept room is used up, and its crossings are too dark. Delete rollouts whose nights are over, or restart with a higher `STET_MEMORY`. The correction is then made within a minute, with no request.
+**If a near night's rollout still awaits correction after a minute,** the kept room is used up (or the disk is full), and its crossings are too dark. Delete rollouts whose nights are over, or restart with a higher `STET_MEMORY`. The correction is then made within a minute, with no request.
 
 If the clock was days fast when a minimum rose or a crossing was added, tonight counted as over, and wasn't corrected. Put the clock right, and roll tonight out again, along with any other night that the clock had passed.
 

@@ -28,6 +28,7 @@ claim never uses pusher.add_job except [
   pusher.release,
 ]
 
+claim never uses pusher.hold except [pusher.save]
 claim never uses pusher.enqueue except [rollouts.start]
 claim never uses gateway.Gateway.push except [pusher.push]
 

@@ -117,11 +117,11 @@ def check_corrected_or_shown(level, nights):
         shown = awaiting()
         corrected = nights_at(level, nights)
         count = count_awaiting()
-        assert corrected | set(shown) == set(nights)
+        assert corrected | set(shown) >= set(nights)
         if awaiting() != shown:
             return False
         assert count == len(shown)
-        return not corrected & set(shown)  # A rollout is shown until it has been looked at.
+        return set(shown) == set(nights) - corrected  # Others are shown until they're looked at.
 
     wait_until(settled)
 

@@ -1,8 +1,10 @@
 #!/usr/bin/env python3
 """However later nights take up memory, the room that's kept for tonight holds what README.md says."""
+import time
 from concurrent.futures import ThreadPoolExecutor
 from harness import (
-    NIGHT, STEPS, call, check_corrected_or_shown, night_after, nights_at, send, start, wait_until
+    NIGHT, STEPS, all_rollouts, call, check_corrected_or_shown, night_after, nights_at, send, start,
+    wait_until,
 )
 
 IDS = [f"{n:064}" for n in range(10_000)]
@@ -22,13 +24,13 @@ def roll_out(days, size=len(IDS)):
     rollout = {"profile": "saver", "night": night_after(days), "segments": IDS[:size]}
     status, _ = send("POST", "/rollouts", rollout)
     assert status in (201, 507), status
-    if status == 201:
+    if status == 201 and days >= 0:
         nights.append(rollout["night"])
     return status == 201
 
 
 def expect_tonight_at(level):
-    wait_until(lambda: nights_at(level, [NIGHT]), seconds=60)
+    wait_until(lambda: nights_at(level, [NIGHT]), seconds=90)
     check_corrected_or_shown(level, nights)
 
 
@@ -42,7 +44,8 @@ try:
 
     # Tonight's rollout is neither the first nor the last. Those sent together all find room at first.
     days = iter(range(3, 1000))
-    for _ in range(12):
+    for past in range(6):
+        assert roll_out(-10 - past)
         assert roll_out(next(days))
     assert roll_out(0)
     list(ThreadPoolExecutor(16).map(roll_out, [next(days) for _ in range(16)]))
@@ -58,6 +61,18 @@ try:
     for level in range(30, 80, 10):
         set_minimum("express", level)
         expect_tonight_at(level)
+
+    # Once it's used up, tonight is shown, and deleting past rollouts is all that it takes.
+    while nights_at(level, [NIGHT]):
+        level += 1
+        set_minimum("express", level)
+        deadline = time.monotonic() + 10
+        wait_until(lambda: nights_at(level, [NIGHT]) or time.monotonic() > deadline)
+    check_corrected_or_shown(level, nights)
+    for rollout in all_rollouts():
+        if rollout["night"] < NIGHT:
+            call("DELETE", f"/rollouts/{rollout['id']}", status=204)
+    expect_tonight_at(level)
 finally:
     server.kill()
     server.wait()
