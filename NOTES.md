@@ -16,13 +16,18 @@ None.
 8. A crossing that's planned too dark is either corrected or shown as awaiting correction.
 9. However many later nights are planned, they take neither the turns nor the room kept for near
    nights.
+10. A plan never replaces or repeats a schedule that a segment already has for a night, whatever the
+    edits and restarts.
+11. On each of a plan's near nights, each of its segments has a schedule, or is shown as waiting or
+    without dusk.
+12. The service never deletes a rollout early, or one made by hand.
 
 ## Other rules
 - One HTTP gateway is in front of all the controllers, with the protocol in README.md. A controller
   keeps a schedule for each night, applies at once a switch whose time has passed, and itself turns
   its lamps on at dusk and off at dawn, ignoring any switch after that.
 - Dusk is civil dusk, when the sun sinks to 6° below the horizon. If one of a rollout's segments has
-  none that night, as in a northern summer, the whole rollout is refused.
+  none that night, as in a northern summer, a rollout by hand is refused, and a plan leaves it out.
 - No class or safety minimum is built in. Engineers enter them.
 - If a segment gains a crossing, or its minimum rises, after it was planned, safety wins over the
   resume rule. A pending push that's now too dark is *withdrawn*, and isn't sent again. For each
@@ -42,11 +47,11 @@ None.
 - A night is *near* from 24 hours before its date begins in UTC until it's over, and *later* before
   that. Its pending pushes go ahead within a minute of its becoming near, or of the next start.
 - A night counts as over 72 hours after its date begins in UTC. Its rollouts can be deleted only
-  then, and only by hand. If a fast clock makes it count as over when a minimum rises, it isn't
-  corrected, or shown as awaiting correction, even once the clock is put right.
+  then. If a fast clock makes it count as over when a minimum rises, it isn't corrected, or shown as
+  awaiting correction, even once the clock is put right.
 - A step that's below a crossing's minimum is raised to it, and not refused. A segment without a
   crossing has no minimum.
-- Editing a profile, moving a segment or lowering a minimum affects only later rollouts.
+- Editing a profile or a plan, moving a segment or lowering a minimum affects only later rollouts.
 - A later rollout for the same segment and night replaces an earlier one at the controller. The
   earlier one is still pushed until it's confirmed.
 - An unconfirmed push is retried until its rollout is deleted, after waits that double from a second
@@ -65,3 +70,17 @@ None.
   nothing.
 - Names and ids are 1 to 64 letters, digits, `-` or `_`. Classes, profiles and segments can be
   replaced, but not removed.
+- A plan's nights run from its first to its last, or to the end of 2099, on its days. One with no
+  nights gets 422, and one that shares a segment and a night with another, even a past one, gets 409.
+- Saving a plan needs room as a new rollout does, even if it's unchanged. Deleting one needs none,
+  and its rollouts carry on.
+- Within a minute of a plan's near night having segments with a dusk and no schedule, one rollout to
+  them all is started, earliest night first. A segment has a schedule if any rollout for that night
+  includes it, whatever became of the push.
+- A plan's night can't use the kept room, and waits for other room until it's over. When some comes,
+  it goes ahead of the later nights' corrections that were waiting too.
+- A plan's rollouts, and the corrections that come of them, have its name as `plan`. Each is deleted
+  within a minute of ten days after its night's date begins in UTC, even with pushes pending, no plan
+  or no room. Any other rollout is deleted only by hand.
+- Plans go by the machine's clock. If one that's days fast has tonight's rollout deleted, the plan
+  rolls tonight out again once the clock is put right.
