@@ -34,7 +34,7 @@ fn create(caller: SignedIn<Text>, request: Request, new: NewRollout) -> Response
       if not has_room { fail no_room() }
 
       corrections.look_again(edit state)  // This may replace a schedule that's waiting.
-      schedules = plan(state, new)
+      schedules = schedules_for(state, new)
       id = start(edit state, edit tx, new.profile, new.night, schedules)
       Created(progress(state, id, state.rollouts.get(id) else panic("it was just saved"))).respond()
     })
@@ -46,7 +46,7 @@ fn no_room() -> error.Error {
   error.with_client_message(full, "there's no room for another rollout until past ones are deleted")
 }
 
-fn plan(state: State, new: NewRollout) -> List<(Name, Schedule)> {
+fn schedules_for(state: State, new: NewRollout) -> List<(Name, Schedule)> {
   claim if succeeds {
     every item in result { state.is_safe_for(item.0, item.1) }
   }

@@ -160,21 +160,21 @@ pub fn State.near_rollouts(self, now: Moment) -> List<RolloutId> {
   ids
 }
 
-pub spec fn State.plans(self, id: RolloutId, night: Night, segment: Name) -> Bool {
+pub spec fn State.has_push(self, id: RolloutId, night: Night, segment: Name) -> Bool {
   @pushes.row((id, segment)) is some(push) and push.night == night
 }
 
 pub spec fn State.is_latest(self, id: RolloutId, night: Night, segment: Name) -> Bool {
-  @plans(id, night, segment) and every other: RolloutId {
-    if @plans(other, night, segment) { other <= id }
+  @has_push(id, night, segment) and every other: RolloutId {
+    if @has_push(other, night, segment) { other <= id }
   }
 }
 
 // Returns the last rollout to have planned that night for the segment.
 pub fn State.latest_rollout(self, night: Night, segment: Name) -> RolloutId? {
-  claim if result is some(latest) { @plans(latest, night, segment) }
+  claim if result is some(latest) { @has_push(latest, night, segment) }
   claim every id: RolloutId {
-    if @plans(id, night, segment) { result is some(latest) and id <= latest }
+    if @has_push(id, night, segment) { result is some(latest) and id <= latest }
   }
 
   keys = @pushes.all_with_key(it => it.night, (night, segment)).reversed().limit(1).keys()
