@@ -11,6 +11,7 @@ import server/saved_state
 import ./classes
 import ./corrections
 import ./gateway
+import ./plans
 import ./profiles
 import ./pusher
 import ./rollouts
@@ -57,6 +58,7 @@ fn add_routes(edit router: http.Router<Text>) {
   profiles.add_routes(edit router)
   segments.add_routes(edit router)
   rollouts.add_routes(edit router)
+  plans.add_routes(edit router)
   router.background(() => pusher.run())
   router.background(() => corrections.run())
   router.background(() => corrections.run_later())

@@ -9,7 +9,7 @@ import ./dusk { Night }
 import ./pusher
 import ./room
 import ./schedule { Schedule, Switch }
-import ./segments
+import ./segments { SegmentIds }
 import ./state { database, Name, Push, PushKey, Rollout, RolloutId, State, Status }
 
 pub fn add_routes(edit router: http.Router<Text>) {
@@ -23,7 +23,6 @@ pub fn add_routes(edit router: http.Router<Text>) {
   router.read("GET /rollouts/:id/segments", list_pushes)
 }
 
-type SegmentIds = List<Name> where 1 <= it.size <= segments.max_segments
 data NewRollout is Json { profile: Name, night: Night, segments: SegmentIds }
 
 fn create(caller: SignedIn<Text>, request: Request, new: NewRollout) -> Response {
@@ -41,7 +40,7 @@ fn create(caller: SignedIn<Text>, request: Request, new: NewRollout) -> Response
   })
 }
 
-fn no_room() -> error.Error {
+pub fn no_room() -> error.Error {
   full = error.new(507, "the rest of memory is kept for corrections", code: "no_room")
   error.with_client_message(full, "there's no room for another rollout until past ones are deleted")
 }

@@ -4,8 +4,8 @@ import server/scenarios {
 }
 import ./controllers { Controllers, levels_in_force, segments_of }
 import ./scene {
-  add_segments, engineer, finishes, segments_with, night_after, put_segments, roll_out, segment,
-  set_minimum, set_up_city, with_server,
+  add_segments, engineer, finishes, segments_with, night_after, put_plan, put_segments, roll_out,
+  segment, set_minimum, set_up_city, with_server,
 }
 
 locked type FakeMemory { percent_used: Int = 0, more_bytes: Int = 0 }
@@ -210,5 +210,17 @@ test "a later night's failures don't take the kept room, and its waits still dou
       expect gap >= min(1s * (1 << n), 5m)
       expect gap <= min(tries[n] - Moment.from_ms(since.at) + 1s, 5m) + 250ms
     }
+  })
+}
+
+test "with only the kept room left, a plan can't be saved, even unchanged, but can be deleted" {
+  with_server(() => {
+    set_up_city()
+    expect put_plan("town", ["elm"], night_after(7)).status() == 200
+    Memory.percent_used = 38
+    refused = put_plan(each("town", "city"), [each("elm", "oak")], night_after(7))
+    expect refused.status() == 507 and refused.text_at("error") == "no_room"
+    expect engineer().get("/plans/town").json_at("segments") == `["elm"]`
+    expect engineer().delete("/plans/town").status() == 204 and stored_rows("plans").is_empty()
   })
 }

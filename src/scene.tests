@@ -85,3 +85,29 @@ pub const midnight = time.Date { year: 2027, month: 3, day: 2 }.start_of_day()
 pub fn night_after(days: Int) -> Text {
   "{time.Date { year: 2027, month: 3, day: 1 }.plus_days(days) else panic("that's a date")}"
 }
+
+// Adds what the tests of plans use. high-st is the only crossing, and the profile "bright" is 90%.
+pub fn set_up_town() {
+  set_up_city()
+  bright = `{"steps":[{"minutes_after_dusk":120,"level":90}]}`
+  expect engineer().put("/profiles/bright", bright).status() == 200
+  streets = [segment("high-st", true), segment("side-st"), segment("mews")]
+  expect put_segments(streets).status() == 204
+}
+
+pub fn put_plan(
+  name: Str,
+  ids: List<Text>,
+  first: Str = "2027-03-01",
+  last: Text? = none,
+  days: List<Text>? = none,
+  profile: Str = "saver",
+) -> Reply {
+  body = json.object()
+    .put("profile", profile)
+    .put("segments", ids)
+    .put("first_night", first)
+    .put("last_night", last)
+    .put("days", days)
+  engineer().put("/plans/{name}", body.finish())
+}

@@ -12,6 +12,8 @@ import ./state { database, Name, PushKey, Segment }
 // for.
 pub const max_segments = 10_000
 
+pub type SegmentIds = List<Name> where 1 <= it.size <= max_segments
+
 // For the routes that take that many.
 pub const bulk_options = http.Options { max_body: 4 << 20, time_limit: 1m }
 

@@ -2,10 +2,12 @@
 import json { Json }
 import server/saved_state { Tx }
 import server/store
+import ./calendar { Calendar, Weekdays }
 import ./corrections
 import ./dusk { Latitude, Longitude, Night }
 import ./pusher
 import ./schedule { Level, Schedule, Steps }
+import ./segments { SegmentIds }
 
 const name_bytes = ascii_set_where(c => c is 'a'..='z' | 'A'..='Z' | '0'..='9' | '-' | '_')
 
@@ -19,6 +21,19 @@ pub data Profile is Json { steps: Steps }
 pub data Segment { latitude: Latitude, longitude: Longitude, class: Name, has_crossing: Bool }
 
 pub fn Segment.dusk(self, night: Night) -> Moment? { dusk.dusk(@latitude, @longitude, night) }
+
+// Says which profile some segments follow, night after night.
+pub data Plan is Json {
+  profile: Name,
+  segments: SegmentIds,
+  first_night: Night,
+  last_night: Night?,
+  days: Weekdays?,
+}
+
+pub fn Plan.calendar(self) -> Calendar {
+  Calendar { first: @first_night, last: @last_night, days: @days }
+}
 
 // Each rollout's is higher than the last.
 pub type RolloutId = Int
@@ -86,6 +101,7 @@ pub type State {
   pub classes: store.Table<Name, RoadClass> = store.Table(),
   pub profiles: store.Table<Name, Profile> = store.Table(),
   pub segments: store.Table<Name, Segment> = store.Table(),
+  pub plans: store.Table<Name, Plan> = store.Table(),
   pub rollouts: store.Table<RolloutId, Rollout, store.InMemory, RolloutIndexes> = store.Table(),
   pub pushes: store.Table<PushKey, Push, store.InMemory, PushIndexes> = store.Table(),
   pub held: store.Table<PushKey, Held> = store.Table(),
@@ -188,8 +204,17 @@ pub State is saved_state.Stored {
   // saved.
   fn rules(before: State, after: State, edit tx: Tx) {
     // A new table won't compile until it's listed here. Give it a rule, or write `name: _`.
-    State { classes, profiles, segments, rollouts, pushes, held, last_rollout, last_revision } =
-      after
+    State {
+      classes,
+      profiles,
+      segments,
+      plans,
+      rollouts,
+      pushes,
+      held,
+      last_rollout,
+      last_revision,
+    } = after
 
     city_stays = classes.all_changes(before.classes, (_, _, class) => class is not none)
       and profiles.all_changes(before.profiles, (_, _, profile) => profile is not none)
@@ -200,6 +225,14 @@ pub State is saved_state.Stored {
     has_class = segments.all_new_values(before.segments, it => it.class, name => classes.has(name))
     kept_class = tx.keeps_rule("a segment's class exists", has_class)
     proved require kept_class
+
+    names_exist = plans.all_changes(before.plans, (_, _, new_plan) => {
+      plan = new_plan else return true
+      profiles.has(plan.profile) and plan.segments.all(id => segments.has(id))
+    })
+
+    kept_names = tx.keeps_rule("a plan's profile and segments exist", names_exist)
+    proved require kept_names
 
     has_rollout = pushes.all_changes(before.pushes, (key, old_push, new_push) => {
       old_push is not none or rollouts.get(key.0)?.night == new_push?.night

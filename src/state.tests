@@ -166,3 +166,10 @@ test "a rollout stays until its night is over" {
   expect not allows(state => remove_rollout(edit state, 1), first_night.start_of_day() + 60h)
   expect allows(state => remove_rollout(edit state, 1), first_night.start_of_day() + 72h)
 }
+
+test "a plan's profile and segments exist" {
+  plan = Plan { profile: "saver", segments: ["elm"], first_night, last_night: none, days: none }
+  expect allows(state => state.plans.put("town", plan))
+  expect not allows(state => state.plans.put("town", Plan { ..plan, profile: "other" }))
+  expect not allows(state => state.plans.put("town", Plan { ..plan, segments: ["elm", "oak"] }))
+}

@@ -1,0 +1,70 @@
+// The routes for standing plans.
+import error
+import json { Json }
+import server/http { Request, Response, SignedIn }
+import server/verbs { Verbs }
+import ./calendar { Weekdays }
+import ./dusk { Night }
+import ./rollouts
+import ./room
+import ./segments { SegmentIds }
+import ./state { database, Name, Plan, State }
+
+pub fn add_routes(edit router: http.Router<Text>) {
+  // allow(mass-assignment): an engineer sets all of a plan.
+  router.with(segments.bulk_options, group => group.write("PUT /plans/:name", put))
+  router.write("DELETE /plans/:name", delete)
+  router.read("GET /plans/:name", show)
+}
+
+fn put(caller: SignedIn<Text>, request: Request, name: Name, plan: Plan) -> Response {
+  segments.check_distinct(plan.segments)
+  room.for_change(has_room => {
+    database.write(request, caller, (state, _) => {
+      if not has_room { fail rollouts.no_room() }
+
+      check(state, plan)
+      state.plans.put(name, plan)
+      http.json_of(200, plan)
+    })
+  })
+}
+
+fn check(state: State, plan: Plan) {
+  if not state.profiles.has(plan.profile) {
+    fail error.new(422, "that profile doesn't exist", "unknown_profile")
+  }
+
+  if plan.segments.find_where(id => not state.segments.has(id)) is some(index) {
+    fail segments.refusal(index, "unknown_segment", "that segment doesn't exist")
+  }
+
+  if plan.calendar().is_empty() { fail error.new(422, "that plan has no nights", "no_nights") }
+}
+
+fn delete(caller: SignedIn<Text>, request: Request, name: Name) -> Response {
+  database.write(request, caller, (state, tx) => {
+    if not state.plans.has(name) { fail error.not_found() }
+    tx.allow_when_full()
+    state.plans.remove(name)
+    http.empty(204)
+  })
+}
+
+data PlanView is Json {
+  name: Name,
+  profile: Name,
+  segments: SegmentIds,
+  first_night: Night,
+  last_night: Night?,
+  days: Weekdays?,
+}
+
+fn view(name: Name, plan: Plan) -> PlanView {
+  Plan { profile, segments, first_night, last_night, days } = plan
+  PlanView { name, profile, segments, first_night, last_night, days }
+}
+
+fn show(_: SignedIn<Text>, request: Request, name: Name) -> PlanView {
+  database.read(request, state => view(name, error.found(state.plans.get(name))))
+}

@@ -1,0 +1,65 @@
+import server/scenarios { kill, start, stored_rows }
+import ./scene { engineer, put_plan, set_up_town, with_server }
+
+with scenarios
+
+test "a plan is saved, outlasts a kill, and is replaced and deleted" {
+  with_server(() => {
+    set_up_town()
+    fields = `"profile":"saver","segments":["side-st","high-st"],"first_night":"2027-04-01"`
+    whole = "\{{fields},\"last_night\":\"2027-10-31\",\"days\":[\"sat\",\"fri\"]}"
+    saved = engineer().put("/plans/town", whole)
+    expect saved.status() == 200 and saved.body == whole
+
+    kill()
+    start([])
+    shown = engineer().get("/plans/town")
+    expect shown.text_at("name") == "town"
+    for field in ["profile", "segments", "first_night", "last_night", "days"] {
+      expect shown.json_at(field) == saved.json_at(field)
+    }
+
+    expect engineer().put("/plans/town", "\{{fields}}").body == "\{{fields}}"
+    replaced = engineer().get("/plans/town")
+    expect not replaced.contains("last_night") and not replaced.contains("days")
+
+    expect engineer().delete("/plans/town").status() == 204
+    expect engineer().get("/plans/town").status() == 404
+    expect engineer().delete("/plans/town").status() == 404
+  })
+}
+
+test "a plan is checked as a rollout is, and a refusal changes nothing" {
+  with_server(() => {
+    set_up_town()
+    _ = put_plan("town", ["mews"], "2027-04-01")
+    saved = stored_rows("plans")
+
+    bad_days: List<List<Text>> = [[], ["fri", "fri"], ["Fri"], ["friday"], List.filled(8, "mon")]
+    for days in bad_days {
+      expect put_plan("town", ["mews"], days: days).status() == 400
+    }
+
+    for date in ["1999-12-31", "2100-01-01", "2027-02-29"] {
+      expect put_plan("town", ["mews"], date).status() == 400
+      expect put_plan("town", ["mews"], last: date).status() == 400
+    }
+
+    expect put_plan("town", []).status() == 400
+    expect put_plan("town", ["mews"], profile: "other").text_at("error") == "unknown_profile"
+    for (id, code) in [("ash", "unknown_segment"), ("mews", "repeated_segment")] {
+      reply = put_plan("town", ["mews", id])
+      expect reply.status() == 422 and reply.text_at("error") == code
+      expect reply.text_at("field") == "segments[1]"
+    }
+
+    for reply in [
+      put_plan("town", ["mews"], "2027-03-01", "2027-03-06", ["sun"]),
+      put_plan("town", ["mews"], "2027-03-02", "2027-03-01"),
+    ] {
+      expect reply.status() == 422 and reply.text_at("error") == "no_nights"
+    }
+
+    expect stored_rows("plans") == saved
+  })
+}
