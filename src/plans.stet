@@ -23,14 +23,14 @@ fn put(caller: SignedIn<Text>, request: Request, name: Name, plan: Plan) -> Resp
     database.write(request, caller, (state, _) => {
       if not has_room { fail rollouts.no_room() }
 
-      check(state, plan)
+      check(state, name, plan)
       state.plans.put(name, plan)
       http.json_of(200, plan)
     })
   })
 }
 
-fn check(state: State, plan: Plan) {
+fn check(state: State, name: Name, plan: Plan) {
   if not state.profiles.has(plan.profile) {
     fail error.new(422, "that profile doesn't exist", "unknown_profile")
   }
@@ -40,6 +40,22 @@ fn check(state: State, plan: Plan) {
   }
 
   if plan.calendar().is_empty() { fail error.new(422, "that plan has no nights", "no_nights") }
+  if overlaps_another(state, name, plan) {
+    fail error.conflict("another plan has one of those segments on one of those nights", "overlap")
+  }
+}
+
+fn overlaps_another(state: State, name: Name, plan: Plan) -> Bool {
+  (ids, nights) = (Set.of(plan.segments), plan.calendar())
+  for row in state.plans.all() {
+    overlaps = row.read(other => {
+      other.calendar().shares_a_night(nights) and other.segments.any(id => ids.has(id))
+    })
+
+    if overlaps and row.key() != name { return true }
+  }
+
+  false
 }
 
 fn delete(caller: SignedIn<Text>, request: Request, name: Name) -> Response {

@@ -1,4 +1,5 @@
-import server/scenarios { kill, start, stored_rows }
+import tasks
+import server/scenarios { day, kill, move_clock, start, stored_rows }
 import ./scene { engineer, put_plan, set_up_town, with_server }
 
 with scenarios
@@ -61,5 +62,47 @@ test "a plan is checked as a rollout is, and a refusal changes nothing" {
     }
 
     expect stored_rows("plans") == saved
+  })
+}
+
+test "plans may share a segment or a night, but not both" {
+  with_server(() => {
+    set_up_town()
+    for _ in 0..2 {
+      expect put_plan("week", ["high-st"], last: "2027-03-04").status() == 200
+      expect put_plan("weekend", ["high-st"], days: ["fri", "sat"]).status() == 200
+    }
+
+    refused = put_plan("week", ["high-st"], last: "2027-03-05")
+    expect refused.status() == 409 and refused.text_at("error") == "overlap"
+    expect engineer().get("/plans/week").text_at("last_night") == "2027-03-04"
+
+    // The dates and the days of these two both meet, but not on the same night.
+    expect put_plan("fridays", ["mews"], days: ["fri"]).status() == 200
+    expect put_plan("brief", ["mews"], last: "2027-03-04", days: ["thu", "fri"]).status() == 200
+    expect put_plan("far", ["side-st", "mews"], "2099-12-25").status() == 409
+    expect put_plan("far", ["side-st", "mews"], "2099-12-26").status() == 200
+  })
+}
+
+test "a night that's past overlaps too, until the other plan is deleted" {
+  with_server(() => {
+    set_up_town()
+    _ = put_plan("week", ["high-st"], last: "2027-03-04")
+    move_clock(day * 30)
+    expect put_plan("town", ["mews", "high-st"], "2027-03-04").status() == 409
+    _ = engineer().delete("/plans/week")
+    expect put_plan("town", ["mews", "high-st"], "2027-03-04").status() == 200
+  })
+}
+
+test "of overlapping plans that are sent together, just one is saved" {
+  with_server(() => {
+    set_up_town()
+    statuses = simulate(only: [], () => {
+      tasks.map_index(3, index => put_plan("plan{index}", ["mews"], "2027-04-01").status())
+    })
+
+    expect statuses.sorted() == [200, 409, 409] and stored_rows("plans").size == 1
   })
 }
