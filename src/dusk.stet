@@ -88,3 +88,14 @@ pub fn near_from(night: Night) -> Moment { night.start_of_day() - 24h }
 pub fn stage(night: Night, now: Moment) -> Stage {
   if is_over(night, now) { :over } else if now >= near_from(night) { :near } else { :later }
 }
+
+// Returns the nights that are near, earliest first.
+pub fn near_nights(now: Moment) -> List<Night> {
+  today = time.date(now)
+  var nights = List<Night>()
+  for days in -2..2 {
+    if today.plus_days(days) is some(date) and Night.of(date) is some(night) { nights.push(night) }
+  }
+
+  nights
+}

@@ -183,3 +183,16 @@ test "a night is near from a day before its date begins, until three days after"
   expect stage(night, begins - 24h - 1ms) is :later and stage(night, begins - 24h) is :near
   expect stage(night, begins + 72h - 1ms) is :near and stage(night, begins + 72h) is :over
 }
+
+test "the near nights are just those whose stage is near, in order" {
+  date = each(
+    time.Date { year: 1999, month: 12, day: 31 },
+    time.Date { year: 2027, month: 3, day: 1 },
+    time.Date { year: 2100, month: 1, day: 1 },
+  )
+
+  now = date.start_of_day() + each(-1ms, 0s, 12h)
+  around = List.filled_by(20, n => time.Date.from_day_number(date.day_number() - 10 + n))
+  nights = around.filter_map(it => Night.of(it))
+  expect near_nights(now) == nights.filter(night => stage(night, now) is :near)
+}

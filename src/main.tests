@@ -23,6 +23,7 @@ test "only an engineer can see or change anything" {
     expect stranger.get("/rollouts/1/segments").status() == 401
     expect stranger.delete("/rollouts/1").status() == 401
     expect stranger.put("/plans/town", "\{}").status() == 401
+    expect stranger.get("/plans").status() == 401
     expect stranger.get("/plans/town").status() == 401
     expect stranger.delete("/plans/town").status() == 401
     expect stranger.get("/healthz").status() == 200

@@ -14,6 +14,7 @@ pub fn add_routes(edit router: http.Router<Text>) {
   // allow(mass-assignment): an engineer sets all of a plan.
   router.with(segments.bulk_options, group => group.write("PUT /plans/:name", put))
   router.write("DELETE /plans/:name", delete)
+  router.read("GET /plans", list)
   router.read("GET /plans/:name", show)
 }
 
@@ -67,20 +68,58 @@ fn delete(caller: SignedIn<Text>, request: Request, name: Name) -> Response {
   })
 }
 
+data NightView is Json { night: Night, scheduled: Int, no_dusk: Int, waiting: Int }
+
+fn view_night(state: State, plan: Plan, night: Night) -> NightView {
+  var counts = NightView { night, scheduled: 0, no_dusk: 0, waiting: 0 }
+  for id in plan.segments {
+    match state.coverage(night, id) {
+      :scheduled => counts.scheduled += 1
+      :no_dusk => counts.no_dusk += 1
+      :waiting => counts.waiting += 1
+    }
+  }
+
+  counts
+}
+
 data PlanView is Json {
   name: Name,
   profile: Name,
-  segments: SegmentIds,
+  segments: SegmentIds? = none,  // A list of plans leaves these out.
   first_night: Night,
   last_night: Night?,
   days: Weekdays?,
+  nights: List<NightView>,
 }
 
-fn view(name: Name, plan: Plan) -> PlanView {
-  Plan { profile, segments, first_night, last_night, days } = plan
-  PlanView { name, profile, segments, first_night, last_night, days }
+fn view(state: State, name: Name, plan: Plan, now: Moment) -> PlanView {
+  PlanView {
+    name,
+    profile: plan.profile,
+    first_night: plan.first_night,
+    last_night: plan.last_night,
+    days: plan.days,
+    nights: plan.near_nights(now).map(night => view_night(state, plan, night)),
+  }
 }
 
 fn show(_: SignedIn<Text>, request: Request, name: Name) -> PlanView {
-  database.read(request, state => view(name, error.found(state.plans.get(name))))
+  now = Clock.now()
+  database.read(request, state => {
+    plan = error.found(state.plans.get(name))
+    PlanView { ..view(state, name, plan, now), segments: plan.segments }
+  })
+}
+
+data PlansWanted is http.Query { from: Text = "", limit: rollouts.PageSize = 100 }
+data Plans is Json { plans: List<PlanView>, next: Text? }
+
+fn list(_: SignedIn<Text>, request: Request, wanted: PlansWanted) -> Plans {
+  now = Clock.now()
+  database.read(request, state => {
+    by_name = state.plans.all()
+    page = by_name.page(wanted.from, wanted.limit, (name, it) => some(view(state, name, it, now)))
+    Plans { plans: page.items, next: page.next }
+  })
 }

@@ -1,6 +1,6 @@
 import tasks
 import server/scenarios { day, kill, move_clock, start, stored_rows }
-import ./scene { engineer, put_plan, set_up_town, with_server }
+import ./scene { engineer, nights_of, put_plan, roll_out, set_clock, set_up_town, with_server }
 
 with scenarios
 
@@ -104,5 +104,36 @@ test "of overlapping plans that are sent together, just one is saved" {
     })
 
     expect statuses.sorted() == [200, 409, 409] and stored_rows("plans").size == 1
+  })
+}
+
+test "a plan shows just those of its nights that are near, earliest first" {
+  with_server(() => {
+    set_up_town()
+    for night in ["2027-02-27", "2027-03-01", "2027-03-02"] { _ = roll_out(["mews"], night) }
+    _ = put_plan("town", ["mews"], "2027-02-01", "2027-03-02", ["fri", "sat", "mon", "tue", "wed"])
+    expect nights_of("town") == ["2027-02-27 1 0 0", "2027-03-01 1 0 0", "2027-03-02 1 0 0"]
+    set_clock("03-04 23:59")
+    expect engineer().get("/plans/town").json_at("nights")
+      == `[{"night":"2027-03-02","scheduled":1,"no_dusk":0,"waiting":0}]`
+    set_clock("03-05 00:01")
+    expect engineer().get("/plans/town").json_at("nights") == "[]"
+  })
+}
+
+test "plans are listed in pages by name, without their segments" {
+  with_server(() => {
+    set_up_town()
+    for night in ["2027-03-01", "2027-03-02"] { _ = roll_out(["high-st"], night) }
+    _ = put_plan("weekend", ["high-st"], days: ["fri", "sat"])
+    _ = put_plan("week", ["high-st"], last: "2027-03-04")
+
+    first = engineer().get("/plans?limit=1")
+    shown = engineer().get("/plans/week").body.replace(`"segments":["high-st"],`, "")
+    expect first.json_at("plans") == "[{shown}]" and first.int_at("plans.0.nights.size") == 2
+
+    second = engineer().get("/plans?limit=1&from={first.text_at("next")}")
+    expect second.text_at("plans.0.name") == "weekend" and not second.contains(`"next"`)
+    expect engineer().get("/plans?limit=0").status() == 400
   })
 }

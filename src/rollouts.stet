@@ -194,7 +194,7 @@ fn show(_: SignedIn<Text>, request: Request, id: RolloutId) -> Progress {
   database.read(request, state => progress(state, id, error.found(state.rollouts.get(id))))
 }
 
-type PageSize = Int where 1 <= it <= 1000
+pub type PageSize = Int where 1 <= it <= 1000
 data RolloutsWanted is http.Query { from: Text = "", limit: PageSize = 100 }
 data Rollouts is Json { rollouts: List<Progress>, next: Text?, awaiting_correction: Int }
 

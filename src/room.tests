@@ -4,8 +4,8 @@ import server/scenarios {
 }
 import ./controllers { Controllers, levels_in_force, segments_of }
 import ./scene {
-  add_segments, engineer, finishes, segments_with, night_after, put_plan, put_segments, roll_out,
-  segment, set_minimum, set_up_city, with_server,
+  add_segments, engineer, finishes, nights_of, segments_with, set_clock, night_after, put_plan,
+  put_segments, roll_out, segment, set_minimum, set_up_city, with_server,
 }
 
 locked type FakeMemory { percent_used: Int = 0, more_bytes: Int = 0 }
@@ -222,5 +222,19 @@ test "with only the kept room left, a plan can't be saved, even unchanged, but c
     expect refused.status() == 507 and refused.text_at("error") == "no_room"
     expect engineer().get("/plans/town").json_at("segments") == `["elm"]`
     expect engineer().delete("/plans/town").status() == 204 and stored_rows("plans").is_empty()
+  })
+}
+
+test "each of a plan's segments counts once, and one with a schedule counts even without dusk" {
+  with_server(() => {
+    set_up_city()
+    north = segment("north", latitude: 65.0, longitude: 25.0)
+    _ = put_segments([north])
+    _ = put_plan("town", ["elm", "high", "north", "oak"], "2027-06-21")
+    _ = roll_out(["elm", "oak"], "2027-06-21")
+    _ = put_segments([segment("oak", latitude: 65.0)])
+    Memory.percent_used = 38
+    set_clock("06-21 12:00")
+    expect nights_of("town") == ["2027-06-21 2 1 1", "2027-06-22 0 2 2"]
   })
 }

@@ -1,7 +1,9 @@
 // Helpers for the tests that run the real server on a simulated network, disk and clock.
 import json
 import time
-import server/scenarios { Reply, TestClient, as_user, becomes_true, peer_address }
+import server/scenarios {
+  Reply, TestClient, as_user, becomes_true, checkpoint, move_clock, peer_address,
+}
 import ./main
 
 pub const token = "ann-0123456789abcdef"
@@ -110,4 +112,19 @@ pub fn put_plan(
     .put("last_night", last)
     .put("days", days)
   engineer().put("/plans/{name}", body.finish())
+}
+
+// Returns each of a plan's near nights, with how many are scheduled, without dusk and waiting.
+pub fn nights_of(plan: Str) -> List<Text> {
+  reply = engineer().get("/plans/{plan}")
+  List.filled_by(reply.int_at("nights.size"), index => {
+    fields = ["night", "scheduled", "no_dusk", "waiting"]
+    fields.map(field => reply.json_at("nights.{index}.{field}").replace("\"", "")).join(" ")
+  })
+}
+
+// Sets the clock to a time in 2027, which is given as in "03-01 12:00".
+pub fn set_clock(to: Str) {
+  moment = time.parse("2027-{to.replace(" ", "T")}:00Z") else panic("that's a time")
+  move_clock(moment - Moment.from_ms(checkpoint().at))
 }

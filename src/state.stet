@@ -35,6 +35,10 @@ pub fn Plan.calendar(self) -> Calendar {
   Calendar { first: @first_night, last: @last_night, days: @days }
 }
 
+pub fn Plan.near_nights(self, now: Moment) -> List<Night> {
+  dusk.near_nights(now).filter(night => @calendar().has(night))
+}
+
 // Each rollout's is higher than the last.
 pub type RolloutId = Int
 
@@ -195,6 +199,15 @@ pub fn State.latest_rollout(self, night: Night, segment: Name) -> RolloutId? {
 
   keys = @pushes.all_with_key(it => it.night, (night, segment)).reversed().limit(1).keys()
   keys.first().map(key => key.0)
+}
+
+// How a segment stands for one of its plan's nights.
+pub type Coverage = scheduled | no_dusk | waiting
+
+pub fn State.coverage(self, night: Night, id: Name) -> Coverage {
+  if @latest_rollout(night, id) is not none { return :scheduled }
+  segment = @segments.get(id) else panic("a plan's segments exist")
+  if segment.dusk(night) is none { :no_dusk } else { :waiting }
 }
 
 pub State is saved_state.Stored {
