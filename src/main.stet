@@ -11,6 +11,7 @@ import server/saved_state
 import ./classes
 import ./corrections
 import ./gateway
+import ./nightly
 import ./plans
 import ./profiles
 import ./pusher
@@ -34,7 +35,7 @@ claim never uses pusher.enqueue except [rollouts.start]
 claim never uses gateway.Gateway.push except [pusher.push]
 
 // Only a near night's review adds a rollout without asking for room.
-claim never uses rollouts.start except [rollouts.create, corrections.review]
+claim never uses rollouts.start except [rollouts.create, nightly.roll_out_next, corrections.review]
 claim never uses corrections.review except [corrections.review_near, corrections.review_later]
 
 // Jobs are canceled only where it's proved that their rollout is gone, or that they're replaced.
@@ -62,6 +63,7 @@ fn add_routes(edit router: http.Router<Text>) {
   router.background(() => pusher.run())
   router.background(() => corrections.run())
   router.background(() => corrections.run_later())
+  router.background(() => nightly.run())
   router.health("/healthz", () => true)
 }
 

@@ -23,7 +23,7 @@ pub fn add_routes(edit router: http.Router<Text>) {
   router.read("GET /rollouts/:id/segments", list_pushes)
 }
 
-data NewRollout is Json { profile: Name, night: Night, segments: SegmentIds }
+pub data NewRollout is Json { profile: Name, night: Night, segments: SegmentIds }
 
 fn create(caller: SignedIn<Text>, request: Request, new: NewRollout) -> Response {
   segments.check_distinct(new.segments)
@@ -45,7 +45,7 @@ pub fn no_room() -> error.Error {
   error.with_client_message(full, "there's no room for another rollout until past ones are deleted")
 }
 
-fn schedules_for(state: State, new: NewRollout) -> List<(Name, Schedule)> {
+pub fn schedules_for(state: State, new: NewRollout) -> List<(Name, Schedule)> {
   claim if succeeds {
     every item in result { state.is_safe_for(item.0, item.1) }
   }
@@ -93,6 +93,7 @@ pub fn start(
   night: Night,
   schedules: [(Name, Schedule)],
   corrects: RolloutId? = none,
+  plan: Name? = none,
 ) -> RolloutId {
   proved require every item in schedules { state.is_safe_for(item.0, item.1) }
   claim result == old state.last_rollout + 1
@@ -116,7 +117,8 @@ pub fn start(
   id = state.last_rollout + 1
   state.last_revision = revision
   state.last_rollout = id
-  state.rollouts.insert(id, Rollout { profile, night, started_at: tx.now, revision, corrects })
+  rollout = Rollout { profile, night, started_at: tx.now, revision, corrects, plan }
+  state.rollouts.insert(id, rollout)
 
   for done, (segment, schedule) in schedules {
     invariant pusher.enqueue.calls.size == done
@@ -166,6 +168,7 @@ data Progress is Json {
   night: Night,
   started_at: Moment,
   corrects: RolloutId?,
+  plan: Name?,
   planned: Int,
   confirmed: Int,
   pending: Int,
@@ -182,6 +185,7 @@ fn progress(state: State, id: RolloutId, rollout: Rollout) -> Progress {
     night: rollout.night,
     started_at: rollout.started_at,
     corrects: rollout.corrects,
+    plan: rollout.plan,
     planned: state.pushes.count_under(id),
     confirmed: state.count_pushes(id, :confirmed),
     pending: state.count_pushes(id, :pending),

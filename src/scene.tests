@@ -2,7 +2,7 @@
 import json
 import time
 import server/scenarios {
-  Reply, TestClient, as_user, becomes_true, checkpoint, move_clock, peer_address,
+  Reply, TestClient, as_user, becomes_true, checkpoint, move_clock, peer_address, wait,
 }
 import ./main
 
@@ -127,4 +127,26 @@ pub fn nights_of(plan: Str) -> List<Text> {
 pub fn set_clock(to: Str) {
   moment = time.parse("2027-{to.replace(" ", "T")}:00Z") else panic("that's a time")
   move_clock(moment - Moment.from_ms(checkpoint().at))
+}
+
+// Describes each rollout, oldest first, by its night, profile, segments and any plan.
+pub fn all_rollouts() -> List<Text> {
+  listed = engineer().get("/rollouts")
+  newest_first = List.filled_by(listed.int_at("rollouts.size"), index => {
+    progress = json.parse(listed.json_at("rollouts.{index}"))
+    pushes = engineer().get("/rollouts/{progress.at("id").int()}/segments")
+    ids = List.filled_by(progress.at("planned").int(), n => pushes.text_at("segments.{n}.id"))
+    what = "{progress.at("night").text()[5..]} {progress.at("profile").text()} {ids.join(",")}"
+    if progress.at("plan").opt_text() is some(plan) { "{what} for {plan}" } else { what }
+  })
+
+  newest_first.reversed()
+}
+
+// Saves the plan "town" on 03-01 at 12:00, and gives it a minute.
+pub fn start_town() {
+  set_up_town()
+  set_clock("03-01 12:00")
+  expect put_plan("town", ["high-st", "side-st"]).status() == 200
+  wait(1m)
 }

@@ -48,6 +48,7 @@ pub data Rollout {
   started_at: Moment,
   revision: Int,
   corrects: RolloutId?,  // the rollout whose schedules had become too dark
+  plan: Name? = none,    // the plan that started it, which may have been deleted since
   needs_review: Bool = false,
   awaits_room: Bool = false,  // A review would have to add a correction, and there was no room.
 }
@@ -324,6 +325,17 @@ pub State is saved_state.Stored {
 
     kept_order = tx.keeps_rule("a new rollout has the highest id and revision yet", counts_up)
     proved require kept_order
+
+    fills_gaps = pushes.all_changes(before.pushes, (key, old_push, _) => {
+      if old_push is not none { return true }
+      rollout = rollouts.get(key.0) else return true  // A rule above covers this.
+      if rollout.plan is none or rollout.corrects is not none { return true }
+      dusk.stage(rollout.night, tx.now) is :near
+        and before.latest_rollout(rollout.night, key.1) is none
+    })
+
+    kept_gaps = tx.keeps_rule("a plan schedules only a near night that has no schedule", fills_gaps)
+    proved require kept_gaps
 
     // Until then, its schedules may have to be corrected.
     lasts_the_night = rollouts.all_changes(before.rollouts, (id, old_rollout, _) => {

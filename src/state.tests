@@ -173,3 +173,19 @@ test "a plan's profile and segments exist" {
   expect not allows(state => state.plans.put("town", Plan { ..plan, profile: "other" }))
   expect not allows(state => state.plans.put("town", Plan { ..plan, segments: ["elm", "oak"] }))
 }
+
+test "a plan schedules only a near night that has no schedule" {
+  segment: Name = each("elm", "oak")
+  since_start = each(-24h - 1ms, -24h, 72h - 1ms, 72h)
+  is_allowed = allows(
+    now: first_night.start_of_day() + since_start,
+    status: each(Status.all),
+    state => {
+      state.segments.put("oak", elm)
+      add_rollout(edit state, push_at(50, :pending), segment)
+      edit_rollout(edit state, 2, it => { it.plan = "town" })
+    },
+  )
+
+  expect is_allowed == (segment == "oak" and -24h <= since_start < 72h)
+}

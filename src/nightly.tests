@@ -1,0 +1,149 @@
+import server/scenarios { Peers, kill, start, wait }
+import ./controllers { Controllers, levels_in_force }
+import ./scene {
+  all_rollouts, engineer, nights_of, put_plan, put_segments, roll_out, segment, set_clock,
+  set_up_town, start_town, with_server,
+}
+
+with scenarios, Peers = Controllers {}
+
+fn levels(id: Str, night: Str) -> List<Int> { levels_in_force(Peers.arrivals, id, "2027-{night}") }
+
+// Returns how `all_rollouts` describes the whole of "town" on those nights.
+fn town_on(nights: [Str]) -> List<Text> {
+  nights.map(night => "{night} saver high-st,side-st for town")
+}
+
+fn wait_until(time: Str) {
+  set_clock(time)
+  wait(1m)
+}
+
+test "a plan rolls out each of its nights as it becomes near" {
+  with_server(() => {
+    start_town()
+    expect all_rollouts() == town_on(["03-01", "03-02"])
+    expect nights_of("town") == ["2027-03-01 2 0 0", "2027-03-02 2 0 0"]
+    expect levels("high-st", "03-01") == [70, 60] and levels("side-st", "03-01") == [70, 40]
+    for arrival in Peers.arrivals.filter(it => it.message.rollout == 1) {
+      times = arrival.message.switches.map(it => "{it.at}")
+      expect times == ["2027-03-01T20:13:52.000Z", "2027-03-01T23:13:52.000Z"]
+    }
+
+    set_clock("03-01 23:59")
+    wait(59s)
+    expect all_rollouts().size == 2
+    wait(61s)
+    expect all_rollouts() == town_on(["03-01", "03-02", "03-03"]) and Peers.arrivals.size == 6
+  })
+}
+
+test "a plan rolls out only on its days, and ends with its last night" {
+  with_server(() => {
+    set_up_town()
+    _ = put_plan("town", ["high-st", "side-st"], "2027-03-03", "2027-03-08", ["mon", "wed", "sat"])
+    for day in 1..=10 { wait_until("03-{day.zero_pad(2)} 12:00") }
+    expect all_rollouts() == town_on(["03-03", "03-06", "03-08"])
+  })
+}
+
+test "after days of being stopped, it rolls out the near nights, and none that's over" {
+  with_server(() => {
+    start_town()
+    wait_until("03-02 00:01")
+    kill()
+    set_clock("03-10 12:00")
+    start([])
+    wait(1m)
+    expect all_rollouts()
+      == town_on(["03-01", "03-02", "03-03", "03-08", "03-09", "03-10", "03-11"])
+  })
+}
+
+test "a rollout by hand wins, whether it comes before the plan's or after" {
+  with_server(() => {
+    start_town()
+    set_clock("03-01 13:00")
+    if each(false, true) { Peers.offline.add("high-st") }  // It wins even if it's unconfirmed.
+    for night in ["2027-03-01", "2027-03-05"] {
+      expect not roll_out(["high-st"], night, "bright").contains(`"plan"`)
+    }
+
+    wait_until("03-04 00:00")
+    Peers.offline.clear()
+    wait(6m)
+    expect levels("high-st", "03-01") == [90] and levels("high-st", "03-05") == [90]
+    expect all_rollouts().filter(it => it.starts_with("03-05"))
+      == ["03-05 bright high-st", "03-05 saver side-st for town"]
+    expect nights_of("town").has("2027-03-05 2 0 0")
+  })
+}
+
+test "changing, deleting or renaming a plan affects only what hasn't been rolled out" {
+  with_server(() => {
+    start_town()
+    set_clock("03-01 13:00")
+    all_three: List<Text> = ["high-st", "side-st", "mews"]
+    expect put_plan("town", all_three, profile: "bright").status() == 200
+    wait(1m)
+    expect all_rollouts()[2..] == ["03-01 bright mews for town", "03-02 bright mews for town"]
+
+    expect engineer().delete("/plans/town").status() == 204
+    expect put_plan("city", all_three, profile: "bright").status() == 200
+    wait_until("03-01 23:58")
+    expect all_rollouts().size == 4
+    wait_until("03-02 00:00")
+    expect all_rollouts()[4..] == ["03-03 bright high-st,mews,side-st for city"]
+  })
+}
+
+test "a night follows its profile as it is when it's rolled out" {
+  with_server(() => {
+    start_town()
+    _ = engineer().put("/profiles/saver", `{"steps":[{"minutes_after_dusk":0,"level":20}]}`)
+    wait_until("03-02 00:00")
+    expect levels("side-st", "03-02") == [70, 40] and levels("side-st", "03-03") == [20]
+  })
+}
+
+test "a deleted plan's rollouts carry on, and it starts no more" {
+  with_server(() => {
+    Peers.offline.add("side-st")
+    start_town()
+    _ = engineer().delete("/plans/town")
+    Peers.offline.clear()
+    wait_until("03-02 00:00")
+    expect all_rollouts() == town_on(["03-01", "03-02"]) and levels("side-st", "03-02") == [70, 40]
+  })
+}
+
+test "a segment without dusk is left out, until it's moved to where there is one" {
+  with_server(() => {
+    set_up_town()
+    _ = put_segments([segment("north", latitude: 65.0, longitude: 25.0)])
+    set_clock("06-21 12:00")
+    _ = put_plan("town", ["north"], "2027-06-21")
+    wait(1m)
+    expect all_rollouts().is_empty()
+
+    _ = put_plan("town", ["high-st", "north"], "2027-06-21")
+    wait(1m)
+    expect all_rollouts() == ["06-21 saver high-st for town", "06-22 saver high-st for town"]
+    expect nights_of("town") == ["2027-06-21 1 1 0", "2027-06-22 1 1 0"]
+    expect roll_out(["north"], "2027-06-21").text_at("error") == "no_dusk"
+
+    _ = put_segments([segment("north")])
+    wait(1m)
+    expect all_rollouts()[2..] == ["06-21 saver north for town", "06-22 saver north for town"]
+  })
+}
+
+test "with several plans, the earliest night goes first" {
+  with_server(() => {
+    set_up_town()
+    for id in ["elm", "oak"] { _ = put_plan(id, [id], "2027-04-01") }
+    wait_until("04-02 12:00")
+    expect all_rollouts().map(it => Text(it[..5]))
+      == ["04-01", "04-01", "04-02", "04-02", "04-03", "04-03"]
+  })
+}
