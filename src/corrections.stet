@@ -219,7 +219,8 @@ fn review(edit state: State, edit tx: Tx, id: RolloutId) {
   // Correcting any but a segment's latest plan would bring back one that has been replaced.
   in_force = too_dark.filter(((segment, _)) => state.latest_rollout(rollout.night, segment) == id)
   if not in_force.is_empty() and not dusk.is_over(rollout.night, tx.now) {
-    _ = rollouts.start(edit state, edit tx, rollout.profile, rollout.night, in_force, corrects: id)
+    Rollout { profile, night, plan, .. } = rollout
+    _ = rollouts.start(edit state, edit tx, profile, night, in_force, corrects: id, plan: plan)
   }
 
   // What was too dark is no longer in force, and no older push has come into force.

@@ -2,7 +2,7 @@ import server/scenarios { Peers, kill, start, wait }
 import ./controllers { Controllers, levels_in_force }
 import ./scene {
   all_rollouts, engineer, nights_of, put_plan, put_segments, roll_out, segment, set_clock,
-  set_up_town, start_town, with_server,
+  set_minimum, set_up_town, start_town, with_server,
 }
 
 with scenarios, Peers = Controllers {}
@@ -145,5 +145,37 @@ test "with several plans, the earliest night goes first" {
     wait_until("04-02 12:00")
     expect all_rollouts().map(it => Text(it[..5]))
       == ["04-01", "04-01", "04-02", "04-02", "04-03", "04-03"]
+  })
+}
+
+// Raises high-st's minimum to 75 at 13:00, and to 80 at 14:00.
+fn raise_twice() {
+  for (time, minimum) in [("03-01 13:00", 75), ("03-01 14:00", 80)] {
+    set_clock(time)
+    set_minimum("arterial", minimum)
+    wait(1m)
+    for night in ["03-01", "03-02"] { expect levels("high-st", night) == [minimum, minimum] }
+  }
+}
+
+test "every correction that comes of a plan's rollout has its name, and a new night needs none" {
+  with_server(() => {
+    start_town()
+    raise_twice()
+    corrections: List<Text> = ["03-01 saver high-st for town", "03-02 saver high-st for town"]
+    expect all_rollouts()[2..] == corrections + corrections
+
+    wait_until("03-02 00:00")
+    expect all_rollouts()[6..] == town_on(["03-03"]) and levels("high-st", "03-03") == [80, 80]
+  })
+}
+
+test "a correction of a rollout by hand has no plan, though a plan covers its night" {
+  with_server(() => {
+    start_town()
+    _ = roll_out(["high-st"], profile: "bright")
+    set_minimum("arterial", 95)
+    wait(1m)
+    expect all_rollouts()[3..] == ["03-01 bright high-st", "03-02 saver high-st for town"]
   })
 }

@@ -48,7 +48,7 @@ pub data Rollout {
   started_at: Moment,
   revision: Int,
   corrects: RolloutId?,  // the rollout whose schedules had become too dark
-  plan: Name? = none,    // the plan that started it, which may have been deleted since
+  plan: Name? = none,    // the plan that it comes of, which may have been deleted since
   needs_review: Bool = false,
   awaits_room: Bool = false,  // A review would have to add a correction, and there was no room.
 }
@@ -336,6 +336,16 @@ pub State is saved_state.Stored {
 
     kept_gaps = tx.keeps_rule("a plan schedules only a near night that has no schedule", fills_gaps)
     proved require kept_gaps
+
+    inherits_plan = rollouts.all_changes(before.rollouts, (_, old_rollout, new_rollout) => {
+      if old_rollout is not none { return true }
+      rollout = new_rollout else return true
+      corrected = rollout.corrects else return true
+      before.rollouts.get(corrected) is some(original) and original.plan == rollout.plan
+    })
+
+    kept_origin = tx.keeps_rule("a correction has the plan of what it corrects", inherits_plan)
+    proved require kept_origin
 
     // Until then, its schedules may have to be corrected.
     lasts_the_night = rollouts.all_changes(before.rollouts, (id, old_rollout, _) => {

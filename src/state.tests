@@ -189,3 +189,13 @@ test "a plan schedules only a near night that has no schedule" {
 
   expect is_allowed == (segment == "oak" and -24h <= since_start < 72h)
 }
+
+test "a correction has the plan of what it corrects" {
+  plan: Name? = each(none, some("town"))
+  is_allowed = allows(state => {
+    add_rollout(edit state, push_at(50, :pending))
+    edit_rollout(edit state, 2, it => { it = Rollout { ..it, corrects: 1, plan } })
+  })
+
+  expect is_allowed == (plan is none)
+}
