@@ -9,6 +9,7 @@ import server/jobs
 import server/rules
 import server/saved_state { Tx }
 import ./dusk
+import ./nightly
 import ./pusher
 import ./rollouts
 import ./room
@@ -104,7 +105,12 @@ fn review_near(edit state: State, edit tx: Tx, id: RolloutId) {
 // looking.
 pub fn run_later() {
   loop {
-    for id in later_reviews(database.state(), room.is_spare(), Clock.now()) {
+    ids = later_reviews(database.state(), room.is_spare(), Clock.now())
+
+    // A plan's near night has no other room, and these can still use the kept room in their turn.
+    if not ids.is_empty() { nightly.roll_out_waiting() }
+
+    for id in ids {
       room.for_change(has_room => {
         database.change(
           rules.no_caller(),

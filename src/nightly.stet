@@ -19,7 +19,7 @@ pub fn run() {
 }
 
 // Goes through every plan for the earliest night, and then for the next, until the room runs out.
-fn roll_out_waiting() {
+pub fn roll_out_waiting() {
   for night in dusk.near_nights(Clock.now()) {
     for name in database.state().plans.all().keys() {
       if not tasks.yield_now() or not room.is_spare() { return }

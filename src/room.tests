@@ -4,8 +4,8 @@ import server/scenarios {
 }
 import ./controllers { Controllers, levels_in_force, segments_of }
 import ./scene {
-  add_segments, engineer, finishes, nights_of, segments_with, set_clock, night_after, put_plan,
-  put_segments, roll_out, segment, set_minimum, set_up_city, with_server,
+  add_segments, all_rollouts, set_up_town, engineer, finishes, nights_of, segments_with, set_clock,
+  night_after, put_plan, put_segments, roll_out, segment, set_minimum, set_up_city, with_server,
 }
 
 locked type FakeMemory { percent_used: Int = 0, more_bytes: Int = 0 }
@@ -236,5 +236,56 @@ test "each of a plan's segments counts once, and one with a schedule counts even
     Memory.percent_used = 38
     set_clock("06-21 12:00")
     expect nights_of("town") == ["2027-06-21 2 1 1", "2027-06-22 0 2 2"]
+  })
+}
+
+// Leaves the plan's first night, 03-03, near and waiting for room.
+fn plan_without_room() {
+  set_up_town()
+  _ = put_plan("town", ["high-st", "side-st"], "2027-03-03")
+  _ = roll_out(["high-st"])
+  Memory.percent_used = 38
+  set_clock("03-02 00:00")
+  wait(1m)
+}
+
+test "a plan's night can't use the kept room, and is rolled out once there's other room" {
+  with_server(() => {
+    plan_without_room()
+    expect all_rollouts().size == 1 and nights_of("town") == ["2027-03-03 0 0 2"]
+    expect put_plan("other", ["mews"]).status() == 507
+
+    set_minimum("arterial", 75)
+    wait(1m)
+    expect levels("high-st", 0) == [75, 75] and all_rollouts().size == 2
+
+    Memory.percent_used = 37
+    wait(1m)
+    expect levels("high-st", 2) == [75, 75] and nights_of("town") == ["2027-03-03 2 0 0"]
+  })
+}
+
+test "a plan's night that's over before there's room is never rolled out" {
+  with_server(() => {
+    plan_without_room()
+    set_clock("03-06 00:00")
+    Memory.percent_used = 37
+    wait(1m)
+    expect all_rollouts()[1..].map(it => Text(it[..5])) == ["03-04", "03-05", "03-06", "03-07"]
+  })
+}
+
+test "when room comes, a plan's near night gets it before a later night's correction" {
+  with_server(() => {
+    set_up_town()
+    _ = roll_out(["high"], "2027-04-01")
+    plan_without_room()
+    set_minimum("arterial", 75)
+    wait(10s + 1s * each(0..5))
+    expect awaiting() == [1]
+
+    Memory.percent_used = 37
+    wait(1m)
+    expect all_rollouts()[3..] == ["03-03 saver high-st,side-st for town", "04-01 saver high"]
   })
 }
