@@ -38,6 +38,8 @@ claim never uses gateway.Gateway.push except [pusher.push]
 claim never uses rollouts.start except [rollouts.create, nightly.roll_out_next, corrections.review]
 claim never uses corrections.review except [corrections.review_near, corrections.review_later]
 
+claim never uses rollouts.remove except [rollouts.delete, nightly.remove_if_expired]
+
 // Jobs are canceled only where it's proved that their rollout is gone, or that they're replaced.
 claim never uses jobs.Queue.remove_for except [pusher.cancel_all]
 claim never uses jobs.Queue.cancel except [pusher.move_ahead]
@@ -64,6 +66,7 @@ fn add_routes(edit router: http.Router<Text>) {
   router.background(() => corrections.run())
   router.background(() => corrections.run_later())
   router.background(() => nightly.run())
+  router.background(() => nightly.clear_up())
   router.health("/healthz", () => true)
 }
 

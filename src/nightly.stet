@@ -1,14 +1,16 @@
-// Rolls out the plans' near nights. Nothing records which nights have been done: a segment is
-// waiting for as long as no rollout includes it, so no edit or restart can repeat or skip one.
+// Rolls out the plans' near nights, and later clears those rollouts up. Nothing records which
+// nights have been done: a segment is waiting for as long as no rollout includes it, so no edit or
+// restart can repeat or skip one.
 import logging
 import tasks
+import server/jobs
 import server/rules
 import server/saved_state { Tx }
 import ./dusk { Night }
 import ./rollouts { NewRollout }
 import ./room
 import ./segments { SegmentIds }
-import ./state { database, Name, Plan, State }
+import ./state { database, Name, Plan, RolloutId, State }
 
 // Nothing says when there's room again, so it keeps looking.
 pub fn run() {
@@ -59,4 +61,17 @@ fn roll_out_next(edit state: State, edit tx: Tx, name: Name, has_room: Bool) {
     _ = rollouts.start(edit state, edit tx, plan.profile, night, schedules, plan: name)
     return
   }
+}
+
+pub fn clear_up() {
+  jobs.when_due(database, state => state.rollouts.times(it => it.expires), remove_if_expired)
+}
+
+fn remove_if_expired(edit state: State, edit tx: Tx, id: RolloutId) {
+  expiry = state.rollouts.get(id)?.expires_at() else return
+  if tx.now < expiry { return }  // The clock may have been set back since it was due.
+
+  tx.allow_when_full()
+  rollouts.remove(edit state, edit tx, id)
+  tx.log_after_commit("cleared up rollout {id}")
 }

@@ -1,4 +1,4 @@
-import server/scenarios { Peers, kill, start, wait }
+import server/scenarios { Peers, kill, set_disk_fault, start, stored_rows, wait }
 import ./controllers { Controllers, levels_in_force }
 import ./scene {
   all_rollouts, engineer, nights_of, put_plan, put_segments, roll_out, segment, set_clock,
@@ -47,7 +47,9 @@ test "a plan rolls out only on its days, and ends with its last night" {
   })
 }
 
-test "after days of being stopped, it rolls out the near nights, and none that's over" {
+fn has_rollout(id: Int) -> Bool { engineer().get("/rollouts/{id}").end is not :status(404) }
+
+test "after days of being stopped, it rolls out only near nights, and clears up on time" {
   with_server(() => {
     start_town()
     wait_until("03-02 00:01")
@@ -57,6 +59,18 @@ test "after days of being stopped, it rolls out the near nights, and none that's
     wait(1m)
     expect all_rollouts()
       == town_on(["03-01", "03-02", "03-03", "03-08", "03-09", "03-10", "03-11"])
+
+    set_clock("03-10 23:59")
+    wait(59s)
+    expect has_rollout(1)
+    wait(61s)
+    expect not has_rollout(1) and has_rollout(2)
+
+    kill()
+    set_clock("03-13 12:00")
+    start([])
+    wait(1m)
+    expect not has_rollout(2) and not has_rollout(3) and has_rollout(4)
   })
 }
 
@@ -76,6 +90,10 @@ test "a rollout by hand wins, whether it comes before the plan's or after" {
     expect all_rollouts().filter(it => it.starts_with("03-05"))
       == ["03-05 bright high-st", "03-05 saver side-st for town"]
     expect nights_of("town").has("2027-03-05 2 0 0")
+
+    wait_until("04-01 12:00")
+    expect all_rollouts()[..3]
+      == ["03-01 bright high-st", "03-05 bright high-st", "03-30 saver high-st,side-st for town"]
   })
 }
 
@@ -158,7 +176,7 @@ fn raise_twice() {
   }
 }
 
-test "every correction that comes of a plan's rollout has its name, and a new night needs none" {
+test "a plan's corrections have its name and are cleared up, and a new night needs none" {
   with_server(() => {
     start_town()
     raise_twice()
@@ -167,6 +185,14 @@ test "every correction that comes of a plan's rollout has its name, and a new ni
 
     wait_until("03-02 00:00")
     expect all_rollouts()[6..] == town_on(["03-03"]) and levels("high-st", "03-03") == [80, 80]
+
+    set_clock("03-05 12:00")
+    _ = engineer().delete("/plans/town")
+    wait_until("03-10 23:58")
+    expect all_rollouts().count(it => it.starts_with("03-01")) == 3
+    wait_until("03-11 00:00")
+    expect all_rollouts().count(it => it.starts_with("03-01")) == 0
+    expect all_rollouts().count(it => it.starts_with("03-02")) == 3
   })
 }
 
@@ -177,5 +203,52 @@ test "a correction of a rollout by hand has no plan, though a plan covers its ni
     set_minimum("arterial", 95)
     wait(1m)
     expect all_rollouts()[3..] == ["03-01 bright high-st", "03-02 saver high-st for town"]
+
+    _ = engineer().delete("/plans/town")
+    wait_until("04-01 12:00")
+    expect all_rollouts() == ["03-01 bright high-st", "03-01 bright high-st"]
+  })
+}
+
+test "a plan's rollouts are cleared up with their pending pushes" {
+  with_server(() => {
+    Peers.offline.add("side-st")
+    start_town()
+    _ = engineer().delete("/plans/town")
+    set_clock("03-12 00:00")
+    if each(false, true) {
+      set_disk_fault(:full)  // A scene's full disk takes no write at all, even from the reserve.
+      wait(10m)
+      set_disk_fault(:ok)
+    }
+
+    wait(1m)
+    expect all_rollouts().is_empty() and stored_rows("pushes").is_empty()
+
+    Peers.arrivals.clear()
+    wait(10m)
+    expect Peers.arrivals.is_empty()
+  })
+}
+
+test "a plan's rollout can be deleted by hand once its night is over, and doesn't come back" {
+  with_server(() => {
+    start_town()
+    expect engineer().delete("/rollouts/1").text_at("error") == "not_over"
+    set_clock("03-04 00:00")
+    expect engineer().delete("/rollouts/1").status() == 204
+    wait(1m)
+    expect all_rollouts() == town_on(["03-02", "03-03", "03-04", "03-05"])
+  })
+}
+
+test "a night that a fast clock has cleared up is rolled out again once it's put right" {
+  with_server(() => {
+    start_town()
+    _ = roll_out(["high-st"], profile: "bright")
+    wait_until("03-11 12:00")
+    wait_until("03-01 13:00")
+    expect all_rollouts().filter(it => it.starts_with("03-01"))
+      == ["03-01 bright high-st", "03-01 saver side-st for town"]
   })
 }

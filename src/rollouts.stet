@@ -147,7 +147,6 @@ pub fn start(
   id
 }
 
-// Frees a past rollout's rows, and stops the retries to controllers that never confirmed it.
 fn delete(caller: SignedIn<Text>, request: Request, id: RolloutId) -> Response {
   database.write(request, caller, (state, tx) => {
     rollout = error.found(state.rollouts.get(id))
@@ -155,11 +154,16 @@ fn delete(caller: SignedIn<Text>, request: Request, id: RolloutId) -> Response {
       fail error.conflict("that rollout's night isn't over", code: "not_over")
     }
 
-    state.rollouts.remove(id)
-    _ = state.pushes.remove_range(:under(id))
-    pusher.cancel_all(edit state, edit tx, id)
+    remove(edit state, edit tx, id)
     http.empty(204)
   })
+}
+
+// Frees a past rollout's rows, and stops the retries to controllers that never confirmed it.
+pub inline fn remove(edit state: State, edit tx: Tx, id: RolloutId) {
+  state.rollouts.remove(id)
+  _ = state.pushes.remove_range(:under(id))
+  pusher.cancel_all(edit state, edit tx, id)
 }
 
 data Progress is Json {

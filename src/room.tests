@@ -4,8 +4,9 @@ import server/scenarios {
 }
 import ./controllers { Controllers, levels_in_force, segments_of }
 import ./scene {
-  add_segments, all_rollouts, set_up_town, engineer, finishes, nights_of, segments_with, set_clock,
-  night_after, put_plan, put_segments, roll_out, segment, set_minimum, set_up_city, with_server,
+  add_segments, all_rollouts, set_up_town, start_town, engineer, finishes, nights_of, segments_with,
+  set_clock, night_after, put_plan, put_segments, roll_out, segment, set_minimum, set_up_city,
+  with_server,
 }
 
 locked type FakeMemory { percent_used: Int = 0, more_bytes: Int = 0 }
@@ -287,5 +288,15 @@ test "when room comes, a plan's near night gets it before a later night's correc
     Memory.percent_used = 37
     wait(1m)
     expect all_rollouts()[3..] == ["03-03 saver high-st,side-st for town", "04-01 saver high"]
+  })
+}
+
+test "a plan's rollouts are cleared up when there's no room" {
+  with_server(() => {
+    start_town()
+    Memory.percent_used = 80
+    set_clock("03-11 00:00")
+    wait(1m)
+    expect all_rollouts() == ["03-02 saver high-st,side-st for town"]
   })
 }

@@ -53,11 +53,19 @@ pub data Rollout {
   awaits_room: Bool = false,  // A review would have to add a correction, and there was no room.
 }
 
-// Each is by the time when the rollout's night becomes near.
+// Returns when the service is to delete it, which it never does to one made by hand.
+pub fn Rollout.expires_at(self) -> Moment? {
+  if @plan is none { none } else { @night.start_of_day() + 24h * 10 }
+}
+
+pub data Expiry {}
+
+// The first three are by the time when the rollout's night becomes near.
 pub data RolloutIndexes {
   near_from: store.Index<Moment>,
   reviews: store.Due,
   unseen: store.Index<Moment>,  // the reviews that aren't known to need room
+  expires: store.Due<Expiry>,
 }
 
 RolloutIndexes is store.Indexes<RolloutId, Rollout> {
@@ -66,6 +74,7 @@ RolloutIndexes is store.Indexes<RolloutId, Rollout> {
     @near_from.add(near_from)
     if rollout.needs_review { @reviews.add(near_from) }
     if rollout.needs_review and not rollout.awaits_room { @unseen.add(near_from) }
+    @expires.add(rollout.expires_at())
   }
 }
 
@@ -355,6 +364,15 @@ pub State is saved_state.Stored {
 
     kept_night = tx.keeps_rule("a rollout stays until its night is over", lasts_the_night)
     proved require kept_night
+
+    // A change that has no user is the service's own.
+    clears_in_time = tx.user_id != ""
+      or rollouts.all_changes(before.rollouts, (id, old_rollout, _) => {
+        was = old_rollout else return true
+        rollouts.has(id) or (was.plan is not none and tx.now >= was.night.start_of_day() + 240h)
+      })
+
+    tx.guard_rule("the service deletes only a plan's rollout, after ten days", clears_in_time)
 
     // The prover can't see into the queue. pusher.stet's claims cover a job between these two ends.
     has_jobs = rollouts.all_changes(before.rollouts, (id, old_rollout, new_rollout) => {

@@ -42,21 +42,25 @@ fn set_minimum(edit state: State, safety_minimum: Level) {
 }
 
 // Returns whether the rules allow this change to a state in which rollout 1 dims elm to 50%.
-// That rollout has `old_jobs` jobs, and any that's added gets `jobs`.
+// That rollout has `old_jobs` jobs, and any that's added gets `jobs`. The service's own
+// changes have no user.
 fn allows(
   change: fn(edit State),
   now: Moment = first_night.start_of_day(),
   status: Status = :confirmed,
   old_jobs: Size = 0,
   jobs: Size = 1,
+  user: Str = "ann",
+  plan: Name? = none,
 ) -> Bool {
   var before = State {}
   before.classes.insert("lane", RoadClass { safety_minimum: 30 })
   before.profiles.insert("saver", Profile { steps: steps_at(50) })
   before.segments.insert("elm", elm)
   add_rollout(edit before, push_at(50, status))
+  edit_rollout(edit before, 1, it => { it.plan = plan })
 
-  var after = copy before, tx = saved_state.fake_tx("", now)
+  var after = copy before, tx = saved_state.fake_tx(user, now)
   for _ in 0..old_jobs { pusher.enqueue(edit tx, 1, "elm", :near) }
   change(edit after)
   if after.rollouts.has(2) {
@@ -198,4 +202,13 @@ test "a correction has the plan of what it corrects" {
   })
 
   expect is_allowed == (plan is none)
+}
+
+test "the service deletes only a plan's rollout, after ten days" {
+  plan: Name? = each(none, some("town"))
+  age = each(72h, 240h - 1ms, 240h, 24_000h)
+  now = first_night.start_of_day() + age
+  expect allows(state => remove_rollout(edit state, 1), now, plan: plan)
+  expect allows(state => remove_rollout(edit state, 1), now, user: "", plan: plan)
+    == (plan is not none and age >= 240h)
 }
