@@ -1,4 +1,5 @@
 // Generated requests, outages and restarts, against a plain model of what the lamps should do.
+import json
 import server/access_test { Customer }
 import server/request_search
 import server/scenarios {
@@ -6,8 +7,8 @@ import server/scenarios {
 }
 import ./controllers { Controllers, levels_in_force }
 import ./scene {
-  engineer, midnight, put_segments, roll_out, segment, segments_with, set_minimum, set_up_city,
-  with_server,
+  engineer, midnight, nights_of, put_plan, put_segments, roll_out, segment, segments_with,
+  set_minimum, set_up_city, set_up_town, with_server,
 }
 
 with scenarios, Peers = Controllers {}
@@ -22,17 +23,55 @@ table Minimum | level: Int {
   bright      | 75
 }
 
-table Evening | date: Str {
-  tonight     | "2027-03-01"
-  tomorrow    | "2027-03-02"
-  day_after   | "2027-03-03"  // This becomes near at the first midnight.
-  next_week   | "2027-03-08"
+table Evening | date: Str    | weekday: Str {
+  tonight     | "2027-03-01" | "mon"
+  tomorrow    | "2027-03-02" | "tue"
+  day_after   | "2027-03-03" | "wed"  // This becomes near at the first midnight.
+  next_week   | "2027-03-08" | "mon"
+}
+
+table Look | levels: [Int] {
+  saver    | [70, 40]
+  bright   | [90]
+}
+
+type PlanName = town | city
+
+// Without a street it has both, and `only_on` limits it to that evening's day of the week.
+data Standing { look: Look, only: Street?, first: Evening, last: Evening?, only_on: Evening? }
+
+fn streets(only: Street?) -> List<Street> {
+  Street.all.filter(street => only is none or only == some(street))
+}
+
+fn ids(only: Street?) -> List<Text> { streets(only).map(street => Text(street.name)) }
+
+// Returns its nights in March, by their day of the month.
+fn Standing.nights(self) -> List<Int> {
+  List.filled_by(31, index => index + 1).filter(day => {
+    date = "2027-03-{day.zero_pad(2)}"
+    weekday = ["sun", "mon", "tue", "wed", "thu", "fri", "sat"][day % 7]
+    date >= @first.date
+      and (@last is not some(last) or date <= last.date)
+      and (@only_on is not some(evening) or weekday == evening.weekday)
+  })
+}
+
+fn Standing.has(self, evening: Evening) -> Bool {
+  @nights().any(day => evening.date == "2027-03-{day.zero_pad(2)}")
+}
+
+fn Standing.overlaps(self, other: Standing) -> Bool {
+  streets(@only).any(street => streets(other.only).has(street))
+    and @nights().any(day => other.nights().has(day))
 }
 
 type Action =
   | set_minimum(Class, Minimum)
   | put_segment(Street, Class, has_crossing: Bool)
   | roll_out(Evening, Street?)  // to both, if it names none
+  | put_plan(PlanName, Standing)
+  | delete_plan(PlanName)
   | toggle_outage(Street)
   | reach_midnight
   | kill
@@ -41,11 +80,14 @@ type Action =
 
 type Actions = List<Action> where it.size <= 12
 
-// It begins as `set_up_city` leaves it, with a second class.
+// It begins as `set_up_town` leaves it, with a second class.
 data City {
   minimums: Map<Class, Int> = Map.of_pairs([(Class.arterial, 60), (Class.lane, 0)]),
   crossings: Map<Street, Class?> = Map.of_pairs([(Street.high, some(Class.arterial))]),
   lamps: Map<(Evening, Street), List<Int>> = Map(),
+  plans: Map<PlanName, Standing> = Map(),
+  near: List<Evening> = [:tonight, :tomorrow],
+  planned_by_plans: Int = 0,
 }
 
 fn City.floor(self, street: Street) -> Int {
@@ -63,9 +105,25 @@ fn City.act(edit self, action: Action) {
       @crossings[street] = if has_crossing { class } else { none }
     }
     :roll_out(evening, only) => {
-      streets = Street.all.filter(street => only is none or only == some(street))
-      expect roll_out(streets.map(street => Text(street.name)), evening.date).status() == 201
-      for street in streets { @lamps[(evening, street)] = [70, 40] }
+      expect roll_out(ids(only), evening.date).status() == 201
+      for street in streets(only) { @lamps[(evening, street)] = [70, 40] }
+    }
+    :put_plan(name, plan) => {
+      last = plan.last.map(evening => Text(evening.date))
+      days = plan.only_on.map(evening => List.filled(1, Text(evening.weekday)))
+      reply = put_plan(name.name, ids(plan.only), plan.first.date, last, days, plan.look.name)
+      if plan.nights().is_empty() {
+        expect reply.status() == 422
+      } else if @plans.any((other_name, other) => other_name != name and plan.overlaps(other)) {
+        expect reply.status() == 409
+      } else {
+        expect reply.status() == 200
+        @plans[name] = plan
+      }
+    }
+    :delete_plan(name) => {
+      status = if @plans.swap_remove(name) is none { 404 } else { 204 }
+      expect engineer().delete("/plans/{name.name}").status() == status
     }
     :toggle_outage(street) => {
       if Peers.offline.has(street.name) {
@@ -74,7 +132,10 @@ fn City.act(edit self, action: Action) {
         Peers.offline.add(street.name)
       }
     }
-    :reach_midnight => move_clock(max(midnight - Moment.from_ms(checkpoint().at), 0s))
+    :reach_midnight => {
+      move_clock(max(midnight - Moment.from_ms(checkpoint().at), 0s))
+      @near.push_unique(:day_after)
+    }
     :kill => {
       kill()
       start([])
@@ -89,10 +150,37 @@ fn City.act(edit self, action: Action) {
     }
   }
 
+  for _, plan in @plans {
+    for evening in @near.filter(it => plan.has(it)) {
+      for street in streets(plan.only).filter(it => not @lamps.has((evening, it))) {
+        @lamps[(evening, street)] = copy plan.look.levels
+        @planned_by_plans += 1
+      }
+    }
+  }
+
   for (evening, street) in @lamps.keys() {
     floor = @floor(street)
     for edit level in @lamps[(evening, street)] { level = max(level, floor) }
   }
+}
+
+// Checks that every plan's near nights are scheduled, and that the plans have repeated nothing.
+fn City.check_plans(self) {
+  for name, plan in @plans {
+    nights = @near.filter(evening => plan.has(evening))
+    expect nights_of(name.name) == nights.map(it => "{it.date} {streets(plan.only).size} 0 0")
+  }
+
+  listed = json.parse(engineer().get("/rollouts?limit=1000").body)
+  var planned = 0
+  for progress in listed.at("rollouts").items() {
+    if progress.at("plan").opt_text() is not none and progress.at("corrects").opt_int() is none {
+      planned += progress.at("planned").int()
+    }
+  }
+
+  expect planned == @planned_by_plans
 }
 
 // Returns the rollout and the segment of each push that the service says has this status.
@@ -110,7 +198,7 @@ test "the lamps end up as a plain model says, and a restart pushes exactly what'
 ) {
   set_time_limit(10m)
   with_server(() => {
-    set_up_city()
+    set_up_town()
     set_minimum("lane", 0)
     var city = City {}
     city.act(:toggle_outage(:high))
@@ -125,6 +213,8 @@ test "the lamps end up as a plain model says, and a restart pushes exactly what'
       wait(2s)
 
       expect engineer().get("/rollouts").int_at("awaiting_correction") == 0
+      if not city.plans.is_empty() { wait(4s) }  // Plans are looked at every five seconds.
+      city.check_plans()
       expect pushes_since(before).all(push => not confirmed.has(push))
       for arrival in Peers.arrivals[since..] {
         floor = city.floor(Street.from_name(arrival.message.segment) else panic("it's a street"))
@@ -155,6 +245,7 @@ test "no request breaks a rule or gets a 500" (seed: request_search.Seed) {
     set_up_city()
     _ = roll_out(["elm", "high"])
     _ = roll_out(["oak"], night: "2027-02-01")
+    _ = put_plan("town", ["elm", "oak"], days: ["mon", "sat"])
     Customer { people: [engineer()] }
   })
 }

@@ -1,8 +1,9 @@
-import server/scenarios { Peers, kill, set_disk_fault, start, stored_rows, wait }
+import tasks
+import server/scenarios { Peers, kill, power_loss, set_disk_fault, start, stored_rows, wait }
 import ./controllers { Controllers, levels_in_force }
 import ./scene {
-  all_rollouts, engineer, nights_of, put_plan, put_segments, roll_out, segment, set_clock,
-  set_minimum, set_up_town, start_town, with_server,
+  all_rollouts, engineer, nights_of, put_plan, put_segments, roll_out, segment, segments_with,
+  set_clock, set_minimum, set_up_town, start_town, with_server,
 }
 
 with scenarios, Peers = Controllers {}
@@ -250,5 +251,69 @@ test "a night that a fast clock has cleared up is rolled out again once it's put
     wait_until("03-01 13:00")
     expect all_rollouts().filter(it => it.starts_with("03-01"))
       == ["03-01 bright high-st", "03-01 saver side-st for town"]
+  })
+}
+
+test "whatever fails, each night gets one rollout, and no push is sent after it's seen confirmed" {
+  set_time_limit(10m)
+  with_server(() => {
+    set_up_town()
+    _ = put_plan("town", ["high-st", "side-st"], "2027-03-04")
+    wait(4s)
+    set_clock("03-04 12:00")
+    simulate(() => wait(2s))
+
+    var seen = List<(Int, Text)>()
+    for id in 1..=all_rollouts().size {
+      seen.extend(segments_with(id, "confirmed").map(name => (id, name)))
+    }
+
+    power_loss()
+    wait(31s)  // Any call that was held up arrives in this time.
+    since = Peers.arrivals.size
+    start([])
+    wait(1m)
+    expect all_rollouts() == town_on(["03-04", "03-05"])
+    expect Peers.arrivals[since..].all(it => not seen.has((it.message.rollout, it.message.segment)))
+    for night in ["03-04", "03-05"] { expect levels("high-st", night) == [70, 60] }
+  })
+}
+
+test "whatever fails as rollouts are cleared up, just those that are due go, each as a whole" {
+  set_time_limit(10m)
+  with_server(() => {
+    set_up_town()
+    _ = put_plan("town", ["high-st", "side-st"], last: "2027-03-02")
+    wait(10s)
+    _ = roll_out(["mews"])
+    set_clock("03-11 00:00")
+    simulate(() => wait(3s))
+    wait(1m)
+    expect all_rollouts() == town_on(["03-02"]) + ["03-01 saver mews"]
+    expect stored_rows("pushes").size == 3
+  })
+}
+
+test "a rollout by hand wins when it, an edit and the plan's own rollout come together" {
+  set_time_limit(5m)
+  with_server(() => {
+    set_up_town()
+    _ = put_plan("town", ["high-st", "side-st"], "2027-03-03")
+    kill()
+    set_clock("03-02 00:00")
+    simulate(only: [], () => {
+      start([])  // It looks at the plans as it starts.
+      _ = tasks.all(
+        () => roll_out(["high-st"], "2027-03-03", "bright"),
+        () => put_plan("town", ["high-st", "side-st", "mews"], "2027-03-03"),
+        () => put_plan("city", ["elm"], "2027-03-03"),
+      )
+    })
+
+    wait(1m)
+    expect levels("high-st", "03-03") == [90] and nights_of("town") == ["2027-03-03 3 0 0"]
+    for id in ["side-st", "mews", "elm"] {
+      expect Peers.arrivals.count(it => it.message.segment == id) == 1
+    }
   })
 }
