@@ -14,8 +14,10 @@ pub fn add_routes(edit router: http.Router<Text>) {
   // allow(mass-assignment): an engineer sets all of a plan.
   router.with(segments.bulk_options, group => group.write("PUT /plans/:name", put))
   router.write("DELETE /plans/:name", delete)
-  router.read("GET /plans", list)
   router.read("GET /plans/:name", show)
+
+  // A page may count every segment in the city, for each near night.
+  router.with(http.Options { slow: :finish }, group => group.read("GET /plans", list))
 }
 
 fn put(caller: SignedIn<Text>, request: Request, name: Name, plan: Plan) -> Response {
