@@ -32,8 +32,22 @@ pub fn Calendar.is_empty(self) -> Bool { not @shares_a_night(self) }
 
 // The days repeat, so it's enough to try the first week that both have begun.
 pub fn Calendar.shares_a_night(self, other: Calendar) -> Bool {
+  claim result == any night: Night { @has(night) and other.has(night) }
+
   start = max(@first.day_number(), other.first.day_number())
+  prove every night: Night {
+    if @has(night) and other.has(night) {
+      Night.of(in_first_week(start, night)) is some(same_day)
+        and @has(same_day)
+        and other.has(same_day)
+    }
+  }
+
   any day in start..start + 7 {
     Night.of(time.Date.from_day_number(day)) is some(night) and @has(night) and other.has(night)
   }
+}
+
+spec fn in_first_week(start: Int, night: Night) -> time.Date {
+  time.Date.from_day_number(start + (night.day_number() - start) % 7)
 }

@@ -91,6 +91,13 @@ pub fn stage(night: Night, now: Moment) -> Stage {
 
 // Returns the nights that are near, earliest first.
 pub fn near_nights(now: Moment) -> List<Night> {
+  claim every night in result { stage(night, now) is :near }
+  claim every night: Night {
+    if stage(night, now) is :near { result.has(night) }
+  }
+
+  claim every i in 0..result.size, j in 0..i { result[j].day_number() < result[i].day_number() }
+
   today = time.date(now)
   var nights = List<Night>()
   for days in -2..2 {

@@ -10,7 +10,7 @@ import ./dusk { Night }
 import ./rollouts { NewRollout }
 import ./room
 import ./segments { SegmentIds }
-import ./state { database, Name, Plan, RolloutId, State }
+import ./state { database, Name, Plan, PushKey, RolloutId, State }
 
 // Nothing says when there's room again, so it keeps looking.
 pub fn run() {
@@ -47,12 +47,63 @@ fn is_waiting(state: State, name: Name, night: Night) -> Bool {
 }
 
 fn waiting_segments(state: State, plan: Plan, night: Night) -> List<Name> {
+  claim every id: Name {
+    result.has(id) == (plan.segments.has(id) and state.is_waiting(night, id))
+  }
+
   plan.segments.filter(id => state.coverage(night, id) is :waiting)
+}
+
+spec fn awaits(state: State, name: Name, night: Night, segment: Name, now: Moment) -> Bool {
+  state.plans.row(name) is some(plan)
+    and plan.is_near(night, now)
+    and plan.segments.has(segment)
+    and state.is_waiting(night, segment)
+}
+
+spec fn is_next(state: State, name: Name, night: Night, now: Moment) -> Bool {
+  every other: Night, segment: Name {
+    if awaits(state, name, other, segment, now) { night.day_number() <= other.day_number() }
+  }
 }
 
 // Rolls out the earliest of the plan's nights that's waiting. It picks that here, since the plan
 // may have changed, or an earlier night failed, since it was looked at.
 fn roll_out_next(edit state: State, edit tx: Tx, name: Name, has_room: Bool) {
+  claim has_room or identical(state, old state)
+
+  // It schedules only what's waiting, so it never replaces or repeats a schedule.
+  claim every key: PushKey {
+    identical(state.pushes.row(key), (old state).pushes.row(key))
+      or (state.pushes.row(key) is some(push)
+        and awaits(old state, name, push.night, key.1, tx.now))
+  }
+
+  // With room, it starts one rollout, to all that's waiting on the earliest night that has any.
+  claim rollouts.start.calls.size <= 1
+  claim if has_room and succeeds and rollouts.start never called {
+    every night: Night, segment: Name { not awaits(old state, name, night, segment, tx.now) }
+  }
+
+  claim before rollouts.start(_, _, _, night, schedules, corrects, plan) {
+    is_next(old state, name, night, old tx.now)
+      and not schedules.is_empty()
+      and corrects is none
+      and plan == some(name)
+  }
+
+  claim before rollouts.start(_, _, _, night, schedules, _, _) {
+    every segment: Name {
+      if awaits(old state, name, night, segment, old tx.now) {
+        any item in schedules { item.0 == segment }
+      }
+    }
+  }
+
+  claim if fails {
+    (old state).plans.row(name) is some(plan) and not (old state).profiles.has(plan.profile)
+  }
+
   if not has_room { return }
   plan = state.plans.get(name) else return
   for night in plan.near_nights(tx.now) {
@@ -68,6 +119,12 @@ pub fn clear_up() {
 }
 
 fn remove_if_expired(edit state: State, edit tx: Tx, id: RolloutId) {
+  claim state.rollouts.differs_only_at(old state.rollouts, id)
+  claim if (old state).rollouts.row(id) is some(was) {
+    is_due = was.plan is not none and tx.now >= was.night.start_of_day() + 240h
+    state.rollouts.has(id) == not is_due
+  }
+
   expiry = state.rollouts.get(id)?.expires_at() else return
   if tx.now < expiry { return }  // The clock may have been set back since it was due.
 

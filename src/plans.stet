@@ -34,6 +34,12 @@ fn put(caller: SignedIn<Text>, request: Request, name: Name, plan: Plan) -> Resp
 }
 
 fn check(state: State, name: Name, plan: Plan) {
+  claim succeeds
+    == (state.profiles.has(plan.profile)
+      and (every id in plan.segments { state.segments.has(id) })
+      and (any night: Night { plan.calendar().has(night) })
+      and not any other: Name { other != name and overlaps(state, other, plan) })
+
   if not state.profiles.has(plan.profile) {
     fail error.new(422, "that profile doesn't exist", "unknown_profile")
   }
@@ -48,14 +54,22 @@ fn check(state: State, name: Name, plan: Plan) {
   }
 }
 
+spec fn overlaps(state: State, name: Name, plan: Plan) -> Bool {
+  state.plans.row(name) is some(other)
+    and (any night: Night { other.calendar().has(night) and plan.calendar().has(night) })
+    and any id in other.segments { plan.segments.has(id) }
+}
+
 fn overlaps_another(state: State, name: Name, plan: Plan) -> Bool {
+  claim result == any other: Name { other != name and overlaps(state, other, plan) }
+
   (ids, nights) = (Set.of(plan.segments), plan.calendar())
   for row in state.plans.all() {
-    overlaps = row.read(other => {
+    is_shared = row.read(other => {
       other.calendar().shares_a_night(nights) and other.segments.any(id => ids.has(id))
     })
 
-    if overlaps and row.key() != name { return true }
+    if is_shared and row.key() != name { return true }
   }
 
   false
@@ -72,7 +86,16 @@ fn delete(caller: SignedIn<Text>, request: Request, name: Name) -> Response {
 
 data NightView is Json { night: Night, scheduled: Int, no_dusk: Int, waiting: Int }
 
+spec fn counts_each_once(state: State, plan: Plan, entry: NightView) -> Bool {
+  entry.scheduled + entry.no_dusk + entry.waiting == plan.segments.size
+    and entry.scheduled == plan.segments.count(id => state.has_schedule(entry.night, id))
+    and entry.waiting == plan.segments.count(id => state.is_waiting(entry.night, id))
+}
+
 fn view_night(state: State, plan: Plan, night: Night) -> NightView {
+  claim result.night == night
+  claim counts_each_once(state, plan, result)
+
   var counts = NightView { night, scheduled: 0, no_dusk: 0, waiting: 0 }
   for id in plan.segments {
     match state.coverage(night, id) {
@@ -96,6 +119,11 @@ data PlanView is Json {
 }
 
 fn view(state: State, name: Name, plan: Plan, now: Moment) -> PlanView {
+  claim every entry in result.nights { counts_each_once(state, plan, entry) }
+  claim every night: Night {
+    plan.is_near(night, now) == any entry in result.nights { entry.night == night }
+  }
+
   PlanView {
     name,
     profile: plan.profile,

@@ -35,7 +35,18 @@ pub fn Plan.calendar(self) -> Calendar {
   Calendar { first: @first_night, last: @last_night, days: @days }
 }
 
+pub spec fn Plan.is_near(self, night: Night, now: Moment) -> Bool {
+  @calendar().has(night) and dusk.stage(night, now) is :near
+}
+
 pub fn Plan.near_nights(self, now: Moment) -> List<Night> {
+  claim every night in result { @is_near(night, now) }
+  claim every night: Night {
+    if @is_near(night, now) { result.has(night) }
+  }
+
+  claim every i in 0..result.size, j in 0..i { result[j].day_number() < result[i].day_number() }
+
   dusk.near_nights(now).filter(night => @calendar().has(night))
 }
 
@@ -211,10 +222,22 @@ pub fn State.latest_rollout(self, night: Night, segment: Name) -> RolloutId? {
   keys.first().map(key => key.0)
 }
 
+// Any rollout for that night counts, whatever became of its push.
+pub spec fn State.has_schedule(self, night: Night, segment: Name) -> Bool {
+  any id: RolloutId { @has_push(id, night, segment) }
+}
+
+pub spec fn State.is_waiting(self, night: Night, segment: Name) -> Bool {
+  not @has_schedule(night, segment) and @segments.row(segment)?.dusk(night) is not none
+}
+
 // How a segment stands for one of its plan's nights.
 pub type Coverage = scheduled | no_dusk | waiting
 
 pub fn State.coverage(self, night: Night, id: Name) -> Coverage {
+  claim (result is :scheduled) == @has_schedule(night, id)
+  claim (result is :waiting) == @is_waiting(night, id)
+
   if @latest_rollout(night, id) is not none { return :scheduled }
   segment = @segments.get(id) else panic("a plan's segments exist")
   if segment.dusk(night) is none { :no_dusk } else { :waiting }
