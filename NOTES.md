@@ -81,6 +81,7 @@ None.
   it goes ahead of the later nights' corrections that were waiting too.
 - A plan's rollouts, and the corrections that come of them, have its name as `plan`. Each is deleted
   within a minute of ten days after its night's date begins in UTC, even with pushes pending, no plan
-  or no room. Any other rollout is deleted only by hand.
+  or no room. Any other rollout is deleted only by hand. One of over 200 segments goes in parts, so
+  its counts fall for a moment first.
 - Plans go by the machine's clock. If one that's days fast has tonight's rollout deleted, the plan
   rolls tonight out again once the clock is put right.

@@ -38,11 +38,14 @@ claim never uses gateway.Gateway.push except [pusher.push]
 claim never uses rollouts.start except [rollouts.create, nightly.roll_out_next, corrections.review]
 claim never uses corrections.review except [corrections.review_near, corrections.review_later]
 
-claim never uses rollouts.remove except [rollouts.delete, nightly.remove_if_expired]
+// A rollout is deleted only by hand, or once it has expired.
+claim never uses rollouts.remove except [rollouts.delete, nightly.clear_part]
+claim never uses nightly.remove_pushes except [nightly.clear_part]
 
-// Jobs are canceled only where it's proved that their rollout is gone, or that they're replaced.
+// Jobs are canceled only where it's proved that they're replaced, or their rollout or push is gone.
 claim never uses jobs.Queue.remove_for except [pusher.cancel_all]
-claim never uses jobs.Queue.cancel except [pusher.move_ahead]
+claim never uses jobs.Queue.cancel except [pusher.move_ahead, pusher.cancel_some]
+claim never uses pusher.cancel_some except [nightly.remove_pushes]
 
 // This would start a job's waits afresh, unless it keeps track of them itself.
 claim never uses jobs.again_in except [pusher.try_job]

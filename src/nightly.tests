@@ -1,9 +1,11 @@
 import tasks
-import server/scenarios { Peers, kill, power_loss, set_disk_fault, start, stored_rows, wait }
-import ./controllers { Controllers, levels_in_force }
+import server/scenarios {
+  Peers, becomes_true, kill, power_loss, set_disk_fault, start, stored_rows, wait,
+}
+import ./controllers { Controllers, levels_in_force, segments_of }
 import ./scene {
-  all_rollouts, engineer, nights_of, put_plan, put_segments, roll_out, segment, segments_with,
-  set_clock, set_minimum, set_up_town, start_town, with_server,
+  add_segments, all_rollouts, engineer, nights_of, put_plan, put_segments, roll_out, segment,
+  segments_with, set_clock, set_minimum, set_up_town, start_town, with_server,
 }
 
 with scenarios, Peers = Controllers {}
@@ -286,8 +288,9 @@ test "whatever fails as rollouts are cleared up, just those that are due go, eac
     _ = put_plan("town", ["high-st", "side-st"], last: "2027-03-02")
     wait(10s)
     _ = roll_out(["mews"])
+    wait(4s)
     set_clock("03-11 00:00")
-    simulate(() => wait(3s))
+    simulate(() => wait(2s))
     wait(1m)
     expect all_rollouts() == town_on(["03-02"]) + ["03-01 saver mews"]
     expect stored_rows("pushes").size == 3
@@ -314,6 +317,38 @@ test "a rollout by hand wins when it, an edit and the plan's own rollout come to
     expect levels("high-st", "03-03") == [90] and nights_of("town") == ["2027-03-03 3 0 0"]
     for id in ["side-st", "mews", "elm"] {
       expect Peers.arrivals.count(it => it.message.segment == id) == 1
+    }
+  })
+}
+
+test "a large rollout is cleared up in parts, and a kill between them leaves no push without a job" {
+  set_time_limit(2m)
+  with_server(() => {
+    set_up_town()
+    ids = add_segments(650)
+    Peers.offline.extend(ids[10..])
+    _ = put_plan("town", ids, last: "2027-03-01")
+    wait(1m)
+    expect engineer().get("/rollouts/1").int_at("confirmed") == 10
+
+    set_disk_fault(:slow(1s))
+    set_clock("03-11 00:00")
+    expect becomes_true(1m, () => engineer().get("/rollouts/1").int_at("planned") < 650)
+    kill()
+    set_disk_fault(:ok)
+    Peers.offline.clear()
+    if each(false, true) {
+      // If the clock was fast, the plan makes up for the part that's gone.
+      set_clock("03-01 13:00")
+      Peers.arrivals.clear()
+      start([])
+      expect engineer().get("/rollouts/1").int_at("pending") > 0
+      wait(7m)
+      expect segments_of(Peers.arrivals) == ids[10..]
+    } else {
+      start([])
+      wait(1m)
+      expect not has_rollout(1) and stored_rows("pushes").is_empty()
     }
   })
 }

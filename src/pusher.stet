@@ -73,6 +73,35 @@ pub inline fn cancel_all(edit state: State, edit tx: Tx, rollout: RolloutId) {
   PastPushes {}.remove_for(edit tx, "{rollout}")
 }
 
+// Cancels up to `limit` of the rollout's jobs, and returns their segments, whose pushes have to go
+// in the same change.
+pub inline fn cancel_some(edit tx: Tx, rollout: RolloutId, limit: Int) -> List<Name> {
+  var segments = List<Name>()
+  for queue in Stage.all {
+    while segments.size < limit {
+      segments.push(cancel_first(edit tx, queue, rollout) else break)
+    }
+  }
+
+  segments
+}
+
+inline fn cancel_first(edit tx: Tx, queue: Stage, rollout: RolloutId) -> Name? {
+  job = try match queue {
+    :later => LaterPushes {}.first_for(tx, "{rollout}")
+    :near => NearPushes {}.first_for(tx, "{rollout}")
+    :over => PastPushes {}.first_for(tx, "{rollout}")
+  }
+
+  _ = match queue {
+    :later => LaterPushes {}.cancel(edit tx, job)
+    :near => NearPushes {}.cancel(edit tx, job)
+    :over => PastPushes {}.cancel(edit tx, job)
+  }
+
+  job.value.segment
+}
+
 pub fn count_jobs(tx: Tx, rollout: RolloutId) -> Int {
   LaterPushes {}.count_for(tx, "{rollout}")
     + NearPushes {}.count_for(tx, "{rollout}")

@@ -69,14 +69,16 @@ pub fn Rollout.expires_at(self) -> Moment? {
   if @plan is none { none } else { @night.start_of_day() + 24h * 10 }
 }
 
-pub data Expiry {}
+pub fn Rollout.has_expired(self, now: Moment) -> Bool {
+  @expires_at() is some(expiry) and now >= expiry
+}
 
 // The first three are by the time when the rollout's night becomes near.
 pub data RolloutIndexes {
   near_from: store.Index<Moment>,
   reviews: store.Due,
   unseen: store.Index<Moment>,  // the reviews that aren't known to need room
-  expires: store.Due<Expiry>,
+  expires: store.Index<Moment>,
 }
 
 RolloutIndexes is store.Indexes<RolloutId, Rollout> {
@@ -85,7 +87,7 @@ RolloutIndexes is store.Indexes<RolloutId, Rollout> {
     @near_from.add(near_from)
     if rollout.needs_review { @reviews.add(near_from) }
     if rollout.needs_review and not rollout.awaits_room { @unseen.add(near_from) }
-    @expires.add(rollout.expires_at())
+    if rollout.expires_at() is some(expiry) { @expires.add(expiry) }
   }
 }
 
@@ -300,9 +302,11 @@ pub State is saved_state.Stored {
     kept_safe = tx.keeps_rule("a push begins safe and pending", begins_safe)
     proved require kept_safe
 
+    // One that has expired may lose its pushes a part at a time.
     plan_is_fixed = pushes.all_changes(before.pushes, (key, old_push, new_push) => {
       was = old_push else return key.0 > before.last_rollout
-      push = new_push else return not rollouts.has(key.0)
+      push =
+        new_push else return rollouts.get(key.0) is not some(rollout) or rollout.has_expired(tx.now)
       push.night == was.night and push.schedule == was.schedule
     })
 

@@ -212,3 +212,11 @@ test "the service deletes only a plan's rollout, after ten days" {
   expect allows(state => remove_rollout(edit state, 1), now, user: "", plan: plan)
     == (plan is not none and age >= 240h)
 }
+
+test "a rollout loses a push before it's deleted only if it's a plan's, after ten days" {
+  plan: Name? = each(none, some("town"))
+  age = each(240h - 1ms, 240h)
+  now = first_night.start_of_day() + age
+  expect allows(state => state.pushes.remove((1, "elm")), now, user: each("", "ann"), plan: plan)
+    == (plan is not none and age == 240h)
+}
