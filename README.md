@@ -31,19 +31,35 @@ Describe the city, and roll out "70% at dusk plus 2 hours, 40% at dusk plus 5 ho
 | `POST /segments`, `GET /segments/:id` | Adds or replaces up to 10,000 segments, and shows one |
 | `GET /segments/:id/schedule?profile=&night=` | Previews a segment's dusk and switching times |
 | `POST /rollouts` | Starts a rollout to up to 10,000 segments. Send an `idempotency-key` header to make a retry safe |
-| `GET /rollouts`, `GET /rollouts/:id` | How many segments are planned, confirmed, pending and withdrawn, and `awaits_correction`. The list also has `awaiting_correction`, which counts those on all pages |
+| `GET /rollouts`, `GET /rollouts/:id` | How many segments are planned, confirmed, pending and withdrawn, `awaits_correction`, and any `plan`. The list also has `awaiting_correction`, which counts those on all pages |
 | `GET /rollouts/:id/segments` | Each segment's status and schedule. `?status=pending` narrows it |
 | `DELETE /rollouts/:id` | Removes a past rollout, and ends its retries |
+| `PUT`, `DELETE /plans/:name` | Saves or removes a standing plan for up to 10,000 segments |
+| `GET /plans/:name`, `GET /plans` | A plan and how its near nights stand. The list is by name, and leaves out `segments` |
 | `GET /healthz` | A health check, which needs no token |
 
 A list takes `limit`, and has a `next` if there's more, which you pass as `from`.
+
+## Standing plans
+A plan says once which profile some segments follow. Without `last_night` it goes on, and without `days` it covers every day.
+
+    api /plans/town -X PUT --json '{"profile": "saver", "segments": ["high-st"], "first_night": "2027-03-01", "last_night": "2027-10-31", "days": ["fri", "sat"]}'
+    api /plans/town
+
+A plan with no nights gets 422 `no_nights`, and one that shares a segment and a night with another gets 409 `overlap`.
+
+Within a minute of one of its nights being near, the service starts an ordinary rollout to the plan's segments that have a dusk and no schedule that night. So a rollout by hand always wins, and an edit affects only what hasn't been rolled out. For each near night, `nights` counts the segments as `scheduled`, `no_dusk` or `waiting`.
+
+**If a night is still `waiting` after a minute,** there's no room (or the disk is full). Delete rollouts whose nights are over, or restart with a higher `STET_MEMORY`, and it's rolled out with no request.
+
+Those rollouts and their corrections have `plan`, and are deleted ten days after their night's date begins in UTC. So a nightly plan keeps eleven nights in memory. For 10,000 segments with 48 steps that's about 150 MB, so give it at least 512M, and more if there's much else.
 
 ## Near nights, and room for corrections
 A night is *near* from 24 hours before its date begins in UTC until it's over. Near nights' pushes get eight turns in nine, however many later nights are planned.
 
 When a minimum rises or a segment gains a crossing, each night that's planned too dark gets a new rollout that corrects it. Until then, its rollout has `awaits_correction` true, and its too-dark pushes aren't sent. Just after a rise, other rollouts show true as well, until they've been looked at.
 
-Rollouts stay in memory until they're deleted, at about 13 MB for the largest. Once three eighths of the memory limit is in use, a new rollout gets 507 `no_room`, and a later night's correction waits. It's made by itself once there's room, or once its night is near.
+Rollouts stay in memory until they're deleted, at about 13 MB for the largest. Once three eighths of the memory limit is in use, a new rollout or a plan gets 507 `no_room`, and plans' nights and later nights' corrections wait. Such a correction is made by itself once there's room, or once its night is near.
 
 **The kept room** is the next three eighths, and only near nights' corrections may use it. Each rise takes one correction for each near night, and a large one needs more while it's being saved. With 512M, there's room for about 300 corrections of 2,000 crossings with four steps, or at least 7 of 10,000 crossings with 48. The room grows with the limit.
 
@@ -67,26 +83,34 @@ The proofs take Stet's store, job queue, rate limiter and HTTP libraries at thei
 - Planning gives each segment that was asked for its schedule, from its own dusk that night. It fails only if the profile, a segment or a dusk is missing. No switch comes after its night counts as over.
 - The decision to push is made only for a pending segment, with the schedule, night and revision planned for it. It's never made for a schedule that dims a crossing below its class's minimum at that moment. Every push has a turn from the rate limiter, and that decision is made after the wait for it.
 - A push succeeds only if the reply repeats the message. Only the code that saves a job's answer can mark a segment as confirmed, and it changes no other segment's status.
-- Starting a rollout adds one job for each of its pushes, and any other is added only in place of one that ends or was held. A try ends its job only if the controller confirmed, the push is no longer pending, the job moves to the queue for its night, or the push is too dark and is held. A held push that's let go while it's pending gets a job back. The queue is told never to give up, and a job is canceled only to be replaced, or once its rollout is deleted.
+- Starting a rollout adds one job for each of its pushes, and any other is added only in place of one that ends or was held. A try ends its job only if the controller confirmed, the push is no longer pending, the job moves to the queue for its night, or the push is too dark and is held. A held push that's let go while it's pending gets a job back. The queue is told never to give up, and a job is canceled only to be replaced, or as its rollout is deleted.
 - Every route but the health check requires a signed-in caller.
 
 **Proved of every change to the stored data,** whichever route or job makes it, and checked again as each one is saved:
 - A new push is pending, belongs to a rollout for its night, and doesn't dim a crossing below its minimum.
-- As long as a rollout exists, its night, revision and planned schedules never change. A confirmation is never undone, a push never becomes pending again, and only one that's too dark is withdrawn.
+- As long as a rollout exists, its night, revision, plan and schedules never change, except that a plan's rollout may lose its pushes once it's due to be deleted. A confirmation is never undone, a push never becomes pending again, and only one that's too dark is withdrawn.
 - A new rollout has a higher id and revision than any saved before it. It's deleted only once its night is over, along with its pushes.
-- Classes, profiles and segments are never removed, and a segment's class exists.
+- A plan's rollout, unless it's a correction, is for a near night, and includes no segment that already has a schedule for it. A correction has the `plan` of the rollout that it corrects.
+- Classes, profiles and segments are never removed. A segment's class exists, as do a saved plan's profile and segments.
 
 **Proved of corrections:**
 - If a schedule is too dark, and is either pending or its segment's latest for a night that isn't over, its rollout is marked for review, and that mark is what its progress gives as `awaits_correction`. This holds of a new store, and every change keeps it. It isn't checked at run time, and it assumes that the clock isn't set back into a night that had counted as over.
 - A review withdraws each of that rollout's pending pushes that's too dark. Unless the night is over, it plans a correction for each too-dark schedule that's its segment's latest, and for no other. The correction keeps the times, and raises only the levels below the minimum.
 - A later night's review that's told there's no room plans nothing, and it's put off only if there's also something to correct. Measuring the room is only tested.
 
-**Checked at run time:** every input's range, and that a rollout begins with as many jobs as pushes and leaves none when it's deleted.
+**Proved of plans,** given which nights each one covers, which is only tested:
+- The check before a save passes just if the profile and segments exist, the plan has a night, and it shares no segment and night with another plan.
+- Each time that a plan is acted on with room, it starts one rollout if any of its near nights has a segment with a dusk and no schedule, and otherwise none. That's for the earliest such night, and to just those segments. Told that there's no room, it changes nothing.
+- `nights` has an entry for each of the plan's near nights, and for no other. Each segment counts once, as scheduled, without dusk or waiting, whichever it is.
+- Clearing up changes nothing unless the rollout has a `plan` and its ten days have passed, and it removes no other rollout or its pushes.
+
+**Checked at run time:** every input's range, that a rollout begins with as many jobs as pushes and leaves none when it's deleted, and that no change but an engineer's deletes a rollout early, or one made by hand.
 
 **Only tested:**
 - Dusk. By Meeus's fuller method, the sun is then within 0.02° of 6° below the horizon, and a night has no dusk only if the sun doesn't pass that by more. Up to 60 degrees of latitude, that's within 20 seconds. Beyond, it can be a few minutes on nights that barely get dark. Every night of three years is tried from 55 to 66 degrees, and generated ones everywhere. Nothing here was compared with a printed almanac.
 - That the queue keeps and runs the jobs, each for the right segment, and that a review that's asked for is run. So it's only tested that confirmations outlast kills, power losses and disk faults, that a resumed rollout pushes exactly the rest, and that a correction reaches its controller. src/model.tests compares generated requests, outages and restarts with a plain model, and test/largest_rollout.py takes the built server through 10,000 segments.
 - That near nights are corrected however the rest of memory was filled, and how much the kept room holds (test/full_store.py, test/later_nights.py and test/kept_room.py). That a correction that waits is made in the end, that held pushes are let go, and the count in `awaiting_correction` (src/room.tests).
+- That plans are acted on, with their own profile, and cleared up within a minute, through kills and faults (src/nightly.tests and the model), and how they wait for room (src/room.tests and test/largest_plan.py). That clearing up works when real memory is full was only tried by hand, with up to 85% in use, since a script can't move the clock.
 - The spacing of pushes, the pause after a 429, the doubling waits across restarts, that rollouts take turns, and the shares of near, later and past nights. That a night goes ahead as it becomes near, with no push lost or repeated (src/turns.tests).
 - That a route saves what was asked for or planned, the routes' replies, what's sent to the gateway, and the log.
 - That only an engineer's token signs in, that a stranger's replies don't reveal a rollout, and that no token is logged or saved.
