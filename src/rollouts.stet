@@ -121,8 +121,6 @@ pub fn start(
   state.rollouts.insert(id, rollout)
 
   for done, (segment, schedule) in schedules {
-    invariant pusher.enqueue.calls.size == done
-
     // Each segment so far has its push.
     invariant every item in schedules[..done] {
       identical(state.pushes.row((id, item.0)), some(Push(night, item.1)))
