@@ -83,7 +83,7 @@ The proofs take Stet's store, job queue, rate limiter and HTTP libraries at thei
 - Planning gives each segment that was asked for its schedule, from its own dusk that night. It fails only if the profile, a segment or a dusk is missing. No switch comes after its night counts as over.
 - The decision to push is made only for a pending segment, with the schedule, night and revision planned for it. It's never made for a schedule that dims a crossing below its class's minimum at that moment. Every push has a turn from the rate limiter, and that decision is made after the wait for it.
 - A push succeeds only if the reply repeats the message. Only the code that saves a job's answer can mark a segment as confirmed, and it changes no other segment's status.
-- Starting a rollout adds one job for each of its pushes, and any other is added only in place of one that ends or was held. A try ends its job only if the controller confirmed, the push is no longer pending, the job moves to the queue for its night, or the push is too dark and is held. A held push that's let go while it's pending gets a job back. The queue is told never to give up, and a job is canceled only to be replaced, or as its rollout is deleted.
+- Starting a rollout adds one job for each of its pushes, and any other is added only in place of one that ends or was held. A try ends its job only if the controller confirmed, the push is no longer pending, the job moves to the queue for its night, or the push is too dark and is held. A held push that's let go while it's pending gets a job back. The queue is told never to give up, and a job is canceled only to be replaced, or as its rollout is deleted. That each part of a clear-up cancels the right jobs is only tested.
 - Every route but the health check requires a signed-in caller.
 
 **Proved of every change to the stored data,** whichever route or job makes it, and checked again as each one is saved:
