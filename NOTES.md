@@ -1,7 +1,10 @@
 # Notes
 
 ## Open questions
-None.
+- Should a cancel be able to leave a crossing too dark? For now rules 2 and 8 win, so canceling a
+  correction only starts another, and a canceled push that's too dark is corrected in case it
+  arrived. If its crossing has nothing else for that night, it then gets the canceled schedule,
+  raised, even if that was never sent. To know which were would take a disk write before each push.
 
 ## Rules that must always hold
 1. A schedule's levels are between 0 and 100, and its switching times strictly increase.
@@ -10,7 +13,7 @@ None.
 4. A confirmation that was recorded is never lost, and that segment is never pushed again in that
    rollout.
 5. A resumed rollout pushes exactly its planned segments minus its confirmed ones, apart from any
-   that are withdrawn or awaiting correction to keep rule 2.
+   that are canceled, or are withdrawn or awaiting correction to keep rule 2.
 6. The gateway never gets more requests than its limit allows.
 7. Only the department's engineers can see or change anything.
 8. A crossing that's planned too dark is either corrected or shown as awaiting correction.
@@ -21,6 +24,8 @@ None.
 11. On each of a plan's near nights, each of its segments has a schedule, or is shown as waiting or
     without dusk.
 12. The service never deletes a rollout early, or one made by hand.
+13. Once a cancel has had its reply, no new try of a canceled push begins, whatever the restarts.
+14. Canceling never loses a confirmation, and never cancels another rollout's pushes.
 
 ## Other rules
 - One HTTP gateway is in front of all the controllers, with the protocol in README.md. A controller
@@ -53,10 +58,17 @@ None.
   crossing has no minimum.
 - Editing a profile or a plan, moving a segment or lowering a minimum affects only later rollouts.
 - A later rollout for the same segment and night replaces an earlier one at the controller. The
-  earlier one is still pushed until it's confirmed.
-- An unconfirmed push is retried until its rollout is deleted, after waits that double from a second
-  to five minutes, and every five minutes once its night is over. A restart doesn't shorten a wait.
-  If SIGTERM finds a push in line for its turn, that counts as a failed try.
+  earlier one is still pushed until it's confirmed or canceled.
+- Canceling a rollout cancels its pending pushes, for good. It needs no room, and doesn't change
+  when the rollout can be deleted. A push that's on its way is confirmed if its controller confirms
+  it. Those in line still use up their turns, but aren't sent.
+- A canceled push may or may not have reached its controller. So it's corrected if it's too dark,
+  and so is any schedule that it was to replace. Either correction raises the segment's latest
+  schedule that's confirmed or pending, and only if there's none, the too-dark one. It has the
+  `profile` and `plan` of the rollout that it corrects, wherever its schedules came from.
+- A pending push is retried until it's canceled or its rollout is deleted, after waits that double
+  from a second to five minutes, and every five minutes once its night is over. A restart doesn't
+  shorten a wait. If SIGTERM finds a push in line for its turn, that counts as a failed try.
 - A push that's waiting to be retried may be tried once early as its night becomes near. Its waits
   then go on doubling, and also grow by any time that it's held up. A later night's waits grow in
   that way while only the kept room is left, and begin again at a second once that ends or the night
@@ -76,7 +88,8 @@ None.
   and its rollouts carry on.
 - Within a minute of a plan's near night having segments with a dusk and no schedule, one rollout to
   them all is started, earliest night first. A segment has a schedule if any rollout for that night
-  includes it, whatever became of the push.
+  includes it, unless that rollout has no `plan` and the push is canceled, or only corrects one that
+  is. If a canceled push is confirmed after the plan has filled its place, the plan's replaces it.
 - A plan's night can't use the kept room, and waits for other room until it's over. When some comes,
   it goes ahead of the later nights' corrections that were waiting too.
 - A plan's rollouts, and the corrections that come of them, have its name as `plan`. Each is deleted
