@@ -11,6 +11,7 @@ pub shared type Controllers {
   pub garbling: Set<Text> = Set(),  // These get a level wrong, and confirm that.
   pub stalling: Set<Text> = Set(),  // These don't respond in time.
   pub busy_until: Moment = Moment.epoch(),
+  pub delay_ms: Int = 0,  // how long a push that has arrived waits for a confirmation or a 502
 }
 
 pub Controllers is Peers {
@@ -25,12 +26,12 @@ pub Controllers is Peers {
     }
 
     if @stalling.has(message.segment) { return FakeResponse { status: 504, delay_ms: 30_000 } }
-    if @offline.has(message.segment) { return FakeResponse { status: 502 } }
+    if @offline.has(message.segment) { return FakeResponse { status: 502, delay_ms: @delay_ms } }
     if @garbling.has(message.segment) {
       return FakeResponse { body: request.body.replace(`"level":70`, `"level":7`) }
     }
 
-    FakeResponse { body: request.body }
+    FakeResponse { body: request.body, delay_ms: @delay_ms }
   }
 }
 

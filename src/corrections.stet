@@ -28,7 +28,7 @@ spec fn is_in_force(state: State, key: PushKey, now: Moment) -> Bool {
 pub spec fn misses_nothing(state: State, now: Moment) -> Bool {
   every key: PushKey {
     if state.pushes.row(key) is some(push) {
-      matters = push.status is :pending or is_in_force(state, key, now)
+      matters = state.is_pending(key) or is_in_force(state, key, now)
       key.0 <= state.last_rollout
         and state.rollouts.row(key.0) is some(rollout)
         and rollout.night == push.night
@@ -55,8 +55,8 @@ pub fn request_reviews(edit state: State, now: Moment) {
   }
 
   claim every key: PushKey {
-    if state.pushes.row(key) is some(push) and state.rollouts.row(key.0) is some(rollout) {
-      rollout.needs_review or (dusk.is_over(rollout.night, now) and push.status is not :pending)
+    if state.rollouts.row(key.0) is some(rollout) {
+      rollout.needs_review or (dusk.is_over(rollout.night, now) and not state.is_pending(key))
     }
   }
 
@@ -69,10 +69,8 @@ pub fn request_reviews(edit state: State, now: Moment) {
     }
 
     invariant every key: PushKey {
-      if state.pushes.row(key) is some(push)
-          and state.rollouts.row(key.0) is some(row)
-          and not _rest.has(key.0) {
-        row.needs_review or (dusk.is_over(row.night, now) and push.status is not :pending)
+      if state.rollouts.row(key.0) is some(row) and not _rest.has(key.0) {
+        row.needs_review or (dusk.is_over(row.night, now) and not state.is_pending(key))
       }
     }
 
@@ -184,7 +182,7 @@ fn review(edit state: State, edit tx: Tx, id: RolloutId) {
   // No push that's too dark is left pending.
   claim every segment: Name {
     if (old state).is_too_dark((id, segment)) {
-      state.pushes.row((id, segment)) is some(push) and push.status is not :pending
+      state.pushes.has((id, segment)) and not state.is_pending((id, segment))
     }
   }
 
@@ -220,7 +218,7 @@ fn review(edit state: State, edit tx: Tx, id: RolloutId) {
   state.rollouts.put(id, rollout)
 
   too_dark = too_dark_in(state, id)
-  withdraw(edit state, id, too_dark)
+  if not rollout.is_canceled { withdraw(edit state, id, too_dark) }
 
   // Correcting any but a segment's latest plan would bring back one that has been replaced.
   in_force = too_dark.filter(((segment, _)) => state.latest_rollout(rollout.night, segment) == id)

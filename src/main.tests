@@ -21,6 +21,7 @@ test "only an engineer can see or change anything" {
     expect stranger.get("/rollouts").status() == 401
     expect stranger.get("/rollouts/1").status() == 401
     expect stranger.get("/rollouts/1/segments").status() == 401
+    expect stranger.post("/rollouts/1/cancel", "").status() == 401
     expect stranger.delete("/rollouts/1").status() == 401
     expect stranger.put("/plans/town", "\{}").status() == 401
     expect stranger.get("/plans").status() == 401

@@ -1,6 +1,7 @@
 // Pushes the planned schedules in the background. Each pending push has one saved job, which is
 // added in the change that plans it and removed in the change that confirms it. So after a restart,
-// the jobs that are left are the planned pushes minus the confirmed ones.
+// the jobs that are left are the planned pushes minus the confirmed ones. A canceled push keeps its
+// job until that's next tried and skipped, so that a confirmation that's on its way is still saved.
 //
 // There's a queue for each stage of a night, so that neither the nights that are planned ahead nor
 // what dead controllers leave behind can crowd out tonight. A job moves when its night does.
@@ -289,7 +290,7 @@ fn hold(edit state: State, edit tx: Tx, target: Target) {
 
 // A pending push is held if it's too dark, and otherwise has one new job. Any other has neither.
 spec fn is_accounted_for(state: State, key: PushKey, new_jobs: Int) -> Bool {
-  is_pending = state.pushes.row(key)?.status == some(:pending)
+  is_pending = state.is_pending(key)
   state.held.has(key) == (is_pending and state.is_too_dark(key))
     and new_jobs == if is_pending and not state.is_too_dark(key) { 1 } else { 0 }
 }
@@ -309,7 +310,7 @@ fn release(edit state: State, edit tx: Tx, key: PushKey) {
   }
 
   held = state.held.get(key) else return
-  if state.pushes.get(key) is some(push) and push.status is :pending {
+  if state.pushes.get(key) is some(push) and state.is_pending(key) {
     if not state.allows(key.1, push.schedule) { return }
     target = Target { rollout: key.0, segment: key.1, failing_since: held.failing_since }
     add_job(edit tx, dusk.stage(push.night, tx.now), target)
@@ -324,7 +325,9 @@ type Action = send(Message) | skip(Skip)
 // was added.
 fn action_for(state: State, target: Target, queue: Stage, now: Moment) -> Action {
   spec planned = state.pushes.row((target.rollout, target.segment))
-  claim (result is not :skip(:not_pending)) == (planned?.status == some(:pending))
+  claim (result is not :skip(:not_pending))
+    == (planned?.status == some(:pending)
+      and state.rollouts.row(target.rollout)?.is_canceled != some(true))
   claim if result is not :skip(:not_pending) {
     planned is some(push)
       and state.segments.row(target.segment) is some(segment)
@@ -346,7 +349,7 @@ fn action_for(state: State, target: Target, queue: Stage, now: Moment) -> Action
   }
 
   push = state.pushes.get((target.rollout, target.segment)) else return :skip(:not_pending)
-  if push.status is not :pending { return :skip(:not_pending) }
+  if not state.is_pending((target.rollout, target.segment)) { return :skip(:not_pending) }
 
   segment = state.segments.get(target.segment) else panic("a push's segment exists")
   if push.schedule.dims_below(state.floor_of(segment)) { return :skip(:too_dark) }
@@ -399,7 +402,7 @@ fn push(target: Target, queue: Stage) -> Answer {
     last action_for(_, target, queue, _) returned :send(chosen) and chosen == sent
   }
 
-  // A floor can rise during the wait, so a decision from before it won't do.
+  // A floor can rise or a cancel come during the wait, so a decision from before it won't do.
   claim after wait_for_turn returned true { action_for called }
 
   claim Gateway.push.calls.size <= 1

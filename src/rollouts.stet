@@ -18,6 +18,7 @@ pub fn add_routes(edit router: http.Router<Text>) {
     group.write("DELETE /rollouts/:id", delete)
   })
 
+  router.write("POST /rollouts/:id/cancel", cancel)
   router.read("GET /rollouts", list)
   router.read("GET /rollouts/:id", show)
   router.read("GET /rollouts/:id/segments", list_pushes)
@@ -145,6 +146,21 @@ pub fn start(
   id
 }
 
+fn cancel(caller: SignedIn<Text>, request: Request, id: RolloutId) -> Response {
+  database.write(request, caller, (state, tx) => {
+    cancel_pending(edit state, edit tx, id)
+    http.json_of(200, progress(state, id, error.found(state.rollouts.get(id))))
+  })
+}
+
+fn cancel_pending(edit state: State, edit tx: Tx, id: RolloutId) {
+  tx.allow_when_full()
+  if not state.has_pending(id) { return }
+
+  _ = state.rollouts.update(id, row => { row.is_canceled = true })
+  tx.log_after_commit("canceled rollout {id}")
+}
+
 fn delete(caller: SignedIn<Text>, request: Request, id: RolloutId) -> Response {
   database.write(request, caller, (state, tx) => {
     rollout = error.found(state.rollouts.get(id))
@@ -175,12 +191,14 @@ data Progress is Json {
   confirmed: Int,
   pending: Int,
   withdrawn: Int,
+  canceled: Int,
   awaits_correction: Bool,
 }
 
 fn progress(state: State, id: RolloutId, rollout: Rollout) -> Progress {
   claim result.awaits_correction == rollout.needs_review
 
+  unconfirmed = state.count_pushes(id, :pending)
   Progress {
     id,
     profile: rollout.profile,
@@ -190,8 +208,9 @@ fn progress(state: State, id: RolloutId, rollout: Rollout) -> Progress {
     plan: rollout.plan,
     planned: state.pushes.count_under(id),
     confirmed: state.count_pushes(id, :confirmed),
-    pending: state.count_pushes(id, :pending),
+    pending: if rollout.is_canceled { 0 } else { unconfirmed },
     withdrawn: state.count_pushes(id, :withdrawn),
+    canceled: if rollout.is_canceled { unconfirmed } else { 0 },
     awaits_correction: rollout.needs_review,
   }
 }
@@ -213,12 +232,26 @@ fn list(_: SignedIn<Text>, request: Request, wanted: RolloutsWanted) -> Rollouts
   })
 }
 
-data PushesWanted is http.Query { status: Status?, from: Text = "", limit: PageSize = 100 }
-data PushView is Json { id: Name, status: Status, switches: List<Switch> }
+table ShownStatus | saved_as: Status {
+  pending         | :pending
+  confirmed       | :confirmed
+  withdrawn       | :withdrawn
+  canceled        | :pending
+}
+
+table shown(status: Status, is_canceled: Bool) -> ShownStatus {
+  :pending   | false => :pending
+  :pending   | true  => :canceled
+  :confirmed | _     => :confirmed
+  :withdrawn | _     => :withdrawn
+}
+
+data PushesWanted is http.Query { status: ShownStatus?, from: Text = "", limit: PageSize = 100 }
+data PushView is Json { id: Name, status: ShownStatus, switches: List<Switch> }
 data PushViews is Json { segments: List<PushView>, next: Text? }
 
-fn view(key: PushKey, push: Push) -> PushView? {
-  PushView { id: key.1, status: push.status, switches: push.schedule.switches }
+fn view(key: PushKey, push: Push, is_canceled: Bool) -> PushView? {
+  PushView { id: key.1, status: shown(push.status, is_canceled), switches: push.schedule.switches }
 }
 
 fn list_pushes(
@@ -228,13 +261,19 @@ fn list_pushes(
   wanted: PushesWanted,
 ) -> PushViews {
   database.read(request, state => {
-    if not state.rollouts.has(id) { fail error.not_found() }
+    is_canceled = error.found(state.rollouts.get(id)).is_canceled
     page = if wanted.status is some(status) {
+      if shown(status.saved_as, is_canceled) != status {
+        return PushViews { segments: [], next: none }
+      }
+
       state.pushes
-        .all_with_key(it => it.status, (id, status.name))
-        .page(wanted.from, wanted.limit, view)
+        .all_with_key(it => it.status, (id, status.saved_as.name))
+        .page(wanted.from, wanted.limit, (key, push) => view(key, push, is_canceled))
     } else {
-      state.pushes.all().under(id).page(wanted.from, wanted.limit, view)
+      state.pushes.all()
+        .under(id)
+        .page(wanted.from, wanted.limit, (key, push) => view(key, push, is_canceled))
     }
 
     PushViews { segments: page.items, next: page.next }

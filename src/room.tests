@@ -4,9 +4,9 @@ import server/scenarios {
 }
 import ./controllers { Controllers, levels_in_force, segments_of }
 import ./scene {
-  add_segments, all_rollouts, set_up_town, start_town, engineer, finishes, nights_of, segments_with,
-  set_clock, night_after, put_plan, put_segments, roll_out, segment, set_minimum, set_up_city,
-  with_server,
+  add_segments, all_rollouts, cancel, counts, set_up_town, start_town, engineer, finishes,
+  nights_of, segments_with, set_clock, night_after, put_plan, put_segments, roll_out, segment,
+  set_minimum, set_up_city, with_server,
 }
 
 locked type FakeMemory { percent_used: Int = 0, more_bytes: Int = 0 }
@@ -298,5 +298,28 @@ test "a plan's rollouts are cleared up when there's no room" {
     set_clock("03-11 00:00")
     wait(1m)
     expect all_rollouts() == ["03-02 saver high-st,side-st for town"]
+  })
+}
+
+test "a rollout can be canceled when a new one has no room" {
+  with_server(() => {
+    set_up_city()
+    Peers.offline.add("elm")
+    _ = roll_out(["elm"])
+    Memory.percent_used = 38
+    expect roll_out(["oak"]).status() == 507
+    expect counts(cancel(1)) == "1 canceled"
+  })
+}
+
+test "held pushes that are canceled aren't sent when they're safe again" {
+  with_server(() => {
+    crossings = raise_while_pending()
+    wait(1m)
+    expect counts(cancel(1)) == "1 confirmed, 200 canceled"
+    set_minimum("arterial", 60)
+    wait(10m)
+    expect segments_of(Peers.arrivals).all(id => not crossings.has(id))
+    expect awaiting() == [] and stored_rows("held").is_empty()
   })
 }

@@ -64,6 +64,19 @@ pub fn roll_out(ids: List<Text>, night: Str = "2027-03-01", profile: Str = "save
   engineer().post("/rollouts", body)
 }
 
+pub fn cancel(rollout: Int) -> Reply { engineer().post("/rollouts/{rollout}/cancel", "") }
+
+// Returns a progress's counts that aren't 0, as in "1 confirmed, 2 canceled", and checks their sum.
+pub fn counts(progress: Reply) -> Text {
+  expect progress.status() == 200
+  statuses =
+    ["confirmed", "pending", "withdrawn", "canceled"].filter(it => progress.int_at(it) != 0)
+  expect statuses.sum(it => progress.int_at(it)) == progress.int_at("planned")
+  statuses.map(it => "{progress.int_at(it)} {it}").join(", ")
+}
+
+pub fn counts_of(rollout: Int) -> Text { counts(engineer().get("/rollouts/{rollout}")) }
+
 pub fn finishes(rollout: Int) -> Bool {
   becomes_true(10m, () => engineer().get("/rollouts/{rollout}").int_at("pending") == 0)
 }

@@ -62,6 +62,7 @@ pub data Rollout {
   plan: Name? = none,    // the plan that it comes of, which may have been deleted since
   needs_review: Bool = false,
   awaits_room: Bool = false,  // A review would have to add a correction, and there was no room.
+  is_canceled: Bool = false,
 }
 
 // Returns when the service is to delete it, which it never does to one made by hand.
@@ -92,6 +93,10 @@ RolloutIndexes is store.Indexes<RolloutId, Rollout> {
 }
 
 // A push is withdrawn if it has become too dark before it's confirmed (see corrections.stet).
+//
+// One that's saved as pending is canceled if its rollout is, so ask `State.is_pending`. That keeps
+// a cancel to one small row, which can be saved however large the rollout is, and however full
+// memory.
 pub type Status = pending | confirmed | withdrawn
 
 // What one rollout has planned for one segment.
@@ -185,12 +190,21 @@ pub fn State.count_pushes(self, rollout: RolloutId, status: Status) -> Int {
   @pushes.count_by(it => it.status, (rollout, status.name))
 }
 
+pub fn State.is_canceled(self, rollout: RolloutId) -> Bool {
+  @rollouts.read(rollout, it => it.is_canceled) == true
+}
+
+// Returns whether that push is still to be sent.
+pub fn State.is_pending(self, key: PushKey) -> Bool {
+  @pushes.read(key, it => it.status) == some(:pending) and not @is_canceled(key.0)
+}
+
 pub fn State.has_pending(self, rollout: RolloutId) -> Bool {
   claim every segment: Name {
-    if @pushes.row((rollout, segment))?.status == some(:pending) { result }
+    if @is_pending((rollout, segment)) { result }
   }
 
-  @count_pushes(rollout, :pending) > 0
+  @count_pushes(rollout, :pending) > 0 and not @is_canceled(rollout)
 }
 
 pub fn State.near_rollouts(self, now: Moment) -> List<RolloutId> {
@@ -338,12 +352,24 @@ pub State is saved_state.Stored {
     kept_rest = tx.keeps_rule("only a push that's too dark is withdrawn", withdraws_too_dark)
     proved require kept_rest
 
+    stays_canceled = rollouts.all_changes(before.rollouts, (id, _, new_rollout) => {
+      new_rollout is not some(rollout) or rollout.is_canceled or not before.is_canceled(id)
+    })
+
+    only_confirms = pushes.all_changes(before.pushes, (key, _, new_push) => {
+      new_push is not some(push) or push.status is :confirmed or not before.is_canceled(key.0)
+    })
+
+    kept_canceled =
+      tx.keeps_rule("a canceled push can only be confirmed", stays_canceled and only_confirms)
+    proved require kept_canceled
+
     // A push that's repeated has to be the same message.
     rollout_is_fixed = rollouts.all_changes(before.rollouts, (_, old_rollout, new_rollout) => {
       was = old_rollout else return true
       rollout = new_rollout else return true
-      rollout
-        == Rollout { ..was, needs_review: rollout.needs_review, awaits_room: rollout.awaits_room }
+      Rollout { needs_review, awaits_room, is_canceled, .. } = rollout
+      rollout == Rollout { ..was, needs_review, awaits_room, is_canceled }
     })
 
     kept_rollout = tx.keeps_rule("a rollout's night and revision never change", rollout_is_fixed)

@@ -52,13 +52,14 @@ fn allows(
   jobs: Size = 1,
   user: Str = "ann",
   plan: Name? = none,
+  is_canceled: Bool = false,
 ) -> Bool {
   var before = State {}
   before.classes.insert("lane", RoadClass { safety_minimum: 30 })
   before.profiles.insert("saver", Profile { steps: steps_at(50) })
   before.segments.insert("elm", elm)
   add_rollout(edit before, push_at(50, status))
-  edit_rollout(edit before, 1, it => { it.plan = plan })
+  edit_rollout(edit before, 1, it => { it = Rollout { ..it, plan, is_canceled } })
 
   var after = copy before, tx = saved_state.fake_tx(user, now)
   for _ in 0..old_jobs { pusher.enqueue(edit tx, 1, "elm", :near) }
@@ -123,6 +124,21 @@ test "only a push that's too dark is withdrawn" {
   })
 
   expect is_allowed == (minimum == 51)
+}
+
+test "a canceled push can only be confirmed" {
+  expect allows(state => edit_rollout(edit state, 1, it => { it.is_canceled = true }))
+  expect not allows(is_canceled: true, state => edit_rollout(edit state, 1, it => {
+    it.is_canceled = false
+  }))
+
+  status = each(Status.confirmed, Status.withdrawn)
+  is_allowed = allows(status: :pending, is_canceled: true, state => {
+    set_minimum(edit state, 51)
+    state.pushes.put((1, "elm"), push_at(50, status))
+  })
+
+  expect is_allowed == (status is :confirmed)
 }
 
 test "a rollout's night and revision never change" {
