@@ -1,5 +1,5 @@
 // Rolls out the plans' near nights, and later clears those rollouts up. Nothing records which
-// nights have been done: a segment is waiting for as long as no rollout includes it, so no edit or
+// nights have been done: a segment is waiting for as long as it has no schedule, so no edit or
 // restart can repeat or skip one.
 import logging
 import tasks

@@ -4,8 +4,8 @@ import server/scenarios {
 }
 import ./controllers { Controllers, levels_in_force, segments_of }
 import ./scene {
-  add_segments, all_rollouts, engineer, nights_of, put_plan, put_segments, roll_out, segment,
-  segments_with, set_clock, set_minimum, set_up_town, start_town, with_server,
+  add_segments, all_rollouts, cancel, counts, engineer, nights_of, put_plan, put_segments, roll_out,
+  segment, segments_with, set_clock, set_minimum, set_up_town, start_town, with_server,
 }
 
 with scenarios, Peers = Controllers {}
@@ -97,6 +97,52 @@ test "a rollout by hand wins, whether it comes before the plan's or after" {
     wait_until("04-01 12:00")
     expect all_rollouts()[..3]
       == ["03-01 bright high-st", "03-05 bright high-st", "03-30 saver high-st,side-st for town"]
+  })
+}
+
+test "a canceled push by hand doesn't cost a street its plan's night" {
+  with_server(() => {
+    set_up_town()
+    _ = put_plan("town", ["mews", "side-st"])
+    wait_until("03-01 12:59")
+    Peers.offline.add("mews")
+    id = roll_out(["mews", "side-st"], "2027-03-05", "bright").int_at("id")
+    wait(5s)
+    if each(false, true) { wait_until("03-04 00:00") }  // It may be canceled once it's near.
+    expect counts(cancel(id)) == "1 confirmed, 1 canceled"
+
+    Peers.offline.clear()
+    wait_until("03-04 00:00")
+    expect all_rollouts().filter(it => it.starts_with("03-05"))
+      == ["03-05 bright mews,side-st", "03-05 saver mews for town"]
+    expect nights_of("town").has("2027-03-05 2 0 0")
+    expect levels("mews", "03-05") == [70, 40] and levels("side-st", "03-05") == [90]
+  })
+}
+
+test "a plan doesn't send again what's been canceled, and clears it up on time" {
+  with_server(() => {
+    set_up_town()
+    Peers.offline.add("mews")
+    set_clock("03-01 12:00")
+    _ = put_plan("town", ["mews", "side-st"])
+    wait(1m)
+    set_clock("03-01 13:00")
+    expect counts(cancel(1)) == "1 confirmed, 1 canceled"
+    wait(20ms)  // A push that had begun arrives in this time.
+    Peers.offline.clear()
+    Peers.arrivals.clear()
+    wait(6m)
+    kill()
+    start([])
+    wait(6m)
+    expect levels("mews", "03-01") == [] and levels("mews", "03-02") == [70, 40]
+    expect all_rollouts().size == 2 and nights_of("town")[0] == "2027-03-01 2 0 0"
+
+    wait_until("03-10 23:58")
+    expect has_rollout(1)
+    wait_until("03-11 00:00")
+    expect not has_rollout(1)
   })
 }
 

@@ -238,9 +238,31 @@ pub fn State.latest_rollout(self, night: Night, segment: Name) -> RolloutId? {
   keys.first().map(key => key.0)
 }
 
-// Any rollout for that night counts, whatever became of its push.
+// A canceled push counts only if its rollout has a plan. Any other does, whatever became of it.
+pub spec fn State.is_schedule(self, key: PushKey) -> Bool {
+  @rollouts.row(key.0) is not some(rollout)
+    or rollout.plan is not none
+    or not (rollout.is_canceled and @pushes.row(key)?.status == some(:pending))
+}
+
 pub spec fn State.has_schedule(self, night: Night, segment: Name) -> Bool {
-  any id: RolloutId { @has_push(id, night, segment) }
+  any id: RolloutId {
+    @has_push(id, night, segment) and @is_schedule((id, segment))
+  }
+}
+
+fn State.is_scheduled(self, night: Night, segment: Name) -> Bool {
+  claim result == @has_schedule(night, segment)
+
+  for row in @pushes.all_with_key(it => it.night, (night, segment)) {
+    is_left_out = @rollouts.read(row.key().0, rollout => {
+      rollout.plan is none and rollout.is_canceled and row.read(push => push.status is :pending)
+    })
+
+    if is_left_out != true { return true }
+  }
+
+  false
 }
 
 pub spec fn State.is_waiting(self, night: Night, segment: Name) -> Bool {
@@ -254,7 +276,7 @@ pub fn State.coverage(self, night: Night, id: Name) -> Coverage {
   claim (result is :scheduled) == @has_schedule(night, id)
   claim (result is :waiting) == @is_waiting(night, id)
 
-  if @latest_rollout(night, id) is not none { return :scheduled }
+  if @is_scheduled(night, id) { return :scheduled }
   segment = @segments.get(id) else panic("a plan's segments exist")
   if segment.dusk(night) is none { :no_dusk } else { :waiting }
 }
@@ -392,8 +414,7 @@ pub State is saved_state.Stored {
       if old_push is not none { return true }
       rollout = rollouts.get(key.0) else return true  // A rule above covers this.
       if rollout.plan is none or rollout.corrects is not none { return true }
-      dusk.stage(rollout.night, tx.now) is :near
-        and before.latest_rollout(rollout.night, key.1) is none
+      dusk.stage(rollout.night, tx.now) is :near and not before.is_scheduled(rollout.night, key.1)
     })
 
     kept_gaps = tx.keeps_rule("a plan schedules only a near night that has no schedule", fills_gaps)

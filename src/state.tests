@@ -210,6 +210,16 @@ test "a plan schedules only a near night that has no schedule" {
   expect is_allowed == (segment == "oak" and -24h <= since_start < 72h)
 }
 
+test "a plan may schedule over a canceled push only if that has no plan" {
+  (status, plan) = (each(Status.all), each(none, some(Name("town"))))
+  is_allowed = allows(status: status, plan: plan, is_canceled: true, state => {
+    add_rollout(edit state, push_at(50, :pending))
+    edit_rollout(edit state, 2, it => { it.plan = "town" })
+  })
+
+  expect is_allowed == (status is :pending and plan is none)
+}
+
 test "a correction has the plan of what it corrects" {
   plan: Name? = each(none, some("town"))
   is_allowed = allows(state => {
