@@ -2,13 +2,16 @@
 // The rollouts that still matter are then reviewed, each in a change of its own. A schedule that
 // has become too dark is withdrawn if it's still pending, and a new rollout replaces it.
 //
+// A cancel can leave a controller with a canceled schedule, or with one that it was to replace, so
+// either is corrected if it's too dark.
+//
 // A later night's review waits if its correction would take the room that's kept for near nights.
 import logging
 import tasks
 import server/jobs
 import server/rules
 import server/saved_state { Tx }
-import ./dusk
+import ./dusk { Night }
 import ./nightly
 import ./pusher
 import ./rollouts
@@ -16,15 +19,16 @@ import ./room
 import ./schedule { Schedule }
 import ./state { database, Name, PushKey, Rollout, RolloutId, State }
 
-// A push is in force if it's the one that its controller should follow, now or later.
+// A push is in force if its controller may follow it, now or later.
 spec fn is_in_force(state: State, key: PushKey, now: Moment) -> Bool {
   state.pushes.row(key) is some(push)
     and not dusk.is_over(push.night, now)
-    and state.is_latest(key.0, push.night, key.1)
+    and not state.is_replaced(key.0, push.night, key.1)
 }
 
 // What every change keeps true (see `State.rules`): if a push is too dark, and is either pending or
-// in force, its rollout is waiting for a review. And none that's in force has been withdrawn.
+// in force, its rollout is waiting for a review. And one that's withdrawn has been followed by
+// another, unless its night is over.
 pub spec fn misses_nothing(state: State, now: Moment) -> Bool {
   every key: PushKey {
     if state.pushes.row(key) is some(push) {
@@ -33,7 +37,10 @@ pub spec fn misses_nothing(state: State, now: Moment) -> Bool {
         and state.rollouts.row(key.0) is some(rollout)
         and rollout.night == push.night
         and (if matters and state.is_too_dark(key) { rollout.needs_review })
-        and (if push.status is :withdrawn { not is_in_force(state, key, now) })
+        and (if push.status is :withdrawn {
+          dusk.is_over(push.night, now)
+            or any other: RolloutId { other > key.0 and state.has_push(other, push.night, key.1) }
+        })
     }
   }
 }
@@ -78,6 +85,25 @@ pub fn request_reviews(edit state: State, now: Moment) {
       _ = state.rollouts.update(id, row => { row.needs_review = true })
     }
   }
+}
+
+// Call this in the change that cancels a rollout, since what it was to replace is in force again.
+pub fn review_earlier(edit state: State, id: RolloutId, night: Night, now: Moment) {
+  if dusk.is_over(night, now) or not has_crossing(state, id) { return }
+
+  same_night = state.rollouts.all_with_key(it => it.near_from, dusk.near_from(night))
+  for earlier in same_night.before(id).keys() {
+    _ = state.rollouts.update(earlier, row => { row.needs_review = true })
+  }
+}
+
+fn has_crossing(state: State, id: RolloutId) -> Bool {
+  for row in state.pushes.all().under(id) {
+    segment = state.segments.get(row.key().1) else panic("a push's segment exists")
+    if segment.has_crossing { return true }
+  }
+
+  false
 }
 
 // Call this in any change after which a correction that's waiting for room may not be needed.
@@ -157,7 +183,7 @@ fn review_later(edit state: State, edit tx: Tx, id: RolloutId, has_room: Bool) {
 spec fn has_to_correct(state: State, id: RolloutId, segment: Name) -> Bool {
   state.pushes.row((id, segment)) is some(push)
     and state.is_too_dark((id, segment))
-    and state.is_latest(id, push.night, segment)
+    and not state.is_replaced(id, push.night, segment)
 }
 
 fn needs_correction(state: State, id: RolloutId) -> Bool {
@@ -170,7 +196,7 @@ fn needs_correction(state: State, id: RolloutId) -> Bool {
 
     (segment, push) = (row.key().1, row.value())
     if not state.allows(segment, push.schedule)
-        and state.latest_rollout(push.night, segment) == id {
+        and (state.last_standing(push.night, segment) else id) <= id {
       return true
     }
   }
@@ -186,17 +212,17 @@ fn review(edit state: State, edit tx: Tx, id: RolloutId) {
     }
   }
 
-  // Each one that its controller would follow is corrected.
+  // Each one that its controller may follow is corrected.
   claim every segment: Name {
     if (old state).rollouts.row(id) is some(rollout)
         and not dusk.is_over(rollout.night, old tx.now)
         and (old state).is_too_dark((id, segment))
-        and (old state).is_latest(id, rollout.night, segment) {
+        and not (old state).is_replaced(id, rollout.night, segment) {
       state.pushes.row((state.last_rollout, segment)) is some(push)
         and state.last_rollout > (old state).last_rollout
         and push.status is :pending
         and push.night == rollout.night
-        and is_correction(old state, (id, segment), push.schedule)
+        and is_correction(old state, id, rollout.night, segment, push.schedule)
     }
   }
 
@@ -205,7 +231,7 @@ fn review(edit state: State, edit tx: Tx, id: RolloutId) {
     if state.pushes.row(key) is some(push) and (old state).pushes.row(key) is none {
       key.0 == state.last_rollout
         and (old state).is_too_dark((id, key.1))
-        and (old state).is_latest(id, push.night, key.1)
+        and not (old state).is_replaced(id, push.night, key.1)
     }
   }
 
@@ -218,10 +244,8 @@ fn review(edit state: State, edit tx: Tx, id: RolloutId) {
   state.rollouts.put(id, rollout)
 
   too_dark = too_dark_in(state, id)
+  in_force = corrections_for(state, id, rollout.night, too_dark)
   if not rollout.is_canceled { withdraw(edit state, id, too_dark) }
-
-  // Correcting any but a segment's latest plan would bring back one that has been replaced.
-  in_force = too_dark.filter(((segment, _)) => state.latest_rollout(rollout.night, segment) == id)
   if not in_force.is_empty() and not dusk.is_over(rollout.night, tx.now) {
     Rollout { profile, night, plan, .. } = rollout
     _ = rollouts.start(edit state, edit tx, profile, night, in_force, corrects: id, plan: plan)
@@ -243,17 +267,17 @@ fn review(edit state: State, edit tx: Tx, id: RolloutId) {
   prove if misses_nothing(old state, tx.now) { misses_nothing(state, tx.now) }
 }
 
-fn withdraw(edit state: State, id: RolloutId, too_dark: [(Name, Schedule)]) {
-  proved require every item in too_dark { state.is_too_dark((id, item.0)) }
+fn withdraw(edit state: State, id: RolloutId, too_dark: [Name]) {
+  proved require every segment in too_dark { state.is_too_dark((id, segment)) }
   claim only_withdraws(old state, state, id)
-  claim every item in too_dark { state.pushes.row((id, item.0))?.status != some(:pending) }
+  claim every segment in too_dark { state.pushes.row((id, segment))?.status != some(:pending) }
 
-  for done, (segment, _) in too_dark {
+  for done, segment in too_dark {
     invariant only_withdraws(old state, state, id)
 
     // None of those that it has been through is still pending.
-    invariant every item in too_dark[..done] {
-      state.pushes.row((id, item.0))?.status != some(:pending)
+    invariant every name in too_dark[..done] {
+      state.pushes.row((id, name))?.status != some(:pending)
     }
 
     _ = state.pushes.update((id, segment), push => {
@@ -274,36 +298,79 @@ spec fn only_withdraws(before: State, after: State, id: RolloutId) -> Bool {
   }
 }
 
-// Returns the rollout's segments whose schedules dim below their floors, each with one that
-// doesn't.
-fn too_dark_in(state: State, id: RolloutId) -> List<(Name, Schedule)> {
-  claim every item in result { state.is_safe_for(item.0, item.1) }
-  claim every item in result { state.is_too_dark((id, item.0)) }
-  claim every item in result { is_correction(state, (id, item.0), item.1) }
-  claim every segment: Name {
-    if state.is_too_dark((id, segment)) {
-      any item in result { item.0 == segment }
-    }
-  }
+// Returns the rollout's segments whose schedules dim below their floors.
+fn too_dark_in(state: State, id: RolloutId) -> List<Name> {
+  claim every segment: Name { result.has(segment) == state.is_too_dark((id, segment)) }
 
-  var found = List<(Name, Schedule)>()
+  var found = List<Name>()
   for row in state.pushes.all().under(id) {
     invariant every name: Name {
       if state.is_too_dark((id, name)) and _rest.rows_left().get((id, name)) is none {
-        any item in found { item.0 == name }
+        found.has(name)
       }
     }
 
-    (segment, schedule) = (row.key().1, row.value().schedule)
-    floor = state.floor_of(state.segments.get(segment) else panic("a push's segment exists"))
-    if schedule.dims_below(floor) { found.push((segment, schedule.raised_to(floor))) }
+    segment = row.key().1
+    if not state.allows(segment, row.value().schedule) { found.push(segment) }
   }
 
   found
 }
 
-// A correction keeps each of the push's times, and raises only the levels below the minimum.
-spec fn is_correction(state: State, key: PushKey, schedule: Schedule) -> Bool {
+// Returns a safe schedule for each of those segments whose push hasn't been replaced. To correct
+// any other would bring an old schedule back.
+fn corrections_for(
+  state: State,
+  id: RolloutId,
+  night: Night,
+  too_dark: [Name],
+) -> List<(Name, Schedule)> {
+  proved require every segment in too_dark { state.is_too_dark((id, segment)) }
+  claim every item in result { state.is_safe_for(item.0, item.1) }
+  claim every item in result {
+    too_dark.has(item.0) and not state.is_replaced(id, night, item.0)
+  }
+
+  claim every item in result { is_correction(state, id, night, item.0, item.1) }
+  claim every segment in too_dark {
+    state.is_replaced(id, night, segment) or any item in result { item.0 == segment }
+  }
+
+  var found = List<(Name, Schedule)>()
+  for segment in too_dark {
+    source = state.last_standing(night, segment) else id
+    if source > id { continue }
+
+    push = state.pushes.get((source, segment)) else panic("that push was just found")
+    floor = state.floor_of(state.segments.get(segment) else panic("a push's segment exists"))
+    found.push((segment, push.schedule.raised_to(floor)))
+  }
+
+  found
+}
+
+// A correction is made from the latest push that stands, so that it doesn't bring back one that
+// was canceled. Only if none stands is it made from the one that's too dark.
+spec fn is_correction(
+  state: State,
+  id: RolloutId,
+  night: Night,
+  segment: Name,
+  schedule: Schedule,
+) -> Bool {
+  if every other: RolloutId { not state.stands(other, night, segment) } {
+    is_raised(state, (id, segment), schedule)
+  } else {
+    any source: RolloutId {
+      state.stands(source, night, segment)
+        and not state.is_replaced(source, night, segment)
+        and is_raised(state, (source, segment), schedule)
+    }
+  }
+}
+
+// It keeps each of the push's times, and raises only the levels below the minimum.
+spec fn is_raised(state: State, key: PushKey, schedule: Schedule) -> Bool {
   state.pushes.row(key) is some(push)
     and state.segments.row(key.1) is some(segment)
     and state.classes.row(segment.class) is some(class)

@@ -2,8 +2,8 @@ import tasks
 import server/scenarios { Peers, becomes_true, checkpoint, day, move_clock, set_peer, wait }
 import ./controllers { Controllers, levels_in_force, segments_of }
 import ./scene {
-  engineer, finishes, put_segments, roll_out, segment, segments_with, set_minimum, set_up_city,
-  with_server,
+  cancel, counts, counts_of, set_up_town, engineer, finishes, put_segments, roll_out, segment,
+  segments_with, set_minimum, set_up_city, with_server,
 }
 
 with scenarios, Peers = Controllers {}
@@ -145,5 +145,89 @@ test "whatever fails, a minimum that was saved reaches the controller" {
 
     minimum = engineer().get("/classes/arterial").int_at("safety_minimum")
     expect becomes_true(10m, () => levels("high") == [70, minimum])
+  })
+}
+
+// The first is near, and the second is later.
+fn any_night() -> Str { each("2027-03-01", "2027-04-01") }
+
+test "canceling a correction starts another, since its crossing is still too dark" {
+  with_server(() => {
+    set_up_city()
+    night = any_night()
+    if each(false, true) { Peers.offline.add("high") }  // So the first push is withdrawn.
+    _ = roll_out(["high"], night)
+    wait(2s)
+    Peers.offline.add("high")
+    set_minimum("arterial", 75)
+    wait(2s)
+    expect counts(cancel(2)) == "1 canceled"
+
+    wait(20ms)
+    Peers.offline.clear()
+    Peers.arrivals.clear()
+    wait(10m)
+    expect Peers.arrivals.map(it => it.message.rollout) == [3] and levels("high", night) == [75, 75]
+    expect engineer().get("/rollouts/3").int_at("corrects") == 1
+  })
+}
+
+test "a schedule that a canceled push was to replace is corrected" {
+  with_server(() => {
+    set_up_town()
+    night = any_night()
+    _ = roll_out(["high"], night)
+    expect finishes(1)
+    Peers.offline.add("high")
+    _ = roll_out(["high"], night, "bright")
+    raises_first = each(false, true)
+    if raises_first { set_minimum("arterial", 75) }
+    wait(2s)
+    expect counts(cancel(2)) == "1 canceled"
+    if not raises_first { set_minimum("arterial", 75) }
+    wait(2s)
+
+    Peers.offline.clear()
+    expect finishes(3) and levels("high", night) == [75, 75] and rollout_count() == 3
+  })
+}
+
+test "a canceled push may have arrived, so it's corrected, from the schedule before it if any" {
+  with_server(() => {
+    set_up_town()
+    night = any_night()
+    has_earlier = each(false, true)
+    if has_earlier { _ = roll_out(["high"], night, "bright") }
+    wait(2s)
+    Peers.stalling.add("high")
+    id = roll_out(["high"], night).int_at("id")
+    wait(2s)
+    expect counts(cancel(id)) == "1 canceled" and levels("high", night) == [70, 60]
+
+    Peers.stalling.clear()
+    set_minimum("arterial", 75)
+    wait(1m)
+    expected: List<Int> = if has_earlier { [90] } else { [75, 75] }
+    expect levels("high", night) == expected
+    expect counts_of(id) == "1 canceled" and rollout_count() == id + 1
+  })
+}
+
+test "a cancel that leaves nothing too dark corrects nothing" {
+  with_server(() => {
+    set_up_town()
+    _ = roll_out(["elm", "high"], profile: "bright")
+    expect finishes(1)
+    Peers.offline.extend(["elm", "high"])
+    _ = roll_out(["high"])
+    expect counts(cancel(2)) == "1 canceled"
+    wait(2s)
+    expect rollout_count() == 2 and engineer().get("/rollouts").int_at("awaiting_correction") == 0
+
+    // Nor does a rise, once another rollout has replaced the canceled push.
+    _ = roll_out(["high"], profile: "bright")
+    set_minimum("arterial", 75)
+    wait(2s)
+    expect rollout_count() == 3
   })
 }

@@ -155,9 +155,11 @@ fn cancel(caller: SignedIn<Text>, request: Request, id: RolloutId) -> Response {
 
 fn cancel_pending(edit state: State, edit tx: Tx, id: RolloutId) {
   tx.allow_when_full()
+  rollout = state.rollouts.get(id) else return
   if not state.has_pending(id) { return }
 
   _ = state.rollouts.update(id, row => { row.is_canceled = true })
+  corrections.review_earlier(edit state, id, rollout.night, tx.now)
   tx.log_after_commit("canceled rollout {id}")
 }
 

@@ -312,6 +312,26 @@ test "a rollout can be canceled when a new one has no room" {
   })
 }
 
+test "a schedule that a cancel leaves too dark is shown until there's room to correct it" {
+  with_server(() => {
+    set_up_city()
+    _ = roll_out(["high"], night_after(7))
+    expect finishes(1)
+    Peers.offline.add("high")
+    set_minimum("arterial", 65)
+    wait(2s)
+    Memory.percent_used = 38
+    expect counts(cancel(2)) == "1 canceled" and awaiting() == [1]
+
+    Peers.offline.clear()
+    wait(1m)
+    expect awaiting() == [1]
+    Memory.percent_used = 37
+    wait(5s)
+    expect awaiting() == [] and segments_with(3, "confirmed") == ["high"]
+  })
+}
+
 test "held pushes that are canceled aren't sent when they're safe again" {
   with_server(() => {
     crossings = raise_while_pending()

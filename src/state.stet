@@ -221,21 +221,30 @@ pub spec fn State.has_push(self, id: RolloutId, night: Night, segment: Name) -> 
   @pushes.row((id, segment)) is some(push) and push.night == night
 }
 
-pub spec fn State.is_latest(self, id: RolloutId, night: Night, segment: Name) -> Bool {
-  @has_push(id, night, segment) and every other: RolloutId {
-    if @has_push(other, night, segment) { other <= id }
-  }
+// A push stands if its controller has it, or is to get it. One that's canceled or withdrawn may
+// have arrived too, but nothing can rely on that.
+pub spec fn State.stands(self, id: RolloutId, night: Night, segment: Name) -> Bool {
+  @has_push(id, night, segment)
+    and (@pushes.row((id, segment))?.status == some(:confirmed) or @is_pending((id, segment)))
 }
 
-// Returns the last rollout to have planned that night for the segment.
-pub fn State.latest_rollout(self, night: Night, segment: Name) -> RolloutId? {
-  claim if result is some(latest) { @has_push(latest, night, segment) }
+pub spec fn State.is_replaced(self, id: RolloutId, night: Night, segment: Name) -> Bool {
+  any other: RolloutId { other > id and @stands(other, night, segment) }
+}
+
+// Returns the last rollout to have a push that stands for that night and segment.
+pub fn State.last_standing(self, night: Night, segment: Name) -> RolloutId? {
+  claim if result is some(last) { @stands(last, night, segment) }
   claim every id: RolloutId {
-    if @has_push(id, night, segment) { result is some(latest) and id <= latest }
+    if @stands(id, night, segment) { result is some(last) and id <= last }
   }
 
-  keys = @pushes.all_with_key(it => it.night, (night, segment)).reversed().limit(1).keys()
-  keys.first().map(key => key.0)
+  for row in @pushes.all_with_key(it => it.night, (night, segment)).reversed() {
+    key = row.key()
+    if row.read(push => push.status is :confirmed) or @is_pending(key) { return key.0 }
+  }
+
+  none
 }
 
 // A canceled push counts only if its rollout has a plan. Any other does, whatever became of it.
