@@ -120,6 +120,40 @@ test "a canceled push by hand doesn't cost a street its plan's night" {
   })
 }
 
+test "a correction by hand keeps a plan away only if the push that it corrects isn't canceled" {
+  with_server(() => {
+    set_up_town()
+    _ = put_plan("town", ["high-st"], "2027-03-05")
+    Peers.offline.add("high-st")
+    _ = roll_out(["high-st"], "2027-03-05", "bright")
+    is_canceled = each(false, true)
+    if is_canceled { _ = cancel(1) }
+    Peers.offline.clear()
+    set_minimum("arterial", 95)
+    wait(5s)
+    expect segments_with(2, "confirmed") == ["high-st"]
+
+    wait_until("03-04 00:00")
+    expect all_rollouts().has("03-05 saver high-st for town") == is_canceled
+  })
+}
+
+test "a correction by hand still keeps a plan away once what it corrects has been deleted" {
+  with_server(() => {
+    set_up_town()
+    _ = roll_out(["high-st"], profile: "bright")
+    set_minimum("arterial", 95)
+    wait_until("03-01 12:00")
+    set_clock("03-04 12:00")
+    expect engineer().delete("/rollouts/1").status() == 204
+
+    set_clock("03-01 13:00")  // The clock was fast.
+    _ = put_plan("town", ["high-st"], last: "2027-03-01")
+    wait(1m)
+    expect all_rollouts() == ["03-01 bright high-st"]
+  })
+}
+
 test "a plan doesn't send again what's been canceled, and clears it up on time" {
   with_server(() => {
     set_up_town()

@@ -247,11 +247,13 @@ pub fn State.last_standing(self, night: Night, segment: Name) -> RolloutId? {
   none
 }
 
-// A canceled push counts only if its rollout has a plan. Any other does, whatever became of it.
+// For plans, any push counts as a schedule if its rollout has a plan. One by hand does unless it's
+// canceled, and a correction of that leaves it to the push that it corrects.
 pub spec fn State.is_schedule(self, key: PushKey) -> Bool {
-  @rollouts.row(key.0) is not some(rollout)
-    or rollout.plan is not none
-    or not (rollout.is_canceled and @pushes.row(key)?.status == some(:pending))
+  if @rollouts.row(key.0) is some(rollout) and rollout.plan is none {
+    not (rollout.is_canceled and @pushes.row(key)?.status == some(:pending))
+      and not (rollout.corrects is some(corrected) and @rollouts.has(corrected))
+  }
 }
 
 pub spec fn State.has_schedule(self, night: Night, segment: Name) -> Bool {
@@ -265,7 +267,9 @@ fn State.is_scheduled(self, night: Night, segment: Name) -> Bool {
 
   for row in @pushes.all_with_key(it => it.night, (night, segment)) {
     is_left_out = @rollouts.read(row.key().0, rollout => {
-      rollout.plan is none and rollout.is_canceled and row.read(push => push.status is :pending)
+      if rollout.plan is not none { return false }
+      (rollout.is_canceled and row.read(push => push.status is :pending))
+        or (rollout.corrects is some(corrected) and @rollouts.has(corrected))
     })
 
     if is_left_out != true { return true }
