@@ -1,6 +1,8 @@
 // A rollout that was started by mistake is canceled.
+import tasks
 import server/scenarios {
-  Peers, becomes_true, checkpoint, kill, set_peer, start, stored_rows, wait,
+  Peers, becomes_true, checkpoint, kill, power_loss, set_disk_fault, set_peer, start, stored_rows,
+  wait,
 }
 import ./controllers { Controllers, segments_of }
 import ./scene {
@@ -132,5 +134,52 @@ test "a withdrawn push stays withdrawn, and a canceled one that becomes too dark
     _ = put_segments([segment("lane", true)])
     wait(5s)
     expect counts_of(1) == "1 withdrawn, 1 canceled"
+  })
+}
+
+test "whatever fails, no canceled push is tried after the cancel's reply" {
+  set_time_limit(10m)
+  with_server(() => {
+    set_up()
+    Peers.offline.extend(["lane", "mews"])
+    _ = roll_out(all_three)
+    wait(500ms)
+    had_reply = simulate(() => cancel(1).end is :status(200))
+    power_loss()
+    wait(31s)  // Any call that was held up arrives in this time.
+    Peers.offline.clear()
+    Peers.arrivals.clear()
+    start([])
+    wait(2m)
+    if had_reply or counts_of(1) != "3 confirmed" {
+      expect counts_of(1) == "1 confirmed, 2 canceled" and Peers.arrivals.is_empty()
+    }
+  })
+}
+
+test "cancels that come together with pushes and confirmations lose none, and let no more begin" {
+  set_time_limit(5m)
+  with_server(() => {
+    set_up()
+    ids = add_segments(8)
+    Peers.delay_ms = 200
+    for _ in 0..2 { _ = roll_out(ids) }
+    wait(300ms)
+    set_disk_fault(:slow(each(0s, 300ms)))
+    since = simulate(only: [], () => {
+      // The one that finds nothing left to change mustn't reply before the other is saved.
+      after_replies = tasks.map_index(2, _ => {
+        expect cancel(1).int_at("pending") == 0
+        checkpoint()
+      })
+
+      after_replies.min_by(it => it.at) else panic("there are two")
+    })
+
+    expect finishes(2) and counts_of(2) == "8 confirmed"
+    expect since.was_logged("push rollout=2") and not since.was_logged("push rollout=1")
+    sent = segments_of(Peers.arrivals.filter(it => it.message.rollout == 1))
+    expect segments_with(1, "confirmed") == sent
+    expect segments_with(1, "canceled") == ids.filter(id => not sent.has(id))
   })
 }

@@ -7,7 +7,7 @@ import server/scenarios {
 }
 import ./controllers { Controllers, levels_in_force }
 import ./scene {
-  engineer, midnight, nights_of, put_plan, put_segments, roll_out, segment, segments_with,
+  cancel, engineer, midnight, nights_of, put_plan, put_segments, roll_out, segment, segments_with,
   set_minimum, set_up_city, set_up_town, with_server,
 }
 
@@ -66,10 +66,13 @@ fn Standing.overlaps(self, other: Standing) -> Bool {
     and @nights().any(day => other.nights().has(day))
 }
 
+type Age = Int where 0 <= it <= 3  // how many newer rollouts there are
+
 type Action =
   | set_minimum(Class, Minimum)
   | put_segment(Street, Class, has_crossing: Bool)
   | roll_out(Evening, Street?)  // to both, if it names none
+  | cancel(Age)
   | put_plan(PlanName, Standing)
   | delete_plan(PlanName)
   | toggle_outage(Street)
@@ -80,11 +83,16 @@ type Action =
 
 type Actions = List<Action> where it.size <= 12
 
+// Who has given a lamp a schedule that counts for plans.
+type Source = a_plan | by_hand(rollout: Int)
+
 // It begins as `set_up_town` leaves it, with a second class.
 data City {
   minimums: Map<Class, Int> = Map.of_pairs([(Class.arterial, 60), (Class.lane, 0)]),
   crossings: Map<Street, Class?> = Map.of_pairs([(Street.high, some(Class.arterial))]),
   lamps: Map<(Evening, Street), List<Int>> = Map(),
+  sources: Map<(Evening, Street), List<Source>> = Map(),
+  canceled: List<(Int, Text)> = [],
   plans: Map<PlanName, Standing> = Map(),
   near: List<Evening> = [:tonight, :tomorrow],
   planned_by_plans: Int = 0,
@@ -105,9 +113,14 @@ fn City.act(edit self, action: Action) {
       @crossings[street] = if has_crossing { class } else { none }
     }
     :roll_out(evening, only) => {
-      expect roll_out(ids(only), evening.date).status() == 201
-      for street in streets(only) { @lamps[(evening, street)] = [70, 40] }
+      reply = roll_out(ids(only), evening.date)
+      expect reply.status() == 201
+      for street in streets(only) {
+        @lamps[(evening, street)] = [70, 40]
+        @sources.get_or_insert((evening, street), []).push(:by_hand(reply.int_at("id")))
+      }
     }
+    :cancel(age) => @cancel(max(engineer().get("/rollouts").int_at("rollouts.size") - age, 1))
     :put_plan(name, plan) => {
       last = plan.last.map(evening => Text(evening.date))
       days = plan.only_on.map(evening => List.filled(1, Text(evening.weekday)))
@@ -152,7 +165,10 @@ fn City.act(edit self, action: Action) {
 
   for _, plan in @plans {
     for evening in @near.filter(it => plan.has(it)) {
-      for street in streets(plan.only).filter(it => not @lamps.has((evening, it))) {
+      for street in streets(plan.only) {
+        edit sources = @sources.get_or_insert((evening, street), [])
+        if not sources.is_empty() { continue }
+        sources.push(:a_plan)
         @lamps[(evening, street)] = copy plan.look.levels
         @planned_by_plans += 1
       }
@@ -162,6 +178,21 @@ fn City.act(edit self, action: Action) {
   for (evening, street) in @lamps.keys() {
     floor = @floor(street)
     for edit level in @lamps[(evening, street)] { level = max(level, floor) }
+  }
+}
+
+fn City.cancel(edit self, id: Int) {
+  pending = segments_with(id, "pending")
+  reply = cancel(id)
+  expect reply.int_at("pending") == 0
+  wait(20ms)  // One that's on its way may be confirmed in this time.
+
+  evening = Evening.all.first_where(it => it.date == reply.text_at("night")) else panic("it's one")
+  for name in pending.filter(it => not segments_with(id, "confirmed").has(it)) {
+    lamp = (evening, Street.from_name(name) else panic("it's a street"))
+    @canceled.push((id, name))
+    @sources[lamp].retain(source => source != :by_hand(id))
+    _ = @lamps.swap_remove(lamp)  // Until its next rollout, all that's known is that it's safe.
   }
 }
 
@@ -215,6 +246,8 @@ test "the lamps end up as a plain model says, and a restart pushes exactly what'
       expect engineer().get("/rollouts").int_at("awaiting_correction") == 0
       if not city.plans.is_empty() { wait(4s) }  // Plans are looked at every five seconds.
       city.check_plans()
+      expect pushes_that_are("canceled") == city.canceled.sorted()
+      expect pushes_since(since).all(push => not city.canceled.has(push))
       expect pushes_since(before).all(push => not confirmed.has(push))
       for arrival in Peers.arrivals[since..] {
         floor = city.floor(Street.from_name(arrival.message.segment) else panic("it's a street"))
@@ -235,6 +268,17 @@ test "the lamps end up as a plain model says, and a restart pushes exactly what'
 
     for (evening, street), levels in city.lamps {
       expect levels_in_force(Peers.arrivals[..], street.name, evening.date) == levels
+    }
+
+    // Every lamp is safe, whether the pushes that weren't confirmed reached it or not.
+    confirmed = pushes_that_are("confirmed")
+    surely_arrived =
+      Peers.arrivals.filter(it => confirmed.has((it.message.rollout, it.message.segment)))
+    for (evening, street) in city.sources.keys() {
+      for arrivals in [Peers.arrivals[..], surely_arrived[..]] {
+        expect levels_in_force(arrivals, street.name, evening.date)
+          .all(it => it >= city.floor(street))
+      }
     }
   })
 }
