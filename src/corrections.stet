@@ -17,7 +17,7 @@ import ./pusher
 import ./rollouts
 import ./room
 import ./schedule { Schedule }
-import ./state { database, Name, PushKey, Rollout, RolloutId, State }
+import ./state { database, no_review, Name, PushKey, Rollout, RolloutId, State }
 
 // A push is in force if its controller may follow it, now or later.
 spec fn is_in_force(state: State, key: PushKey, now: Moment) -> Bool {
@@ -108,7 +108,7 @@ fn has_crossing(state: State, id: RolloutId) -> Bool {
 
 // Call this in any change after which a correction that's waiting for room may not be needed.
 pub fn look_again(edit state: State) {
-  for id, rollout in state.rollouts.all_by(it => it.reviews.index).to_map() {
+  for id, rollout in state.rollouts.all_by(it => it.reviews.index).before(no_review).to_map() {
     if rollout.awaits_room {
       _ = state.rollouts.update(id, row => { row.awaits_room = false })
     }
@@ -152,9 +152,9 @@ pub fn run_later() {
 
 fn later_reviews(state: State, has_room: Bool, now: Moment) -> List<RolloutId> {
   if has_room {
-    state.rollouts.all_by(it => it.reviews.index).after(now).keys()
+    state.rollouts.all_by(it => it.reviews.index).after(now).before(no_review).keys()
   } else {
-    state.rollouts.all_by(it => it.unseen).after(now).keys()
+    state.rollouts.all_by(it => it.unseen).after(now).before(no_review).keys()
   }
 }
 

@@ -10,7 +10,7 @@ import ./pusher
 import ./room
 import ./schedule { Schedule, Switch }
 import ./segments { SegmentIds }
-import ./state { database, Name, Push, PushKey, Rollout, RolloutId, State, Status }
+import ./state { database, no_review, Name, Push, PushKey, Rollout, RolloutId, State, Status }
 
 pub fn add_routes(edit router: http.Router<Text>) {
   router.with(segments.bulk_options, group => {
@@ -146,10 +146,11 @@ pub fn start(
   id
 }
 
-fn cancel(caller: SignedIn<Text>, request: Request, id: RolloutId) -> Response {
-  database.write(request, caller, (state, tx) => {
+// It's safe to repeat, so it isn't a `write`, which needs room to keep an idempotency key's reply.
+fn cancel(caller: SignedIn<Text>, id: RolloutId) -> Progress {
+  database.change(caller, (state, tx) => {
     cancel_pending(edit state, edit tx, id)
-    http.json_of(200, progress(state, id, error.found(state.rollouts.get(id))))
+    progress(state, id, error.found(state.rollouts.get(id)))
   })
 }
 
@@ -229,7 +230,7 @@ fn list(_: SignedIn<Text>, request: Request, wanted: RolloutsWanted) -> Rollouts
   database.read(request, state => {
     newest_first = state.rollouts.all().reversed()
     page = newest_first.page(wanted.from, wanted.limit, (id, row) => some(progress(state, id, row)))
-    awaiting_correction = state.rollouts.all_by(it => it.reviews.index).count()
+    awaiting_correction = state.rollouts.all_by(it => it.reviews.index).before(no_review).count()
     Rollouts { rollouts: page.items, next: page.next, awaiting_correction }
   })
 }

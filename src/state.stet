@@ -74,7 +74,11 @@ pub fn Rollout.has_expired(self, now: Moment) -> Bool {
   @expires_at() is some(expiry) and now >= expiry
 }
 
-// The first three are by the time when the rollout's night becomes near.
+// Stands for the time of a review that isn't needed.
+pub const no_review = Moment.from_seconds(1 << 36)
+
+// The first three are by the time when the rollout's night becomes near. Asking for a review only
+// moves its keys, since a cancel has to do that even when the store has no room to add any.
 pub data RolloutIndexes {
   near_from: store.Index<Moment>,
   reviews: store.Due,
@@ -86,8 +90,10 @@ RolloutIndexes is store.Indexes<RolloutId, Rollout> {
   fn add_keys(edit self, _id: RolloutId, rollout: Rollout) {
     near_from = dusk.near_from(rollout.night)
     @near_from.add(near_from)
-    if rollout.needs_review { @reviews.add(near_from) }
-    if rollout.needs_review and not rollout.awaits_room { @unseen.add(near_from) }
+    @reviews.add(if rollout.needs_review { near_from } else { no_review })
+    @unseen.add(
+      if rollout.needs_review and not rollout.awaits_room { near_from } else { no_review }
+    )
     if rollout.expires_at() is some(expiry) { @expires.add(expiry) }
   }
 }
