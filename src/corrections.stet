@@ -88,22 +88,36 @@ pub fn request_reviews(edit state: State, now: Moment) {
 }
 
 // Call this in the change that cancels a rollout, since what it was to replace is in force again.
-pub fn review_earlier(edit state: State, id: RolloutId, night: Night, now: Moment) {
-  if dusk.is_over(night, now) or not has_crossing(state, id) { return }
+pub fn review_unreplaced(edit state: State, id: RolloutId, night: Night, now: Moment) {
+  if dusk.is_over(night, now) { return }
 
-  same_night = state.rollouts.all_with_key(it => it.near_from, dusk.near_from(night))
-  for earlier in same_night.before(id).keys() {
-    _ = state.rollouts.update(earlier, row => { row.needs_review = true })
+  for other in too_dark_under(state, id, night) {
+    _ = state.rollouts.update(other, row => { row.needs_review = true })
   }
 }
 
-fn has_crossing(state: State, id: RolloutId) -> Bool {
-  for row in state.pushes.all().under(id) {
-    segment = state.segments.get(row.key().1) else panic("a push's segment exists")
-    if segment.has_crossing { return true }
+// Returns the rollouts with a push for one of this one's segments that's too dark and not replaced.
+fn too_dark_under(state: State, id: RolloutId, night: Night) -> Set<RolloutId> {
+  var found = Set<RolloutId>()
+  for row in state.pushes.all().under(id) { found.extend(too_dark_for(state, night, row.key().1)) }
+
+  found
+}
+
+fn too_dark_for(state: State, night: Night, name: Name) -> List<RolloutId> {
+  floor = state.floor_of(state.segments.get(name) else panic("a push's segment exists"))
+  var found = List<RolloutId>()
+  if floor == 0 { return found }
+
+  for row in state.pushes.all_with_key(it => it.night, (night, name)).reversed() {
+    (id, push) = (row.key().0, row.value())
+    if push.schedule.dims_below(floor) { found.push(id) }
+    if push.status is :confirmed or (push.status is :pending and not state.is_canceled(id)) {
+      break
+    }
   }
 
-  false
+  found
 }
 
 // Call this in any change after which a correction that's waiting for room may not be needed.

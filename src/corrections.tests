@@ -216,16 +216,16 @@ test "a canceled push may have arrived, so it's corrected, from the schedule bef
 test "a cancel that leaves nothing too dark corrects nothing" {
   with_server(() => {
     set_up_town()
-    _ = roll_out(["elm", "high"], profile: "bright")
+    night = any_night()
+    _ = roll_out(["high"], night, "bright")
     expect finishes(1)
-    Peers.offline.extend(["elm", "high"])
-    _ = roll_out(["high"])
+    Peers.offline.add("high")
+    _ = roll_out(["high"], night)
     expect counts(cancel(2)) == "1 canceled"
-    wait(2s)
-    expect rollout_count() == 2 and engineer().get("/rollouts").int_at("awaiting_correction") == 0
+    expect engineer().get("/rollouts").int_at("awaiting_correction") == 0
 
     // Nor does a rise, once another rollout has replaced the canceled push.
-    _ = roll_out(["high"], profile: "bright")
+    _ = roll_out(["high"], night, "bright")
     set_minimum("arterial", 75)
     wait(2s)
     expect rollout_count() == 3

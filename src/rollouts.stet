@@ -15,10 +15,10 @@ import ./state { database, no_review, Name, Push, PushKey, Rollout, RolloutId, S
 pub fn add_routes(edit router: http.Router<Text>) {
   router.with(segments.bulk_options, group => {
     group.write("POST /rollouts", create)
+    group.write("POST /rollouts/:id/cancel", cancel)
     group.write("DELETE /rollouts/:id", delete)
   })
 
-  router.write("POST /rollouts/:id/cancel", cancel)
   router.read("GET /rollouts", list)
   router.read("GET /rollouts/:id", show)
   router.read("GET /rollouts/:id/segments", list_pushes)
@@ -160,7 +160,7 @@ fn cancel_pending(edit state: State, edit tx: Tx, id: RolloutId) {
   if not state.has_pending(id) { return }
 
   _ = state.rollouts.update(id, row => { row.is_canceled = true })
-  corrections.review_earlier(edit state, id, rollout.night, tx.now)
+  corrections.review_unreplaced(edit state, id, rollout.night, tx.now)
   tx.log_after_commit("canceled rollout {id}")
 }
 
