@@ -254,7 +254,7 @@ pub fn State.last_standing(self, night: Night, segment: Name) -> RolloutId? {
 }
 
 // For plans, any push counts as a schedule if its rollout has a plan. One by hand does unless it's
-// canceled, and a correction of that leaves it to the push that it corrects.
+// canceled, and a correction by hand counts only through the push that it corrects.
 pub spec fn State.is_schedule(self, key: PushKey) -> Bool {
   if @rollouts.row(key.0) is some(rollout) and rollout.plan is none {
     not (rollout.is_canceled and @pushes.row(key)?.status == some(:pending))
@@ -268,20 +268,30 @@ pub spec fn State.has_schedule(self, night: Night, segment: Name) -> Bool {
   }
 }
 
+fn State.counts_for_plans(self, key: PushKey) -> Bool {
+  claim result == @is_schedule(key)
+
+  is_left_out = @rollouts.read(key.0, rollout => {
+    if rollout.plan is not none { return false }
+    (rollout.is_canceled and @pushes.read(key, it => it.status) == some(:pending))
+      or (rollout.corrects is some(corrected) and @rollouts.has(corrected))
+  })
+
+  is_left_out != true
+}
+
 fn State.is_scheduled(self, night: Night, segment: Name) -> Bool {
   claim result == @has_schedule(night, segment)
 
-  for row in @pushes.all_with_key(it => it.night, (night, segment)) {
-    is_left_out = @rollouts.read(row.key().0, rollout => {
-      if rollout.plan is not none { return false }
-      (rollout.is_canceled and row.read(push => push.status is :pending))
-        or (rollout.corrects is some(corrected) and @rollouts.has(corrected))
-    })
-
-    if is_left_out != true { return true }
-  }
-
-  false
+  // This is asked of every plan's every segment every few seconds, and the first nearly always
+  // does.
+  first = @pushes.all_with_key(it => it.night, (night, segment)).limit(1).keys()
+  if first.is_empty() { return false }
+  @counts_for_plans(first[0])
+    or @pushes
+      .all_with_key(it => it.night, (night, segment))
+      .keys()
+      .any(key => @counts_for_plans(key))
 }
 
 pub spec fn State.is_waiting(self, night: Night, segment: Name) -> Bool {
