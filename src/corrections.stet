@@ -27,8 +27,7 @@ spec fn is_in_force(state: State, key: PushKey, now: Moment) -> Bool {
 }
 
 // What every change keeps true (see `State.rules`): if a push is too dark, and is either pending or
-// in force, its rollout is waiting for a review. And one that's withdrawn has been followed by
-// another, unless its night is over.
+// in force, its rollout is waiting for a review.
 pub spec fn misses_nothing(state: State, now: Moment) -> Bool {
   every key: PushKey {
     if state.pushes.row(key) is some(push) {
@@ -37,30 +36,52 @@ pub spec fn misses_nothing(state: State, now: Moment) -> Bool {
         and state.rollouts.row(key.0) is some(rollout)
         and rollout.night == push.night
         and (if matters and state.is_too_dark(key) { rollout.needs_review })
-        and (if push.status is :withdrawn {
-          dusk.is_over(push.night, now)
-            or any other: RolloutId { other > key.0 and state.has_push(other, push.night, key.1) }
-        })
     }
   }
 }
 
-pub proof fn a_new_store_misses_nothing(now: Moment) { claim misses_nothing(State {}, now) }
+// Every change keeps this true too: a withdrawn push isn't the last for a night that isn't over.
+pub spec fn follows_withdrawn(state: State, now: Moment) -> Bool {
+  every key: PushKey {
+    if state.pushes.row(key) is some(push) and push.status is :withdrawn {
+      dusk.is_over(push.night, now)
+        or any other: RolloutId { other > key.0 and state.has_push(other, push.night, key.1) }
+    }
+  }
+}
+
+pub proof fn a_new_store_misses_nothing(now: Moment) {
+  claim misses_nothing(State {}, now) and follows_withdrawn(State {}, now)
+}
+
+// If no push stops standing, none comes into force.
+pub proof fn none_comes_into_force(before: State, after: State, now: Moment) {
+  spec applies = every id: RolloutId, night: Night, segment: Name {
+    if before.stands(id, night, segment) and not dusk.is_over(night, now) {
+      after.stands(id, night, segment)
+    }
+  }
+
+  claim if applies {
+    every key: PushKey {
+      if is_in_force(after, key, now)
+          and before.pushes.row(key)?.night == after.pushes.row(key)?.night {
+        is_in_force(before, key, now)
+      }
+    }
+  }
+}
 
 pub proof fn waiting_misses_nothing(state: State, now: Moment, later: Moment) {
   require now <= later, misses_nothing(state, now)
   claim misses_nothing(state, later)
+  claim if follows_withdrawn(state, now) { follows_withdrawn(state, later) }
 }
 
 // Call this in any change that raises a segment's floor. Without it, that change won't prove.
 pub fn request_reviews(edit state: State, now: Moment) {
   claim identical(state, State { ..old state, rollouts: state.rollouts })
-  claim every id: RolloutId {
-    (was, row) = ((old state).rollouts.row(id), state.rollouts.row(id))
-    identical(row, was)
-      or (was is some(rollout) and identical(row, some(Rollout { ..rollout, needs_review: true })))
-  }
-
+  claim only_asks_for_reviews(old state, state)
   claim every key: PushKey {
     if state.rollouts.row(key.0) is some(rollout) {
       rollout.needs_review or (dusk.is_over(rollout.night, now) and not state.is_pending(key))
@@ -69,12 +90,7 @@ pub fn request_reviews(edit state: State, now: Moment) {
 
   rollouts_before = state.rollouts.all().to_map()
   for id, rollout in rollouts_before {
-    invariant every other: RolloutId {
-      (was, row) = ((old state).rollouts.row(other), state.rollouts.row(other))
-      identical(row, was)
-        or (was is some(it) and identical(row, some(Rollout { ..it, needs_review: true })))
-    }
-
+    invariant only_asks_for_reviews(old state, state)
     invariant every key: PushKey {
       if state.rollouts.row(key.0) is some(row) and not _rest.has(key.0) {
         row.needs_review or (dusk.is_over(row.night, now) and not state.is_pending(key))
@@ -89,27 +105,130 @@ pub fn request_reviews(edit state: State, now: Moment) {
 
 // Call this in the change that cancels a rollout, since what it was to replace is in force again.
 pub fn review_unreplaced(edit state: State, id: RolloutId, night: Night, now: Moment) {
+  claim identical(state, State { ..old state, rollouts: state.rollouts })
+  claim only_asks_for_reviews(old state, state)
+  claim dusk.is_over(night, now) or reviews_exposed(old state, state, id, night)
+
   if dusk.is_over(night, now) { return }
 
-  for other in too_dark_under(state, id, night) {
+  exposed = too_dark_under(state, id, night)
+  for other in exposed {
+    invariant only_asks_for_reviews(old state, state)
+    invariant every done: RolloutId {
+      if exposed.has(done) and not _rest.has(done) {
+        state.rollouts.row(done)?.needs_review != some(false)
+      }
+    }
+
     _ = state.rollouts.update(other, row => { row.needs_review = true })
+  }
+}
+
+spec fn only_asks_for_reviews(before: State, after: State) -> Bool {
+  every id: RolloutId {
+    (was, row) = (before.rollouts.row(id), after.rollouts.row(id))
+    identical(row, was)
+      or (was is some(rollout) and identical(row, some(Rollout { ..rollout, needs_review: true })))
+  }
+}
+
+spec fn is_exposed(state: State, id: RolloutId, night: Night, segment: Name) -> Bool {
+  state.has_push(id, night, segment)
+    and state.is_too_dark((id, segment))
+    and not state.is_replaced(id, night, segment)
+}
+
+spec fn reviews_exposed(before: State, after: State, id: RolloutId, night: Night) -> Bool {
+  every other: RolloutId, segment: Name {
+    if before.pushes.has((id, segment)) and is_exposed(before, other, night, segment) {
+      after.rollouts.row(other)?.needs_review != some(false)
+    }
+  }
+}
+
+// `canceled` is the state once the rollout is canceled, but before any review is asked for.
+pub proof fn a_cancel_misses_nothing(
+  before: State,
+  canceled: State,
+  after: State,
+  id: RolloutId,
+  night: Night,
+  now: Moment,
+) {
+  spec applies = misses_nothing(before, now)
+    and identical(canceled, State { ..before, rollouts: canceled.rollouts })
+    and identical(after, State { ..before, rollouts: after.rollouts })
+    and canceled.rollouts.differs_only_at(before.rollouts, id)
+    and (before.rollouts.row(id) is some(was)
+      and was.night == night
+      and identical(canceled.rollouts.row(id), some(Rollout { ..was, is_canceled: true })))
+    and only_asks_for_reviews(canceled, after)
+    and (dusk.is_over(night, now) or reviews_exposed(canceled, after, id, night))
+  claim if applies { misses_nothing(after, now) }
+
+  if not applies { return }
+
+  prove every other: RolloutId, its_night: Night, segment: Name {
+    canceled.stands(other, its_night, segment) == after.stands(other, its_night, segment)
+  }
+
+  prove every other: RolloutId, its_night: Night, segment: Name {
+    if before.stands(other, its_night, segment) {
+      after.stands(other, its_night, segment)
+        or (its_night == night and before.pushes.has((id, segment)))
+    }
+  }
+
+  // A push comes into force only on that night, and for one of that rollout's segments.
+  prove every key: PushKey {
+    if is_in_force(after, key, now)
+        and after.is_too_dark(key)
+        and not is_in_force(before, key, now) {
+      not dusk.is_over(night, now)
+        and canceled.pushes.has((id, key.1))
+        and is_exposed(canceled, key.0, night, key.1)
+    }
   }
 }
 
 // Returns the rollouts with a push for one of this one's segments that's too dark and not replaced.
 fn too_dark_under(state: State, id: RolloutId, night: Night) -> Set<RolloutId> {
+  claim every other: RolloutId, segment: Name {
+    if state.pushes.has((id, segment)) and is_exposed(state, other, night, segment) {
+      result.has(other)
+    }
+  }
+
   var found = Set<RolloutId>()
-  for row in state.pushes.all().under(id) { found.extend(too_dark_for(state, night, row.key().1)) }
+  for row in state.pushes.all().under(id) {
+    invariant every other: RolloutId, segment: Name {
+      if state.pushes.has((id, segment)) and is_exposed(state, other, night, segment) {
+        found.has(other) or _rest.rows_left().get((id, segment)) is not none
+      }
+    }
+
+    found.extend(too_dark_for(state, night, row.key().1))
+  }
 
   found
 }
 
 fn too_dark_for(state: State, night: Night, name: Name) -> List<RolloutId> {
+  claim every id: RolloutId {
+    if is_exposed(state, id, night, name) { result.has(id) }
+  }
+
   floor = state.floor_of(state.segments.get(name) else panic("a push's segment exists"))
   var found = List<RolloutId>()
   if floor == 0 { return found }
 
   for row in state.pushes.all_with_key(it => it.night, (night, name)).reversed() {
+    invariant every other: RolloutId {
+      if is_exposed(state, other, night, name) {
+        found.has(other) or _rest.rows_left().get((other, name)) is not none
+      }
+    }
+
     (id, push) = (row.key().0, row.value())
     if push.schedule.dims_below(floor) { found.push(id) }
     if push.status is :confirmed or (push.status is :pending and not state.is_canceled(id)) {
@@ -122,10 +241,23 @@ fn too_dark_for(state: State, night: Night, name: Name) -> List<RolloutId> {
 
 // Call this in any change after which a correction that's waiting for room may not be needed.
 pub fn look_again(edit state: State) {
+  claim identical(state, State { ..old state, rollouts: state.rollouts })
+  claim only_ends_waits(old state, state)
+
   for id, rollout in state.rollouts.all_by(it => it.reviews.index).before(no_review).to_map() {
+    invariant only_ends_waits(old state, state)
+
     if rollout.awaits_room {
       _ = state.rollouts.update(id, row => { row.awaits_room = false })
     }
+  }
+}
+
+spec fn only_ends_waits(before: State, after: State) -> Bool {
+  every id: RolloutId {
+    (was, row) = (before.rollouts.row(id), after.rollouts.row(id))
+    identical(row, was)
+      or (was is some(rollout) and identical(row, some(Rollout { ..rollout, awaits_room: false })))
   }
 }
 
@@ -184,7 +316,7 @@ fn review_later(edit state: State, edit tx: Tx, id: RolloutId, has_room: Bool) {
 
   rollout = state.rollouts.get(id) else return
   if not rollout.needs_review { return }
-  if has_room or not needs_correction(state, id) {
+  if has_room or not needs_correction(state, id, rollout.night) {
     review(edit state, edit tx, id)
   } else {
     tx.allow_when_full()
@@ -195,12 +327,13 @@ fn review_later(edit state: State, edit tx: Tx, id: RolloutId, has_room: Bool) {
 }
 
 spec fn has_to_correct(state: State, id: RolloutId, segment: Name) -> Bool {
-  state.pushes.row((id, segment)) is some(push)
+  state.rollouts.row(id) is some(rollout)
     and state.is_too_dark((id, segment))
-    and not state.is_replaced(id, push.night, segment)
+    and not state.is_replaced(id, rollout.night, segment)
 }
 
-fn needs_correction(state: State, id: RolloutId) -> Bool {
+fn needs_correction(state: State, id: RolloutId, night: Night) -> Bool {
+  proved require state.rollouts.row(id)?.night == some(night)
   claim result == any segment: Name { has_to_correct(state, id, segment) }
 
   for row in state.pushes.all().under(id) {
@@ -210,7 +343,7 @@ fn needs_correction(state: State, id: RolloutId) -> Bool {
 
     (segment, push) = (row.key().1, row.value())
     if not state.allows(segment, push.schedule)
-        and (state.last_standing(push.night, segment) else id) <= id {
+        and (state.last_standing(night, segment) else id) <= id {
       return true
     }
   }
@@ -249,36 +382,136 @@ fn review(edit state: State, edit tx: Tx, id: RolloutId) {
     }
   }
 
+  claim if succeeds and misses_nothing(old state, tx.now) { misses_nothing(state, tx.now) }
+  claim if succeeds and misses_nothing(old state, tx.now) and follows_withdrawn(old state, tx.now) {
+    follows_withdrawn(state, tx.now)
+  }
+
   // If even the room that's kept for corrections has been used up, a small one may still fit.
   tx.allow_when_full()
 
   var rollout = state.rollouts.get(id) else panic("a row that's due is there")
+  too_dark = too_dark_in(state, id)
+  in_force = corrections_for(state, id, rollout.night, too_dark)
+
   rollout.needs_review = false
   rollout.awaits_room = false
   state.rollouts.put(id, rollout)
 
-  too_dark = too_dark_in(state, id)
-  in_force = corrections_for(state, id, rollout.night, too_dark)
   if not rollout.is_canceled { withdraw(edit state, id, too_dark) }
   if not in_force.is_empty() and not dusk.is_over(rollout.night, tx.now) {
     Rollout { profile, night, plan, .. } = rollout
     _ = rollouts.start(edit state, edit tx, profile, night, in_force, corrects: id, plan: plan)
   }
 
-  // What was too dark is no longer in force, and no older push has come into force.
+  prove keeps_rollouts(old state, state, id)
+  prove if misses_nothing(old state, tx.now) { keeps_pushes(old state, state, id) }
+  prove adds_safe_pushes(old state, state)
   prove if misses_nothing(old state, tx.now) {
-    every segment: Name {
-      if (old state).is_too_dark((id, segment)) { not is_in_force(state, (id, segment), tx.now) }
+    ends_too_dark(old state, state, id, rollout.night, tx.now)
+  }
+
+  proof a_review_misses_nothing(old state, state, id, rollout.night, tx.now)
+}
+
+spec fn keeps_rollouts(before: State, after: State, id: RolloutId) -> Bool {
+  every other: RolloutId {
+    if other <= before.last_rollout and before.rollouts.row(other) is some(was) {
+      after.rollouts.row(other) is some(rollout)
+        and rollout.night == was.night
+        and rollout.is_canceled == was.is_canceled
+        and (other == id or rollout.needs_review == was.needs_review)
+    }
+  }
+}
+
+spec fn keeps_pushes(before: State, after: State, id: RolloutId) -> Bool {
+  every key: PushKey {
+    if before.pushes.row(key) is some(was) {
+      after.pushes.row(key) is some(push)
+        and push.night == was.night
+        and identical(push.schedule, was.schedule)
+        and (push.status == was.status
+          or (key.0 == id and before.is_too_dark(key) and push.status is :withdrawn))
+    }
+  }
+}
+
+spec fn adds_safe_pushes(before: State, after: State) -> Bool {
+  every key: PushKey {
+    if after.pushes.row(key) is some(push) and not before.pushes.has(key) {
+      key.0 == after.last_rollout
+        and after.rollouts.row(key.0)?.night == some(push.night)
+        and push.status is :pending
+        and before.is_safe_for(key.1, push.schedule)
+    }
+  }
+}
+
+spec fn ends_too_dark(
+  before: State,
+  after: State,
+  id: RolloutId,
+  night: Night,
+  now: Moment,
+) -> Bool {
+  every segment: Name {
+    if before.is_too_dark((id, segment)) {
+      not after.is_pending((id, segment))
+        and (dusk.is_over(night, now)
+          or before.is_replaced(id, night, segment)
+          or (after.last_rollout > id and after.stands(after.last_rollout, night, segment)))
+    }
+  }
+}
+
+proof fn a_review_misses_nothing(
+  before: State,
+  after: State,
+  id: RolloutId,
+  night: Night,
+  now: Moment,
+) {
+  spec applies = misses_nothing(before, now)
+    and identical(after.classes, before.classes)
+    and identical(after.segments, before.segments)
+    and after.last_rollout >= before.last_rollout
+    and before.rollouts.row(id)?.night == some(night)
+    and keeps_rollouts(before, after, id)
+    and keeps_pushes(before, after, id)
+    and adds_safe_pushes(before, after)
+    and ends_too_dark(before, after, id, night, now)
+  claim if applies { misses_nothing(after, now) }
+  claim if applies and follows_withdrawn(before, now) { follows_withdrawn(after, now) }
+
+  if not applies { return }
+
+  // Each push that stood still does, unless it was too dark, and then it's been replaced.
+  prove every other: RolloutId, its_night: Night, segment: Name {
+    if before.stands(other, its_night, segment) {
+      after.stands(other, its_night, segment)
+        or (other == id and its_night == night and before.is_too_dark((id, segment)))
+    }
+  }
+
+  prove every segment: Name {
+    if before.is_too_dark((id, segment)) and not dusk.is_over(night, now) {
+      after.is_replaced(id, night, segment)
+    }
+  }
+
+  // So no older push has come into force.
+  prove every other: RolloutId, its_night: Night, segment: Name {
+    if before.is_replaced(other, its_night, segment) and not dusk.is_over(its_night, now) {
+      after.is_replaced(other, its_night, segment)
     }
   }
 
   prove every key: PushKey {
-    if (old state).pushes.row(key) is not none and is_in_force(state, key, tx.now) {
-      is_in_force(old state, key, tx.now)
+    if after.is_too_dark(key) {
+      before.is_too_dark(key) and (before.is_pending(key) or not after.is_pending(key))
     }
   }
-
-  prove if misses_nothing(old state, tx.now) { misses_nothing(state, tx.now) }
 }
 
 fn withdraw(edit state: State, id: RolloutId, too_dark: [Name]) {
@@ -314,7 +547,10 @@ spec fn only_withdraws(before: State, after: State, id: RolloutId) -> Bool {
 
 // Returns the rollout's segments whose schedules dim below their floors.
 fn too_dark_in(state: State, id: RolloutId) -> List<Name> {
-  claim every segment: Name { result.has(segment) == state.is_too_dark((id, segment)) }
+  claim every segment in result { state.is_too_dark((id, segment)) }
+  claim every segment: Name {
+    if state.is_too_dark((id, segment)) { result.has(segment) }
+  }
 
   var found = List<Name>()
   for row in state.pushes.all().under(id) {
@@ -372,6 +608,8 @@ spec fn is_correction(
   segment: Name,
   schedule: Schedule,
 ) -> Bool {
+  opaque
+
   if every other: RolloutId { not state.stands(other, night, segment) } {
     is_raised(state, (id, segment), schedule)
   } else {

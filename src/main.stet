@@ -38,6 +38,9 @@ claim never uses gateway.Gateway.push except [pusher.push]
 claim never uses rollouts.start except [rollouts.create, nightly.roll_out_next, corrections.review]
 claim never uses corrections.review except [corrections.review_near, corrections.review_later]
 
+// Only an engineer cancels a rollout.
+claim never uses rollouts.cancel_pending except [rollouts.cancel]
+
 // A rollout is deleted only by hand, or once it has expired.
 claim never uses rollouts.remove except [rollouts.delete, nightly.clear_part]
 claim never uses nightly.remove_pushes except [nightly.clear_part]

@@ -155,12 +155,31 @@ fn cancel(caller: SignedIn<Text>, id: RolloutId) -> Progress {
 }
 
 fn cancel_pending(edit state: State, edit tx: Tx, id: RolloutId) {
+  // That rollout has nothing pending afterward, and every other has just what it had.
+  claim succeeds == (old state).rollouts.has(id)
+  claim if succeeds {
+    every key: PushKey {
+      state.is_pending(key) == (key.0 != id and (old state).is_pending(key))
+    }
+  }
+
+  // No push is edited, so no confirmation is lost.
+  claim identical(state, State { ..old state, rollouts: state.rollouts })
+  claim (old state).has_pending(id) or identical(state, old state)
+
+  // It leaves no crossing too dark unnoticed.
+  claim if corrections.misses_nothing(old state, tx.now) {
+    corrections.misses_nothing(state, tx.now)
+  }
+
   tx.allow_when_full()
-  rollout = state.rollouts.get(id) else return
+  rollout = error.found(state.rollouts.get(id))
   if not state.has_pending(id) { return }
 
   _ = state.rollouts.update(id, row => { row.is_canceled = true })
+  spec canceled = state
   corrections.review_unreplaced(edit state, id, rollout.night, tx.now)
+  proof corrections.a_cancel_misses_nothing(old state, canceled, state, id, rollout.night, tx.now)
   tx.log_after_commit("canceled rollout {id}")
 }
 

@@ -407,8 +407,9 @@ pub State is saved_state.Stored {
       new_rollout is not some(rollout) or rollout.is_canceled or not before.is_canceled(id)
     })
 
-    only_confirms = pushes.all_changes(before.pushes, (key, _, new_push) => {
-      new_push is not some(push) or push.status is :confirmed or not before.is_canceled(key.0)
+    only_confirms = pushes.all_changes(before.pushes, (key, old_push, new_push) => {
+      if old_push is none or not before.is_canceled(key.0) { return true }
+      new_push is not some(push) or push.status is :confirmed
     })
 
     kept_canceled =
@@ -487,8 +488,14 @@ pub State is saved_state.Stored {
 
     // This is about rows that a change doesn't touch, so it's proved, and not checked as it runs.
     if not tx.skips_proof {
+      proof corrections.none_comes_into_force(before, after, tx.now)
       proved require if corrections.misses_nothing(before, tx.now) {
         corrections.misses_nothing(after, tx.now)
+      }
+
+      proved require if corrections.misses_nothing(before, tx.now)
+          and corrections.follows_withdrawn(before, tx.now) {
+        corrections.follows_withdrawn(after, tx.now)
       }
     }
   }
