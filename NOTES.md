@@ -61,7 +61,8 @@
   earlier one is still pushed until it's confirmed or canceled.
 - Canceling a rollout cancels its pending pushes, for good. It needs no room, and doesn't change
   when the rollout can be deleted. A push that's on its way is confirmed if its controller confirms
-  it. Those in line still use up their turns, but aren't sent.
+  it. Those in line still use up their turns, but aren't sent. A cancel ignores `idempotency-key`,
+  so a repeat shows the progress as it is then.
 - A canceled push may or may not have reached its controller. So it's corrected if it's too dark,
   and so is any schedule that it was to replace. Either correction raises the segment's latest
   schedule that's confirmed or pending, and only if there's none, the too-dark one. It has the

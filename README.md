@@ -31,14 +31,22 @@ Describe the city, and roll out "70% at dusk plus 2 hours, 40% at dusk plus 5 ho
 | `POST /segments`, `GET /segments/:id` | Adds or replaces up to 10,000 segments, and shows one |
 | `GET /segments/:id/schedule?profile=&night=` | Previews a segment's dusk and switching times |
 | `POST /rollouts` | Starts a rollout to up to 10,000 segments. Send an `idempotency-key` header to make a retry safe |
-| `GET /rollouts`, `GET /rollouts/:id` | How many segments are planned, confirmed, pending and withdrawn, `awaits_correction`, and any `plan`. The list also has `awaiting_correction`, which counts those on all pages |
+| `GET /rollouts`, `GET /rollouts/:id` | How many segments are planned, confirmed, pending, withdrawn and canceled, `awaits_correction`, and any `plan`. The list also has `awaiting_correction`, which counts those on all pages |
 | `GET /rollouts/:id/segments` | Each segment's status and schedule. `?status=pending` narrows it |
+| `POST /rollouts/:id/cancel` | Stops a rollout's pending pushes for good, and shows its progress |
 | `DELETE /rollouts/:id` | Removes a past rollout, and ends its retries |
 | `PUT`, `DELETE /plans/:name` | Saves or removes a standing plan for up to 10,000 segments |
 | `GET /plans/:name`, `GET /plans` | A plan and how its near nights stand. The list is by name, and leaves out `segments` |
 | `GET /healthz` | A health check, which needs no token |
 
 A list takes `limit`, and has a `next` if there's more, which you pass as `from`.
+
+## Canceling a rollout
+    api /rollouts/1/cancel -X POST
+
+Its pending pushes become `canceled`, and aren't sent again. One that's already on its way may still be confirmed. Controllers keep what they've been sent, so to replace that, start a new rollout. A cancel needs no room, and can't be undone.
+
+**Crossings still come first.** A canceled push may or may not have reached its controller. So if it's too dark, or the schedule that it was to replace is, now or after a later rise, a correction follows. That raises the segment's latest confirmed or pending schedule, or the too-dark one if it has no other. Canceling a correction therefore starts another. To be rid of one, roll out the profile that you want first.
 
 ## Standing plans
 A plan says once which profile some segments follow. Without `last_night` it goes on, and without `days` it covers every day.
@@ -48,7 +56,7 @@ A plan says once which profile some segments follow. Without `last_night` it goe
 
 A plan with no nights gets 422 `no_nights`, and one that shares a segment and a night with another gets 409 `overlap`.
 
-Within a minute of one of its nights being near, the service starts an ordinary rollout to the plan's segments that have a dusk and no schedule that night. So a rollout by hand always wins, and an edit affects only what hasn't been rolled out. For each near night, `nights` counts the segments as `scheduled`, `no_dusk` or `waiting`.
+Within a minute of one of its nights being near, the service starts an ordinary rollout to the plan's segments that have a dusk and no schedule that night. So a rollout by hand always wins, and an edit affects only what hasn't been rolled out. A canceled push doesn't count as a schedule, and nor does its correction, unless its rollout has a `plan`. For each near night, `nights` counts the segments as `scheduled`, `no_dusk` or `waiting`.
 
 **If a night is still `waiting` after a minute,** there's no room (or the disk is full). Delete rollouts whose nights are over, or restart with a higher `STET_MEMORY`, and it's rolled out with no request.
 
@@ -81,21 +89,22 @@ The proofs take Stet's store, job queue, rate limiter and HTTP libraries at thei
 **Proved of schedules and pushes:**
 - A schedule's levels are between 0 and 100, and its times strictly increase. Each time is the given dusk plus its step's offset, and each level is its step's, raised only as far as the segment's minimum.
 - Planning gives each segment that was asked for its schedule, from its own dusk that night. It fails only if the profile, a segment or a dusk is missing. No switch comes after its night counts as over.
-- The decision to push is made only for a pending segment, with the schedule, night and revision planned for it. It's never made for a schedule that dims a crossing below its class's minimum at that moment. Every push has a turn from the rate limiter, and that decision is made after the wait for it.
+- The decision to push is made only for a pending segment, never a canceled one, with the schedule, night and revision planned for it. It's never made for a schedule that dims a crossing below its class's minimum at that moment. Every push has a turn from the rate limiter, and that decision is made after the wait for it.
 - A push succeeds only if the reply repeats the message. Only the code that saves a job's answer can mark a segment as confirmed, and it changes no other segment's status.
-- Starting a rollout adds one job for each of its pushes, and any other is added only in place of one that ends or was held. A try ends its job only if the controller confirmed, the push is no longer pending, the job moves to the queue for its night, or the push is too dark and is held. A held push that's let go while it's pending gets a job back. The queue is told never to give up, and a job is canceled only to be replaced, or as its rollout is deleted. That each part of a clear-up cancels the right jobs is only tested.
+- Starting a rollout adds one job for each of its pushes, and any other is added only in place of one that ends or was held. A try ends its job only if the controller confirmed, the push is no longer pending, the job moves to the queue for its night, or the push is too dark and is held. A held push that's let go while it's pending gets a job back. The queue is told never to give up, and a job is removed from it only to be replaced, or as its rollout is deleted. That each part of a clear-up removes the right jobs is only tested.
+- A cancel leaves its rollout with nothing pending, and every other with just what it had. It removes no confirmation, nor a job that may yet bring one. With nothing pending, it changes nothing.
 - Every route but the health check requires a signed-in caller.
 
 **Proved of every change to the stored data,** whichever route or job makes it, and checked again as each one is saved:
 - A new push is pending, belongs to a rollout for its night, and doesn't dim a crossing below its minimum.
-- As long as a rollout exists, its night, revision, plan and schedules never change, except that a plan's rollout may lose its pushes once it's due to be deleted. A confirmation is never undone, a push never becomes pending again, and only one that's too dark is withdrawn.
+- As long as a rollout exists, its night, revision, plan and schedules never change, except that a plan's rollout may lose its pushes once it's due to be deleted. A confirmation is never undone, a push never becomes pending again, only one that's too dark is withdrawn, and a canceled one can only become confirmed.
 - A new rollout has a higher id and revision than any saved before it. It's deleted only once its night is over, along with its pushes.
-- A plan's rollout, unless it's a correction, is for a near night, and includes no segment that already has a schedule for it. A correction has the `plan` of the rollout that it corrects.
+- A plan's rollout, unless it's a correction, is for a near night, and includes no segment that already has a schedule for it. A push by hand isn't one if it's canceled, and a correction by hand isn't while the rollout that it corrects exists. A correction has the `plan` of the rollout that it corrects.
 - Classes, profiles and segments are never removed. A segment's class exists, as do a saved plan's profile and segments.
 
 **Proved of corrections:**
-- If a schedule is too dark, and is either pending or its segment's latest for a night that isn't over, its rollout is marked for review, and that mark is what its progress gives as `awaits_correction`. This holds of a new store, and every change keeps it. It isn't checked at run time, and it assumes that the clock isn't set back into a night that had counted as over.
-- A review withdraws each of that rollout's pending pushes that's too dark. Unless the night is over, it plans a correction for each too-dark schedule that's its segment's latest, and for no other. The correction keeps the times, and raises only the levels below the minimum.
+- A schedule is *in force* until its night is over, or a later push for its segment and night is confirmed or pending. So a canceled one can be, and replaces nothing. If a schedule is too dark, and is either pending or in force, its rollout is marked for review, and that mark is what its progress gives as `awaits_correction`. This holds of a new store, and every change keeps it. It isn't checked at run time, and it assumes that the clock isn't set back into a night that had counted as over.
+- A review withdraws each of that rollout's pending pushes that's too dark. It plans a correction for each too-dark schedule that's in force, and for none that has been replaced. The correction is made from the segment's latest confirmed or pending schedule, if it has one, and otherwise from the too-dark one. It keeps the times, and raises only the levels below the minimum.
 - A later night's review that's told there's no room plans nothing, and it's put off only if there's also something to correct. Measuring the room is only tested.
 
 **Proved of plans,** given which nights each one covers, which is only tested:
@@ -111,6 +120,7 @@ The proofs take Stet's store, job queue, rate limiter and HTTP libraries at thei
 - That the queue keeps and runs the jobs, each for the right segment, and that a review that's asked for is run. So it's only tested that confirmations outlast kills, power losses and disk faults, that a resumed rollout pushes exactly the rest, and that a correction reaches its controller. src/model.tests compares generated requests, outages and restarts with a plain model, and test/largest_rollout.py takes the built server through 10,000 segments.
 - That near nights are corrected however the rest of memory was filled, and how much the kept room holds (test/full_store.py, test/later_nights.py and test/kept_room.py). That a correction that waits is made in the end, that held pushes are let go, and the count in `awaiting_correction` (src/room.tests).
 - That plans are acted on, with their own profile, and cleared up within a minute, through kills and faults (src/nightly.tests and the model), and how they wait for room (src/room.tests and test/largest_plan.py). That clearing up works when real memory is full was only tried by hand, with up to 85% in use, since a script can't move the clock.
+- That no try begins after a cancel's reply, through kills and faults, that a confirmation on its way is saved, and the `canceled` counts and lists (src/cancel.tests and the model). That a cancel works at full size and with memory full (test/largest_cancel.py).
 - The spacing of pushes, the pause after a 429, the doubling waits across restarts, that rollouts take turns, and the shares of near, later and past nights. That a night goes ahead as it becomes near, with no push lost or repeated (src/turns.tests).
 - That a route saves what was asked for or planned, the routes' replies, what's sent to the gateway, and the log.
 - That only an engineer's token signs in, that a stranger's replies don't reveal a rollout, and that no token is logged or saved.
