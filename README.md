@@ -46,7 +46,7 @@ A list takes `limit`, and has a `next` if there's more, which you pass as `from`
 
 Its pending pushes become `canceled`, and aren't sent again. One that's already on its way may still be confirmed. Controllers keep what they've been sent, so to replace that, start a new rollout. A cancel needs no room, and can't be undone.
 
-**Crossings still come first.** A canceled push may or may not have reached its controller. So if it's too dark, or the schedule that it was to replace is, now or after a later rise, a correction follows. That raises the segment's latest confirmed or pending schedule, or the too-dark one if it has no other. Canceling a correction therefore starts another. To be rid of one, roll out the profile that you want first.
+**Crossings still come first.** A canceled push may or may not have reached its controller. So if it's too dark, or the schedule that it was to replace is, now or after a later rise, a correction follows. That raises the segment's latest confirmed or pending schedule, or the too-dark one if it has no other. Canceling a correction therefore starts another. To stop one for good, first roll out the profile that you want for its segments.
 
 ## Standing plans
 A plan says once which profile some segments follow. Without `last_night` it goes on, and without `days` it covers every day.
