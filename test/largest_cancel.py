@@ -40,12 +40,13 @@ try:
     assert roll_out(night_after(365)) == 201
     wait_until(lambda: len(pushes) >= 30)
     cancel(1)
-    most = len(sent(1)) + 1  # One may be on its way.
+    time.sleep(1)  # Those on their way arrive in this time. Those in line would take seven.
+    arrived = sent(1)
 
     # This one is in line behind what's left of the first.
     assert roll_out(night_after(365), IDS[:1]) == 201
     wait_until(lambda: call("GET", "/rollouts/2")["confirmed"] == 1, 60)
-    assert len(sent(1)) <= most and listed(1, "confirmed") == sent(1)
+    assert sent(1) == arrived == listed(1, "confirmed")
     assert sorted(listed(1, "canceled") + sent(1)) == IDS
     server.terminate()
     assert server.wait(30) == 0
