@@ -91,20 +91,27 @@ The proofs take Stet's store, job queue, rate limiter and HTTP libraries at thei
 - Planning gives each segment that was asked for its schedule, from its own dusk that night. It fails only if the profile, a segment or a dusk is missing. No switch comes after its night counts as over.
 - The decision to push is made only for a pending segment, never a canceled one, with the schedule, night and revision planned for it. It's never made for a schedule that dims a crossing below its class's minimum at that moment. Every push has a turn from the rate limiter, and that decision is made after the wait for it.
 - A push succeeds only if the reply repeats the message. Only the code that saves a job's answer can mark a segment as confirmed, and it changes no other segment's status.
-- Starting a rollout adds one job for each of its pushes, and any other is added only in place of one that ends or was held. A try ends its job only if the controller confirmed, the push is no longer pending, the job moves to the queue for its night, or the push is too dark and is held. A held push that's let go while it's pending gets a job back. The queue is told never to give up, and a job is removed from it only to be replaced, or as its rollout is deleted. That each part of a clear-up removes the right jobs is only tested.
-- A cancel leaves its rollout with nothing pending, and every other with just what it had. It removes no confirmation, nor a job that may yet bring one. With nothing pending, it changes nothing.
+- Starting a rollout queues one job for each of its pushes. Any other job only takes the place of one that has ended, and the queue is told never to give up.
+- A try ends its job only if the controller confirmed, the push is no longer pending, the job moves to another queue, or the push is too dark. A too-dark push is *held*, and gets a job back if it's let go while it's still pending.
+- A job is otherwise removed only to be replaced, or as its rollout is deleted. That each part of a clear-up removes the right jobs is only tested.
+- A cancel leaves its rollout with nothing pending, and stops no other rollout's pushes. It removes no confirmation, nor a job that may yet bring one. With nothing pending, it changes nothing. A correction is a new rollout, so it can still send a canceled schedule, raised.
 - Every route but the health check requires a signed-in caller.
 
 **Proved of every change to the stored data,** whichever route or job makes it, and checked again as each one is saved:
 - A new push is pending, belongs to a rollout for its night, and doesn't dim a crossing below its minimum.
 - As long as a rollout exists, its night, revision, plan and schedules never change, except that a plan's rollout may lose its pushes once it's due to be deleted. A confirmation is never undone, a push never becomes pending again, only one that's too dark is withdrawn, and a canceled one can only become confirmed.
 - A new rollout has a higher id and revision than any saved before it. It's deleted only once its night is over, along with its pushes.
-- A plan's rollout, unless it's a correction, is for a near night, and includes no segment that already has a schedule for it. A push by hand isn't one if it's canceled, and a correction by hand isn't while the rollout that it corrects exists. A correction has the `plan` of the rollout that it corrects.
+- A plan's rollout, unless it's a correction, is for a near night, and includes no segment that already has a schedule for it. In a rollout with no `plan`, a canceled push doesn't count as a schedule, and nor does a correction while the rollout that it corrects exists.
+- A correction has the `plan` of the rollout that it corrects.
 - Classes, profiles and segments are never removed. A segment's class exists, as do a saved plan's profile and segments.
 
 **Proved of corrections:**
-- A schedule is *in force* until its night is over, or a later push for its segment and night is confirmed or pending. So a canceled one can be, and replaces nothing. If a schedule is too dark, and is either pending or in force, its rollout is marked for review, and that mark is what its progress gives as `awaits_correction`. This holds of a new store, and every change keeps it. It isn't checked at run time, and it assumes that the clock isn't set back into a night that had counted as over.
-- A review withdraws each of that rollout's pending pushes that's too dark. It plans a correction for each too-dark schedule that's in force, and for none that has been replaced. The correction is made from the segment's latest confirmed or pending schedule, if it has one, and otherwise from the too-dark one. It keeps the times, and raises only the levels below the minimum.
+
+These rules are about what's planned, and not what a controller has. A schedule counts as *replaced* once a later push for its segment and night is confirmed, or even just pending. So **a crossing can be too dark while nothing awaits correction,** until its controller confirms the new push. Watch `pending` too.
+
+- A rollout shows `awaits_correction` if it has a too-dark push that's pending, or that isn't replaced and whose night isn't over. That includes canceled pushes. It assumes that the clock isn't set back into a night that had counted as over, and it isn't checked at run time.
+- When the service *reviews* such a rollout, it withdraws each pending push that's too dark. Unless the night is over, it plans a correction for each too-dark schedule that isn't replaced, and for no other.
+- A correction keeps a schedule's times, and raises only the levels below the minimum. It's made from the segment's latest confirmed or pending schedule, or if there's none, from the too-dark one. That needn't be the last one that you asked for: a canceled or withdrawn push replaces nothing, so after a cancel an older schedule can come back, even a canceled one (see REVIEWS.md).
 - A later night's review that's told there's no room plans nothing, and it's put off only if there's also something to correct. Measuring the room is only tested.
 
 **Proved of plans,** given which nights each one covers, which is only tested:
