@@ -427,6 +427,15 @@ pub State is saved_state.Stored {
     kept_rollout = tx.keeps_rule("a rollout's night and revision never change", rollout_is_fixed)
     proved require kept_rollout
 
+    // There may be any number of rollouts, so a change that went through them could be too large.
+    edits_city = not (classes.all_changes(before.classes, (_, _, _) => false)
+      and segments.all_changes(before.segments, (_, _, _) => false))
+    rolls_out = last_rollout > before.last_rollout and rollouts.get(last_rollout)?.corrects is none
+    stays_small =
+      not (edits_city or rolls_out) or rollouts.all_old_rows(before.rollouts, _ => false)
+    kept_small = tx.keeps_rule("editing the city or rolling out edits no old rollout", stays_small)
+    proved require kept_small
+
     // A controller follows the highest revision, and a review takes the highest id to be that one.
     counts_up = last_rollout >= before.last_rollout
       and last_revision >= before.last_revision

@@ -147,6 +147,21 @@ test "a rollout's night and revision never change" {
   expect not allows(state => edit_rollout(edit state, 1, it => { it.revision = 0 }))
 }
 
+test "editing the city or rolling out edits no old rollout" {
+  (change, edits_rollout) = (each(0..3), each(false, true))
+  is_allowed = allows(state => {
+    match change {
+      0 => set_minimum(edit state, 40)
+      1 => state.segments.put("oak", elm)
+      else => add_rollout(edit state, push_at(50, :pending))
+    }
+
+    edit_rollout(edit state, 1, it => { it.needs_review = edits_rollout })
+  })
+
+  expect is_allowed != edits_rollout
+}
+
 test "a new rollout has the highest id and revision yet" {
   expect not allows(state => { state.last_rollout = 0 })
   expect not allows(state => { state.last_revision = 0 })
