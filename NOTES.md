@@ -26,6 +26,7 @@
 12. The service never deletes a rollout early, or one made by hand.
 13. Once a cancel has had its reply, no new try of a canceled push begins, whatever the restarts.
 14. Canceling never loses a confirmation, and never cancels another rollout's pushes.
+15. No number of rollouts keeps a crossing from being corrected, or shown as awaiting correction.
 
 ## Other rules
 - One HTTP gateway is in front of all the controllers, with the protocol in README.md. A controller

@@ -1,6 +1,7 @@
 // A segment can gain a crossing, or its class a higher minimum, after its schedule was planned.
-// The rollouts that still matter are then reviewed, each in a change of its own. A schedule that
-// has become too dark is withdrawn if it's still pending, and a new rollout replaces it.
+// A round (rounds.stet) then asks for the rollouts that still matter to be reviewed, each in a
+// change of its own. A schedule that has become too dark is withdrawn if it's still pending, and a
+// new rollout replaces it.
 //
 // A cancel can leave a controller with a canceled schedule, or with one that it was to replace, so
 // either is corrected if it's too dark.
@@ -18,6 +19,7 @@ import ./nightly
 import ./pusher
 import ./rollouts
 import ./room
+import ./rounds
 import ./schedule { Schedule }
 import ./state { database, no_review, Name, PushKey, Rollout, RolloutId, State }
 
@@ -37,7 +39,8 @@ pub spec fn misses_nothing(state: State, now: Moment) -> Bool {
       key.0 <= state.last_rollout
         and state.rollouts.row(key.0) is some(rollout)
         and rollout.night == push.night
-        and (if matters and state.is_too_dark(key) { rollout.needs_review })
+        and rollout.round <= state.round
+        and (if matters and state.is_too_dark(key) { state.awaits_review(rollout) })
     }
   }
 }
@@ -62,40 +65,17 @@ pub proof fn waiting_misses_nothing(state: State, now: Moment, later: Moment) {
   claim if follows_withdrawn(state, now) { follows_withdrawn(state, later) }
 }
 
-// Call this in any change that raises a segment's floor. Without it, that change won't prove.
-pub fn request_reviews(edit state: State, now: Moment) {
-  claim identical(state, State { ..old state, rollouts: state.rollouts })
-  claim only_asks_for_reviews(old state, state)
-  claim every key: PushKey {
-    if state.rollouts.row(key.0) is some(rollout) {
-      rollout.needs_review or (dusk.is_over(rollout.night, now) and not state.is_pending(key))
-    }
-  }
-
-  rollouts_before = state.rollouts.all().to_map()
-  for id, rollout in rollouts_before {
-    invariant only_asks_for_reviews(old state, state)
-    invariant every key: PushKey {
-      if state.rollouts.row(key.0) is some(row) and not _rest.has(key.0) {
-        row.needs_review or (dusk.is_over(row.night, now) and not state.is_pending(key))
-      }
-    }
-
-    if not dusk.is_over(rollout.night, now) or state.has_pending(id) {
-      _ = state.rollouts.update(id, row => { row.needs_review = true })
-    }
-  }
-}
-
 // Call this in the change that cancels a rollout, since what it was to replace is in force again.
 pub fn review_unreplaced(edit state: State, id: RolloutId, night: Night, now: Moment) {
-  claim identical(state, State { ..old state, rollouts: state.rollouts })
+  claim identical(state, State { ..old state, rollouts: state.rollouts, round: state.round })
   claim only_asks_for_reviews(old state, state)
   claim dusk.is_over(night, now) or reviews_exposed(old state, state, id, night)
 
   if dusk.is_over(night, now) { return }
 
   exposed = too_dark_under(state, id, night)
+  if exposed.size > rounds.rollouts_per_part { return rounds.begin(edit state) }
+
   for other in exposed {
     invariant only_asks_for_reviews(old state, state)
     invariant every done: RolloutId {
@@ -109,7 +89,7 @@ pub fn review_unreplaced(edit state: State, id: RolloutId, night: Night, now: Mo
 }
 
 spec fn only_asks_for_reviews(before: State, after: State) -> Bool {
-  every id: RolloutId {
+  after.round >= before.round and every id: RolloutId {
     (was, row) = (before.rollouts.row(id), after.rollouts.row(id))
     identical(row, was)
       or (was is some(rollout) and identical(row, some(Rollout { ..rollout, needs_review: true })))
@@ -125,7 +105,7 @@ spec fn is_exposed(state: State, id: RolloutId, night: Night, segment: Name) -> 
 spec fn reviews_exposed(before: State, after: State, id: RolloutId, night: Night) -> Bool {
   every other: RolloutId, segment: Name {
     if before.pushes.has((id, segment)) and is_exposed(before, other, night, segment) {
-      after.rollouts.row(other)?.needs_review != some(false)
+      after.round > before.round or after.rollouts.row(other)?.needs_review != some(false)
     }
   }
 }
@@ -179,26 +159,7 @@ fn too_dark_for(state: State, night: Night, name: Name) -> List<RolloutId> {
 }
 
 // Call this in any change after which a correction that's waiting for room may not be needed.
-pub fn look_again(edit state: State) {
-  claim identical(state, State { ..old state, rollouts: state.rollouts })
-  claim only_ends_waits(old state, state)
-
-  for id, rollout in state.rollouts.all_by(it => it.reviews.index).before(no_review).to_map() {
-    invariant only_ends_waits(old state, state)
-
-    if rollout.awaits_room {
-      _ = state.rollouts.update(id, row => { row.awaits_room = false })
-    }
-  }
-}
-
-spec fn only_ends_waits(before: State, after: State) -> Bool {
-  every id: RolloutId {
-    (was, row) = (before.rollouts.row(id), after.rollouts.row(id))
-    identical(row, was)
-      or (was is some(rollout) and identical(row, some(Rollout { ..rollout, awaits_room: false })))
-  }
-}
+pub fn look_again(edit state: State) { state.second_looks += 1 }
 
 // Reviews the nights that are near or over, for which any room will do.
 pub fn run() {
@@ -213,8 +174,11 @@ fn review_near(edit state: State, edit tx: Tx, id: RolloutId) {
 // Reviews the later nights, soonest first. Nothing says when there's room again, so it keeps
 // looking.
 pub fn run_later() {
+  var looks_taken: Int? = none
   loop {
-    ids = later_reviews(database.state(), room.is_spare(), Clock.now())
+    looks = database.state().second_looks
+    ids = later_reviews(database.state(), room.is_spare() or looks_taken != looks, Clock.now())
+    looks_taken = looks
 
     // A plan's near night has no other room, and these can still use the kept room in their turn.
     if not ids.is_empty() { nightly.roll_out_waiting() }
@@ -227,6 +191,7 @@ pub fn run_later() {
         )
       }) catch e {
         logging.warn("couldn't review a later night", [("rollout", "{id}"), ("reason", "{e}")])
+        looks_taken = none
         if tasks.sleep(1s) is not :woke { return }
       }
     }
@@ -235,8 +200,8 @@ pub fn run_later() {
   }
 }
 
-fn later_reviews(state: State, has_room: Bool, now: Moment) -> List<RolloutId> {
-  if has_room {
+fn later_reviews(state: State, includes_waiting: Bool, now: Moment) -> List<RolloutId> {
+  if includes_waiting {
     state.rollouts.all_by(it => it.reviews.index).after(now).before(no_review).keys()
   } else {
     state.rollouts.all_by(it => it.unseen).after(now).before(no_review).keys()
@@ -333,6 +298,7 @@ fn review(edit state: State, edit tx: Tx, id: RolloutId) {
   too_dark = too_dark_in(state, id)
   in_force = corrections_for(state, id, rollout.night, too_dark)
 
+  rollout.round = state.round
   rollout.needs_review = false
   rollout.awaits_room = false
   state.rollouts.put(id, rollout)

@@ -1,9 +1,11 @@
 import tasks
-import server/scenarios { Peers, becomes_true, checkpoint, day, move_clock, set_peer, wait }
+import server/scenarios {
+  Peers, becomes_true, checkpoint, day, kill, move_clock, set_disk_fault, set_peer, start, wait,
+}
 import ./controllers { Controllers, levels_in_force, segments_of }
 import ./scene {
-  cancel, counts, counts_of, set_up_town, engineer, finishes, put_segments, roll_out, segment,
-  segments_with, set_minimum, set_up_city, with_server,
+  cancel, counts, counts_of, add_segments, night_after, set_up_town, engineer, finishes,
+  put_segments, roll_out, segment, segments_with, set_minimum, set_up_city, with_server,
 }
 
 with scenarios, Peers = Controllers {}
@@ -229,5 +231,51 @@ test "a cancel that leaves nothing too dark corrects nothing" {
     set_minimum("arterial", 75)
     wait(2s)
     expect rollout_count() == 3
+  })
+}
+
+// One round reaches these in several parts.
+const many = rounds.rollouts_per_part + 10
+
+test "a rise reaches every rollout, tonight's first, through a kill and another rise" {
+  set_time_limit(5m)
+  with_server(() => {
+    set_up_city()
+    for days in reverse 0..many { _ = roll_out(["high"], night_after(days)) }
+    expect finishes(many - 2)
+
+    set_disk_fault(:slow(1s))
+    set_minimum("arterial", 65)
+    expect engineer().get("/rollouts").int_at("awaiting_correction") == many
+    expect engineer().get("/rollouts/1").json_at("awaits_correction") == "true"
+    wait(each(0s, 1500ms))
+    kill()
+    set_disk_fault(:ok)
+    start([])
+    set_minimum("arterial", 75)
+    wait(1m)
+
+    expect engineer().get("/rollouts/{many + 1}").int_at("corrects") == many
+    expect engineer().get("/rollouts").int_at("awaiting_correction") == 0
+    for days in 0..many { expect levels("high", night_after(days)) == [75, 75] }
+  })
+}
+
+test "a cancel that leaves very many rollouts too dark has them all corrected" {
+  set_time_limit(5m)
+  with_server(() => {
+    set_up_town()
+    ids = add_segments(many)
+    for id in ids { _ = roll_out([id]) }
+    expect finishes(many)
+    Peers.offline.extend(ids)
+    _ = roll_out(ids, profile: "bright")
+    _ = put_segments(ids.map(id => segment(id, true)))
+    wait(5s)
+
+    _ = cancel(many + 1)
+    Peers.offline.clear()
+    wait(1m)
+    for id in ids { expect levels(id) == [70, 60] }
   })
 }

@@ -17,6 +17,7 @@ import ./profiles
 import ./pusher
 import ./rollouts
 import ./room
+import ./rounds
 import ./segments
 import ./state { database }
 
@@ -69,6 +70,7 @@ fn add_routes(edit router: http.Router<Text>) {
   rollouts.add_routes(edit router)
   plans.add_routes(edit router)
   router.background(() => pusher.run())
+  router.background(() => rounds.run())
   router.background(() => corrections.run())
   router.background(() => corrections.run_later())
   router.background(() => nightly.run())

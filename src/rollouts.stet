@@ -10,7 +10,7 @@ import ./pusher
 import ./room
 import ./schedule { Schedule, Switch }
 import ./segments { SegmentIds }
-import ./state { database, no_review, Name, Push, PushKey, Rollout, RolloutId, State, Status }
+import ./state { database, Name, Push, PushKey, Rollout, RolloutId, State, Status }
 
 pub fn add_routes(edit router: http.Router<Text>) {
   router.with(segments.bulk_options, group => {
@@ -118,7 +118,16 @@ pub fn start(
   id = state.last_rollout + 1
   state.last_revision = revision
   state.last_rollout = id
-  rollout = Rollout { profile, night, started_at: tx.now, revision, corrects, plan }
+  rollout = Rollout {
+    profile,
+    night,
+    started_at: tx.now,
+    revision,
+    corrects,
+    plan,
+    round: state.round,
+  }
+
   state.rollouts.insert(id, rollout)
 
   for done, (segment, schedule) in schedules {
@@ -218,7 +227,7 @@ data Progress is Json {
 }
 
 fn progress(state: State, id: RolloutId, rollout: Rollout) -> Progress {
-  claim result.awaits_correction == rollout.needs_review
+  claim result.awaits_correction == state.awaits_review(rollout)
 
   unconfirmed = state.count_pushes(id, :pending)
   Progress {
@@ -233,7 +242,7 @@ fn progress(state: State, id: RolloutId, rollout: Rollout) -> Progress {
     pending: if rollout.is_canceled { 0 } else { unconfirmed },
     withdrawn: state.count_pushes(id, :withdrawn),
     canceled: if rollout.is_canceled { unconfirmed } else { 0 },
-    awaits_correction: rollout.needs_review,
+    awaits_correction: state.awaits_review(rollout),
   }
 }
 
@@ -249,7 +258,7 @@ fn list(_: SignedIn<Text>, request: Request, wanted: RolloutsWanted) -> Rollouts
   database.read(request, state => {
     newest_first = state.rollouts.all().reversed()
     page = newest_first.page(wanted.from, wanted.limit, (id, row) => some(progress(state, id, row)))
-    awaiting_correction = state.rollouts.all_by(it => it.reviews.index).before(no_review).count()
+    awaiting_correction = state.count_awaiting_review()
     Rollouts { rollouts: page.items, next: page.next, awaiting_correction }
   })
 }

@@ -5,6 +5,7 @@ import server/http { Request, Response, SignedIn }
 import server/verbs { Verbs }
 import ./corrections
 import ./dusk { Latitude, Longitude, Night }
+import ./rounds
 import ./schedule { Switch }
 import ./state { database, Name, PushKey, Segment }
 
@@ -54,7 +55,7 @@ pub fn refusal(index: Int, code: error.Sentence, reason: error.Sentence) -> erro
 
 fn put_all(caller: SignedIn<Text>, request: Request, batch: Batch) -> Response {
   check_distinct(batch.segments.map(segment => segment.id))
-  database.write(request, caller, (state, tx) => {
+  database.write(request, caller, (state, _) => {
     corrections.look_again(edit state)  // This may lower a floor.
 
     var raises_a_floor = false
@@ -82,7 +83,7 @@ fn put_all(caller: SignedIn<Text>, request: Request, batch: Batch) -> Response {
       state.segments.put(id, segment)
     }
 
-    if raises_a_floor { corrections.request_reviews(edit state, tx.now) }
+    if raises_a_floor { rounds.begin(edit state) }
     http.empty(204)
   })
 }

@@ -60,6 +60,7 @@ pub data Rollout {
   revision: Int,
   corrects: RolloutId?,  // the rollout whose schedules had become too dark
   plan: Name? = none,    // the plan that it comes of, which may have been deleted since
+  round: Int = 0,        // the last that has reached it (see rounds.stet)
   needs_review: Bool = false,
   awaits_room: Bool = false,  // A review would have to add a correction, and there was no room.
   is_canceled: Bool = false,
@@ -82,7 +83,8 @@ pub const no_review = Moment.from_seconds(1 << 36)
 pub data RolloutIndexes {
   near_from: store.Index<Moment>,
   reviews: store.Due,
-  unseen: store.Index<Moment>,  // the reviews that aren't known to need room
+  unseen: store.Index<Moment>,       // the reviews that aren't known to need room
+  round: store.Index<(Int, Night)>,  // No round has to reach one that needs a review already.
   expires: store.Index<Moment>,
 }
 
@@ -94,6 +96,7 @@ RolloutIndexes is store.Indexes<RolloutId, Rollout> {
     @unseen.add(
       if rollout.needs_review and not rollout.awaits_room { near_from } else { no_review }
     )
+    @round.add((if rollout.needs_review { Int.max_value() } else { rollout.round }, rollout.night))
     if rollout.expires_at() is some(expiry) { @expires.add(expiry) }
   }
 }
@@ -145,6 +148,8 @@ pub type State {
   pub held: store.Table<PushKey, Held> = store.Table(),
   pub last_rollout: RolloutId = 0,
   pub last_revision: Int = 0,
+  pub round: Int = 0,
+  pub second_looks: Int = 0,  // how often `corrections.look_again` has been called
 }
 
 pub State is store.Tables
@@ -190,6 +195,15 @@ pub fn State.schedule_for(self, segment: Segment, steps: Steps, dusk: Moment) ->
   }
 
   Schedule.plan(steps, dusk, @floor_of(segment))
+}
+
+pub fn State.awaits_review(self, rollout: Rollout) -> Bool {
+  rollout.needs_review or rollout.round < @round
+}
+
+pub fn State.count_awaiting_review(self) -> Int {
+  @rollouts.all_by(it => it.reviews.index).before(no_review).count()
+    + @rollouts.all_by(it => it.round).before(@round).count()
 }
 
 pub fn State.count_pushes(self, rollout: RolloutId, status: Status) -> Int {
@@ -327,6 +341,8 @@ pub State is saved_state.Stored {
       held,
       last_rollout,
       last_revision,
+      round: _,
+      second_looks: _,
     } = after
 
     city_stays = classes.all_changes(before.classes, (_, _, class) => class is not none)
@@ -420,8 +436,8 @@ pub State is saved_state.Stored {
     rollout_is_fixed = rollouts.all_changes(before.rollouts, (_, old_rollout, new_rollout) => {
       was = old_rollout else return true
       rollout = new_rollout else return true
-      Rollout { needs_review, awaits_room, is_canceled, .. } = rollout
-      rollout == Rollout { ..was, needs_review, awaits_room, is_canceled }
+      Rollout { round, needs_review, awaits_room, is_canceled, .. } = rollout
+      rollout == Rollout { ..was, round, needs_review, awaits_room, is_canceled }
     })
 
     kept_rollout = tx.keeps_rule("a rollout's night and revision never change", rollout_is_fixed)

@@ -30,7 +30,7 @@ pub proof fn a_cancel_misses_nothing(
 ) {
   spec applies = misses_nothing(before, now)
     and identical(canceled, State { ..before, rollouts: canceled.rollouts })
-    and identical(after, State { ..before, rollouts: after.rollouts })
+    and identical(after, State { ..before, rollouts: after.rollouts, round: after.round })
     and canceled.rollouts.differs_only_at(before.rollouts, id)
     and (before.rollouts.row(id) is some(was)
       and was.night == night
@@ -70,7 +70,7 @@ spec fn keeps_rollouts(before: State, after: State, id: RolloutId) -> Bool {
       after.rollouts.row(other) is some(rollout)
         and rollout.night == was.night
         and rollout.is_canceled == was.is_canceled
-        and (other == id or rollout.needs_review == was.needs_review)
+        and (if other == id { rollout.round == after.round } else { identical(rollout, was) })
     }
   }
 }
@@ -92,6 +92,7 @@ spec fn adds_safe_pushes(before: State, after: State) -> Bool {
     if after.pushes.row(key) is some(push) and not before.pushes.has(key) {
       key.0 == after.last_rollout
         and after.rollouts.row(key.0)?.night == some(push.night)
+        and after.rollouts.row(key.0)?.round == some(after.round)
         and push.status is :pending
         and before.is_safe_for(key.1, push.schedule)
     }
@@ -126,6 +127,7 @@ proof fn a_review_misses_nothing(
     and identical(after.classes, before.classes)
     and identical(after.segments, before.segments)
     and after.last_rollout >= before.last_rollout
+    and after.round == before.round
     and before.rollouts.row(id)?.night == some(night)
     and keeps_rollouts(before, after, id)
     and keeps_pushes(before, after, id)

@@ -1,0 +1,78 @@
+// There may be too many rollouts for one change to ask for all of their reviews. So it only begins
+// a new *round*, which then reaches them a part at a time, near nights first. A rollout counts as
+// awaiting review until the round has reached it.
+import logging
+import tasks
+import server/rules
+import server/saved_state { Tx }
+import server/store
+import ./dusk
+import ./state { database, Rollout, RolloutId, State }
+
+// Call this in any change that raises a segment's floor. Without it, that change won't prove.
+pub fn begin(edit state: State) { state.round += 1 }
+
+// One change can edit this many rollouts, even when memory is full.
+pub const rollouts_per_part = 100
+
+pub fn run() {
+  while not tasks.is_canceled() {
+    round = database.state().round
+    ids = next_part(database.state(), Clock.now())
+    if ids.is_empty() {
+      _ = store.on_sync.wait_until(1s, () => database.state().round != round)
+      continue
+    }
+
+    database.change(rules.no_caller(), (state, tx) => reach(edit state, edit tx, ids)) catch e {
+      logging.warn("couldn't ask for reviews", [("reason", "{e}")])
+      if tasks.sleep(1s) is not :woke { return }
+    }
+  }
+}
+
+// Past nights' reviews go ahead of near ones, so only a few seconds' worth may be due at once.
+const max_due = 10_000
+
+fn next_part(state: State, now: Moment) -> List<RolloutId> {
+  // The round before may not have ended, so the rollouts can be in several.
+  var round = -1
+  loop {
+    behind = state.rollouts.all_by(it => it.round).from(round + 1).before(state.round)
+    [first] = behind.limit(1).values() else break
+    round = first.round
+    for night in dusk.near_nights(now) {
+      near = state.rollouts.all_with_key(it => it.round, (round, night))
+      ids = near.limit(rollouts_per_part).keys()
+      if not ids.is_empty() { return ids }
+    }
+  }
+
+  if state.rollouts.all_by(it => it.reviews.index).through(now).count() > max_due { return [] }
+  state.rollouts.all_by(it => it.round).before(state.round).limit(rollouts_per_part).keys()
+}
+
+fn reach(edit state: State, edit tx: Tx, ids: [RolloutId]) {
+  tx.allow_when_full()
+  for id in ids {
+    invariant only_reaches(old state, state, tx.now)
+
+    var rollout = state.rollouts.get(id) else continue  // It has been deleted since it was found.
+    if not dusk.is_over(rollout.night, tx.now) or state.has_pending(id) {
+      rollout.needs_review = true
+    }
+
+    rollout.round = state.round
+    state.rollouts.put(id, rollout)
+  }
+}
+
+spec fn only_reaches(before: State, after: State, now: Moment) -> Bool {
+  every id: RolloutId {
+    identical(after.rollouts.row(id), before.rollouts.row(id))
+      or (before.rollouts.row(id) is some(was)
+        and after.rollouts.row(id) is some(row)
+        and identical(row, Rollout { ..was, round: before.round, needs_review: row.needs_review })
+        and (row.needs_review or (dusk.is_over(row.night, now) and not before.has_pending(id))))
+  }
+}
