@@ -163,3 +163,17 @@ pub fn start_town() {
   expect put_plan("town", ["high-st", "side-st"]).status() == 200
   wait(1m)
 }
+
+// Adds the crossing x, whose minimum is 30, and the profiles "right" and "wrong", on 03-01 at 12:00.
+pub fn set_up_crossing() {
+  set_up_town()
+  set_minimum("arterial", 30)
+  right = `{"steps":[{"minutes_after_dusk":120,"level":80},{"minutes_after_dusk":300,"level":40}]}`
+  wrong = `{"steps":[{"minutes_after_dusk":60,"level":35},{"minutes_after_dusk":240,"level":30}]}`
+  expect engineer().put("/profiles/right", right).status() == 200
+  expect engineer().put("/profiles/wrong", wrong).status() == 200
+  expect put_segments([segment("x", true, latitude: 51.5, longitude: 0.0)]).status() == 204
+  set_clock("03-01 12:00")
+}
+
+pub fn count_awaiting() -> Int { engineer().get("/rollouts").int_at("awaiting_correction") }
