@@ -1,0 +1,124 @@
+// Random rises, cancels and clock faults, all aimed at one crossing's night so that they meet.
+import json
+import random
+import server/scenarios { Peers, becomes_true, kill, move_clock, start, wait }
+import ./controllers { Controllers, levels_in_force }
+import ./scene {
+  cancel, count_awaiting, engineer, put_plan, put_segments, roll_out, segment, set_clock,
+  set_minimum, set_up_crossing, with_server,
+}
+
+with scenarios, Peers = Controllers {}
+
+type Action =
+  | roll_out(profile: Text)
+  | cancel(newer_rollouts: Int)
+  | set_minimum(Int)
+  | toggle_crossing
+  | toggle_outage
+  | toggle_fast_clock
+  | save_plan
+  | kill
+
+fn draw(edit rng: random.Rng) -> Action {
+  match rng.below(20) {
+    0..=3 => :roll_out(["wrong", "right", "bright"][rng.below(3)])
+    4..=9 => :cancel([0, 0, 1, 2][rng.below(4)])
+    10..=14 => :set_minimum([30, 30, 38, 50, 85][rng.below(5)])
+    15 => :toggle_crossing
+    16 => :toggle_outage
+    17 => :toggle_fast_clock
+    18 => :save_plan
+    else => :kill
+  }
+}
+
+// A rollout's one push, as the service shows it.
+data Push { id: Int, corrects: Int?, has_plan: Bool, status: Text, levels: List<Int> }
+
+fn all_pushes() -> List<Push> {
+  var pushes = List<Push>()
+  listed = json.parse(engineer().get("/rollouts").body)
+  for progress in listed.at("rollouts").items() {
+    id = progress.at("id").int()
+    reply = engineer().get("/rollouts/{id}/segments")
+    count = reply.int_at("segments.0.switches.size")
+    pushes.insert(0, Push {
+      id,
+      corrects: progress.at("corrects").opt_int(),
+      has_plan: progress.at("plan").opt_text() is not none,
+      status: reply.text_at("segments.0.status"),
+      levels: List.filled_by(count, n => reply.int_at("segments.0.switches.{n}.level")),
+    })
+  }
+
+  pushes
+}
+
+data Street { minimum: Int = 30, has_crossing: Bool = true, is_clock_fast: Bool = false }
+
+fn Street.raised(self, levels: [Int]) -> List<Int> {
+  levels.map(level => if @has_crossing { max(level, @minimum) } else { level })
+}
+
+fn Street.is_safe(self, levels: [Int]) -> Bool { @raised(levels) == levels }
+
+fn Street.act(edit self, action: Action) {
+  before = all_pushes()
+  match action {
+    :roll_out(profile) => expect roll_out(["x"], profile: profile).status() == 201
+    :cancel(newer) => expect cancel(max(before.size - newer, 1)).status() == 200
+    :set_minimum(minimum) => {
+      @minimum = minimum
+      set_minimum("arterial", minimum)
+    }
+    :toggle_crossing => {
+      @has_crossing = not @has_crossing
+      expect put_segments([segment("x", @has_crossing)]).status() == 204
+    }
+    :toggle_outage => if Peers.offline.is_empty() {
+      Peers.offline.add("x")
+    } else {
+      Peers.offline.clear()
+    }
+    :toggle_fast_clock => {
+      @is_clock_fast = not @is_clock_fast
+      move_clock(if @is_clock_fast { 96h } else { -96h })
+    }
+    :save_plan => expect put_plan("town", ["x"], last: "2027-03-01").status() == 200
+    :kill => {
+      kill()
+      start([])
+    }
+  }
+
+  wait(6s)  // Plans are looked at every five seconds.
+  expect count_awaiting() == 0
+  if not @is_clock_fast { @check_safe(all_pushes()) }
+}
+
+// The crossing is to end up safe, whether or not the pushes that were stopped have reached it.
+fn Street.check_safe(self, pushes: [Push]) {
+  if pushes.last() is some(last) { expect @is_safe(last.levels) }
+  if pushes.last_where(it => it.status is "pending" | "confirmed") is some(last) {
+    expect @is_safe(last.levels)
+  }
+}
+
+// A test with generated inputs would get too few runs, so this one tries a fixed range of seeds.
+test "whatever is done, and whatever the clock said then, the crossing gets what it should" {
+  set_time_limit(10m)
+  with_server(() => {
+    set_up_crossing()
+    var street = Street {}
+    street.act(:toggle_outage)
+    street.act(:roll_out("wrong"))
+    var rng = random.new(each(0..150))
+    for _ in 0..14 { street.act(draw(edit rng)) }
+    if street.is_clock_fast { street.act(:toggle_fast_clock) }
+
+    Peers.offline.clear()
+    expect becomes_true(10m, () => all_pushes().all(it => it.status != "pending"))
+    expect street.is_safe(levels_in_force(Peers.arrivals, "x", "2027-03-01"))
+  })
+}
