@@ -26,7 +26,8 @@
 12. The service never deletes a rollout early, or one made by hand.
 13. Once a cancel has had its reply, no new try of a canceled push begins, whatever the restarts.
 14. Canceling never loses a confirmation, and never cancels another rollout's pushes.
-15. No number of rollouts keeps a crossing from being corrected, or shown as awaiting correction.
+15. Neither the number of rollouts nor a clock that was fast keeps a crossing from being corrected,
+    or shown as awaiting correction.
 
 ## Other rules
 - One HTTP gateway is in front of all the controllers, with the protocol in README.md. A controller
@@ -53,8 +54,9 @@
 - A night is *near* from 24 hours before its date begins in UTC until it's over, and *later* before
   that. Its pending pushes go ahead within a minute of its becoming near, or of the next start.
 - A night counts as over 72 hours after its date begins in UTC. Its rollouts can be deleted only
-  then. If a fast clock makes it count as over when a minimum rises, it isn't corrected, or shown as
-  awaiting correction, even once the clock is put right.
+  then. If the clock is set back, each night that's no longer over is corrected within a minute, by
+  the usual rules. Those go by the rollouts that are left, so if one was deleted while the clock was
+  fast, a too-dark schedule that it had replaced is corrected.
 - A step that's below a crossing's minimum is raised to it, and not refused. A segment without a
   crossing has no minimum.
 - Editing a profile or a plan, moving a segment or lowering a minimum affects only later rollouts.

@@ -73,7 +73,7 @@ Rollouts stay in memory until they're deleted, at about 13 MB for the largest. O
 
 **If a near night's rollout still awaits correction after a minute,** the kept room is used up (or the disk is full), and its crossings are too dark. Delete rollouts whose nights are over, or restart with a higher `STET_MEMORY`. The correction is then made within a minute, with no request.
 
-If the clock was days fast when a minimum rose or a crossing was added, tonight counted as over, and wasn't corrected. Put the clock right, and roll tonight out again, along with any other night that the clock had passed.
+If the clock is days fast, tonight counts as over, and isn't corrected. Put the clock right, and it's corrected within a minute, with no request or restart.
 
 ## What a controller gets
 Each push is a `PUT /segments/:id/schedule` to the gateway. The example's crossing is held at 60%:

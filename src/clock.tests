@@ -43,7 +43,8 @@ test "it's shown from the moment that the clock is put right, even if nothing ca
 
     set_disk_fault(:full)
     set_clock("03-01 13:00")
-    wait(each(0s, 1m))
+    expect count_awaiting() == 1
+    wait(1m)
     expect count_awaiting() == 1
     expect engineer().get("/rollouts/1").json_at("awaits_correction") == "true"
   })

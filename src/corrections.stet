@@ -24,54 +24,65 @@ import ./schedule { Schedule }
 import ./state { database, no_review, Name, PushKey, Rollout, RolloutId, State }
 
 // A push is in force if its controller may follow it, now or later.
-spec fn is_in_force(state: State, key: PushKey, now: Moment) -> Bool {
+spec fn is_in_force(state: State, key: PushKey) -> Bool {
   state.pushes.row(key) is some(push)
-    and not dusk.is_over(push.night, now)
+    and not state.has_passed(push.night)
     and not state.is_replaced(key.0, push.night, key.1)
 }
 
 // What every change keeps true (see `State.rules`): if a push is too dark, and is either pending or
 // in force, its rollout is waiting for a review.
-pub spec fn misses_nothing(state: State, now: Moment) -> Bool {
+pub spec fn misses_nothing(state: State) -> Bool {
   every key: PushKey {
     if state.pushes.row(key) is some(push) {
-      matters = state.is_pending(key) or is_in_force(state, key, now)
+      matters = state.is_pending(key) or is_in_force(state, key)
       key.0 <= state.last_rollout
         and state.rollouts.row(key.0) is some(rollout)
         and rollout.night == push.night
         and rollout.round <= state.round
-        and (if matters and state.is_too_dark(key) { state.awaits_review(rollout) })
+        and (if matters and state.is_too_dark(key) {
+          state.awaits_review(rollout, state.passed_until)
+        })
     }
   }
 }
 
-// Every change keeps this true too: a withdrawn push isn't the last for a night that isn't over.
-pub spec fn follows_withdrawn(state: State, now: Moment) -> Bool {
+// Every change keeps this true too: a withdrawn push isn't left as the last for its night.
+pub spec fn follows_withdrawn(state: State) -> Bool {
   every key: PushKey {
     if state.pushes.row(key) is some(push) and push.status is :withdrawn {
-      dusk.is_over(push.night, now)
+      state.has_passed(push.night)
+        or (state.rollouts.row(key.0) is some(row) and state.awaits_review(row, state.passed_until))
         or any other: RolloutId { other > key.0 and state.has_push(other, push.night, key.1) }
     }
   }
 }
 
-pub proof fn a_new_store_misses_nothing(now: Moment) {
-  claim misses_nothing(State {}, now) and follows_withdrawn(State {}, now)
+pub proof fn a_new_store_misses_nothing() {
+  claim misses_nothing(State {}) and follows_withdrawn(State {})
 }
 
-pub proof fn waiting_misses_nothing(state: State, now: Moment, later: Moment) {
-  require now <= later, misses_nothing(state, now)
-  claim misses_nothing(state, later)
-  claim if follows_withdrawn(state, now) { follows_withdrawn(state, later) }
+// This holds at any time, whatever the clock has said before.
+pub proof fn too_dark_is_shown(state: State, key: PushKey, night: Night, now: Moment) {
+  require misses_nothing(state), state.has_push(key.0, night, key.1), state.is_too_dark(key)
+  require state.is_pending(key)
+    or not (dusk.is_over(night, now) or state.is_replaced(key.0, night, key.1))
+  claim state.rollouts.row(key.0) is some(rollout) and state.awaits_review(rollout, now)
 }
 
 // Call this in the change that cancels a rollout, since what it was to replace is in force again.
 pub fn review_unreplaced(edit state: State, id: RolloutId, night: Night, now: Moment) {
-  claim identical(state, State { ..old state, rollouts: state.rollouts, round: state.round })
-  claim only_asks_for_reviews(old state, state)
-  claim dusk.is_over(night, now) or reviews_exposed(old state, state, id, night)
+  claim identical(state, State {
+    ..old state,
+    rollouts: state.rollouts,
+    round: state.round,
+    passed_until: state.passed_until,
+  })
 
-  if dusk.is_over(night, now) { return }
+  claim only_asks_for_reviews(old state, state)
+  claim state.has_passed(night) or reviews_exposed(old state, state, id, night)
+
+  if dusk.is_over(night, now) { return state.pass_over(night) }
 
   exposed = too_dark_under(state, id, night)
   if exposed.size > rounds.rollouts_per_part { return rounds.begin(edit state) }
@@ -89,11 +100,14 @@ pub fn review_unreplaced(edit state: State, id: RolloutId, night: Night, now: Mo
 }
 
 spec fn only_asks_for_reviews(before: State, after: State) -> Bool {
-  after.round >= before.round and every id: RolloutId {
-    (was, row) = (before.rollouts.row(id), after.rollouts.row(id))
-    identical(row, was)
-      or (was is some(rollout) and identical(row, some(Rollout { ..rollout, needs_review: true })))
-  }
+  (after.round > before.round
+      or (after.round == before.round and after.passed_until >= before.passed_until))
+    and every id: RolloutId {
+      (was, row) = (before.rollouts.row(id), after.rollouts.row(id))
+      identical(row, was)
+        or (was is some(rollout)
+          and identical(row, some(Rollout { ..rollout, needs_review: true })))
+    }
 }
 
 spec fn is_exposed(state: State, id: RolloutId, night: Night, segment: Name) -> Bool {
@@ -286,9 +300,9 @@ fn review(edit state: State, edit tx: Tx, id: RolloutId) {
     }
   }
 
-  claim if succeeds and misses_nothing(old state, tx.now) { misses_nothing(state, tx.now) }
-  claim if succeeds and misses_nothing(old state, tx.now) and follows_withdrawn(old state, tx.now) {
-    follows_withdrawn(state, tx.now)
+  claim if succeeds and misses_nothing(old state) { misses_nothing(state) }
+  claim if succeeds and misses_nothing(old state) and follows_withdrawn(old state) {
+    follows_withdrawn(state)
   }
 
   // If even the room that's kept for corrections has been used up, a small one may still fit.
@@ -304,19 +318,19 @@ fn review(edit state: State, edit tx: Tx, id: RolloutId) {
   state.rollouts.put(id, rollout)
 
   if not rollout.is_canceled { withdraw(edit state, id, too_dark) }
-  if not in_force.is_empty() and not dusk.is_over(rollout.night, tx.now) {
+  if dusk.is_over(rollout.night, tx.now) {
+    state.pass_over(rollout.night)
+  } else if not in_force.is_empty() {
     Rollout { profile, night, plan, .. } = rollout
     _ = rollouts.start(edit state, edit tx, profile, night, in_force, corrects: id, plan: plan)
   }
 
   prove keeps_rollouts(old state, state, id)
-  prove if misses_nothing(old state, tx.now) { keeps_pushes(old state, state, id) }
+  prove if misses_nothing(old state) { keeps_pushes(old state, state, id) }
   prove adds_safe_pushes(old state, state)
-  prove if misses_nothing(old state, tx.now) {
-    ends_too_dark(old state, state, id, rollout.night, tx.now)
-  }
+  prove if misses_nothing(old state) { ends_too_dark(old state, state, id, rollout.night) }
 
-  proof a_review_misses_nothing(old state, state, id, rollout.night, tx.now)
+  proof a_review_misses_nothing(old state, state, id, rollout.night)
 }
 
 fn withdraw(edit state: State, id: RolloutId, too_dark: [Name]) {

@@ -77,8 +77,10 @@ pub fn dusk(latitude: Latitude, longitude: Longitude, night: Night) -> Moment? {
 pub fn is_over(night: Night, now: Moment) -> Bool {
   claim never panics
 
-  now >= night.start_of_day() + 72h
+  now >= over_from(night)
 }
+
+pub fn over_from(night: Night) -> Moment { night.start_of_day() + 72h }
 
 // A night is later, then near, and then over. Near nights come first, for turns and for room.
 pub type Stage = later | near | over

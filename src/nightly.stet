@@ -151,6 +151,7 @@ fn clear_part(edit state: State, edit tx: Tx, id: RolloutId) -> Bool {
   if not rollout.has_expired(tx.now) { return false }
 
   tx.allow_when_full()
+  state.pass_over(rollout.night)
   if state.pushes.count_under(id) > pushes_per_part {
     remove_pushes(edit state, edit tx, id)
     return true

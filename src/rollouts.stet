@@ -36,7 +36,8 @@ fn create(caller: SignedIn<Text>, request: Request, new: NewRollout) -> Response
       corrections.look_again(edit state)  // This may replace a schedule that's waiting.
       schedules = schedules_for(state, new)
       id = start(edit state, edit tx, new.profile, new.night, schedules)
-      Created(progress(state, id, state.rollouts.get(id) else panic("it was just saved"))).respond()
+      rollout = state.rollouts.get(id) else panic("it was just saved")
+      Created(progress(state, id, rollout, tx.now)).respond()
     })
   })
 }
@@ -159,7 +160,7 @@ pub fn start(
 fn cancel(caller: SignedIn<Text>, id: RolloutId) -> Progress {
   database.change(caller, (state, tx) => {
     cancel_pending(edit state, edit tx, id)
-    progress(state, id, error.found(state.rollouts.get(id)))
+    progress(state, id, error.found(state.rollouts.get(id)), tx.now)
   })
 }
 
@@ -173,13 +174,17 @@ fn cancel_pending(edit state: State, edit tx: Tx, id: RolloutId) {
   }
 
   // No push is edited, so no confirmation is lost.
-  claim identical(state, State { ..old state, rollouts: state.rollouts })
+  claim identical(state, State {
+    ..old state,
+    rollouts: state.rollouts,
+    round: state.round,
+    passed_until: state.passed_until,
+  })
+
   claim (old state).has_pending(id) or identical(state, old state)
 
   // It leaves no crossing too dark unnoticed.
-  claim if corrections.misses_nothing(old state, tx.now) {
-    corrections.misses_nothing(state, tx.now)
-  }
+  claim if corrections.misses_nothing(old state) { corrections.misses_nothing(state) }
 
   tx.allow_when_full()
   rollout = error.found(state.rollouts.get(id))
@@ -188,7 +193,7 @@ fn cancel_pending(edit state: State, edit tx: Tx, id: RolloutId) {
   _ = state.rollouts.update(id, row => { row.is_canceled = true })
   spec canceled = state
   corrections.review_unreplaced(edit state, id, rollout.night, tx.now)
-  proof corrections.a_cancel_misses_nothing(old state, canceled, state, id, rollout.night, tx.now)
+  proof corrections.a_cancel_misses_nothing(old state, canceled, state, id, rollout.night)
   tx.log_after_commit("canceled rollout {id}")
 }
 
@@ -199,6 +204,7 @@ fn delete(caller: SignedIn<Text>, request: Request, id: RolloutId) -> Response {
       fail error.conflict("that rollout's night isn't over", code: "not_over")
     }
 
+    state.pass_over(rollout.night)
     remove(edit state, edit tx, id)
     http.empty(204)
   })
@@ -226,8 +232,8 @@ data Progress is Json {
   awaits_correction: Bool,
 }
 
-fn progress(state: State, id: RolloutId, rollout: Rollout) -> Progress {
-  claim result.awaits_correction == state.awaits_review(rollout)
+fn progress(state: State, id: RolloutId, rollout: Rollout, now: Moment) -> Progress {
+  claim result.awaits_correction == state.awaits_review(rollout, now)
 
   unconfirmed = state.count_pushes(id, :pending)
   Progress {
@@ -242,12 +248,13 @@ fn progress(state: State, id: RolloutId, rollout: Rollout) -> Progress {
     pending: if rollout.is_canceled { 0 } else { unconfirmed },
     withdrawn: state.count_pushes(id, :withdrawn),
     canceled: if rollout.is_canceled { unconfirmed } else { 0 },
-    awaits_correction: state.awaits_review(rollout),
+    awaits_correction: state.awaits_review(rollout, now),
   }
 }
 
 fn show(_: SignedIn<Text>, request: Request, id: RolloutId) -> Progress {
-  database.read(request, state => progress(state, id, error.found(state.rollouts.get(id))))
+  now = Clock.now()
+  database.read(request, state => progress(state, id, error.found(state.rollouts.get(id)), now))
 }
 
 pub type PageSize = Int where 1 <= it <= 1000
@@ -255,10 +262,12 @@ data RolloutsWanted is http.Query { from: Text = "", limit: PageSize = 100 }
 data Rollouts is Json { rollouts: List<Progress>, next: Text?, awaiting_correction: Int }
 
 fn list(_: SignedIn<Text>, request: Request, wanted: RolloutsWanted) -> Rollouts {
+  now = Clock.now()
   database.read(request, state => {
     newest_first = state.rollouts.all().reversed()
-    page = newest_first.page(wanted.from, wanted.limit, (id, row) => some(progress(state, id, row)))
-    awaiting_correction = state.count_awaiting_review()
+    page =
+      newest_first.page(wanted.from, wanted.limit, (id, row) => some(progress(state, id, row, now)))
+    awaiting_correction = state.count_awaiting_review(now)
     Rollouts { rollouts: page.items, next: page.next, awaiting_correction }
   })
 }

@@ -10,24 +10,38 @@ import ./dusk
 import ./state { database, Rollout, RolloutId, State }
 
 // Call this in any change that raises a segment's floor. Without it, that change won't prove.
-pub fn begin(edit state: State) { state.round += 1 }
+pub fn begin(edit state: State) {
+  state.round += 1
+  state.passed_until = Moment.epoch()
+}
 
 // One change can edit this many rollouts, even when memory is full.
 pub const rollouts_per_part = 100
 
 pub fn run() {
   while not tasks.is_canceled() {
-    round = database.state().round
-    ids = next_part(database.state(), Clock.now())
-    if ids.is_empty() {
-      _ = store.on_sync.wait_until(1s, () => database.state().round != round)
-      continue
-    }
-
-    database.change(rules.no_caller(), (state, tx) => reach(edit state, edit tx, ids)) catch e {
+    advance() catch e {
       logging.warn("couldn't ask for reviews", [("reason", "{e}")])
       if tasks.sleep(1s) is not :woke { return }
     }
+  }
+}
+
+fn advance() {
+  // Nothing says when the clock is set back, so it keeps looking.
+  if Clock.now() < database.state().passed_until {
+    database.change(rules.no_caller(), (state, tx) => {
+      tx.allow_when_full()
+      if tx.now < state.passed_until { begin(edit state) }
+    })
+  }
+
+  round = database.state().round
+  ids = next_part(database.state(), Clock.now())
+  if ids.is_empty() {
+    _ = store.on_sync.wait_until(1s, () => database.state().round != round)
+  } else {
+    database.change(rules.no_caller(), (state, tx) => reach(edit state, edit tx, ids))
   }
 }
 
@@ -55,10 +69,12 @@ fn next_part(state: State, now: Moment) -> List<RolloutId> {
 fn reach(edit state: State, edit tx: Tx, ids: [RolloutId]) {
   tx.allow_when_full()
   for id in ids {
-    invariant only_reaches(old state, state, tx.now)
+    invariant only_reaches(old state, state)
 
     var rollout = state.rollouts.get(id) else continue  // It has been deleted since it was found.
-    if not dusk.is_over(rollout.night, tx.now) or state.has_pending(id) {
+    if dusk.is_over(rollout.night, tx.now) and not state.has_pending(id) {
+      state.pass_over(rollout.night)
+    } else {
       rollout.needs_review = true
     }
 
@@ -67,12 +83,12 @@ fn reach(edit state: State, edit tx: Tx, ids: [RolloutId]) {
   }
 }
 
-spec fn only_reaches(before: State, after: State, now: Moment) -> Bool {
-  every id: RolloutId {
+spec fn only_reaches(before: State, after: State) -> Bool {
+  after.passed_until >= before.passed_until and every id: RolloutId {
     identical(after.rollouts.row(id), before.rollouts.row(id))
       or (before.rollouts.row(id) is some(was)
         and after.rollouts.row(id) is some(row)
         and identical(row, Rollout { ..was, round: before.round, needs_review: row.needs_review })
-        and (row.needs_review or (dusk.is_over(row.night, now) and not before.has_pending(id))))
+        and (row.needs_review or (after.has_passed(row.night) and not before.has_pending(id))))
   }
 }

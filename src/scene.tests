@@ -164,7 +164,8 @@ pub fn start_town() {
   wait(1m)
 }
 
-// Adds the crossing x, whose minimum is 30, and the profiles "right" and "wrong", on 03-01 at 12:00.
+// Adds the crossing x, whose minimum is 30, and the profiles "right" and "wrong", on 03-01 at
+// 12:00.
 pub fn set_up_crossing() {
   set_up_town()
   set_minimum("arterial", 30)

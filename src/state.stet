@@ -148,7 +148,8 @@ pub type State {
   pub held: store.Table<PushKey, Held> = store.Table(),
   pub last_rollout: RolloutId = 0,
   pub last_revision: Int = 0,
-  pub round: Int = 0,
+  pub round: Int = 1,  // An older build's rollouts are in round 0, in case it missed something.
+  pub passed_until: Moment = Moment.epoch(),  // see `pass_over`
   pub second_looks: Int = 0,  // how often `corrections.look_again` has been called
 }
 
@@ -197,13 +198,26 @@ pub fn State.schedule_for(self, segment: Segment, steps: Steps, dusk: Moment) ->
   Schedule.plan(steps, dusk, @floor_of(segment))
 }
 
-pub fn State.awaits_review(self, rollout: Rollout) -> Bool {
-  rollout.needs_review or rollout.round < @round
+// Call this in any change that may leave a night uncorrected because it's over. The clock may be
+// fast, and if it goes back into that night, a new round begins.
+pub fn State.pass_over(edit self, night: Night) {
+  @passed_until = max(@passed_until, dusk.over_from(night))
 }
 
-pub fn State.count_awaiting_review(self) -> Int {
+pub spec fn State.has_passed(self, night: Night) -> Bool { dusk.is_over(night, @passed_until) }
+
+// This counts a round that's about to begin.
+fn State.round_at(self, now: Moment) -> Int {
+  if now < @passed_until { @round + 1 } else { @round }
+}
+
+pub fn State.awaits_review(self, rollout: Rollout, now: Moment) -> Bool {
+  rollout.needs_review or rollout.round < @round_at(now)
+}
+
+pub fn State.count_awaiting_review(self, now: Moment) -> Int {
   @rollouts.all_by(it => it.reviews.index).before(no_review).count()
-    + @rollouts.all_by(it => it.round).before(@round).count()
+    + @rollouts.all_by(it => it.round).before(@round_at(now)).count()
 }
 
 pub fn State.count_pushes(self, rollout: RolloutId, status: Status) -> Int {
@@ -342,6 +356,7 @@ pub State is saved_state.Stored {
       last_rollout,
       last_revision,
       round: _,
+      passed_until: _,
       second_looks: _,
     } = after
 
@@ -513,14 +528,11 @@ pub State is saved_state.Stored {
 
     // This is about rows that a change doesn't touch, so it's proved, and not checked as it runs.
     if not tx.skips_proof {
-      proof corrections.none_comes_into_force(before, after, tx.now)
-      proved require if corrections.misses_nothing(before, tx.now) {
-        corrections.misses_nothing(after, tx.now)
-      }
-
-      proved require if corrections.misses_nothing(before, tx.now)
-          and corrections.follows_withdrawn(before, tx.now) {
-        corrections.follows_withdrawn(after, tx.now)
+      proof corrections.none_comes_into_force(before, after)
+      proved require if corrections.misses_nothing(before) { corrections.misses_nothing(after) }
+      proved require if corrections.misses_nothing(before)
+          and corrections.follows_withdrawn(before) {
+        corrections.follows_withdrawn(after)
       }
     }
   }

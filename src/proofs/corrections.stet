@@ -2,18 +2,18 @@
 part of corrections
 
 // If no push stops standing, none comes into force.
-pub proof fn none_comes_into_force(before: State, after: State, now: Moment) {
-  spec applies = every id: RolloutId, night: Night, segment: Name {
-    if before.stands(id, night, segment) and not dusk.is_over(night, now) {
-      after.stands(id, night, segment)
+pub proof fn none_comes_into_force(before: State, after: State) {
+  spec applies = after.passed_until >= before.passed_until
+    and every id: RolloutId, night: Night, segment: Name {
+      if before.stands(id, night, segment) and not after.has_passed(night) {
+        after.stands(id, night, segment)
+      }
     }
-  }
 
   claim if applies {
     every key: PushKey {
-      if is_in_force(after, key, now)
-          and before.pushes.row(key)?.night == after.pushes.row(key)?.night {
-        is_in_force(before, key, now)
+      if is_in_force(after, key) and before.pushes.row(key)?.night == after.pushes.row(key)?.night {
+        is_in_force(before, key)
       }
     }
   }
@@ -26,20 +26,24 @@ pub proof fn a_cancel_misses_nothing(
   after: State,
   id: RolloutId,
   night: Night,
-  now: Moment,
 ) {
-  spec applies = misses_nothing(before, now)
+  spec applies = misses_nothing(before)
     and identical(canceled, State { ..before, rollouts: canceled.rollouts })
-    and identical(after, State { ..before, rollouts: after.rollouts, round: after.round })
+    and identical(after, State {
+      ..before,
+      rollouts: after.rollouts,
+      round: after.round,
+      passed_until: after.passed_until,
+    })
     and canceled.rollouts.differs_only_at(before.rollouts, id)
     and (before.rollouts.row(id) is some(was)
       and was.night == night
       and identical(canceled.rollouts.row(id), some(Rollout { ..was, is_canceled: true })))
     and only_asks_for_reviews(canceled, after)
-    and (dusk.is_over(night, now) or reviews_exposed(canceled, after, id, night))
-  claim if applies { misses_nothing(after, now) }
+    and (after.has_passed(night) or reviews_exposed(canceled, after, id, night))
+  claim if applies { misses_nothing(after) }
 
-  if not applies { return }
+  if not applies or after.round > before.round { return }
 
   prove every other: RolloutId, its_night: Night, segment: Name {
     canceled.stands(other, its_night, segment) == after.stands(other, its_night, segment)
@@ -54,10 +58,8 @@ pub proof fn a_cancel_misses_nothing(
 
   // A push comes into force only on that night, and for one of that rollout's segments.
   prove every key: PushKey {
-    if is_in_force(after, key, now)
-        and after.is_too_dark(key)
-        and not is_in_force(before, key, now) {
-      not dusk.is_over(night, now)
+    if is_in_force(after, key) and after.is_too_dark(key) and not is_in_force(before, key) {
+      not after.has_passed(night)
         and canceled.pushes.has((id, key.1))
         and is_exposed(canceled, key.0, night, key.1)
     }
@@ -99,42 +101,31 @@ spec fn adds_safe_pushes(before: State, after: State) -> Bool {
   }
 }
 
-spec fn ends_too_dark(
-  before: State,
-  after: State,
-  id: RolloutId,
-  night: Night,
-  now: Moment,
-) -> Bool {
+spec fn ends_too_dark(before: State, after: State, id: RolloutId, night: Night) -> Bool {
   every segment: Name {
     if before.is_too_dark((id, segment)) {
       not after.is_pending((id, segment))
-        and (dusk.is_over(night, now)
+        and (after.has_passed(night)
           or before.is_replaced(id, night, segment)
           or (after.last_rollout > id and after.stands(after.last_rollout, night, segment)))
     }
   }
 }
 
-proof fn a_review_misses_nothing(
-  before: State,
-  after: State,
-  id: RolloutId,
-  night: Night,
-  now: Moment,
-) {
-  spec applies = misses_nothing(before, now)
+proof fn a_review_misses_nothing(before: State, after: State, id: RolloutId, night: Night) {
+  spec applies = misses_nothing(before)
     and identical(after.classes, before.classes)
     and identical(after.segments, before.segments)
     and after.last_rollout >= before.last_rollout
     and after.round == before.round
+    and after.passed_until >= before.passed_until
     and before.rollouts.row(id)?.night == some(night)
     and keeps_rollouts(before, after, id)
     and keeps_pushes(before, after, id)
     and adds_safe_pushes(before, after)
-    and ends_too_dark(before, after, id, night, now)
-  claim if applies { misses_nothing(after, now) }
-  claim if applies and follows_withdrawn(before, now) { follows_withdrawn(after, now) }
+    and ends_too_dark(before, after, id, night)
+  claim if applies { misses_nothing(after) }
+  claim if applies and follows_withdrawn(before) { follows_withdrawn(after) }
 
   if not applies { return }
 
@@ -147,14 +138,14 @@ proof fn a_review_misses_nothing(
   }
 
   prove every segment: Name {
-    if before.is_too_dark((id, segment)) and not dusk.is_over(night, now) {
+    if before.is_too_dark((id, segment)) and not after.has_passed(night) {
       after.is_replaced(id, night, segment)
     }
   }
 
   // So no older push has come into force.
   prove every other: RolloutId, its_night: Night, segment: Name {
-    if before.is_replaced(other, its_night, segment) and not dusk.is_over(its_night, now) {
+    if before.is_replaced(other, its_night, segment) and not after.has_passed(its_night) {
       after.is_replaced(other, its_night, segment)
     }
   }
