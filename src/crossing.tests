@@ -55,7 +55,17 @@ fn all_pushes() -> List<Push> {
   pushes
 }
 
-data Street { minimum: Int = 30, has_crossing: Bool = true, is_clock_fast: Bool = false }
+data Street {
+  minimum: Int = 30,
+  has_crossing: Bool = true,
+  is_clock_fast: Bool = false,
+  has_plan: Bool = false,
+  cancels: Set<Int> = Set(),
+}
+
+fn Street.is_canceled(self, push: Push) -> Bool {
+  @cancels.has(push.id) and push.status != "confirmed"
+}
 
 fn Street.raised(self, levels: [Int]) -> List<Int> {
   levels.map(level => if @has_crossing { max(level, @minimum) } else { level })
@@ -67,7 +77,11 @@ fn Street.act(edit self, action: Action) {
   before = all_pushes()
   match action {
     :roll_out(profile) => expect roll_out(["x"], profile: profile).status() == 201
-    :cancel(newer) => expect cancel(max(before.size - newer, 1)).status() == 200
+    :cancel(newer) => {
+      id = max(before.size - newer, 1)
+      expect cancel(id).status() == 200
+      @cancels.add(id)
+    }
     :set_minimum(minimum) => {
       @minimum = minimum
       set_minimum("arterial", minimum)
@@ -85,7 +99,10 @@ fn Street.act(edit self, action: Action) {
       @is_clock_fast = not @is_clock_fast
       move_clock(if @is_clock_fast { 96h } else { -96h })
     }
-    :save_plan => expect put_plan("town", ["x"], last: "2027-03-01").status() == 200
+    :save_plan => {
+      @has_plan = true
+      expect put_plan("town", ["x"], last: "2027-03-01").status() == 200
+    }
     :kill => {
       kill()
       start([])
@@ -94,7 +111,18 @@ fn Street.act(edit self, action: Action) {
 
   wait(6s)  // Plans are looked at every five seconds.
   expect count_awaiting() == 0
-  if not @is_clock_fast { @check_safe(all_pushes()) }
+  if @is_clock_fast { return }
+
+  after = all_pushes()
+  @check_safe(after)
+  @check_plan(before, after)
+}
+
+// The plan rolls out once, as soon as all that an engineer has rolled out is canceled.
+fn Street.check_plan(self, before: [Push], after: [Push]) {
+  by_hand = after.filter(it => it.corrects is none and not it.has_plan)
+  is_due = before.any(it => it.has_plan) or (@has_plan and by_hand.all(it => @is_canceled(it)))
+  expect after.count(it => it.corrects is none and it.has_plan) == if is_due { 1 } else { 0 }
 }
 
 // The crossing is to end up safe, whether or not the pushes that were stopped have reached it.

@@ -188,9 +188,10 @@ fn City.cancel(edit self, id: Int) {
   wait(20ms)  // One that's on its way may be confirmed in this time.
 
   evening = Evening.all.first_where(it => it.date == reply.text_at("night")) else panic("it's one")
-  for name in pending.filter(it => not segments_with(id, "confirmed").has(it)) {
+  canceled = pending.filter(it => not segments_with(id, "confirmed").has(it))
+  @canceled.extend(canceled.map(name => (id, name)))
+  for name in canceled + segments_with(id, "withdrawn") {
     lamp = (evening, Street.from_name(name) else panic("it's a street"))
-    @canceled.push((id, name))
     @sources[lamp].retain(source => source != :by_hand(id))
     _ = @lamps.swap_remove(lamp)  // Until its next rollout, all that's known is that it's safe.
   }
