@@ -66,6 +66,8 @@
   when the rollout can be deleted. A push that's on its way is confirmed if its controller confirms
   it. Those in line still use up their turns, but aren't sent. A cancel ignores `idempotency-key`,
   so a repeat shows the progress as it is then.
+- A cancel also covers the rollout's withdrawn pushes, even with nothing pending. They still show as
+  withdrawn, but count as canceled. A rollout with neither kind is unchanged.
 - A canceled push may or may not have reached its controller. So it's corrected if it's too dark,
   and so is any schedule that it was to replace. Either correction raises the segment's latest
   schedule that's confirmed or pending, and only if there's none, the too-dark one. It has the

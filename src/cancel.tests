@@ -56,7 +56,7 @@ test "a cancel stops the pending pushes for good, and keeps the confirmed ones" 
   })
 }
 
-test "a cancel changes nothing if the rollout is unknown, or has nothing pending" {
+test "a cancel changes nothing if the rollout is unknown, or has nothing pending or withdrawn" {
   with_server(() => {
     set_up()
     expect cancel(99).status() == 404

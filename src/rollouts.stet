@@ -181,14 +181,21 @@ fn cancel_pending(edit state: State, edit tx: Tx, id: RolloutId) {
     passed_until: state.passed_until,
   })
 
-  claim (old state).has_pending(id) or identical(state, old state)
+  // It covers the withdrawn pushes too, and with neither kind it changes nothing.
+  spec has_any = (old state).has_pending(id) or (old state).count_pushes(id, :withdrawn) > 0
+  claim if succeeds and has_any { state.is_canceled(id) }
+  claim if (old state).is_canceled(id) or not has_any { identical(state, old state) }
+  claim every other: RolloutId {
+    other == id or state.is_canceled(other) == (old state).is_canceled(other)
+  }
 
   // It leaves no crossing too dark unnoticed.
   claim if corrections.misses_nothing(old state) { corrections.misses_nothing(state) }
 
   tx.allow_when_full()
   rollout = error.found(state.rollouts.get(id))
-  if not state.has_pending(id) { return }
+  unconfirmed = state.count_pushes(id, :pending) + state.count_pushes(id, :withdrawn)
+  if rollout.is_canceled or unconfirmed == 0 { return }
 
   _ = state.rollouts.update(id, row => { row.is_canceled = true })
   spec canceled = state

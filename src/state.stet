@@ -103,8 +103,8 @@ RolloutIndexes is store.Indexes<RolloutId, Rollout> {
 
 // A push is withdrawn if it has become too dark before it's confirmed (see corrections.stet).
 //
-// One that's saved as pending is canceled if its rollout is, so ask `State.is_pending`. That keeps
-// a cancel to one small row, which can be saved however large the rollout is, and however full
+// One that isn't confirmed is canceled if its rollout is, so ask `State.is_pending`. That keeps a
+// cancel to one small row, which can be saved however large the rollout is, and however full
 // memory.
 pub type Status = pending | confirmed | withdrawn
 
@@ -285,7 +285,7 @@ pub fn State.last_standing(self, night: Night, segment: Name) -> RolloutId? {
 // canceled, and a correction by hand counts only through the push that it corrects.
 pub spec fn State.is_schedule(self, key: PushKey) -> Bool {
   if @rollouts.row(key.0) is some(rollout) and rollout.plan is none {
-    not (rollout.is_canceled and @pushes.row(key)?.status == some(:pending))
+    not (rollout.is_canceled and @pushes.row(key)?.status != some(:confirmed))
       and not (rollout.corrects is some(corrected) and @rollouts.has(corrected))
   }
 }
@@ -301,7 +301,7 @@ fn State.counts_for_plans(self, key: PushKey) -> Bool {
 
   is_left_out = @rollouts.read(key.0, rollout => {
     if rollout.plan is not none { return false }
-    (rollout.is_canceled and @pushes.read(key, it => it.status) == some(:pending))
+    (rollout.is_canceled and @pushes.read(key, it => it.status) != some(:confirmed))
       or (rollout.corrects is some(corrected) and @rollouts.has(corrected))
   })
 

@@ -232,7 +232,7 @@ test "a plan may schedule over a canceled push only if that has no plan" {
     edit_rollout(edit state, 2, it => { it.plan = "town" })
   })
 
-  expect is_allowed == (status is :pending and plan is none)
+  expect is_allowed == (status is not :confirmed and plan is none)
 }
 
 test "a correction has the plan of what it corrects" {
