@@ -1,10 +1,10 @@
 // Rises and cancels meet on one crossing, which has to get the latest schedule that nobody
 // canceled.
-import server/scenarios { Peers, kill, start, wait }
+import server/scenarios { Peers, Reply, kill, start, wait }
 import ./controllers { Controllers, levels_in_force }
 import ./scene {
-  all_rollouts, count_awaiting, counts_of, engineer, finishes, put_plan, set_up_crossing,
-  with_server,
+  all_rollouts, count_awaiting, counts_of, engineer, finishes, put_plan, put_segments, segment,
+  set_up_crossing, with_server,
 }
 
 with scenarios, Peers = Controllers {}
@@ -39,6 +39,12 @@ fn mend() -> List<Int> {
   levels_in_force(Peers.arrivals, "x", "2027-03-01")
 }
 
+// Returns the progress of the rollout that x follows.
+fn followed() -> Reply {
+  latest = Peers.arrivals.map(it => it.message.rollout).max() else panic("x has been sent one")
+  engineer().get("/rollouts/{latest}")
+}
+
 test "a mistake that a rise has reached can be canceled in favor of a plan" {
   with_server(() => {
     set_up_crossing()
@@ -66,5 +72,50 @@ test "a mistake that a rise has reached can be canceled in favor of the schedule
     kill()
     start([])
     expect mend() == [80, 50]
+  })
+}
+
+test "a cancel brings back the latest withdrawn schedule, and not an older one" {
+  with_server(() => {
+    set_up_crossing()
+    is_first_canceled = each(false, true)
+    if is_first_canceled { Peers.offline.add("x") }
+    roll_out("wrong")
+    if is_first_canceled { cancel(1) }
+
+    Peers.offline.add("x")
+    roll_out("right")
+    if each(false, true) { roll_out("bright") }  // Otherwise rollout 3 is a correction.
+    set_minimum(50)
+    cancel(3)
+    expect mend() == [80, 50] and Peers.arrivals.size == 1
+    expect followed().text_at("profile") == "right" and followed().int_at("corrects") == 2
+  })
+}
+
+test "canceling a plan's correction brings back the plan's schedule, and not a canceled mistake" {
+  with_server(() => {
+    set_up_crossing()
+    Peers.offline.add("x")
+    roll_out("wrong")
+    cancel(1)
+    save_town()
+    set_minimum(50)
+    cancel(3)
+    expect mend() == [70, 50] and followed().text_at("plan") == "town"
+  })
+}
+
+test "a withdrawn schedule is sent after a cancel, even if it's no longer too dark" {
+  with_server(() => {
+    set_up_crossing()
+    Peers.offline.add("x")
+    save_town()
+    roll_out("bright")
+    set_minimum(50)
+    if each(false, true) { _ = put_segments([segment("x")]) } else { set_minimum(30) }
+    cancel(2)
+    expect mend() == [70, 40]
+    expect followed().int_at("corrects") == 1 and followed().text_at("plan") == "town"
   })
 }

@@ -343,3 +343,25 @@ test "held pushes that are canceled aren't sent when they're safe again" {
     expect awaiting() == [] and stored_rows("held").is_empty()
   })
 }
+
+test "a withdrawn schedule that a cancel brings back waits for room, unless it's canceled too" {
+  with_server(() => {
+    set_up_town()
+    Peers.offline.add("high")
+    for profile in ["saver", "bright"] { _ = roll_out(["high"], night_after(7), profile) }
+    set_minimum("arterial", 65)
+    wait(2s)
+    set_minimum("arterial", 60)
+    Memory.percent_used = 38
+    expect counts(cancel(2)) == "1 canceled" and awaiting() == [1]
+
+    Peers.offline.clear()
+    wait(1m)
+    expect awaiting() == [1]
+    is_canceled = each(false, true)
+    if is_canceled { _ = cancel(1) } else { Memory.percent_used = 37 }
+    wait(5s)
+    expect awaiting() == [] and all_rollouts().size == if is_canceled { 2 } else { 3 }
+    if not is_canceled { expect levels("high", 7) == [70, 60] }
+  })
+}
