@@ -116,6 +116,17 @@ fn Street.act(edit self, action: Action) {
   after = all_pushes()
   @check_safe(after)
   @check_plan(before, after)
+  @check_latest(before, after)
+}
+
+// Whatever corrections the action has led to, the last push to be sent has the latest schedule that
+// isn't canceled, raised only as far as it has to be.
+fn Street.check_latest(self, before: [Push], after: [Push]) {
+  asked_for = after.filter(it => it.id <= before.size or it.corrects is none)
+  wanted = asked_for.last_where(it => not @is_canceled(it)) else return
+  sent = after.last_where(it => it.status is "pending" | "confirmed")
+  expect sent?.levels == @raised(wanted.levels)
+  if wanted.status == "withdrawn" { expect sent?.corrects == wanted.id }
 }
 
 // The plan rolls out once, as soon as all that an engineer has rolled out is canceled.

@@ -193,7 +193,7 @@ fn City.cancel(edit self, id: Int) {
   for name in canceled + segments_with(id, "withdrawn") {
     lamp = (evening, Street.from_name(name) else panic("it's a street"))
     @sources[lamp].retain(source => source != :by_hand(id))
-    _ = @lamps.swap_remove(lamp)  // Until its next rollout, all that's known is that it's safe.
+    _ = @lamps.swap_remove(lamp)  // It has to be safe, and crossing.tests checks what it gets.
   }
 }
 
