@@ -1,10 +1,9 @@
 # Notes
 
 ## Open questions
-- Should a cancel be able to leave a crossing too dark? For now rules 2 and 8 win, so canceling a
-  correction only starts another, and a canceled push that's too dark is corrected in case it
-  arrived. If its crossing has nothing else for that night, it then gets the canceled schedule,
-  raised, even if that was never sent. To know which were would take a disk write before each push.
+- Should canceling a rollout also stop the corrections that were already made of it? For now rule 14
+  wins: a correction is a push of its own, and counts until it's canceled too. So with no plan, a
+  crossing still gets a raised mistake if the mistake is canceled and one of its corrections isn't.
 
 ## Rules that must always hold
 1. A schedule's levels are between 0 and 100, and its switching times strictly increase.
@@ -28,6 +27,10 @@
 14. Canceling never loses a confirmation, and never cancels another rollout's pushes.
 15. Neither the number of rollouts nor a clock that was fast keeps a crossing from being corrected,
     or shown as awaiting correction.
+16. Once its corrections are made and its pushes confirmed, a segment whose night isn't over has been
+    sent the latest schedule that nobody canceled, raised where needed, and no older one has replaced
+    it.
+17. A cancel never leaves a crossing too dark.
 
 ## Other rules
 - One HTTP gateway is in front of all the controllers, with the protocol in README.md. A controller
@@ -43,8 +46,9 @@
   that reaches it.
 - A correction that has no room waits, and is made by itself once there's room, or once its night is
   near and the kept room will hold it. Later nights get room soonest first. A correction is worked
-  out when it's made, so one covers several rises, and it's dropped if the minimum falls back first.
-  Meanwhile its too-dark pushes stay pending, but aren't sent and take no turns.
+  out when it's made, so one covers several rises, and it's dropped if the minimum falls back first,
+  unless it's for a push that's already withdrawn. Meanwhile its too-dark pushes stay pending, but
+  aren't sent and take no turns.
 - A segment is confirmed once the confirmation is on disk. A push whose reply is lost, or that's
   under way at a kill or a power loss, is sent again unchanged. At SIGTERM, those under way are
   finished first.
@@ -68,10 +72,14 @@
   so a repeat shows the progress as it is then.
 - A cancel also covers the rollout's withdrawn pushes, even with nothing pending. They still show as
   withdrawn, but count as canceled. A rollout with neither kind is unchanged.
+- If a segment's latest push that isn't canceled is withdrawn, and its night isn't over, a correction
+  of its rollout sends its schedule, raised to the minimum of that moment, even if the minimum has
+  fallen back. That correction takes room, waits and is shown like any other.
 - A canceled push may or may not have reached its controller. So it's corrected if it's too dark,
   and so is any schedule that it was to replace. Either correction raises the segment's latest
-  schedule that's confirmed or pending, and only if there's none, the too-dark one. It has the
-  `profile` and `plan` of the rollout that it corrects, wherever its schedules came from.
+  schedule that isn't canceled, and only if all are canceled, the too-dark one, even if that was
+  never sent. It has the `profile` and `plan` of the rollout that it corrects, wherever its schedules
+  came from.
 - A pending push is retried until it's canceled or its rollout is deleted, after waits that double
   from a second to five minutes, and every five minutes once its night is over. A restart doesn't
   shorten a wait. If SIGTERM finds a push in line for its turn, that counts as a failed try.

@@ -4,11 +4,13 @@
 // new rollout replaces it.
 //
 // A cancel can leave a controller with a canceled schedule, or with one that it was to replace, so
-// either is corrected if it's too dark.
+// either is corrected if it's too dark. It can also leave a withdrawn push as the latest that
+// stands, and a correction then sends that schedule, too dark or not.
 //
 // A later night's review waits if its correction would take the room that's kept for near nights.
 part proofs/corrections
 
+import error
 import logging
 import tasks
 import server/jobs
@@ -21,7 +23,7 @@ import ./rollouts
 import ./room
 import ./rounds
 import ./schedule { Schedule }
-import ./state { database, no_review, Name, PushKey, Rollout, RolloutId, State }
+import ./state { database, no_review, Name, Push, PushKey, Rollout, RolloutId, State }
 
 // A push is in force if its controller may follow it, now or later.
 spec fn is_in_force(state: State, key: PushKey) -> Bool {
@@ -30,7 +32,17 @@ spec fn is_in_force(state: State, key: PushKey) -> Bool {
     and not state.is_replaced(key.0, push.night, key.1)
 }
 
-// What every change keeps true (see `State.rules`): if a push is too dark, and is either pending or
+// A controller can't be left with a push that's unfit.
+spec fn is_unfit(state: State, key: PushKey) -> Bool {
+  state.is_too_dark(key)
+    or (state.pushes.row(key)?.status == some(:withdrawn) and not state.is_canceled(key.0))
+}
+
+fn is_fit(state: State, key: PushKey, push: Push) -> Bool {
+  state.allows(key.1, push.schedule) and (push.status is not :withdrawn or state.is_canceled(key.0))
+}
+
+// What every change keeps true (see `State.rules`): if a push is unfit, and is either pending or
 // in force, its rollout is waiting for a review.
 pub spec fn misses_nothing(state: State) -> Bool {
   every key: PushKey {
@@ -40,31 +52,18 @@ pub spec fn misses_nothing(state: State) -> Bool {
         and state.rollouts.row(key.0) is some(rollout)
         and rollout.night == push.night
         and rollout.round <= state.round
-        and (if matters and state.is_too_dark(key) {
+        and (if matters and is_unfit(state, key) {
           state.awaits_review(rollout, state.passed_until)
         })
     }
   }
 }
 
-// Every change keeps this true too: a withdrawn push isn't left as the last for its night.
-pub spec fn follows_withdrawn(state: State) -> Bool {
-  every key: PushKey {
-    if state.pushes.row(key) is some(push) and push.status is :withdrawn {
-      state.has_passed(push.night)
-        or (state.rollouts.row(key.0) is some(row) and state.awaits_review(row, state.passed_until))
-        or any other: RolloutId { other > key.0 and state.has_push(other, push.night, key.1) }
-    }
-  }
-}
-
-pub proof fn a_new_store_misses_nothing() {
-  claim misses_nothing(State {}) and follows_withdrawn(State {})
-}
+pub proof fn a_new_store_misses_nothing() { claim misses_nothing(State {}) }
 
 // This holds at any time, whatever the clock has said before.
-pub proof fn too_dark_is_shown(state: State, key: PushKey, night: Night, now: Moment) {
-  require misses_nothing(state), state.has_push(key.0, night, key.1), state.is_too_dark(key)
+pub proof fn unfit_is_shown(state: State, key: PushKey, night: Night, now: Moment) {
+  require misses_nothing(state), state.has_push(key.0, night, key.1), is_unfit(state, key)
   require state.is_pending(key)
     or not (dusk.is_over(night, now) or state.is_replaced(key.0, night, key.1))
   claim state.rollouts.row(key.0) is some(rollout) and state.awaits_review(rollout, now)
@@ -84,7 +83,7 @@ pub fn review_unreplaced(edit state: State, id: RolloutId, night: Night, now: Mo
 
   if dusk.is_over(night, now) { return state.pass_over(night) }
 
-  exposed = too_dark_under(state, id, night)
+  exposed = unfit_under(state, id, night)
   if exposed.size > rounds.rollouts_per_part { return rounds.begin(edit state) }
 
   for other in exposed {
@@ -112,7 +111,7 @@ spec fn only_asks_for_reviews(before: State, after: State) -> Bool {
 
 spec fn is_exposed(state: State, id: RolloutId, night: Night, segment: Name) -> Bool {
   state.has_push(id, night, segment)
-    and state.is_too_dark((id, segment))
+    and is_unfit(state, (id, segment))
     and not state.is_replaced(id, night, segment)
 }
 
@@ -124,8 +123,8 @@ spec fn reviews_exposed(before: State, after: State, id: RolloutId, night: Night
   }
 }
 
-// Returns the rollouts with a push for one of this one's segments that's too dark and not replaced.
-fn too_dark_under(state: State, id: RolloutId, night: Night) -> Set<RolloutId> {
+// Returns the rollouts with a push for one of this one's segments that's unfit and not replaced.
+fn unfit_under(state: State, id: RolloutId, night: Night) -> Set<RolloutId> {
   claim every other: RolloutId, segment: Name {
     if state.pushes.has((id, segment)) and is_exposed(state, other, night, segment) {
       result.has(other)
@@ -140,21 +139,18 @@ fn too_dark_under(state: State, id: RolloutId, night: Night) -> Set<RolloutId> {
       }
     }
 
-    found.extend(too_dark_for(state, night, row.key().1))
+    found.extend(unfit_for(state, night, row.key().1))
   }
 
   found
 }
 
-fn too_dark_for(state: State, night: Night, name: Name) -> List<RolloutId> {
+fn unfit_for(state: State, night: Night, name: Name) -> List<RolloutId> {
   claim every id: RolloutId {
     if is_exposed(state, id, night, name) { result.has(id) }
   }
 
-  floor = state.floor_of(state.segments.get(name) else panic("a push's segment exists"))
   var found = List<RolloutId>()
-  if floor == 0 { return found }
-
   for row in state.pushes.all_with_key(it => it.night, (night, name)).reversed() {
     invariant every other: RolloutId {
       if is_exposed(state, other, night, name) {
@@ -163,10 +159,8 @@ fn too_dark_for(state: State, night: Night, name: Name) -> List<RolloutId> {
     }
 
     (id, push) = (row.key().0, row.value())
-    if push.schedule.dims_below(floor) { found.push(id) }
-    if push.status is :confirmed or (push.status is :pending and not state.is_canceled(id)) {
-      break
-    }
+    if not is_fit(state, (id, name), push) { found.push(id) }
+    if push.status is :confirmed or not state.is_canceled(id) { break }
   }
 
   found
@@ -246,7 +240,7 @@ fn review_later(edit state: State, edit tx: Tx, id: RolloutId, has_room: Bool) {
 
 spec fn has_to_correct(state: State, id: RolloutId, segment: Name) -> Bool {
   state.rollouts.row(id) is some(rollout)
-    and state.is_too_dark((id, segment))
+    and is_unfit(state, (id, segment))
     and not state.is_replaced(id, rollout.night, segment)
 }
 
@@ -260,7 +254,7 @@ fn needs_correction(state: State, id: RolloutId, night: Night) -> Bool {
     }
 
     (segment, push) = (row.key().1, row.value())
-    if not state.allows(segment, push.schedule)
+    if not is_fit(state, (id, segment), push)
         and (state.last_standing(night, segment) else id) <= id {
       return true
     }
@@ -272,19 +266,20 @@ fn needs_correction(state: State, id: RolloutId, night: Night) -> Bool {
 fn review(edit state: State, edit tx: Tx, id: RolloutId) {
   // No push that's too dark is left pending.
   claim every segment: Name {
-    if (old state).is_too_dark((id, segment)) {
+    if succeeds and (old state).is_too_dark((id, segment)) {
       state.pushes.has((id, segment)) and not state.is_pending((id, segment))
     }
   }
 
-  // Each one that its controller may follow is corrected.
+  // Each unfit one that isn't replaced is corrected.
   claim every segment: Name {
-    if (old state).rollouts.row(id) is some(rollout)
+    if succeeds
+        and (old state).rollouts.row(id) is some(rollout)
         and not dusk.is_over(rollout.night, old tx.now)
-        and (old state).is_too_dark((id, segment))
-        and not (old state).is_replaced(id, rollout.night, segment) {
+        and has_to_correct(old state, id, segment) {
       state.pushes.row((state.last_rollout, segment)) is some(push)
         and state.last_rollout > (old state).last_rollout
+        and state.rollouts.row(state.last_rollout)?.corrects == some(id)
         and push.status is :pending
         and push.night == rollout.night
         and is_correction(old state, id, rollout.night, segment, push.schedule)
@@ -295,60 +290,58 @@ fn review(edit state: State, edit tx: Tx, id: RolloutId) {
   claim every key: PushKey {
     if state.pushes.row(key) is some(push) and (old state).pushes.row(key) is none {
       key.0 == state.last_rollout
-        and (old state).is_too_dark((id, key.1))
+        and is_unfit(old state, (id, key.1))
         and not (old state).is_replaced(id, push.night, key.1)
     }
   }
 
+  claim if fails and misses_nothing(old state) { (old state).is_canceled(id) }
   claim if succeeds and misses_nothing(old state) { misses_nothing(state) }
-  claim if succeeds and misses_nothing(old state) and follows_withdrawn(old state) {
-    follows_withdrawn(state)
-  }
 
   // If even the room that's kept for corrections has been used up, a small one may still fit.
   tx.allow_when_full()
 
   var rollout = state.rollouts.get(id) else panic("a row that's due is there")
-  too_dark = too_dark_in(state, id)
-  in_force = corrections_for(state, id, rollout.night, too_dark)
+  unfit = unfit_in(state, id)
+  var schedules = List<(Name, Schedule)>()
+  if dusk.is_over(rollout.night, tx.now) {
+    state.pass_over(rollout.night)
+  } else {
+    schedules = corrections_for(state, id, rollout.night, unfit)
+  }
 
   rollout.round = state.round
   rollout.needs_review = false
   rollout.awaits_room = false
   state.rollouts.put(id, rollout)
 
-  if not rollout.is_canceled { withdraw(edit state, id, too_dark) }
-  if dusk.is_over(rollout.night, tx.now) {
-    state.pass_over(rollout.night)
-  } else if not in_force.is_empty() {
+  if not rollout.is_canceled { withdraw(edit state, id, unfit) }
+  if not schedules.is_empty() {
     Rollout { profile, night, plan, .. } = rollout
-    _ = rollouts.start(edit state, edit tx, profile, night, in_force, corrects: id, plan: plan)
+    _ = rollouts.start(edit state, edit tx, profile, night, schedules, corrects: id, plan: plan)
   }
 
   prove keeps_rollouts(old state, state, id)
   prove if misses_nothing(old state) { keeps_pushes(old state, state, id) }
   prove adds_safe_pushes(old state, state)
-  prove if misses_nothing(old state) { ends_too_dark(old state, state, id, rollout.night) }
-
+  prove if misses_nothing(old state) { ends_unfit(old state, state, id, rollout.night) }
   proof a_review_misses_nothing(old state, state, id, rollout.night)
 }
 
-fn withdraw(edit state: State, id: RolloutId, too_dark: [Name]) {
-  proved require every segment in too_dark { state.is_too_dark((id, segment)) }
+fn withdraw(edit state: State, id: RolloutId, unfit: [Name]) {
+  proved require every segment in unfit { is_unfit(state, (id, segment)) }
   claim only_withdraws(old state, state, id)
-  claim every segment in too_dark { state.pushes.row((id, segment))?.status != some(:pending) }
+  claim every segment in unfit { state.pushes.row((id, segment))?.status != some(:pending) }
 
-  for done, segment in too_dark {
+  for done, segment in unfit {
     invariant only_withdraws(old state, state, id)
 
     // None of those that it has been through is still pending.
-    invariant every name in too_dark[..done] {
-      state.pushes.row((id, name))?.status != some(:pending)
-    }
+    invariant every name in unfit[..done] { state.pushes.row((id, name))?.status != some(:pending) }
 
-    _ = state.pushes.update((id, segment), push => {
-      if push.status is :pending { push = push.withdrawn() }
-    })
+    if state.pushes.get((id, segment)) is some(push) and push.status is :pending {
+      state.pushes.put((id, segment), push.withdrawn())
+    }
   }
 }
 
@@ -364,23 +357,23 @@ spec fn only_withdraws(before: State, after: State, id: RolloutId) -> Bool {
   }
 }
 
-// Returns the rollout's segments whose schedules dim below their floors.
-fn too_dark_in(state: State, id: RolloutId) -> List<Name> {
-  claim every segment in result { state.is_too_dark((id, segment)) }
+// Returns the rollout's segments whose pushes are unfit.
+fn unfit_in(state: State, id: RolloutId) -> List<Name> {
+  claim every segment in result { is_unfit(state, (id, segment)) }
   claim every segment: Name {
-    if state.is_too_dark((id, segment)) { result.has(segment) }
+    if is_unfit(state, (id, segment)) { result.has(segment) }
   }
 
   var found = List<Name>()
   for row in state.pushes.all().under(id) {
     invariant every name: Name {
-      if state.is_too_dark((id, name)) and _rest.rows_left().get((id, name)) is none {
+      if is_unfit(state, (id, name)) and _rest.rows_left().get((id, name)) is none {
         found.has(name)
       }
     }
 
     segment = row.key().1
-    if not state.allows(segment, row.value().schedule) { found.push(segment) }
+    if not is_fit(state, (id, segment), row.value()) { found.push(segment) }
   }
 
   found
@@ -388,29 +381,52 @@ fn too_dark_in(state: State, id: RolloutId) -> List<Name> {
 
 // Returns a safe schedule for each of those segments whose push hasn't been replaced. To correct
 // any other would bring an old schedule back.
+//
+// A withdrawn schedule has to go out in a correction of its own rollout. A night's reviews are
+// nearly always made oldest first, which sees to that. If they aren't, this fails, to be retried.
 fn corrections_for(
   state: State,
   id: RolloutId,
   night: Night,
-  too_dark: [Name],
+  unfit: [Name],
 ) -> List<(Name, Schedule)> {
-  proved require every segment in too_dark { state.is_too_dark((id, segment)) }
-  claim every item in result { state.is_safe_for(item.0, item.1) }
-  claim every item in result {
-    too_dark.has(item.0) and not state.is_replaced(id, night, item.0)
+  proved require every segment in unfit { is_unfit(state, (id, segment)) }
+  claim if succeeds {
+    every item in result { state.is_safe_for(item.0, item.1) }
   }
 
-  claim every item in result { is_correction(state, id, night, item.0, item.1) }
-  claim every segment in too_dark {
-    state.is_replaced(id, night, segment) or any item in result { item.0 == segment }
+  claim if succeeds {
+    every item in result {
+      unfit.has(item.0) and not state.is_replaced(id, night, item.0)
+    }
+  }
+
+  claim if succeeds {
+    every item in result { is_correction(state, id, night, item.0, item.1) }
+  }
+
+  claim if succeeds {
+    every segment in unfit {
+      state.is_replaced(id, night, segment) or any item in result { item.0 == segment }
+    }
+  }
+
+  claim if fails {
+    any segment in unfit { not state.stands(id, night, segment) }
   }
 
   var found = List<(Name, Schedule)>()
-  for segment in too_dark {
+  for segment in unfit {
     source = state.last_standing(night, segment) else id
     if source > id { continue }
 
     push = state.pushes.get((source, segment)) else panic("that push was just found")
+    if source < id
+        and push.status is not :confirmed
+        and not is_fit(state, (source, segment), push) {
+      fail error.unavailable("an earlier rollout has to be corrected first")
+    }
+
     floor = state.floor_of(state.segments.get(segment) else panic("a push's segment exists"))
     found.push((segment, push.schedule.raised_to(floor)))
   }
@@ -444,10 +460,15 @@ spec fn is_correction(
 spec fn is_raised(state: State, key: PushKey, schedule: Schedule) -> Bool {
   state.pushes.row(key) is some(push)
     and state.segments.row(key.1) is some(segment)
-    and state.classes.row(segment.class) is some(class)
     and schedule.switches.size == push.schedule.switches.size
     and every i, was in push.schedule.switches {
+      minimum = if segment.has_crossing {
+        state.classes.row(segment.class)?.safety_minimum
+      } else {
+        none
+      }
+
       schedule.switches[i].at == was.at
-        and schedule.switches[i].level == max(was.level, class.safety_minimum)
+        and schedule.switches[i].level == max(was.level, minimum else 0)
     }
 }

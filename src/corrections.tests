@@ -1,4 +1,5 @@
 import tasks
+import time
 import server/scenarios {
   Peers, becomes_true, checkpoint, day, kill, move_clock, set_disk_fault, set_peer, start, wait,
 }
@@ -7,6 +8,8 @@ import ./scene {
   cancel, counts, counts_of, add_segments, night_after, set_up_town, engineer, finishes,
   put_segments, roll_out, segment, segments_with, set_minimum, set_up_city, with_server,
 }
+import ./schedule { Step }
+import ./state { RoadClass, Segment }
 
 with scenarios, Peers = Controllers {}
 
@@ -278,4 +281,28 @@ test "a cancel that leaves very many rollouts too dark has them all corrected" {
     wait(1m)
     for id in ids { expect levels(id) == [70, 60] }
   })
+}
+
+test "a withdrawn schedule goes out in its own rollout's correction, whichever review comes first" {
+  night = time.Date { year: 2027, month: 3, day: 1 }
+  var city = State {}, tx = saved_state.fake_tx("", night.start_of_day())
+  city.classes.put("lane", RoadClass { safety_minimum: 30 })
+  city.segments.put("x", Segment {
+    latitude: 51.5,
+    longitude: 0.0,
+    class: "lane",
+    has_crossing: true,
+  })
+
+  dim = Schedule.plan([Step { minutes_after_dusk: 0, level: 40 }], night.start_of_day(), 0)
+  for profile in ["right", "wrong"] {
+    _ = rollouts.start(edit city, edit tx, profile, night, [("x", dim)])
+  }
+
+  expect city.rollouts.update(2, it => { it.is_canceled = true })
+  city.classes.put("lane", RoadClass { safety_minimum: 50 })
+
+  expect review(edit city, edit tx, 2) fails error.Error { status: 503, .. }
+  for id in [1, 2] { review(edit city, edit tx, id) }
+  expect city.last_rollout == 3 and city.rollouts.get(3)?.corrects == 1
 }

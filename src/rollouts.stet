@@ -179,6 +179,7 @@ fn cancel_pending(edit state: State, edit tx: Tx, id: RolloutId) {
     rollouts: state.rollouts,
     round: state.round,
     passed_until: state.passed_until,
+    second_looks: state.second_looks,
   })
 
   // It covers the withdrawn pushes too, and with neither kind it changes nothing.
@@ -197,10 +198,12 @@ fn cancel_pending(edit state: State, edit tx: Tx, id: RolloutId) {
   unconfirmed = state.count_pushes(id, :pending) + state.count_pushes(id, :withdrawn)
   if rollout.is_canceled or unconfirmed == 0 { return }
 
+  corrections.look_again(edit state)  // Its own correction may no longer be needed.
+  spec before = state
   _ = state.rollouts.update(id, row => { row.is_canceled = true })
   spec canceled = state
   corrections.review_unreplaced(edit state, id, rollout.night, tx.now)
-  proof corrections.a_cancel_misses_nothing(old state, canceled, state, id, rollout.night)
+  proof corrections.a_cancel_misses_nothing(before, canceled, state, id, rollout.night)
   tx.log_after_commit("canceled rollout {id}")
 }
 

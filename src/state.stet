@@ -255,11 +255,11 @@ pub spec fn State.has_push(self, id: RolloutId, night: Night, segment: Name) -> 
   @pushes.row((id, segment)) is some(push) and push.night == night
 }
 
-// A push stands if its controller has it, or is to get it. One that's canceled or withdrawn may
-// have arrived too, but nothing can rely on that.
+// A push stands unless it's canceled, so its controller has it, or is to get it or its correction.
+// One that's canceled may have arrived too, but nothing can rely on that.
 pub spec fn State.stands(self, id: RolloutId, night: Night, segment: Name) -> Bool {
   @has_push(id, night, segment)
-    and (@pushes.row((id, segment))?.status == some(:confirmed) or @is_pending((id, segment)))
+    and (@pushes.row((id, segment))?.status == some(:confirmed) or not @is_canceled(id))
 }
 
 pub spec fn State.is_replaced(self, id: RolloutId, night: Night, segment: Name) -> Bool {
@@ -275,7 +275,7 @@ pub fn State.last_standing(self, night: Night, segment: Name) -> RolloutId? {
 
   for row in @pushes.all_with_key(it => it.night, (night, segment)).reversed() {
     key = row.key()
-    if row.read(push => push.status is :confirmed) or @is_pending(key) { return key.0 }
+    if not @is_canceled(key.0) or row.read(push => push.status is :confirmed) { return key.0 }
   }
 
   none
@@ -530,10 +530,6 @@ pub State is saved_state.Stored {
     if not tx.skips_proof {
       proof corrections.none_comes_into_force(before, after)
       proved require if corrections.misses_nothing(before) { corrections.misses_nothing(after) }
-      proved require if corrections.misses_nothing(before)
-          and corrections.follows_withdrawn(before) {
-        corrections.follows_withdrawn(after)
-      }
     }
   }
 }

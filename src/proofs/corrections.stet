@@ -58,7 +58,7 @@ pub proof fn a_cancel_misses_nothing(
 
   // A push comes into force only on that night, and for one of that rollout's segments.
   prove every key: PushKey {
-    if is_in_force(after, key) and after.is_too_dark(key) and not is_in_force(before, key) {
+    if is_in_force(after, key) and is_unfit(after, key) and not is_in_force(before, key) {
       not after.has_passed(night)
         and canceled.pushes.has((id, key.1))
         and is_exposed(canceled, key.0, night, key.1)
@@ -84,7 +84,10 @@ spec fn keeps_pushes(before: State, after: State, id: RolloutId) -> Bool {
         and push.night == was.night
         and identical(push.schedule, was.schedule)
         and (push.status == was.status
-          or (key.0 == id and before.is_too_dark(key) and push.status is :withdrawn))
+          or (key.0 == id
+            and before.is_too_dark(key)
+            and was.status is :pending
+            and push.status is :withdrawn))
     }
   }
 }
@@ -101,9 +104,9 @@ spec fn adds_safe_pushes(before: State, after: State) -> Bool {
   }
 }
 
-spec fn ends_too_dark(before: State, after: State, id: RolloutId, night: Night) -> Bool {
+spec fn ends_unfit(before: State, after: State, id: RolloutId, night: Night) -> Bool {
   every segment: Name {
-    if before.is_too_dark((id, segment)) {
+    if is_unfit(before, (id, segment)) {
       not after.is_pending((id, segment))
         and (after.has_passed(night)
           or before.is_replaced(id, night, segment)
@@ -123,36 +126,31 @@ proof fn a_review_misses_nothing(before: State, after: State, id: RolloutId, nig
     and keeps_rollouts(before, after, id)
     and keeps_pushes(before, after, id)
     and adds_safe_pushes(before, after)
-    and ends_too_dark(before, after, id, night)
+    and ends_unfit(before, after, id, night)
   claim if applies { misses_nothing(after) }
-  claim if applies and follows_withdrawn(before) { follows_withdrawn(after) }
 
   if not applies { return }
 
-  // Each push that stood still does, unless it was too dark, and then it's been replaced.
+  // Each push that stood still does, so no older push has come into force.
   prove every other: RolloutId, its_night: Night, segment: Name {
-    if before.stands(other, its_night, segment) {
-      after.stands(other, its_night, segment)
-        or (other == id and its_night == night and before.is_too_dark((id, segment)))
-    }
+    if before.stands(other, its_night, segment) { after.stands(other, its_night, segment) }
   }
 
-  prove every segment: Name {
-    if before.is_too_dark((id, segment)) and not after.has_passed(night) {
-      after.is_replaced(id, night, segment)
-    }
-  }
-
-  // So no older push has come into force.
   prove every other: RolloutId, its_night: Night, segment: Name {
-    if before.is_replaced(other, its_night, segment) and not after.has_passed(its_night) {
+    if before.is_replaced(other, its_night, segment) {
       after.is_replaced(other, its_night, segment)
     }
   }
 
+  prove every segment: Name {
+    if is_unfit(before, (id, segment)) and not after.has_passed(night) {
+      after.is_replaced(id, night, segment)
+    }
+  }
+
   prove every key: PushKey {
-    if after.is_too_dark(key) {
-      before.is_too_dark(key) and (before.is_pending(key) or not after.is_pending(key))
+    if is_unfit(after, key) {
+      is_unfit(before, key) and (before.is_pending(key) or not after.is_pending(key))
     }
   }
 }
