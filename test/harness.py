@@ -60,12 +60,15 @@ def start(per_minute, **more_settings):
     return process
 
 
-def send(method, path, body=None):
+def send(method, path, body=None, key=None):
+    headers = {"authorization": f"Bearer {TOKEN}", "content-type": "application/json"}
+    if key:
+        headers["idempotency-key"] = key
     request = urllib.request.Request(
         os.environ["URL"] + path,
         method=method,
         data=body and json.dumps(body).encode(),
-        headers={"authorization": f"Bearer {TOKEN}", "content-type": "application/json"},
+        headers=headers,
     )
     try:
         reply = urllib.request.urlopen(request, timeout=60)
@@ -75,8 +78,8 @@ def send(method, path, body=None):
     return reply.status, json.loads(text) if text else None
 
 
-def call(method, path, body=None, status=200):
-    got, reply = send(method, path, body)
+def call(method, path, body=None, status=200, key=None):
+    got, reply = send(method, path, body, key)
     assert got == status, (method, path, got, str(reply)[:200])
     return reply
 
