@@ -39,6 +39,9 @@ claim never uses gateway.Gateway.push except [pusher.push]
 claim never uses rollouts.start except [rollouts.create, nightly.roll_out_next, corrections.review]
 claim never uses corrections.review except [corrections.review_near, corrections.review_later]
 
+// A write with an idempotency key needs room, so it suits only the routes that do anyway.
+claim never uses saved_state.Database.write except [rollouts.create, plans.put, profiles.put]
+
 // Only an engineer cancels a rollout.
 claim never uses rollouts.cancel_pending except [rollouts.cancel]
 

@@ -126,6 +126,9 @@ pub fn Push.confirm(edit self) { @status = :confirmed }
 
 pub type PushKey = (RolloutId, Name)
 
+// When memory is full, a change may get less than a megabyte, which is enough to remove this many.
+pub const pushes_per_part = 50
+
 pub data PushIndexes { status: store.Index<(RolloutId, Text)>, night: store.Index<(Night, Name)> }
 
 PushIndexes is store.Indexes<PushKey, Push> {
@@ -408,6 +411,9 @@ pub State is saved_state.Stored {
 
     kept_plan = tx.keeps_rule("a rollout's plan never changes", plan_is_fixed)
     proved require kept_plan
+
+    removes_few = before.pushes.size() - pushes.size() <= pushes_per_part
+    tx.guard_rule("pushes are removed in parts that fit when memory is full", removes_few)
 
     stays_confirmed = pushes.all_changes(before.pushes, (_, old_push, new_push) => {
       push = new_push else return true  // The rule above covers this.

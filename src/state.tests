@@ -53,12 +53,14 @@ fn allows(
   user: Str = "ann",
   plan: Name? = none,
   is_canceled: Bool = false,
+  pushes: Size = 1,
 ) -> Bool {
   var before = State {}
   before.classes.insert("lane", RoadClass { safety_minimum: 30 })
   before.profiles.insert("saver", Profile { steps: steps_at(50) })
   before.segments.insert("elm", elm)
   add_rollout(edit before, push_at(50, status))
+  for n in 1..pushes { before.pushes.insert((1, Name("s{n}")), push_at(50, status)) }
   edit_rollout(edit before, 1, it => { it = Rollout { ..it, plan, is_canceled } })
 
   var after = copy before, tx = saved_state.fake_tx(user, now)
@@ -195,6 +197,12 @@ test "a rollout that's removed leaves no push held" {
     state.held.put((1, "elm"), Held { failing_since: none })
     remove_rollout(edit state, 1)
   })
+}
+
+test "pushes are removed in parts that fit when memory is full" {
+  more = each(0, 1)
+  now = first_night.start_of_day() + 72h
+  expect allows(state => remove_rollout(edit state, 1), now, pushes: pushes_per_part + more) == (more == 0)
 }
 
 test "a rollout stays until its night is over" {
