@@ -70,6 +70,8 @@
   when the rollout can be deleted. A push that's on its way is confirmed if its controller confirms
   it. Those in line still use up their turns, but aren't sent. A cancel ignores `idempotency-key`,
   so a repeat shows the progress as it is then.
+- Setting a class or segments, and deleting a rollout or a plan, ignore an `idempotency-key` only if
+  there's no room to keep it, or the engineer has used 100,000 in a day. A repeat then runs again.
 - A cancel also covers the rollout's withdrawn pushes, even with nothing pending. They still show as
   withdrawn, but count as canceled. A rollout with neither kind is unchanged.
 - If a segment's latest push that isn't canceled is withdrawn, and its night isn't over, a correction
@@ -108,7 +110,8 @@
   it goes ahead of the later nights' corrections that were waiting too.
 - A plan's rollouts, and the corrections that come of them, have its name as `plan`. Each is deleted
   within a minute of ten days after its night's date begins in UTC, even with pushes pending, no plan
-  or no room. Any other rollout is deleted only by hand. One of over 200 segments goes in parts, so
-  its counts fall for a moment first.
+  or no room. Any other rollout is deleted only by hand.
+- A rollout of over 50 segments is deleted in parts, so its counts fall for a moment first. If a
+  delete by hand is interrupted, the rest stays until it's repeated.
 - Plans go by the machine's clock. If one that's days fast has tonight's rollout deleted, the plan
   rolls tonight out again once the clock is put right.

@@ -73,6 +73,8 @@ Rollouts stay in memory until they're deleted, at about 13 MB for the largest. O
 
 **If a near night's rollout still awaits correction after a minute,** the kept room is used up (or the disk is full), and its crossings are too dark. Delete rollouts whose nights are over, or restart with a higher `STET_MEMORY`. The correction is then made within a minute, with no request.
 
+Rises, cancels, deletes and clearing up still work then. Their `idempotency-key` is ignored if there's no room to keep it, so a repeat of a finished delete gets 404. A delete goes in parts, and if it's interrupted, repeating it finishes it. Two limits remain. They all need a disk that takes writes. And if `STET_MEMORY` is lowered until the data takes over nine tenths of it, the service may stop or fail to start, and only a higher limit helps.
+
 If the clock is days fast, tonight counts as over, and isn't corrected. Put the clock right, and it's corrected within a minute, with no request or restart.
 
 ## What a controller gets

@@ -3,6 +3,7 @@ import error
 import server/http { Request, Response, SignedIn }
 import server/verbs { Verbs }
 import ./corrections
+import ./room
 import ./rounds
 import ./state { database, Name, RoadClass }
 
@@ -13,7 +14,7 @@ pub fn add_routes(edit router: http.Router<Text>) {
 }
 
 fn put(caller: SignedIn<Text>, request: Request, name: Name, class: RoadClass) -> Response {
-  database.write(request, caller, (state, _) => {
+  room.write_when_full(request, caller, (state, _) => {
     if state.classes.get(name) is some(was) {
       if class.safety_minimum > was.safety_minimum { rounds.begin(edit state) }
       if class.safety_minimum < was.safety_minimum { corrections.look_again(edit state) }

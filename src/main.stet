@@ -40,19 +40,24 @@ claim never uses rollouts.start except [rollouts.create, nightly.roll_out_next, 
 claim never uses corrections.review except [corrections.review_near, corrections.review_later]
 
 // A write with an idempotency key needs room, so it suits only the routes that do anyway.
-claim never uses saved_state.Database.write except [rollouts.create, plans.put, profiles.put]
+claim never uses saved_state.Database.write except [
+  rollouts.create,
+  plans.put,
+  profiles.put,
+  room.write_when_full,
+]
 
 // Only an engineer cancels a rollout.
 claim never uses rollouts.cancel_pending except [rollouts.cancel]
 
 // A rollout is deleted only by hand, or once it has expired.
-claim never uses rollouts.remove except [rollouts.delete, nightly.clear_part]
-claim never uses nightly.remove_pushes except [nightly.clear_part]
+claim never uses rollouts.remove_part except [rollouts.delete, nightly.clear_part]
+claim never uses rollouts.remove_pushes except [rollouts.remove_part]
 
 // Jobs are canceled only where it's proved that they're replaced, or their rollout or push is gone.
 claim never uses jobs.Queue.remove_for except [pusher.cancel_all]
 claim never uses jobs.Queue.cancel except [pusher.move_ahead, pusher.cancel_some]
-claim never uses pusher.cancel_some except [nightly.remove_pushes]
+claim never uses pusher.cancel_some except [rollouts.remove_pushes]
 
 // This would start a job's waits afresh, unless it keeps track of them itself.
 claim never uses jobs.again_in except [pusher.try_job]

@@ -6,7 +6,6 @@ import tasks
 import server/rules
 import server/saved_state { Tx }
 import ./dusk { Night }
-import ./pusher
 import ./rollouts { NewRollout }
 import ./room
 import ./segments { SegmentIds }
@@ -131,13 +130,10 @@ fn clear(id: RolloutId) {
   while database.change(rules.no_caller(), (state, tx) => clear_part(edit state, edit tx, id)) {}
 }
 
-// When memory is full, a change may use only a megabyte or two, which won't remove a large rollout.
-const pushes_per_part = 200
-
 // Removes some of an expired rollout, or the last of it. Returns whether there's more to remove.
 fn clear_part(edit state: State, edit tx: Tx, id: RolloutId) -> Bool {
   claim state.rollouts.differs_only_at(old state.rollouts, id)
-    and only_removes(old state, state, id)
+    and rollouts.only_removes(old state, state, id)
   claim if (old state).rollouts.row(id) is some(was) {
     if was.plan is not none and tx.now >= was.night.start_of_day() + 240h {
       if succeeds { state.rollouts.has(id) == result }
@@ -150,42 +146,9 @@ fn clear_part(edit state: State, edit tx: Tx, id: RolloutId) -> Bool {
   rollout = state.rollouts.get(id) else return false
   if not rollout.has_expired(tx.now) { return false }
 
-  tx.allow_when_full()
-  state.pass_over(rollout.night)
-  if state.pushes.count_under(id) > pushes_per_part {
-    remove_pushes(edit state, edit tx, id)
-    return true
-  }
+  rollouts.remove_part(edit state, edit tx, id, rollout.night)
+  if state.rollouts.has(id) { return true }
 
-  rollouts.remove(edit state, edit tx, id)
   tx.log_after_commit("cleared up rollout {id}")
   false
-}
-
-// Those that have jobs go first, since a job can't be found by its segment.
-inline fn remove_pushes(edit state: State, edit tx: Tx, id: RolloutId) {
-  claim only_removes(old state, state, id)
-  claim if succeeds {
-    last pusher.cancel_some(_, _, _) returned canceled
-      and every segment in canceled { not state.pushes.has((id, segment)) }
-  }
-
-  var segments = pusher.cancel_some(edit tx, id, pushes_per_part)
-  if segments.is_empty() {
-    segments = state.pushes.all().under(id).limit(pushes_per_part).keys().map(key => key.1)
-  }
-
-  for segment in segments {
-    invariant only_removes(old state, state, id)
-
-    state.pushes.remove((id, segment))
-    state.held.remove((id, segment))
-  }
-}
-
-spec fn only_removes(before: State, after: State, id: RolloutId) -> Bool {
-  every key: PushKey {
-    identical(after.pushes.row(key), before.pushes.row(key))
-      or (key.0 == id and after.pushes.row(key) is none)
-  }
 }

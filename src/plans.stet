@@ -76,7 +76,7 @@ fn overlaps_another(state: State, name: Name, plan: Plan) -> Bool {
 }
 
 fn delete(caller: SignedIn<Text>, request: Request, name: Name) -> Response {
-  database.write(request, caller, (state, tx) => {
+  room.write_when_full(request, caller, (state, tx) => {
     if not state.plans.has(name) { fail error.not_found() }
     tx.allow_when_full()
     state.plans.remove(name)

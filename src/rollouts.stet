@@ -10,7 +10,7 @@ import ./pusher
 import ./room
 import ./schedule { Schedule, Switch }
 import ./segments { SegmentIds }
-import ./state { database, Name, Push, PushKey, Rollout, RolloutId, State, Status }
+import ./state { database, pushes_per_part, Name, Push, PushKey, Rollout, RolloutId, State, Status }
 
 pub fn add_routes(edit router: http.Router<Text>) {
   router.with(segments.bulk_options, group => {
@@ -207,24 +207,70 @@ fn cancel_pending(edit state: State, edit tx: Tx, id: RolloutId) {
   tx.log_after_commit("canceled rollout {id}")
 }
 
+// The first part checks and keeps any idempotency key. A repeat skips that, and goes on to the
+// rest.
 fn delete(caller: SignedIn<Text>, request: Request, id: RolloutId) -> Response {
-  database.write(request, caller, (state, tx) => {
-    rollout = error.found(state.rollouts.get(id))
-    if not dusk.is_over(rollout.night, tx.now) {
-      fail error.conflict("that rollout's night isn't over", code: "not_over")
-    }
-
-    state.pass_over(rollout.night)
-    remove(edit state, edit tx, id)
+  response = room.write_when_full(request, caller, (state, tx) => {
+    if not state.rollouts.has(id) { fail error.not_found() }
+    delete_part(edit state, edit tx, id)
     http.empty(204)
   })
+
+  while database.state().rollouts.has(id) {
+    database.change(caller, (state, tx) => delete_part(edit state, edit tx, id))
+  }
+
+  response
 }
 
-// Frees a past rollout's rows, and stops the retries to controllers that never confirmed it.
-pub inline fn remove(edit state: State, edit tx: Tx, id: RolloutId) {
+inline fn delete_part(edit state: State, edit tx: Tx, id: RolloutId) {
+  rollout = state.rollouts.get(id) else return  // Another request has finished it.
+  if not dusk.is_over(rollout.night, tx.now) {
+    fail error.conflict("that rollout's night isn't over", code: "not_over")
+  }
+
+  remove_part(edit state, edit tx, id, rollout.night)
+}
+
+// Frees some of a past rollout's rows, or the last of them, and stops those pushes' retries.
+pub inline fn remove_part(edit state: State, edit tx: Tx, id: RolloutId, night: Night) {
+  tx.allow_when_full()
+  state.pass_over(night)
+  if state.pushes.count_under(id) > pushes_per_part {
+    return remove_pushes(edit state, edit tx, id)
+  }
+
   state.rollouts.remove(id)
   _ = state.pushes.remove_range(:under(id))
   pusher.cancel_all(edit state, edit tx, id)
+}
+
+// Those that have jobs go first, since a job can't be found by its segment.
+inline fn remove_pushes(edit state: State, edit tx: Tx, id: RolloutId) {
+  claim only_removes(old state, state, id)
+  claim if succeeds {
+    last pusher.cancel_some(_, _, _) returned canceled
+      and every segment in canceled { not state.pushes.has((id, segment)) }
+  }
+
+  var segments = pusher.cancel_some(edit tx, id, pushes_per_part)
+  if segments.is_empty() {
+    segments = state.pushes.all().under(id).limit(pushes_per_part).keys().map(key => key.1)
+  }
+
+  for segment in segments {
+    invariant only_removes(old state, state, id)
+
+    state.pushes.remove((id, segment))
+    state.held.remove((id, segment))
+  }
+}
+
+pub spec fn only_removes(before: State, after: State, id: RolloutId) -> Bool {
+  every key: PushKey {
+    identical(after.pushes.row(key), before.pushes.row(key))
+      or (key.0 == id and after.pushes.row(key) is none)
+  }
 }
 
 data Progress is Json {

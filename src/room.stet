@@ -4,7 +4,9 @@ import error
 import runtime
 import semaphore
 import tasks
-import ./state { database }
+import server/http { Request, Response, SignedIn }
+import server/saved_state
+import ./state { database, State }
 
 pub data Usage { used: Int, limit: Int }
 
@@ -40,5 +42,17 @@ pub fn one_at_a_time() -> semaphore.Semaphore { semaphore.Semaphore.new(1) }
 pub fn for_change<R: Owned>(change: fn(Bool) -> R fails error.Error) -> R {
   semaphore.with_permit(Turn, () => change(is_spare())) catch tasks.CancelReason(_) {
     fail error.unavailable("it ended while waiting for other changes")
+  }
+}
+
+// Makes a write that has to work when the store is full. If there's no room to keep the request's
+// idempotency key, that's ignored, so the change has to be safe to repeat.
+pub inline fn write_when_full(
+  request: Request,
+  caller: SignedIn<Text>,
+  change: saved_state.Edit<State, Response>,
+) -> Response {
+  database.write(request, caller, change) catch error.Error { status: 429 | 507, .. } {
+    database.change(caller, change)
   }
 }

@@ -5,6 +5,7 @@ import server/http { Request, Response, SignedIn }
 import server/verbs { Verbs }
 import ./corrections
 import ./dusk { Latitude, Longitude, Night }
+import ./room
 import ./rounds
 import ./schedule { Switch }
 import ./state { database, Name, PushKey, Segment }
@@ -55,7 +56,7 @@ pub fn refusal(index: Int, code: error.Sentence, reason: error.Sentence) -> erro
 
 fn put_all(caller: SignedIn<Text>, request: Request, batch: Batch) -> Response {
   check_distinct(batch.segments.map(segment => segment.id))
-  database.write(request, caller, (state, _) => {
+  room.write_when_full(request, caller, (state, _) => {
     corrections.look_again(edit state)  // This may lower a floor.
 
     var raises_a_floor = false

@@ -289,7 +289,7 @@ pub fn State.last_standing(self, night: Night, segment: Name) -> RolloutId? {
 pub spec fn State.is_schedule(self, key: PushKey) -> Bool {
   if @rollouts.row(key.0) is some(rollout) and rollout.plan is none {
     not (rollout.is_canceled and @pushes.row(key)?.status != some(:confirmed))
-      and not (rollout.corrects is some(corrected) and @rollouts.has(corrected))
+      and not (rollout.corrects is some(corrected) and @pushes.has((corrected, key.1)))
   }
 }
 
@@ -305,7 +305,7 @@ fn State.counts_for_plans(self, key: PushKey) -> Bool {
   is_left_out = @rollouts.read(key.0, rollout => {
     if rollout.plan is not none { return false }
     (rollout.is_canceled and @pushes.read(key, it => it.status) != some(:confirmed))
-      or (rollout.corrects is some(corrected) and @rollouts.has(corrected))
+      or (rollout.corrects is some(corrected) and @pushes.has((corrected, key.1)))
   })
 
   is_left_out != true
@@ -401,11 +401,11 @@ pub State is saved_state.Stored {
     kept_safe = tx.keeps_rule("a push begins safe and pending", begins_safe)
     proved require kept_safe
 
-    // One that has expired may lose its pushes a part at a time.
+    // One whose night is over may lose its pushes a part at a time.
     plan_is_fixed = pushes.all_changes(before.pushes, (key, old_push, new_push) => {
       was = old_push else return key.0 > before.last_rollout
-      push =
-        new_push else return rollouts.get(key.0) is not some(rollout) or rollout.has_expired(tx.now)
+      push = new_push
+        else return rollouts.get(key.0) is not some(rollout) or dusk.is_over(rollout.night, tx.now)
       push.night == was.night and push.schedule == was.schedule
     })
 
@@ -523,6 +523,14 @@ pub State is saved_state.Stored {
       })
 
     tx.guard_rule("the service deletes only a plan's rollout, after ten days", clears_in_time)
+
+    trims_in_time = tx.user_id != "" or pushes.all_changes(before.pushes, (key, _, push) => {
+      push is not none or rollouts.get(key.0) is not some(rollout) or rollout.has_expired(tx.now)
+    })
+
+    kept_whole =
+      tx.keeps_rule("the service removes part of a rollout only once it has expired", trims_in_time)
+    proved require kept_whole
 
     // The prover can't see into the queue. pusher.stet's claims cover a job between these two ends.
     has_jobs = rollouts.all_changes(before.rollouts, (id, old_rollout, new_rollout) => {

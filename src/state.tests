@@ -202,7 +202,8 @@ test "a rollout that's removed leaves no push held" {
 test "pushes are removed in parts that fit when memory is full" {
   more = each(0, 1)
   now = first_night.start_of_day() + 72h
-  expect allows(state => remove_rollout(edit state, 1), now, pushes: pushes_per_part + more) == (more == 0)
+  expect allows(state => remove_rollout(edit state, 1), now, pushes: pushes_per_part + more)
+    == (more == 0)
 }
 
 test "a rollout stays until its night is over" {
@@ -262,10 +263,10 @@ test "the service deletes only a plan's rollout, after ten days" {
     == (plan is not none and age >= 240h)
 }
 
-test "a rollout loses a push before it's deleted only if it's a plan's, after ten days" {
+test "a rollout loses a push before it's deleted only when whoever does that could delete it" {
   plan: Name? = each(none, some("town"))
-  age = each(240h - 1ms, 240h)
+  (age, user) = (each(72h - 1ms, 72h, 240h - 1ms, 240h), each("", "ann"))
   now = first_night.start_of_day() + age
-  expect allows(state => state.pushes.remove((1, "elm")), now, user: each("", "ann"), plan: plan)
-    == (plan is not none and age == 240h)
+  expect allows(state => state.pushes.remove((1, "elm")), now, user: user, plan: plan)
+    == if user == "" { plan is not none and age == 240h } else { age >= 72h }
 }
