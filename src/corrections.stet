@@ -226,6 +226,8 @@ fn review_later(edit state: State, edit tx: Tx, id: RolloutId, has_room: Bool) {
     review called or (not has_room and any segment: Name { has_to_correct(old state, id, segment) })
   }
 
+  claim if succeeds and misses_nothing(old state) { misses_nothing(state) }
+
   rollout = state.rollouts.get(id) else return
   if not rollout.needs_review { return }
   if has_room or not needs_correction(state, id, rollout.night) {
@@ -233,8 +235,10 @@ fn review_later(edit state: State, edit tx: Tx, id: RolloutId, has_room: Bool) {
   } else {
     tx.allow_when_full()
     _ = state.rollouts.update(id, row => { row.awaits_room = true })
+    proof none_comes_into_force(old state, state)
   }
 
+  prove if misses_nothing(old state) { misses_nothing(state) }
   pusher.release_all(edit state, edit tx, id)
 }
 

@@ -522,15 +522,12 @@ pub State is saved_state.Stored {
         rollouts.has(id) or (was.plan is not none and tx.now >= was.night.start_of_day() + 240h)
       })
 
-    tx.guard_rule("the service deletes only a plan's rollout, after ten days", clears_in_time)
-
     trims_in_time = tx.user_id != "" or pushes.all_changes(before.pushes, (key, _, push) => {
       push is not none or rollouts.get(key.0) is not some(rollout) or rollout.has_expired(tx.now)
     })
 
-    kept_whole =
-      tx.keeps_rule("the service removes part of a rollout only once it has expired", trims_in_time)
-    proved require kept_whole
+    is_in_time = clears_in_time and trims_in_time
+    tx.guard_rule("the service deletes only a plan's rollout, after ten days", is_in_time)
 
     // The prover can't see into the queue. pusher.stet's claims cover a job between these two ends.
     has_jobs = rollouts.all_changes(before.rollouts, (id, old_rollout, new_rollout) => {
