@@ -66,7 +66,7 @@
 - Editing a profile or a plan, moving a segment or lowering a minimum affects only later rollouts.
 - A later rollout for the same segment and night replaces an earlier one at the controller. The
   earlier one is still pushed until it's confirmed or canceled.
-- Canceling a rollout cancels its pending pushes, for good. It needs no room, and doesn't change
+- Canceling a rollout cancels its pending pushes, for good. It needs no memory, and doesn't change
   when the rollout can be deleted. A push that's on its way is confirmed if its controller confirms
   it. Those in line still use up their turns, but aren't sent. A cancel ignores `idempotency-key`,
   so a repeat shows the progress as it is then.

@@ -182,6 +182,7 @@ fn review_near(edit state: State, edit tx: Tx, id: RolloutId) {
 // Reviews the later nights, soonest first. Nothing says when there's room again, so it keeps
 // looking.
 pub fn run_later() {
+  // Without room, it goes back to those that are waiting only after `look_again` or a failure.
   var looks_taken: Int? = none
   loop {
     looks = database.state().second_looks

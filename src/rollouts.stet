@@ -207,8 +207,7 @@ fn cancel_pending(edit state: State, edit tx: Tx, id: RolloutId) {
   tx.log_after_commit("canceled rollout {id}")
 }
 
-// The first part checks and keeps any idempotency key. A repeat skips that, and goes on to the
-// rest.
+// The first part checks and keeps any idempotency key. A repeat goes on with the other parts.
 fn delete(caller: SignedIn<Text>, request: Request, id: RolloutId) -> Response {
   response = room.write_when_full(request, caller, (state, tx) => {
     if not state.rollouts.has(id) { fail error.not_found() }

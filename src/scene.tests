@@ -164,8 +164,7 @@ pub fn start_town() {
   wait(1m)
 }
 
-// Adds the crossing x, whose minimum is 30, and the profiles "right" and "wrong", on 03-01 at
-// 12:00.
+// Adds the crossing x, whose minimum is 30, and the profiles "right" and "wrong". It's then noon.
 pub fn set_up_crossing() {
   set_up_town()
   set_minimum("arterial", 30)
