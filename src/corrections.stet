@@ -53,7 +53,7 @@ pub spec fn misses_nothing(state: State) -> Bool {
         and rollout.night == push.night
         and rollout.round <= state.round
         and (if matters and is_unfit(state, key) {
-          state.awaits_review(rollout, state.passed_until)
+          rollout.needs_review or rollout.round < state.round
         })
     }
   }

@@ -233,15 +233,20 @@ inline fn delete_part(edit state: State, edit tx: Tx, id: RolloutId) {
 
 // Frees some of a past rollout's rows, or the last of them, and stops those pushes' retries.
 pub inline fn remove_part(edit state: State, edit tx: Tx, id: RolloutId, night: Night) {
+  proved require state.rollouts.row(id)?.night == some(night)
+  claim if succeeds and corrections.misses_nothing(old state) { corrections.misses_nothing(state) }
+
   tx.allow_when_full()
   state.pass_over(night)
   if state.pushes.count_under(id) > pushes_per_part {
-    return remove_pushes(edit state, edit tx, id)
+    remove_pushes(edit state, edit tx, id)
+  } else {
+    state.rollouts.remove(id)
+    _ = state.pushes.remove_range(:under(id))
+    pusher.cancel_all(edit state, edit tx, id)
   }
 
-  state.rollouts.remove(id)
-  _ = state.pushes.remove_range(:under(id))
-  pusher.cancel_all(edit state, edit tx, id)
+  proof corrections.a_removal_misses_nothing(old state, state, id)
 }
 
 // Those that have jobs go first, since a job can't be found by its segment.

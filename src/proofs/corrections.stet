@@ -66,6 +66,35 @@ pub proof fn a_cancel_misses_nothing(
   }
 }
 
+// Only pushes for a night that's been passed over can come into force.
+pub proof fn a_removal_misses_nothing(before: State, after: State, id: RolloutId) {
+  spec applies = misses_nothing(before)
+    and identical(after, State {
+      ..before,
+      rollouts: after.rollouts,
+      pushes: after.pushes,
+      held: after.held,
+      passed_until: after.passed_until,
+    })
+    and after.passed_until >= before.passed_until
+    and (before.rollouts.row(id) is some(was) and after.has_passed(was.night))
+    and rollouts.only_removes(before, after, id)
+    and after.rollouts.differs_only_at(before.rollouts, id)
+    and (identical(after.rollouts.row(id), before.rollouts.row(id))
+      or every segment: Name { not after.pushes.has((id, segment)) })
+  claim if applies { misses_nothing(after) }
+
+  if not applies { return }
+
+  prove every other: RolloutId, night: Night, segment: Name {
+    if before.stands(other, night, segment) and not after.has_passed(night) {
+      other != id and after.stands(other, night, segment)
+    }
+  }
+
+  none_comes_into_force(before, after)
+}
+
 spec fn keeps_rollouts(before: State, after: State, id: RolloutId) -> Bool {
   every other: RolloutId {
     if other <= before.last_rollout and before.rollouts.row(other) is some(was) {
