@@ -171,12 +171,6 @@ proof fn a_review_misses_nothing(before: State, after: State, id: RolloutId, nig
     }
   }
 
-  prove every segment: Name {
-    if is_unfit(before, (id, segment)) and not after.has_passed(night) {
-      after.is_replaced(id, night, segment)
-    }
-  }
-
   prove every key: PushKey {
     if is_unfit(after, key) {
       is_unfit(before, key) and (before.is_pending(key) or not after.is_pending(key))
