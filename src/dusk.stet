@@ -101,6 +101,13 @@ pub fn near_nights(now: Moment) -> List<Night> {
   claim every i in 0..result.size, j in 0..i { result[j].day_number() < result[i].day_number() }
 
   today = time.date(now)
+
+  // So the loop comes to each of them.
+  prove every night: Night {
+    days = night.day_number() - today.day_number()
+    if stage(night, now) is :near { -2 <= days < 2 and today.plus_days(days) == some(night) }
+  }
+
   var nights = List<Night>()
   for days in -2..2 {
     if today.plus_days(days) is some(date) and Night.of(date) is some(night) { nights.push(night) }
