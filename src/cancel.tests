@@ -7,7 +7,7 @@ import server/scenarios {
 import ./controllers { Controllers, segments_of }
 import ./scene {
   add_segments, cancel, counts, counts_of, engineer, finishes, put_segments, roll_out, segment,
-  segments_with, set_clock, set_minimum, set_up_town, with_server,
+  segments_with, set_clock, set_minimum, set_up_crossing, set_up_town, with_server,
 }
 
 with scenarios, Peers = Controllers {}
@@ -134,6 +134,42 @@ test "a withdrawn push stays withdrawn, and a canceled one that becomes too dark
     _ = put_segments([segment("lane", true)])
     wait(5s)
     expect counts_of(1) == "1 withdrawn, 1 canceled"
+  })
+}
+
+test "a canceled rollout's segments are listed by status, in pages" {
+  with_server(() => {
+    set_up_crossing()
+    _ = put_segments([segment("a"), segment("b"), segment("c")])
+    Peers.offline.extend(["a", "c", "x"])
+    _ = roll_out(["a", "b", "c", "x"])
+    set_minimum("arterial", 50)
+    wait(1m)
+    _ = cancel(1)
+    wait(1m)
+
+    path = "/rollouts/1/segments?status=canceled&limit=1"
+    first = engineer().get(path)
+    expect first.int_at("segments.size") == 1 and first.text_at("segments.0.id") == "a"
+    second = engineer().get("{path}&from={first.text_at("next")}")
+    expect second.int_at("segments.size") == 1 and second.text_at("segments.0.id") == "c"
+    expect not second.contains(`"next"`)
+    expect segments_with(1, "confirmed") == ["b"] and segments_with(1, "withdrawn") == ["x"]
+    expect segments_with(1, "pending").is_empty()
+  })
+}
+
+test "a cancel ignores its idempotency key" {
+  with_server(() => {
+    set_up_crossing()
+    Peers.offline.add("x")
+    _ = roll_out(["x"])
+    _ = roll_out(["x"], "2027-03-02", "bright")
+    for id in 1..=2 {
+      reply = engineer().with_header("idempotency-key", "same").post("/rollouts/{id}/cancel", "")
+      expect counts(reply) == "1 canceled" and reply.int_at("id") == id
+      wait(1m)
+    }
   })
 }
 

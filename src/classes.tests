@@ -20,3 +20,10 @@ test "a class needs a minimum from 0 to 100" {
     }
   })
 }
+
+test "a class's name may have up to 64 letters" {
+  with_server(() => {
+    expect engineer().put("/classes/{"a".repeat(64)}", `{"safety_minimum":30}`).status() == 200
+    expect engineer().put("/classes/{"a".repeat(65)}", `{"safety_minimum":30}`).status() == 404
+  })
+}

@@ -6,7 +6,8 @@ import server/scenarios {
 import ./controllers { Controllers, levels_in_force, segments_of }
 import ./scene {
   cancel, counts, counts_of, add_segments, night_after, set_up_town, engineer, finishes,
-  put_segments, roll_out, segment, segments_with, set_minimum, set_up_city, with_server,
+  put_segments, roll_out, segment, segments_with, set_minimum, set_up_city, set_up_crossing,
+  with_server,
 }
 import ./schedule { Step }
 import ./state { RoadClass, Segment }
@@ -35,6 +36,27 @@ test "a confirmed schedule is corrected when its segment gains a crossing" {
 
     sent = Peers.arrivals.map(it => it.message).filter(it => it.segment == "elm")
     expect sent.size == 2 and sent[0].switches.map(it => it.at) == sent[1].switches.map(it => it.at)
+  })
+}
+
+test "a correction keeps its times even if the segment has moved, which a new rollout follows" {
+  with_server(() => {
+    set_up_crossing()
+    _ = roll_out(["x"])
+    expect finishes(1)
+    _ = put_segments([segment("x", true, latitude: 51.5, longitude: -15.0)])
+    wait(1m)
+    expect rollout_count() == 1
+
+    set_minimum("arterial", 50)
+    wait(1m)
+    expect levels("x") == [70, 50]
+
+    _ = roll_out(["x"])
+    expect finishes(3)
+    times = Peers.arrivals.map(it => it.message.switches.map(switch => switch.at))
+    expect times.size == 3 and times[1] == times[0]
+    for n in 0..2 { expect 59m < times[2][n] - times[0][n] < 61m }
   })
 }
 

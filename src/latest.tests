@@ -119,3 +119,29 @@ test "a withdrawn schedule is sent after a cancel, even if it's no longer too da
     expect followed().int_at("corrects") == 1 and followed().text_at("plan") == "town"
   })
 }
+
+test "a correction counts until it's canceled itself, even if what it corrects is canceled" {
+  with_server(() => {
+    set_up_crossing()
+    Peers.offline.add("x")
+    roll_out("wrong")
+    set_minimum(50)
+    cancel(1)
+    expect counts_of(2) == "1 pending"
+    expect mend() == [50, 50] and followed().int_at("id") == 2 and all_rollouts().size == 2
+  })
+}
+
+test "a correction is named for the rollout that it corrects, wherever its schedule came from" {
+  with_server(() => {
+    set_up_crossing()
+    roll_out("bright")
+    expect counts_of(1) == "1 confirmed"
+    Peers.offline.add("x")
+    roll_out("wrong")
+    cancel(2)
+    set_minimum(50)
+    expect mend() == [90] and followed().int_at("id") == 3
+    expect followed().int_at("corrects") == 2 and followed().text_at("profile") == "wrong"
+  })
+}

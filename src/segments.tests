@@ -62,3 +62,12 @@ test "a batch with a bad segment saves none of them" {
     expect engineer().get("/segments/high").body == segment("high", true)
   })
 }
+
+test "a batch may be empty, and an id may have up to 64 letters" {
+  with_server(() => {
+    set_up_city()
+    expect put_segments([]).status() == 204
+    expect put_segments([segment("a".repeat(64))]).status() == 204
+    expect put_segments([segment("a".repeat(65))]).status() == 400
+  })
+}
