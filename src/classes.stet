@@ -2,9 +2,8 @@
 import error
 import server/http { Request, Response, SignedIn }
 import server/verbs { Verbs }
-import ./corrections
+import ./reviews
 import ./room
-import ./rounds
 import ./state { database, Name, RoadClass }
 
 pub fn add_routes(edit router: http.Router<Text>) {
@@ -16,8 +15,8 @@ pub fn add_routes(edit router: http.Router<Text>) {
 fn put(caller: SignedIn<Text>, request: Request, name: Name, class: RoadClass) -> Response {
   room.write_when_full(request, caller, (state, _) => {
     if state.classes.get(name) is some(was) {
-      if class.safety_minimum > was.safety_minimum { rounds.begin(edit state) }
-      if class.safety_minimum < was.safety_minimum { corrections.look_again(edit state) }
+      if class.safety_minimum > was.safety_minimum { reviews.begin_round(edit state) }
+      if class.safety_minimum < was.safety_minimum { reviews.request_recheck(edit state) }
     }
 
     state.classes.put(name, class)

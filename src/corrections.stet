@@ -1,5 +1,5 @@
 // A segment can gain a crossing, or its class a higher minimum, after its schedule was planned.
-// A round (rounds.stet) then asks for the rollouts that still matter to be reviewed, each in a
+// A round (reviews.stet) then asks for the rollouts that still matter to be reviewed, each in a
 // change of its own. A schedule that has become too dark is withdrawn if it's still pending, and a
 // new rollout replaces it.
 //
@@ -19,16 +19,16 @@ import server/saved_state { Tx }
 import ./dusk { Night }
 import ./nightly
 import ./pusher
+import ./reviews
 import ./rollouts
 import ./room
-import ./rounds
 import ./schedule { Schedule }
-import ./state { database, no_review, Name, Push, PushKey, Rollout, RolloutId, State }
+import ./state { database, Name, Push, PushKey, Rollout, RolloutId, State }
 
 // A push is in force if its controller may follow it, now or later.
 spec fn is_in_force(state: State, key: PushKey) -> Bool {
   state.pushes.row(key) is some(push)
-    and not state.has_passed(push.night)
+    and not reviews.has_passed(state, push.night)
     and not state.is_replaced(key.0, push.night, key.1)
 }
 
@@ -66,7 +66,7 @@ pub proof fn unfit_is_shown(state: State, key: PushKey, night: Night, now: Momen
   require misses_nothing(state), state.has_push(key.0, night, key.1), is_unfit(state, key)
   require state.is_pending(key)
     or not (dusk.is_over(night, now) or state.is_replaced(key.0, night, key.1))
-  claim state.rollouts.row(key.0) is some(rollout) and state.awaits_review(rollout, now)
+  claim state.rollouts.row(key.0) is some(rollout) and reviews.is_awaited(state, rollout, now)
 }
 
 // Call this in the change that cancels a rollout, since what it was to replace is in force again.
@@ -78,35 +78,12 @@ pub fn review_unreplaced(edit state: State, id: RolloutId, night: Night, now: Mo
     passed_until: state.passed_until,
   })
 
-  claim only_asks_for_reviews(old state, state)
-  claim state.has_passed(night) or reviews_exposed(old state, state, id, night)
+  claim reviews.only_asks(old state, state)
+  claim reviews.has_passed(state, night) or reviews_exposed(old state, state, id, night)
 
-  if dusk.is_over(night, now) { return state.pass_over(night) }
+  if dusk.is_over(night, now) { return reviews.pass_over(edit state, night) }
 
-  exposed = unfit_under(state, id, night)
-  if exposed.size > rounds.rollouts_per_part { return rounds.begin(edit state) }
-
-  for other in exposed {
-    invariant only_asks_for_reviews(old state, state)
-    invariant every done: RolloutId {
-      if exposed.has(done) and not _rest.has(done) {
-        state.rollouts.row(done)?.needs_review != some(false)
-      }
-    }
-
-    _ = state.rollouts.update(other, row => { row.needs_review = true })
-  }
-}
-
-spec fn only_asks_for_reviews(before: State, after: State) -> Bool {
-  (after.round > before.round
-      or (after.round == before.round and after.passed_until >= before.passed_until))
-    and every id: RolloutId {
-      (was, row) = (before.rollouts.row(id), after.rollouts.row(id))
-      identical(row, was)
-        or (was is some(rollout)
-          and identical(row, some(Rollout { ..rollout, needs_review: true })))
-    }
+  reviews.ask_for(edit state, unfit_under(state, id, night))
 }
 
 spec fn is_exposed(state: State, id: RolloutId, night: Night, segment: Name) -> Bool {
@@ -166,13 +143,8 @@ fn unfit_for(state: State, night: Night, name: Name) -> List<RolloutId> {
   found
 }
 
-// Call this in any change after which a correction that's waiting for room may not be needed.
-pub fn look_again(edit state: State) { state.second_looks += 1 }
-
 // Reviews the nights that are near or over, for which any room will do.
-pub fn run() {
-  jobs.when_due(database, state => state.rollouts.times(it => it.reviews), review_near)
-}
+pub fn run() { jobs.when_due(database, reviews.due_times, review_near) }
 
 fn review_near(edit state: State, edit tx: Tx, id: RolloutId) {
   review(edit state, edit tx, id)
@@ -182,12 +154,13 @@ fn review_near(edit state: State, edit tx: Tx, id: RolloutId) {
 // Reviews the later nights, soonest first. Nothing says when there's room again, so it keeps
 // looking.
 pub fn run_later() {
-  // Without room, it goes back to those that are waiting only after `look_again` or a failure.
-  var looks_taken: Int? = none
+  // Without room, it goes back to those that it has put off only on request, or after a failure.
+  var rechecks_made: Int? = none
   loop {
-    looks = database.state().second_looks
-    ids = later_reviews(database.state(), room.is_spare() or looks_taken != looks, Clock.now())
-    looks_taken = looks
+    requested = database.state().rechecks_requested
+    includes_put_off = room.is_spare() or rechecks_made != requested
+    ids = reviews.for_later_nights(database.state(), includes_put_off, Clock.now())
+    rechecks_made = requested
 
     // A plan's near night has no other room, and these can still use the kept room in their turn.
     if not ids.is_empty() { nightly.roll_out_waiting() }
@@ -200,20 +173,12 @@ pub fn run_later() {
         )
       }) catch e {
         logging.warn("couldn't review a later night", [("rollout", "{id}"), ("reason", "{e}")])
-        looks_taken = none
+        rechecks_made = none
         if tasks.sleep(1s) is not :woke { return }
       }
     }
 
     if tasks.sleep(1s) is not :woke { return }
-  }
-}
-
-fn later_reviews(state: State, includes_waiting: Bool, now: Moment) -> List<RolloutId> {
-  if includes_waiting {
-    state.rollouts.all_by(it => it.reviews.index).after(now).before(no_review).keys()
-  } else {
-    state.rollouts.all_by(it => it.unseen).after(now).before(no_review).keys()
   }
 }
 
@@ -235,7 +200,7 @@ fn review_later(edit state: State, edit tx: Tx, id: RolloutId, has_room: Bool) {
     review(edit state, edit tx, id)
   } else {
     tx.allow_when_full()
-    _ = state.rollouts.update(id, row => { row.awaits_room = true })
+    reviews.put_off(edit state, id)
     proof none_comes_into_force(old state, state)
   }
 
@@ -306,20 +271,16 @@ fn review(edit state: State, edit tx: Tx, id: RolloutId) {
   // If even the room that's kept for corrections has been used up, a small one may still fit.
   tx.allow_when_full()
 
-  var rollout = state.rollouts.get(id) else panic("a row that's due is there")
+  rollout = state.rollouts.get(id) else panic("a row that's due is there")
   unfit = unfit_in(state, id)
   var schedules = List<(Name, Schedule)>()
   if dusk.is_over(rollout.night, tx.now) {
-    state.pass_over(rollout.night)
+    reviews.pass_over(edit state, rollout.night)
   } else {
     schedules = corrections_for(state, id, rollout.night, unfit)
   }
 
-  rollout.round = state.round
-  rollout.needs_review = false
-  rollout.awaits_room = false
-  state.rollouts.put(id, rollout)
-
+  reviews.finish(edit state, id, rollout)
   if not rollout.is_canceled { withdraw(edit state, id, unfit) }
   if not schedules.is_empty() {
     Rollout { profile, night, plan, .. } = rollout

@@ -260,7 +260,7 @@ test "a cancel that leaves nothing too dark corrects nothing" {
 }
 
 // One round reaches these in several parts.
-const many = rounds.rollouts_per_part + 10
+const many = reviews.rollouts_per_part + 10
 
 test "a rise reaches every rollout, tonight's first, through a kill and another rise" {
   set_time_limit(5m)

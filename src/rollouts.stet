@@ -7,6 +7,7 @@ import server/verbs { Verbs }
 import ./corrections
 import ./dusk { Night }
 import ./pusher
+import ./reviews
 import ./room
 import ./schedule { Schedule, Switch }
 import ./segments { SegmentIds }
@@ -33,7 +34,7 @@ fn create(caller: SignedIn<Text>, request: Request, new: NewRollout) -> Response
       // This is inside the write so that a repeat of an earlier request still gets its first reply.
       if not has_room { fail no_room() }
 
-      corrections.look_again(edit state)  // This may replace a schedule that's waiting.
+      reviews.request_recheck(edit state)  // This may replace a schedule that's waiting.
       schedules = schedules_for(state, new)
       id = start(edit state, edit tx, new.profile, new.night, schedules)
       rollout = state.rollouts.get(id) else panic("it was just saved")
@@ -179,7 +180,7 @@ fn cancel_pending(edit state: State, edit tx: Tx, id: RolloutId) {
     rollouts: state.rollouts,
     round: state.round,
     passed_until: state.passed_until,
-    second_looks: state.second_looks,
+    rechecks_requested: state.rechecks_requested,
   })
 
   // It covers the withdrawn pushes too, and with neither kind it changes nothing.
@@ -198,7 +199,7 @@ fn cancel_pending(edit state: State, edit tx: Tx, id: RolloutId) {
   unconfirmed = state.count_pushes(id, :pending) + state.count_pushes(id, :withdrawn)
   if rollout.is_canceled or unconfirmed == 0 { return }
 
-  corrections.look_again(edit state)  // Its own correction may no longer be needed.
+  reviews.request_recheck(edit state)  // Its own correction may no longer be needed.
   spec before = state
   _ = state.rollouts.update(id, row => { row.is_canceled = true })
   spec canceled = state
@@ -237,7 +238,7 @@ pub inline fn remove_part(edit state: State, edit tx: Tx, id: RolloutId, night: 
   claim if succeeds and corrections.misses_nothing(old state) { corrections.misses_nothing(state) }
 
   tx.allow_when_full()
-  state.pass_over(night)
+  reviews.pass_over(edit state, night)
   if state.pushes.count_under(id) > pushes_per_part {
     remove_pushes(edit state, edit tx, id)
   } else {
@@ -293,7 +294,7 @@ data Progress is Json {
 }
 
 fn progress(state: State, id: RolloutId, rollout: Rollout, now: Moment) -> Progress {
-  claim result.awaits_correction == state.awaits_review(rollout, now)
+  claim result.awaits_correction == reviews.is_awaited(state, rollout, now)
 
   unconfirmed = state.count_pushes(id, :pending)
   Progress {
@@ -308,7 +309,7 @@ fn progress(state: State, id: RolloutId, rollout: Rollout, now: Moment) -> Progr
     pending: if rollout.is_canceled { 0 } else { unconfirmed },
     withdrawn: state.count_pushes(id, :withdrawn),
     canceled: if rollout.is_canceled { unconfirmed } else { 0 },
-    awaits_correction: state.awaits_review(rollout, now),
+    awaits_correction: reviews.is_awaited(state, rollout, now),
   }
 }
 
@@ -327,7 +328,7 @@ fn list(_: SignedIn<Text>, request: Request, wanted: RolloutsWanted) -> Rollouts
     newest_first = state.rollouts.all().reversed()
     page =
       newest_first.page(wanted.from, wanted.limit, (id, row) => some(progress(state, id, row, now)))
-    awaiting_correction = state.count_awaiting_review(now)
+    awaiting_correction = reviews.count_awaited(state, now)
     Rollouts { rollouts: page.items, next: page.next, awaiting_correction }
   })
 }

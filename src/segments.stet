@@ -3,10 +3,9 @@ import error
 import json { Json }
 import server/http { Request, Response, SignedIn }
 import server/verbs { Verbs }
-import ./corrections
 import ./dusk { Latitude, Longitude, Night }
+import ./reviews
 import ./room
-import ./rounds
 import ./schedule { Switch }
 import ./state { database, Name, PushKey, Segment }
 
@@ -57,7 +56,7 @@ pub fn refusal(index: Int, code: error.Sentence, reason: error.Sentence) -> erro
 fn put_all(caller: SignedIn<Text>, request: Request, batch: Batch) -> Response {
   check_distinct(batch.segments.map(segment => segment.id))
   room.write_when_full(request, caller, (state, _) => {
-    corrections.look_again(edit state)  // This may lower a floor.
+    reviews.request_recheck(edit state)  // This may lower a floor.
 
     var raises_a_floor = false
     spec before = state
@@ -84,7 +83,7 @@ fn put_all(caller: SignedIn<Text>, request: Request, batch: Batch) -> Response {
       state.segments.put(id, segment)
     }
 
-    if raises_a_floor { rounds.begin(edit state) }
+    if raises_a_floor { reviews.begin_round(edit state) }
     http.empty(204)
   })
 }

@@ -6,6 +6,7 @@ import ./calendar { Calendar, Weekdays }
 import ./corrections
 import ./dusk { Latitude, Longitude, Night }
 import ./pusher
+import ./reviews
 import ./schedule { Level, Schedule, Steps }
 import ./segments { SegmentIds }
 
@@ -60,9 +61,12 @@ pub data Rollout {
   revision: Int,
   corrects: RolloutId?,  // the rollout whose schedules had become too dark
   plan: Name? = none,    // the plan that it comes of, which may have been deleted since
-  round: Int = 0,        // the last that has reached it (see rounds.stet)
+
+  // reviews.stet says how these three fit together.
+  round: Int = 0,
   needs_review: Bool = false,
-  awaits_room: Bool = false,  // A review would have to add a correction, and there was no room.
+  awaits_room: Bool = false,
+
   is_canceled: Bool = false,
 }
 
@@ -75,28 +79,20 @@ pub fn Rollout.has_expired(self, now: Moment) -> Bool {
   @expires_at() is some(expiry) and now >= expiry
 }
 
-// Stands for the time of a review that isn't needed.
-pub const no_review = Moment.from_seconds(1 << 36)
-
-// The first three are by the time when the rollout's night becomes near. Asking for a review only
-// moves its keys, since a cancel has to do that even when the store has no room to add any.
 pub data RolloutIndexes {
   near_from: store.Index<Moment>,
   reviews: store.Due,
-  unseen: store.Index<Moment>,       // the reviews that aren't known to need room
-  round: store.Index<(Int, Night)>,  // No round has to reach one that needs a review already.
+  reviews_not_put_off: store.Index<Moment>,
+  round: store.Index<(Int, Night)>,
   expires: store.Index<Moment>,
 }
 
 RolloutIndexes is store.Indexes<RolloutId, Rollout> {
   fn add_keys(edit self, _id: RolloutId, rollout: Rollout) {
-    near_from = dusk.near_from(rollout.night)
-    @near_from.add(near_from)
-    @reviews.add(if rollout.needs_review { near_from } else { no_review })
-    @unseen.add(
-      if rollout.needs_review and not rollout.awaits_room { near_from } else { no_review }
-    )
-    @round.add((if rollout.needs_review { Int.max_value() } else { rollout.round }, rollout.night))
+    @near_from.add(dusk.near_from(rollout.night))
+    @reviews.add(reviews.due_key(rollout))
+    @reviews_not_put_off.add(reviews.not_put_off_key(rollout))
+    @round.add(reviews.round_key(rollout))
     if rollout.expires_at() is some(expiry) { @expires.add(expiry) }
   }
 }
@@ -151,12 +147,14 @@ pub type State {
   pub held: store.Table<PushKey, Held> = store.Table(),
   pub last_rollout: RolloutId = 0,
   pub last_revision: Int = 0,
+
+  // reviews.stet says how these three fit together.
   pub round: Int = 1,  // An older build's rollouts are in round 0, in case it missed something.
-  pub passed_until: Moment = Moment.epoch(),  // see `pass_over`
-  pub second_looks: Int = 0,  // how often `corrections.look_again` has been called
+  pub passed_until: Moment = Moment.epoch(),
+  pub rechecks_requested: Int = 0,
 }
 
-pub State is store.Tables
+pub State is store.Tables { rechecks_requested as "second_looks" }
 
 // Returns the lowest level that the segment may be dimmed to.
 pub fn State.floor_of(self, segment: Segment) -> Level {
@@ -199,28 +197,6 @@ pub fn State.schedule_for(self, segment: Segment, steps: Steps, dusk: Moment) ->
   }
 
   Schedule.plan(steps, dusk, @floor_of(segment))
-}
-
-// Call this in any change that may leave a night uncorrected because it's over. The clock may be
-// fast, and if it goes back into that night, a new round begins.
-pub fn State.pass_over(edit self, night: Night) {
-  @passed_until = max(@passed_until, dusk.over_from(night))
-}
-
-pub spec fn State.has_passed(self, night: Night) -> Bool { dusk.is_over(night, @passed_until) }
-
-// This counts a round that's about to begin.
-fn State.round_at(self, now: Moment) -> Int {
-  if now < @passed_until { @round + 1 } else { @round }
-}
-
-pub fn State.awaits_review(self, rollout: Rollout, now: Moment) -> Bool {
-  rollout.needs_review or rollout.round < @round_at(now)
-}
-
-pub fn State.count_awaiting_review(self, now: Moment) -> Int {
-  @rollouts.all_by(it => it.reviews.index).before(no_review).count()
-    + @rollouts.all_by(it => it.round).before(@round_at(now)).count()
 }
 
 pub fn State.count_pushes(self, rollout: RolloutId, status: Status) -> Int {
@@ -360,7 +336,7 @@ pub State is saved_state.Stored {
       last_revision,
       round: _,
       passed_until: _,
-      second_looks: _,
+      rechecks_requested: _,
     } = after
 
     city_stays = classes.all_changes(before.classes, (_, _, class) => class is not none)

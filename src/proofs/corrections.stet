@@ -5,7 +5,7 @@ part of corrections
 pub proof fn none_comes_into_force(before: State, after: State) {
   spec applies = after.passed_until >= before.passed_until
     and every id: RolloutId, night: Night, segment: Name {
-      if before.stands(id, night, segment) and not after.has_passed(night) {
+      if before.stands(id, night, segment) and not reviews.has_passed(after, night) {
         after.stands(id, night, segment)
       }
     }
@@ -39,8 +39,8 @@ pub proof fn a_cancel_misses_nothing(
     and (before.rollouts.row(id) is some(was)
       and was.night == night
       and identical(canceled.rollouts.row(id), some(Rollout { ..was, is_canceled: true })))
-    and only_asks_for_reviews(canceled, after)
-    and (after.has_passed(night) or reviews_exposed(canceled, after, id, night))
+    and reviews.only_asks(canceled, after)
+    and (reviews.has_passed(after, night) or reviews_exposed(canceled, after, id, night))
   claim if applies { misses_nothing(after) }
 
   if not applies or after.round > before.round { return }
@@ -59,7 +59,7 @@ pub proof fn a_cancel_misses_nothing(
   // A push comes into force only on that night, and for one of that rollout's segments.
   prove every key: PushKey {
     if is_in_force(after, key) and is_unfit(after, key) and not is_in_force(before, key) {
-      not after.has_passed(night)
+      not reviews.has_passed(after, night)
         and canceled.pushes.has((id, key.1))
         and is_exposed(canceled, key.0, night, key.1)
     }
@@ -77,7 +77,7 @@ pub proof fn a_removal_misses_nothing(before: State, after: State, id: RolloutId
       passed_until: after.passed_until,
     })
     and after.passed_until >= before.passed_until
-    and (before.rollouts.row(id) is some(was) and after.has_passed(was.night))
+    and (before.rollouts.row(id) is some(was) and reviews.has_passed(after, was.night))
     and rollouts.only_removes(before, after, id)
     and after.rollouts.differs_only_at(before.rollouts, id)
     and (identical(after.rollouts.row(id), before.rollouts.row(id))
@@ -87,7 +87,7 @@ pub proof fn a_removal_misses_nothing(before: State, after: State, id: RolloutId
   if not applies { return }
 
   prove every other: RolloutId, night: Night, segment: Name {
-    if before.stands(other, night, segment) and not after.has_passed(night) {
+    if before.stands(other, night, segment) and not reviews.has_passed(after, night) {
       other != id and after.stands(other, night, segment)
     }
   }
@@ -137,7 +137,7 @@ spec fn ends_unfit(before: State, after: State, id: RolloutId, night: Night) -> 
   every segment: Name {
     if is_unfit(before, (id, segment)) {
       not after.is_pending((id, segment))
-        and (after.has_passed(night)
+        and (reviews.has_passed(after, night)
           or before.is_replaced(id, night, segment)
           or (after.last_rollout > id and after.stands(after.last_rollout, night, segment)))
     }
