@@ -1,29 +1,22 @@
-// A segment can gain a crossing, or its class a higher minimum, after its schedule was planned.
-// A round (reviews.stet) then asks for the rollouts that still matter to be reviewed, each in a
-// change of its own. A schedule that has become too dark is withdrawn if it's still pending, and a
-// new rollout replaces it.
+// Decides what a rollout's review corrects. reviews.stet says which rollouts await one.
+//
+// A segment can gain a crossing, or its class a higher minimum, after its schedule was planned. A
+// schedule that has become too dark is withdrawn if it's still pending, and a new rollout replaces
+// it.
 //
 // A cancel can leave a controller with a canceled schedule, or with one that it was to replace, so
 // either is corrected if it's too dark. It can also leave a withdrawn push as the latest that
 // stands, and a correction then sends that schedule, too dark or not.
-//
-// A later night's review waits if its correction would take the room that's kept for near nights.
 part proofs/corrections
 
 import error
-import logging
-import tasks
-import server/jobs
-import server/rules
 import server/saved_state { Tx }
 import ./dusk { Night }
-import ./nightly
 import ./pusher
 import ./reviews
 import ./rollouts
-import ./room
 import ./schedule { Schedule }
-import ./state { database, Name, Push, PushKey, Rollout, RolloutId, State }
+import ./state { Name, Push, PushKey, Rollout, RolloutId, State }
 
 // A push is in force if its controller may follow it, now or later.
 spec fn is_in_force(state: State, key: PushKey) -> Bool {
@@ -70,7 +63,7 @@ pub proof fn unfit_is_shown(state: State, key: PushKey, night: Night, now: Momen
 }
 
 // Call this in the change that cancels a rollout, since what it was to replace is in force again.
-pub fn review_unreplaced(edit state: State, id: RolloutId, night: Night, now: Moment) {
+pub fn ask_for_reviews_after_cancel(edit state: State, id: RolloutId, night: Night, now: Moment) {
   claim identical(state, State {
     ..old state,
     rollouts: state.rollouts,
@@ -143,46 +136,14 @@ fn unfit_for(state: State, night: Night, name: Name) -> List<RolloutId> {
   found
 }
 
-// Reviews the nights that are near or over, for which any room will do.
-pub fn run() { jobs.when_due(database, reviews.due_times, review_near) }
-
-fn review_near(edit state: State, edit tx: Tx, id: RolloutId) {
+// Any room will do for these, even what's kept.
+pub fn review_near_or_past(edit state: State, edit tx: Tx, id: RolloutId) {
   review(edit state, edit tx, id)
   pusher.release_all(edit state, edit tx, id)
 }
 
-// Reviews the later nights, soonest first. Nothing says when there's room again, so it keeps
-// looking.
-pub fn run_later() {
-  // Without room, it goes back to those that it has put off only on request, or after a failure.
-  var rechecks_made: Int? = none
-  loop {
-    requested = database.state().rechecks_requested
-    includes_put_off = room.is_spare() or rechecks_made != requested
-    ids = reviews.for_later_nights(database.state(), includes_put_off, Clock.now())
-    rechecks_made = requested
-
-    // A plan's near night has no other room, and these can still use the kept room in their turn.
-    if not ids.is_empty() { nightly.roll_out_waiting() }
-
-    for id in ids {
-      room.for_change(has_room => {
-        database.change(
-          rules.no_caller(),
-          (state, tx) => review_later(edit state, edit tx, id, has_room),
-        )
-      }) catch e {
-        logging.warn("couldn't review a later night", [("rollout", "{id}"), ("reason", "{e}")])
-        rechecks_made = none
-        if tasks.sleep(1s) is not :woke { return }
-      }
-    }
-
-    if tasks.sleep(1s) is not :woke { return }
-  }
-}
-
-fn review_later(edit state: State, edit tx: Tx, id: RolloutId, has_room: Bool) {
+// This is put off if its correction would take the room that's kept for near nights.
+pub fn review_later(edit state: State, edit tx: Tx, id: RolloutId, has_room: Bool) {
   // Without room it plans nothing, and that's the only reason to put a review off.
   claim has_room or every key: PushKey {
     if state.pushes.has(key) { (old state).pushes.has(key) }

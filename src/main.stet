@@ -15,9 +15,9 @@ import ./nightly
 import ./plans
 import ./profiles
 import ./pusher
+import ./reviewer
 import ./rollouts
 import ./room
-import ./rounds
 import ./segments
 import ./state { database }
 
@@ -37,7 +37,11 @@ claim never uses gateway.Gateway.push except [pusher.push]
 
 // Only a near night's review adds a rollout without asking for room.
 claim never uses rollouts.start except [rollouts.create, nightly.roll_out_next, corrections.review]
-claim never uses corrections.review except [corrections.review_near, corrections.review_later]
+
+claim never uses corrections.review except [
+  corrections.review_near_or_past,
+  corrections.review_later,
+]
 
 // A write with an idempotency key needs room, so it suits only the routes that do anyway.
 claim never uses saved_state.Database.write except [
@@ -78,9 +82,9 @@ fn add_routes(edit router: http.Router<Text>) {
   rollouts.add_routes(edit router)
   plans.add_routes(edit router)
   router.background(() => pusher.run())
-  router.background(() => rounds.run())
-  router.background(() => corrections.run())
-  router.background(() => corrections.run_later())
+  router.background(() => reviewer.run_rounds())
+  router.background(() => reviewer.run_near_and_past())
+  router.background(() => reviewer.run_later())
   router.background(() => nightly.run())
   router.background(() => nightly.clear_up())
   router.health("/healthz", () => true)

@@ -1,6 +1,6 @@
 // Keeps track of which rollouts await a review, which the routes show as `awaits_correction`. A
-// review corrects whatever a rollout has left too dark (corrections.stet). Only this file edits the
-// fields below, or reads their indexes.
+// review corrects whatever a rollout has left too dark (corrections.stet), and reviewer.stet has
+// the loops that make them. Only this file edits the fields below, or reads their indexes.
 //
 // A rollout awaits a review in either of two ways:
 // - It's behind, which means that its `round` is less than the State's. There may be too many

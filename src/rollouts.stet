@@ -203,7 +203,7 @@ fn cancel_pending(edit state: State, edit tx: Tx, id: RolloutId) {
   spec before = state
   _ = state.rollouts.update(id, row => { row.is_canceled = true })
   spec canceled = state
-  corrections.review_unreplaced(edit state, id, rollout.night, tx.now)
+  corrections.ask_for_reviews_after_cancel(edit state, id, rollout.night, tx.now)
   proof corrections.a_cancel_misses_nothing(before, canceled, state, id, rollout.night)
   tx.log_after_commit("canceled rollout {id}")
 }
