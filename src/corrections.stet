@@ -120,17 +120,15 @@ fn unfit_for(state: State, night: Night, name: Name) -> List<RolloutId> {
     if is_exposed(state, id, night, name) { result.has(id) }
   }
 
+  unreplaced = state.unreplaced(night, name)
   var found = List<RolloutId>()
-  for row in state.pushes.all_with_key(it => it.night, (night, name)).reversed() {
-    invariant every other: RolloutId {
-      if is_exposed(state, other, night, name) {
-        found.has(other) or _rest.rows_left().get((other, name)) is not none
-      }
-    }
-
-    (id, push) = (row.key().0, row.value())
+  for (id, push) in unreplaced.canceled {
     if not is_fit(state, (id, name), push) { found.push(id) }
-    if push.status is :confirmed or not state.is_canceled(id) { break }
+  }
+
+  if unreplaced.standing is some(id) {
+    push = state.pushes.get((id, name)) else panic("that push was just found")
+    if not is_fit(state, (id, name), push) { found.push(id) }
   }
 
   found
@@ -185,10 +183,8 @@ fn needs_correction(state: State, id: RolloutId, night: Night) -> Bool {
     }
 
     (segment, push) = (row.key().1, row.value())
-    if not is_fit(state, (id, segment), push)
-        and (state.last_standing(night, segment) else id) <= id {
-      return true
-    }
+    if is_fit(state, (id, segment), push) { continue }
+    if not state.unreplaced(night, segment).replaces(id) { return true }
   }
 
   false
@@ -344,9 +340,10 @@ fn corrections_for(
 
   var found = List<(Name, Schedule)>()
   for segment in unfit {
-    source = state.last_standing(night, segment) else id
-    if source > id { continue }
+    unreplaced = state.unreplaced(night, segment)
+    if unreplaced.replaces(id) { continue }
 
+    source = unreplaced.standing else id
     push = state.pushes.get((source, segment)) else panic("that push was just found")
     if source < id
         and push.status is not :confirmed

@@ -245,19 +245,42 @@ pub spec fn State.is_replaced(self, id: RolloutId, night: Night, segment: Name) 
   any other: RolloutId { other > id and @stands(other, night, segment) }
 }
 
-// Returns the last rollout to have a push that stands for that night and segment.
-pub fn State.last_standing(self, night: Night, segment: Name) -> RolloutId? {
-  claim if result is some(last) { @stands(last, night, segment) }
+// The pushes for one night and segment that aren't replaced, by their rollouts: the last one that
+// stands, and the canceled ones that came after it.
+pub data Unreplaced { standing: RolloutId?, canceled: List<(RolloutId, Push)> }
+
+pub fn Unreplaced.replaces(self, id: RolloutId) -> Bool { @standing is some(last) and id < last }
+
+pub fn State.unreplaced(self, night: Night, segment: Name) -> Unreplaced {
+  claim if result.standing is some(last) { @stands(last, night, segment) }
   claim every id: RolloutId {
-    if @stands(id, night, segment) { result is some(last) and id <= last }
+    if @stands(id, night, segment) { result.standing is some(last) and id <= last }
   }
 
+  claim every item in result.canceled { identical(@pushes.row((item.0, segment)), some(item.1)) }
+  claim every id: RolloutId {
+    if @has_push(id, night, segment) and not result.replaces(id) {
+      result.standing == some(id) or any item in result.canceled { item.0 == id }
+    }
+  }
+
+  var canceled = List<(RolloutId, Push)>()
   for row in @pushes.all_with_key(it => it.night, (night, segment)).reversed() {
-    key = row.key()
-    if not @is_canceled(key.0) or row.read(push => push.status is :confirmed) { return key.0 }
+    invariant every item in canceled { identical(@pushes.row((item.0, segment)), some(item.1)) }
+    invariant every other: RolloutId {
+      if @has_push(other, night, segment) and _rest.rows_left().get((other, segment)) is none {
+        not @stands(other, night, segment) and any item in canceled { item.0 == other }
+      }
+    }
+
+    id = row.key().0
+    if not @is_canceled(id) { return Unreplaced { standing: id, canceled } }
+    push = row.value()
+    if push.status is :confirmed { return Unreplaced { standing: id, canceled } }
+    canceled.push((id, push))
   }
 
-  none
+  Unreplaced { standing: none, canceled }
 }
 
 // For plans, any push counts as a schedule if its rollout has a plan. One by hand does unless it's
