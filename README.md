@@ -105,7 +105,7 @@ The proofs take Stet's store, job queue, rate limiter and HTTP libraries at thei
 
 **Proved of every change to the stored data,** whichever route or job makes it, and checked again as each one is saved:
 - A new push is pending, belongs to a rollout for its night, and doesn't dim a crossing below its minimum.
-- As long as a rollout exists, its night, revision, plan and schedules never change, except that it may lose its pushes once its night is over. A confirmation is never undone, a push never becomes pending again, only one that's too dark is withdrawn, and a canceled one can only become confirmed.
+- As long as a rollout exists, its night, revision, `plan` and schedules never change, except that it may lose its pushes once its night is over. A confirmation is never undone, a push never becomes pending again, only one that's too dark is withdrawn, and a canceled one can only become confirmed.
 - A new rollout has a higher id and revision than any saved before it. It's deleted only once its night is over, along with its pushes.
 - A plan's rollout, unless it's a correction, is for a near night, and includes no segment that already has a schedule for it. In a rollout with no `plan`, a canceled push doesn't count as a schedule, even if it shows as withdrawn, and nor does a correction while the push that it corrects exists.
 - A correction has the `plan` of the rollout that it corrects.

@@ -35,7 +35,7 @@ def set_minimum(road_class, level):
     call("PUT", f"/classes/{road_class}", {"safety_minimum": level})
 
 
-def plan_year(ids):
+def roll_out_year(ids):
     connection = http.client.HTTPConnection("127.0.0.1", int(PORT))
     headers = {"authorization": f"Bearer {TOKEN}", "content-type": "application/json"}
     for days in range(365):
@@ -70,7 +70,7 @@ try:
     call("PUT", "/profiles/saver", {"steps": SAVER})
     put_segments(CROSSINGS, True)
     put_segments(["lane"], False)
-    list(ThreadPoolExecutor(8).map(plan_year, STREETS + [["lane"]]))
+    list(ThreadPoolExecutor(8).map(roll_out_year, STREETS + [["lane"]]))
 
     expect_tonight_corrected(CROSSINGS, [70, 45], lambda: set_minimum("arterial", 45))
     wait_until(lambda: count_awaiting() == 0, 600)

@@ -92,7 +92,7 @@ test "a push that becomes too dark while it's in line for its turn isn't sent" {
   })
 }
 
-test "only the latest plan for each night that isn't over is corrected" {
+test "only the latest schedule for each night that isn't over is corrected" {
   with_server(() => {
     set_up_city()
     late = `{"steps":[{"minutes_after_dusk":400,"level":10}]}`
@@ -316,7 +316,7 @@ test "a withdrawn schedule goes out in its own rollout's correction, whichever r
     has_crossing: true,
   })
 
-  dim = Schedule.plan([Step { minutes_after_dusk: 0, level: 40 }], night.start_of_day(), 0)
+  dim = Schedule.from_steps([Step { minutes_after_dusk: 0, level: 40 }], night.start_of_day(), 0)
   for profile in ["right", "wrong"] {
     _ = rollouts.start(edit city, edit tx, profile, night, [("x", dim)])
   }

@@ -52,16 +52,16 @@ claim never uses saved_state.Database.write except [
 ]
 
 // Only an engineer cancels a rollout.
-claim never uses rollouts.cancel_pending except [rollouts.cancel]
+claim never uses rollouts.cancel_unconfirmed except [rollouts.cancel]
 
 // A rollout is deleted only by hand, or once it has expired.
 claim never uses rollouts.remove_part except [rollouts.delete, nightly.clear_part]
 claim never uses rollouts.remove_pushes except [rollouts.remove_part]
 
-// Jobs are canceled only where it's proved that they're replaced, or their rollout or push is gone.
-claim never uses jobs.Queue.remove_for except [pusher.cancel_all]
-claim never uses jobs.Queue.cancel except [pusher.move_ahead, pusher.cancel_some]
-claim never uses pusher.cancel_some except [rollouts.remove_pushes]
+// Jobs are removed only where it's proved that they're replaced, or their rollout or push is gone.
+claim never uses jobs.Queue.remove_for except [pusher.remove_all_jobs]
+claim never uses jobs.Queue.cancel except [pusher.move_ahead, pusher.remove_some_jobs]
+claim never uses pusher.remove_some_jobs except [rollouts.remove_pushes]
 
 // This would start a job's waits afresh, unless it keeps track of them itself.
 claim never uses jobs.again_in except [pusher.try_job]

@@ -65,7 +65,7 @@ pub inline fn enqueue(edit tx: Tx, rollout: RolloutId, segment: Name, queue: Sta
   add_job(edit tx, queue, Target { rollout, segment })
 }
 
-pub inline fn cancel_all(edit state: State, edit tx: Tx, rollout: RolloutId) {
+pub inline fn remove_all_jobs(edit state: State, edit tx: Tx, rollout: RolloutId) {
   proved require not state.rollouts.has(rollout)
 
   _ = state.held.remove_range(:under(rollout))
@@ -74,20 +74,20 @@ pub inline fn cancel_all(edit state: State, edit tx: Tx, rollout: RolloutId) {
   PastPushes {}.remove_for(edit tx, "{rollout}")
 }
 
-// Cancels up to `limit` of the rollout's jobs, and returns their segments, whose pushes have to go
+// Removes up to `limit` of the rollout's jobs, and returns their segments, whose pushes have to go
 // in the same change.
-pub inline fn cancel_some(edit tx: Tx, rollout: RolloutId, limit: Int) -> List<Name> {
+pub inline fn remove_some_jobs(edit tx: Tx, rollout: RolloutId, limit: Int) -> List<Name> {
   var segments = List<Name>()
   for queue in Stage.all {
     while segments.size < limit {
-      segments.push(cancel_first(edit tx, queue, rollout) else break)
+      segments.push(remove_first_job(edit tx, queue, rollout) else break)
     }
   }
 
   segments
 }
 
-inline fn cancel_first(edit tx: Tx, queue: Stage, rollout: RolloutId) -> Name? {
+inline fn remove_first_job(edit tx: Tx, queue: Stage, rollout: RolloutId) -> Name? {
   job = try match queue {
     :later => LaterPushes {}.first_for(tx, "{rollout}")
     :near => NearPushes {}.first_for(tx, "{rollout}")

@@ -160,12 +160,12 @@ pub fn start(
 // It's safe to repeat, so it isn't a `write`, which needs room to keep an idempotency key's reply.
 fn cancel(caller: SignedIn<Text>, id: RolloutId) -> Progress {
   database.change(caller, (state, tx) => {
-    cancel_pending(edit state, edit tx, id)
+    cancel_unconfirmed(edit state, edit tx, id)
     progress(state, id, error.found(state.rollouts.get(id)), tx.now)
   })
 }
 
-fn cancel_pending(edit state: State, edit tx: Tx, id: RolloutId) {
+fn cancel_unconfirmed(edit state: State, edit tx: Tx, id: RolloutId) {
   // That rollout has nothing pending afterward, and every other has just what it had.
   claim succeeds == (old state).rollouts.has(id)
   claim if succeeds {
@@ -244,7 +244,7 @@ pub inline fn remove_part(edit state: State, edit tx: Tx, id: RolloutId, night: 
   } else {
     state.rollouts.remove(id)
     _ = state.pushes.remove_range(:under(id))
-    pusher.cancel_all(edit state, edit tx, id)
+    pusher.remove_all_jobs(edit state, edit tx, id)
   }
 
   proof corrections.a_removal_misses_nothing(old state, state, id)
@@ -254,11 +254,11 @@ pub inline fn remove_part(edit state: State, edit tx: Tx, id: RolloutId, night: 
 inline fn remove_pushes(edit state: State, edit tx: Tx, id: RolloutId) {
   claim only_removes(old state, state, id)
   claim if succeeds {
-    last pusher.cancel_some(_, _, _) returned canceled
-      and every segment in canceled { not state.pushes.has((id, segment)) }
+    last pusher.remove_some_jobs(_, _, _) returned jobless
+      and every segment in jobless { not state.pushes.has((id, segment)) }
   }
 
-  var segments = pusher.cancel_some(edit tx, id, pushes_per_part)
+  var segments = pusher.remove_some_jobs(edit tx, id, pushes_per_part)
   if segments.is_empty() {
     segments = state.pushes.all().under(id).limit(pushes_per_part).keys().map(key => key.1)
   }
@@ -296,7 +296,7 @@ data Progress is Json {
 fn progress(state: State, id: RolloutId, rollout: Rollout, now: Moment) -> Progress {
   claim result.awaits_correction == reviews.is_awaited(state, rollout, now)
 
-  unconfirmed = state.count_pushes(id, :pending)
+  saved_as_pending = state.count_pushes(id, :pending)
   Progress {
     id,
     profile: rollout.profile,
@@ -306,9 +306,9 @@ fn progress(state: State, id: RolloutId, rollout: Rollout, now: Moment) -> Progr
     plan: rollout.plan,
     planned: state.pushes.count_under(id),
     confirmed: state.count_pushes(id, :confirmed),
-    pending: if rollout.is_canceled { 0 } else { unconfirmed },
+    pending: if rollout.is_canceled { 0 } else { saved_as_pending },
     withdrawn: state.count_pushes(id, :withdrawn),
-    canceled: if rollout.is_canceled { unconfirmed } else { 0 },
+    canceled: if rollout.is_canceled { saved_as_pending } else { 0 },
     awaits_correction: reviews.is_awaited(state, rollout, now),
   }
 }

@@ -22,7 +22,7 @@ test "a rollout plans each segment as its preview shows, from its own dusk" {
   })
 }
 
-test "a plan outlasts a kill, and a later edit of its profile" {
+test "a rollout's schedules outlast a kill, and a later edit of its profile" {
   with_server(() => {
     set_up_city()
     _ = roll_out(["elm"])

@@ -27,7 +27,7 @@ pub type Schedule { pub readonly switches: List<Switch> }
 pub Schedule is store.Row
 
 // Gives each step its time. One that would dim below `floor` dims only that far.
-pub fn Schedule.plan(steps: Steps, dusk: Moment, floor: Level) -> Schedule {
+pub fn Schedule.from_steps(steps: Steps, dusk: Moment, floor: Level) -> Schedule {
   require dusk <= Moment.from_seconds(1 << 36)  // Times stop increasing at the end of their range.
   claim result.switches.size == steps.size
   claim every i, step in steps {

@@ -5,12 +5,12 @@ fn step(minutes_after_dusk: MinutesAfterDusk, level: Level) -> Step {
 }
 
 test "each step is timed from dusk" {
-  expect Schedule.plan([step(120, 70), step(300, 40)], seven_pm, 0).switches
+  expect Schedule.from_steps([step(120, 70), step(300, 40)], seven_pm, 0).switches
     == [Switch { at: seven_pm + 2h, level: 70 }, Switch { at: seven_pm + 5h, level: 40 }]
 }
 
 test "a floor raises only the steps that are below it" {
-  schedule = Schedule.plan([step(0, 70), step(1, 50), step(2, 49), step(3, 0)], seven_pm, 50)
+  schedule = Schedule.from_steps([step(0, 70), step(1, 50), step(2, 49), step(3, 0)], seven_pm, 50)
   expect schedule.switches.map(switch => switch.level) == [70, 50, 50, 50]
 }
 

@@ -59,7 +59,7 @@ pub data Rollout {
   night: Night,
   started_at: Moment,
   revision: Int,
-  corrects: RolloutId?,  // the rollout whose schedules had become too dark
+  corrects: RolloutId?,  // the rollout whose too-dark or withdrawn pushes it replaces
   plan: Name? = none,    // the plan that it comes of, which may have been deleted since
 
   // reviews.stet says how these three fit together.
@@ -196,7 +196,7 @@ pub fn State.schedule_for(self, segment: Segment, steps: Steps, dusk: Moment) ->
       and switch.level == max(step.level, minimum else 0)
   }
 
-  Schedule.plan(steps, dusk, @floor_of(segment))
+  Schedule.from_steps(steps, dusk, @floor_of(segment))
 }
 
 pub fn State.count_pushes(self, rollout: RolloutId, status: Status) -> Int {
@@ -401,15 +401,15 @@ pub State is saved_state.Stored {
     proved require kept_safe
 
     // One whose night is over may lose its pushes a part at a time.
-    plan_is_fixed = pushes.all_changes(before.pushes, (key, old_push, new_push) => {
+    schedules_are_fixed = pushes.all_changes(before.pushes, (key, old_push, new_push) => {
       was = old_push else return key.0 > before.last_rollout
       push = new_push
         else return rollouts.get(key.0) is not some(rollout) or dusk.is_over(rollout.night, tx.now)
       push.night == was.night and push.schedule == was.schedule
     })
 
-    kept_plan = tx.keeps_rule("a rollout's plan never changes", plan_is_fixed)
-    proved require kept_plan
+    kept_schedules = tx.keeps_rule("a rollout's schedules never change", schedules_are_fixed)
+    proved require kept_schedules
 
     removes_few = before.pushes.size() - pushes.size() <= pushes_per_part
     tx.guard_rule("pushes are removed in parts that fit when memory is full", removes_few)

@@ -10,7 +10,7 @@ const elm = Segment { latitude: 51.5, longitude: 0.0, class: "lane", has_crossin
 fn steps_at(level: Level) -> Steps { [Step { minutes_after_dusk: 0, level }] }
 
 fn push_at(level: Level, status: Status, night: Night = first_night) -> Push {
-  Push { night, schedule: Schedule.plan(steps_at(level), Moment.epoch(), 0), status }
+  Push { night, schedule: Schedule.from_steps(steps_at(level), Moment.epoch(), 0), status }
 }
 
 // Adds the next rollout, as `rollouts.start` would, with this push for one segment.
@@ -99,7 +99,7 @@ test "a push begins safe and pending" {
   expect not allows(state => add_rollout(edit state, push_at(30, status)))
 }
 
-test "a rollout's plan never changes" {
+test "a rollout's schedules never change" {
   expect not allows(state => state.pushes.put((1, "elm"), push_at(49, :confirmed)))
   expect not allows(state => state.pushes.put((1, "oak"), push_at(50, :pending)))
   expect not allows(state => state.pushes.remove((1, "elm")))

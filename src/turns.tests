@@ -67,14 +67,14 @@ type LaterNights = Int where 1 <= it <= 20
 type PastNights = Int where 0 <= it <= 5
 type DaysAhead = Int where -2 <= it <= 1  // the nights that are near as a scene begins
 
-data Plans { later: LaterNights, past: PastNights, later_ones_fail: Bool, restarts: Bool }
+data Competition { later: LaterNights, past: PastNights, later_ones_fail: Bool, restarts: Bool }
 
 fn count_for(arrivals: [Arrival], night: Str) -> Int {
   arrivals.count(it => "{it.message.night}" == night)
 }
 
 test "whatever else is planned, a near night gets four turns in five, and nothing starves" (
-  plans: Plans,
+  competition: Competition,
   near: DaysAhead,
   is_correction: Bool,
 ) {
@@ -89,16 +89,16 @@ test "whatever else is planned, a near night gets four turns in five, and nothin
       wait(21s)
     }
 
-    if plans.later_ones_fail { Peers.offline.extend(others) }
-    for days in 0..plans.past { _ = roll_out(others, night_after(-3 - days)) }
-    for days in 0..plans.later { _ = roll_out(others, night_after(2 + days)) }
+    if competition.later_ones_fail { Peers.offline.extend(others) }
+    for days in 0..competition.past { _ = roll_out(others, night_after(-3 - days)) }
+    for days in 0..competition.later { _ = roll_out(others, night_after(2 + days)) }
     _ = if is_correction {
       put_segments(own.map(id => segment(id, true)))
     } else {
       roll_out(own, night)
     }
 
-    if plans.restarts {
+    if competition.restarts {
       kill()
       start([])
     }
@@ -109,7 +109,7 @@ test "whatever else is planned, a near night gets four turns in five, and nothin
     turns = Peers.arrivals[since..]
     expect turns.size >= 170 and count_for(turns, night) * 5 >= turns.size * 4
     expect turns.any(it => "{it.message.night}" >= night_after(2))
-    expect turns.any(it => "{it.message.night}" < night_after(-2)) == (plans.past > 0)
+    expect turns.any(it => "{it.message.night}" < night_after(-2)) == (competition.past > 0)
 
     Peers.offline.clear()
     wait(7m)

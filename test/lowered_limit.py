@@ -2,13 +2,13 @@
 """Restarts the built server with too little memory, and does what README.md says will help."""
 from harness import call, night_after, start
 from past_rollouts import (
-    IDS, delete, expect_tonight_at, fill, plan_tonight, put_crossings, set_minimum
+    IDS, delete, expect_tonight_at, fill, set_up_tonight, put_crossings, set_minimum
 )
 
 # At one request a minute, hardly a job finishes to make room.
 server = start(1, STET_MEMORY="512M")
 try:
-    plan_tonight(IDS, "arterial")
+    set_up_tonight(IDS, "arterial")
     set_minimum("school", 90)
     call("PUT", "/plans/town", {"profile": "dim", "segments": IDS[:1], "first_night": night_after(9)})
     past = fill()

@@ -17,7 +17,7 @@ def roll_out(ids, night):
     return send("POST", "/rollouts", {"profile": "dim", "night": night, "segments": ids})
 
 
-def plan_tonight(ids, road_class):
+def set_up_tonight(ids, road_class):
     steps = [{"minutes_after_dusk": 30 * n, "level": 40} for n in range(48)]
     call("PUT", "/profiles/dim", {"steps": steps})
     set_minimum(road_class, 30)
