@@ -1,4 +1,6 @@
-// The stored data, and the rules that every change to it follows.
+// The stored data. The rules that every change to it follows are in rules/, by subject.
+part rules/city, rules/deleting, rules/plans, rules/pushes, rules/rollouts
+
 import json { Json }
 import server/saved_state { Tx }
 import server/store
@@ -346,195 +348,27 @@ pub State is saved_state.Stored {
   // This runs after every change, whichever route or job made it. If a rule is broken, nothing is
   // saved.
   fn rules(before: State, after: State, edit tx: Tx) {
-    // A new table won't compile until it's listed here. Give it a rule, or write `name: _`.
+    // A new table won't compile until it's listed here. See whether it needs a rule.
     State {
-      classes,
-      profiles,
-      segments,
-      plans,
-      rollouts,
-      pushes,
-      held,
-      last_rollout,
-      last_revision,
+      classes: _,
+      profiles: _,
+      segments: _,
+      plans: _,
+      rollouts: _,
+      pushes: _,
+      held: _,
+      last_rollout: _,
+      last_revision: _,
       round: _,
       passed_until: _,
       rechecks_requested: _,
     } = after
 
-    city_stays = classes.all_changes(before.classes, (_, _, class) => class is not none)
-      and profiles.all_changes(before.profiles, (_, _, profile) => profile is not none)
-      and segments.all_changes(before.segments, (_, _, segment) => segment is not none)
-    kept_city = tx.keeps_rule("a class, profile or segment is never removed", city_stays)
-    proved require kept_city
-
-    has_class = segments.all_new_values(before.segments, it => it.class, name => classes.has(name))
-    kept_class = tx.keeps_rule("a segment's class exists", has_class)
-    proved require kept_class
-
-    names_exist = plans.all_changes(before.plans, (_, _, new_plan) => {
-      plan = new_plan else return true
-      profiles.has(plan.profile) and plan.segments.all(id => segments.has(id))
-    })
-
-    kept_names = tx.keeps_rule("a plan's profile and segments exist", names_exist)
-    proved require kept_names
-
-    has_rollout = pushes.all_changes(before.pushes, (key, old_push, new_push) => {
-      old_push is not none or rollouts.get(key.0)?.night == new_push?.night
-    })
-
-    leaves_no_pushes = rollouts.all_changes(before.rollouts, (id, _, rollout) => {
-      rollout is not none or pushes.count_under(id) == 0
-    })
-
-    kept_owner =
-      tx.keeps_rule("a push has a rollout for its night", has_rollout and leaves_no_pushes)
-    proved require kept_owner
-
-    begins_safe = pushes.all_changes(before.pushes, (key, old_push, new_push) => {
-      if old_push is not none { return true }
-      new_push is some(push) and push.status is :pending and after.allows(key.1, push.schedule)
-    })
-
-    kept_safe = tx.keeps_rule("a push begins safe and pending", begins_safe)
-    proved require kept_safe
-
-    // One whose night is over may lose its pushes a part at a time.
-    schedules_are_fixed = pushes.all_changes(before.pushes, (key, old_push, new_push) => {
-      was = old_push else return key.0 > before.last_rollout
-      push = new_push
-        else return rollouts.get(key.0) is not some(rollout) or dusk.is_over(rollout.night, tx.now)
-      push.night == was.night and push.schedule == was.schedule
-    })
-
-    kept_schedules = tx.keeps_rule("a rollout's schedules never change", schedules_are_fixed)
-    proved require kept_schedules
-
-    removes_few = before.pushes.size() - pushes.size() <= pushes_per_part
-    tx.guard_rule("pushes are removed in parts that fit when memory is full", removes_few)
-
-    stays_confirmed = pushes.all_changes(before.pushes, (_, old_push, new_push) => {
-      push = new_push else return true  // The rule above covers this.
-      old_push?.status != some(:confirmed) or push.status is :confirmed
-    })
-
-    kept_confirmed = tx.keeps_rule("a confirmation is never undone", stays_confirmed)
-    proved require kept_confirmed
-
-    never_reopens = pushes.all_changes(before.pushes, (_, old_push, new_push) => {
-      was = old_push else return true
-      was.status is :pending or new_push?.status != some(:pending)
-    })
-
-    kept_closed = tx.keeps_rule("a push never becomes pending again", never_reopens)
-    proved require kept_closed
-
-    withdraws_too_dark = pushes.all_changes(before.pushes, (key, old_push, new_push) => {
-      push = new_push else return true
-      if push.status is not :withdrawn or old_push?.status == some(:withdrawn) { return true }
-      not after.allows(key.1, push.schedule)
-    })
-
-    kept_rest = tx.keeps_rule("only a push that's too dark is withdrawn", withdraws_too_dark)
-    proved require kept_rest
-
-    stays_canceled = rollouts.all_changes(before.rollouts, (id, _, new_rollout) => {
-      new_rollout is not some(rollout) or rollout.is_canceled or not before.is_canceled(id)
-    })
-
-    only_confirms = pushes.all_changes(before.pushes, (key, old_push, new_push) => {
-      if old_push is none or not before.is_canceled(key.0) { return true }
-      new_push is not some(push) or push.status is :confirmed
-    })
-
-    kept_canceled =
-      tx.keeps_rule("a canceled push can only be confirmed", stays_canceled and only_confirms)
-    proved require kept_canceled
-
-    // A push that's repeated has to be the same message.
-    rollout_is_fixed = rollouts.all_changes(before.rollouts, (_, old_rollout, new_rollout) => {
-      was = old_rollout else return true
-      rollout = new_rollout else return true
-      Rollout { round, needs_review, awaits_room, is_canceled, .. } = rollout
-      rollout == Rollout { ..was, round, needs_review, awaits_room, is_canceled }
-    })
-
-    kept_rollout = tx.keeps_rule("a rollout's night and revision never change", rollout_is_fixed)
-    proved require kept_rollout
-
-    // There may be any number of rollouts, so a change that went through them could be too large.
-    edits_city = not (classes.all_changes(before.classes, (_, _, _) => false)
-      and segments.all_changes(before.segments, (_, _, _) => false))
-    rolls_out = last_rollout > before.last_rollout and rollouts.get(last_rollout)?.corrects is none
-    stays_small =
-      not (edits_city or rolls_out) or rollouts.all_old_rows(before.rollouts, _ => false)
-    kept_small = tx.keeps_rule("editing the city or rolling out edits no old rollout", stays_small)
-    proved require kept_small
-
-    // A controller follows the highest revision, and a review takes the highest id to be that one.
-    counts_up = last_rollout >= before.last_rollout
-      and last_revision >= before.last_revision
-      and rollouts.all_changes(before.rollouts, (id, old_rollout, new_rollout) => {
-        if old_rollout is not none { return true }
-        new_rollout is some(rollout)
-          and before.last_rollout < id == last_rollout
-          and before.last_revision < rollout.revision == last_revision
-      })
-
-    kept_order = tx.keeps_rule("a new rollout has the highest id and revision yet", counts_up)
-    proved require kept_order
-
-    fills_gaps = pushes.all_changes(before.pushes, (key, old_push, _) => {
-      if old_push is not none { return true }
-      rollout = rollouts.get(key.0) else return true  // A rule above covers this.
-      if rollout.plan is none or rollout.corrects is not none { return true }
-      dusk.stage(rollout.night, tx.now) is :near and not before.is_scheduled(rollout.night, key.1)
-    })
-
-    kept_gaps = tx.keeps_rule("a plan schedules only a near night that has no schedule", fills_gaps)
-    proved require kept_gaps
-
-    inherits_plan = rollouts.all_changes(before.rollouts, (_, old_rollout, new_rollout) => {
-      if old_rollout is not none { return true }
-      rollout = new_rollout else return true
-      corrected = rollout.corrects else return true
-      before.rollouts.get(corrected) is some(original) and original.plan == rollout.plan
-    })
-
-    kept_origin = tx.keeps_rule("a correction has the plan of what it corrects", inherits_plan)
-    proved require kept_origin
-
-    // Until then, its schedules may have to be corrected.
-    lasts_the_night = rollouts.all_changes(before.rollouts, (id, old_rollout, _) => {
-      was = old_rollout else return true
-      rollouts.has(id) or dusk.is_over(was.night, tx.now)
-    })
-
-    kept_night = tx.keeps_rule("a rollout stays until its night is over", lasts_the_night)
-    proved require kept_night
-
-    // A change that has no user is the service's own.
-    clears_in_time = tx.user_id != ""
-      or rollouts.all_changes(before.rollouts, (id, old_rollout, _) => {
-        was = old_rollout else return true
-        rollouts.has(id) or (was.plan is not none and tx.now >= was.night.start_of_day() + 240h)
-      })
-
-    trims_in_time = tx.user_id != "" or pushes.all_changes(before.pushes, (key, _, push) => {
-      push is not none or rollouts.get(key.0) is not some(rollout) or rollout.has_expired(tx.now)
-    })
-
-    is_in_time = clears_in_time and trims_in_time
-    tx.guard_rule("the service deletes only a plan's rollout, after ten days", is_in_time)
-
-    // The prover can't see into the queue. pusher.stet's claims cover a job between these two ends.
-    has_jobs = rollouts.all_changes(before.rollouts, (id, old_rollout, new_rollout) => {
-      if old_rollout is not none and new_rollout is not none { return true }
-      pusher.count_jobs(tx, id) + held.count_under(id) == pushes.count_under(id)
-    })
-
-    tx.guard_rule("a rollout begins with a job for each push, and leaves none", has_jobs)
+    keep_city_rules(before, after, edit tx)
+    keep_push_rules(before, after, edit tx)
+    keep_rollout_rules(before, after, edit tx)
+    keep_plan_rules(before, after, edit tx)
+    keep_deleting_rules(before, after, edit tx)
 
     // This is about rows that a change doesn't touch, so it's proved, and not checked as it runs.
     if not tx.skips_proof {

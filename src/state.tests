@@ -1,4 +1,4 @@
-// Each test breaks a rule in `State.rules` on purpose, so that it's noticed if the rule is
+// Each test breaks a rule in rules/ on purpose, so that it's noticed if the rule is
 // weakened.
 import time
 import ./schedule { Step }
@@ -88,7 +88,6 @@ test "a profile or a segment is never removed" {
 test "a push has a rollout for its night" {
   expect not allows(state => state.pushes.put((2, "elm"), push_at(50, :pending)))
   expect not allows(state => add_rollout(edit state, push_at(50, :pending, second_night)))
-  expect not allows(state => state.rollouts.remove(1), first_night.start_of_day() + 72h)
 }
 
 test "a push begins safe and pending" {
@@ -102,7 +101,6 @@ test "a push begins safe and pending" {
 test "a rollout's schedules never change" {
   expect not allows(state => state.pushes.put((1, "elm"), push_at(49, :confirmed)))
   expect not allows(state => state.pushes.put((1, "oak"), push_at(50, :pending)))
-  expect not allows(state => state.pushes.remove((1, "elm")))
 }
 
 test "a confirmation is never undone" {
@@ -206,7 +204,12 @@ test "pushes are removed in parts that fit when memory is full" {
     == (more == 0)
 }
 
-test "a rollout stays until its night is over" {
+test "a rollout that's removed leaves no push" {
+  expect not allows(state => state.rollouts.remove(1), first_night.start_of_day() + 72h)
+}
+
+test "a rollout and its pushes stay until its night is over" {
+  expect not allows(state => state.pushes.remove((1, "elm")))
   expect not allows(state => remove_rollout(edit state, 1), first_night.start_of_day() + 60h)
   expect allows(state => remove_rollout(edit state, 1), first_night.start_of_day() + 72h)
 }

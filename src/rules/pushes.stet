@@ -1,0 +1,75 @@
+// The rules for adding a push and changing its status. deleting.stet says when it may go.
+part of state
+
+inline fn keep_push_rules(before: State, after: State, edit tx: Tx) {
+  pushes_have_rollouts(before, after, edit tx)
+  pushes_begin_safe(before, after, edit tx)
+  confirmations_stay(before, after, edit tx)
+  no_push_reopens(before, after, edit tx)
+  withdraws_only_too_dark(before, after, edit tx)
+  cancels_stay(before, after, edit tx)
+}
+
+inline fn pushes_have_rollouts(before: State, after: State, edit tx: Tx) {
+  holds = after.pushes.all_changes(before.pushes, (key, old_push, new_push) => {
+    old_push is not none or after.rollouts.get(key.0)?.night == new_push?.night
+  })
+
+  kept = tx.keeps_rule("a push has a rollout for its night", holds)
+  proved require kept
+}
+
+inline fn pushes_begin_safe(before: State, after: State, edit tx: Tx) {
+  holds = after.pushes.all_changes(before.pushes, (key, old_push, new_push) => {
+    if old_push is not none { return true }
+    new_push is some(push) and push.status is :pending and after.allows(key.1, push.schedule)
+  })
+
+  kept = tx.keeps_rule("a push begins safe and pending", holds)
+  proved require kept
+}
+
+inline fn confirmations_stay(before: State, after: State, edit tx: Tx) {
+  holds = after.pushes.all_changes(before.pushes, (_, old_push, new_push) => {
+    push = new_push else return true
+    old_push?.status != some(:confirmed) or push.status is :confirmed
+  })
+
+  kept = tx.keeps_rule("a confirmation is never undone", holds)
+  proved require kept
+}
+
+inline fn no_push_reopens(before: State, after: State, edit tx: Tx) {
+  holds = after.pushes.all_changes(before.pushes, (_, old_push, new_push) => {
+    was = old_push else return true
+    was.status is :pending or new_push?.status != some(:pending)
+  })
+
+  kept = tx.keeps_rule("a push never becomes pending again", holds)
+  proved require kept
+}
+
+inline fn withdraws_only_too_dark(before: State, after: State, edit tx: Tx) {
+  holds = after.pushes.all_changes(before.pushes, (key, old_push, new_push) => {
+    push = new_push else return true
+    if push.status is not :withdrawn or old_push?.status == some(:withdrawn) { return true }
+    not after.allows(key.1, push.schedule)
+  })
+
+  kept = tx.keeps_rule("only a push that's too dark is withdrawn", holds)
+  proved require kept
+}
+
+inline fn cancels_stay(before: State, after: State, edit tx: Tx) {
+  never_resumes = after.rollouts.all_changes(before.rollouts, (id, _, new_rollout) => {
+    new_rollout is not some(rollout) or rollout.is_canceled or not before.is_canceled(id)
+  })
+
+  only_confirms = after.pushes.all_changes(before.pushes, (key, old_push, new_push) => {
+    if old_push is none or not before.is_canceled(key.0) { return true }
+    new_push is not some(push) or push.status is :confirmed
+  })
+
+  kept = tx.keeps_rule("a canceled push can only be confirmed", never_resumes and only_confirms)
+  proved require kept
+}
