@@ -136,7 +136,7 @@ PushIndexes is store.Indexes<PushKey, Push> {
   }
 }
 
-// What's left of a job while its push is too dark, and waits for a review (see pusher.stet).
+// What's left of a job while its push is too dark, and waits for a review (see pusher/held.stet).
 pub data Held { failing_since: Moment? }
 
 pub type State {
