@@ -8,7 +8,7 @@ import server/saved_state { Tx }
 import ./dusk { Night }
 import ./rollouts { NewRollout }
 import ./room
-import ./segments { SegmentIds }
+import ./sizes { SegmentIds }
 import ./state { database, Name, Plan, PushKey, RolloutId, State }
 
 // Nothing says when there's room again, so it keeps looking.

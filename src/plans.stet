@@ -5,14 +5,14 @@ import server/http { Request, Response, SignedIn }
 import server/verbs { Verbs }
 import ./calendar { Weekdays }
 import ./dusk { Night }
-import ./rollouts
+import ./refusals
 import ./room
-import ./segments { SegmentIds }
+import ./sizes { PageSize, SegmentIds }
 import ./state { database, Name, Plan, State }
 
 pub fn add_routes(edit router: http.Router<Text>) {
   // allow(mass-assignment): an engineer sets all of a plan.
-  router.with(segments.bulk_options, group => group.write("PUT /plans/:name", put))
+  router.with(sizes.bulk_options, group => group.write("PUT /plans/:name", put))
   router.write("DELETE /plans/:name", delete)
   router.read("GET /plans/:name", show)
 
@@ -21,10 +21,10 @@ pub fn add_routes(edit router: http.Router<Text>) {
 }
 
 fn put(caller: SignedIn<Text>, request: Request, name: Name, plan: Plan) -> Response {
-  segments.check_distinct(plan.segments)
+  refusals.check_distinct(plan.segments)
   room.for_change(has_room => {
     database.write(request, caller, (state, _) => {
-      if not has_room { fail rollouts.no_room() }
+      if not has_room { fail refusals.no_room() }
 
       check(state, name, plan)
       state.plans.put(name, plan)
@@ -40,12 +40,9 @@ fn check(state: State, name: Name, plan: Plan) {
       and (any night: Night { plan.calendar().has(night) })
       and not any other: Name { other != name and overlaps(state, other, plan) })
 
-  if not state.profiles.has(plan.profile) {
-    fail error.new(422, "that profile doesn't exist", "unknown_profile")
-  }
-
+  if not state.profiles.has(plan.profile) { fail refusals.unknown_profile() }
   if plan.segments.find_where(id => not state.segments.has(id)) is some(index) {
-    fail segments.refusal(index, "unknown_segment", "that segment doesn't exist")
+    fail refusals.unknown_segment(index)
   }
 
   if plan.calendar().is_empty() { fail error.new(422, "that plan has no nights", "no_nights") }
@@ -142,7 +139,7 @@ fn show(_: SignedIn<Text>, request: Request, name: Name) -> PlanView {
   })
 }
 
-data PlansWanted is http.Query { from: Text = "", limit: rollouts.PageSize = 100 }
+data PlansWanted is http.Query { from: Text = "", limit: PageSize = 100 }
 data Plans is Json { plans: List<PlanView>, next: Text? }
 
 fn list(_: SignedIn<Text>, request: Request, wanted: PlansWanted) -> Plans {

@@ -1,4 +1,3 @@
-// The refusals that several routes share.
 import server/scenarios
 import ./scene { engineer, put_plan, put_segments, roll_out, segment, set_up_crossing, with_server }
 

@@ -7,14 +7,15 @@ import server/verbs { Verbs }
 import ./corrections
 import ./dusk { Night }
 import ./pusher
+import ./refusals
 import ./reviews
 import ./room
 import ./schedule { Schedule, Switch }
-import ./segments { SegmentIds }
+import ./sizes { PageSize, SegmentIds }
 import ./state { database, pushes_per_part, Name, Push, PushKey, Rollout, RolloutId, State, Status }
 
 pub fn add_routes(edit router: http.Router<Text>) {
-  router.with(segments.bulk_options, group => {
+  router.with(sizes.bulk_options, group => {
     group.write("POST /rollouts", create)
     group.write("POST /rollouts/:id/cancel", cancel)
     group.write("DELETE /rollouts/:id", delete)
@@ -28,11 +29,11 @@ pub fn add_routes(edit router: http.Router<Text>) {
 pub data NewRollout is Json { profile: Name, night: Night, segments: SegmentIds }
 
 fn create(caller: SignedIn<Text>, request: Request, new: NewRollout) -> Response {
-  segments.check_distinct(new.segments)
+  refusals.check_distinct(new.segments)
   room.for_change(has_room => {
     database.write(request, caller, (state, tx) => {
       // This is inside the write so that a repeat of an earlier request still gets its first reply.
-      if not has_room { fail no_room() }
+      if not has_room { fail refusals.no_room() }
 
       reviews.request_recheck(edit state)  // This may replace a schedule that's waiting.
       schedules = schedules_for(state, new)
@@ -41,11 +42,6 @@ fn create(caller: SignedIn<Text>, request: Request, new: NewRollout) -> Response
       Created(progress(state, id, rollout, tx.now)).respond()
     })
   })
-}
-
-pub fn no_room() -> error.Error {
-  full = error.new(507, "the rest of memory is kept for corrections", code: "no_room")
-  error.with_client_message(full, "there's no room for another rollout until past ones are deleted")
 }
 
 pub fn schedules_for(state: State, new: NewRollout) -> List<(Name, Schedule)> {
@@ -61,15 +57,13 @@ pub fn schedules_for(state: State, new: NewRollout) -> List<(Name, Schedule)> {
       and every i, id in new.segments { result[i].0 == id and follows(state, new, id, result[i].1) }
   }
 
-  profile = state.profiles.get(new.profile)
-    else fail error.new(422, "that profile doesn't exist", "unknown_profile")
+  profile = state.profiles.get(new.profile) else fail refusals.unknown_profile()
 
   var schedules = List<(Name, Schedule)>()
   for index, id in new.segments {
-    segment = state.segments.get(id)
-      else fail segments.refusal(index, "unknown_segment", "that segment doesn't exist")
+    segment = state.segments.get(id) else fail refusals.unknown_segment(index)
     dusk = segment.dusk(new.night)
-      else fail segments.refusal(index, "no_dusk", "that segment has no dusk that night")
+      else fail refusals.of_segment(index, "no_dusk", "that segment has no dusk that night")
     schedules.push((id, state.schedule_for(segment, profile.steps, dusk)))
   }
 
@@ -318,7 +312,6 @@ fn show(_: SignedIn<Text>, request: Request, id: RolloutId) -> Progress {
   database.read(request, state => progress(state, id, error.found(state.rollouts.get(id)), now))
 }
 
-pub type PageSize = Int where 1 <= it <= 1000
 data RolloutsWanted is http.Query { from: Text = "", limit: PageSize = 100 }
 data Rollouts is Json { rollouts: List<Progress>, next: Text?, awaiting_correction: Int }
 

@@ -4,22 +4,15 @@ import json { Json }
 import server/http { Request, Response, SignedIn }
 import server/verbs { Verbs }
 import ./dusk { Latitude, Longitude, Night }
+import ./refusals
 import ./reviews
 import ./room
 import ./schedule { Switch }
+import ./sizes { max_segments }
 import ./state { database, Name, PushKey, Segment }
 
-// How many segments one request may name. They're saved in one change, which other writers wait
-// for.
-pub const max_segments = 10_000
-
-pub type SegmentIds = List<Name> where 1 <= it.size <= max_segments
-
-// For the routes that take that many.
-pub const bulk_options = http.Options { max_body: 4 << 20, time_limit: 1m }
-
 pub fn add_routes(edit router: http.Router<Text>) {
-  router.with(bulk_options, group => group.write("POST /segments", put_all))
+  router.with(sizes.bulk_options, group => group.write("POST /segments", put_all))
   router.read("GET /segments/:id", show)
   router.read("GET /segments/:id/schedule", preview)
 }
@@ -36,25 +29,8 @@ data NamedSegment is Json {
 type NamedSegments = List<NamedSegment> where it.size <= max_segments
 data Batch is Json { segments: NamedSegments }
 
-// Fails if an id comes twice in a request's "segments".
-pub fn check_distinct(ids: [Name]) {
-  var seen = Set<Name>()
-  for index, id in ids {
-    if seen.has(id) {
-      fail refusal(index, "repeated_segment", "that segment is listed twice")
-    }
-
-    seen.add(id)
-  }
-}
-
-// Refuses a request because of one of its "segments".
-pub fn refusal(index: Int, code: error.Sentence, reason: error.Sentence) -> error.Error {
-  error.with_field(error.new(422, reason, code), "segments[{index}]")
-}
-
 fn put_all(caller: SignedIn<Text>, request: Request, batch: Batch) -> Response {
-  check_distinct(batch.segments.map(segment => segment.id))
+  refusals.check_distinct(batch.segments.map(segment => segment.id))
   room.write_when_full(request, caller, (state, _) => {
     reviews.request_recheck(edit state)  // This may lower a floor.
 
@@ -72,7 +48,7 @@ fn put_all(caller: SignedIn<Text>, request: Request, batch: Batch) -> Response {
 
       NamedSegment { id, latitude, longitude, class, has_crossing } = named
       if not state.classes.has(class) {
-        fail refusal(index, "unknown_class", "that segment's class doesn't exist")
+        fail refusals.of_segment(index, "unknown_class", "that segment's class doesn't exist")
       }
 
       segment = Segment { latitude, longitude, class, has_crossing }
@@ -101,8 +77,7 @@ data Preview is Json { dusk: Moment, switches: List<Switch> }
 fn preview(_: SignedIn<Text>, request: Request, id: Name, wanted: Wanted) -> Preview {
   database.read(request, state => {
     segment = error.found(state.segments.get(id))
-    profile = state.profiles.get(wanted.profile)
-      else fail error.new(422, "that profile doesn't exist", "unknown_profile")
+    profile = state.profiles.get(wanted.profile) else fail refusals.unknown_profile()
     dusk = segment.dusk(wanted.night)
       else fail error.new(422, "that segment has no dusk that night", "no_dusk")
     Preview { dusk, switches: state.schedule_for(segment, profile.steps, dusk).switches }

@@ -10,7 +10,7 @@ import ./dusk { Latitude, Longitude, Night }
 import ./pusher
 import ./reviews
 import ./schedule { Level, Schedule, Steps }
-import ./segments { SegmentIds }
+import ./sizes { SegmentIds }
 
 const name_bytes = ascii_set_where(c => c is 'a'..='z' | 'A'..='Z' | '0'..='9' | '-' | '_')
 
