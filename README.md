@@ -135,9 +135,9 @@ These rules are about what's planned, and not what a controller has. A schedule 
 - That near nights are corrected however the rest of memory was filled, and how much the kept room holds (test/full_store.py, test/later_nights.py and test/kept_room.py). That a correction that waits is made in the end, that held pushes are let go, and the count in `awaiting_correction` (src/room.tests).
 - That a rise gets through and near nights are corrected within a minute with over 219,000 rollouts stored (slow/many_rollouts.py, which is run by hand), and once a fast clock is put right (src/clock.tests).
 - That a crossing's latest uncanceled schedule is then sent, through random rises, cancels and clock faults (src/crossing.tests and src/latest.tests).
-- That rises and deletes work with memory full, with a key or without (test/lowered_limit.py and test/used_up_room.py), and that repeating an interrupted delete finishes it (src/delete.tests).
+- That rises and deletes work with memory full, with a key or without (test/lowered_limit.py and test/used_up_room.py), and that repeating an interrupted delete finishes it (src/deleting.tests).
 - That plans are acted on, with their own profile, and cleared up within a minute, through kills and faults (src/nightly.tests and the model), and how they wait for room (src/room.tests and test/largest_plan.py). Clearing up shares a delete's code, but was only tried by hand with real memory full, since a script can't move the clock.
-- That no try begins after a cancel's reply, through kills and faults, that a confirmation on its way is saved, and the `canceled` counts and lists (src/cancel.tests and the model). That a cancel works at full size and with memory full (test/largest_cancel.py).
+- That no try begins after a cancel's reply, through kills and faults, that a confirmation on its way is saved, and the `canceled` counts and lists (src/canceling.tests and the model). That a cancel works at full size and with memory full (test/largest_cancel.py).
 - The spacing of pushes, the pause after a 429, the doubling waits across restarts, that rollouts take turns, and the shares of near, later and past nights. That a night goes ahead as it becomes near, with no push lost or repeated (src/turns.tests).
 - That a route saves what was asked for or planned, the routes' replies, what's sent to the gateway, and the log.
 - That only an engineer's token signs in, that a stranger's replies don't reveal a rollout, and that no token is logged or saved.

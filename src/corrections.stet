@@ -11,11 +11,12 @@ part proofs/corrections
 
 import error
 import server/saved_state { Tx }
+import ./deleting
 import ./dusk { Night }
 import ./pusher
 import ./reviews
-import ./rollouts
 import ./schedule { Schedule }
+import ./starting
 import ./state { Name, Push, PushKey, Rollout, RolloutId, State }
 
 // A push is in force if its controller may follow it, now or later.
@@ -241,7 +242,7 @@ fn review(edit state: State, edit tx: Tx, id: RolloutId) {
   if not rollout.is_canceled { withdraw(edit state, id, unfit) }
   if not schedules.is_empty() {
     Rollout { profile, night, plan, .. } = rollout
-    _ = rollouts.start(edit state, edit tx, profile, night, schedules, corrects: id, plan: plan)
+    _ = starting.start(edit state, edit tx, profile, night, schedules, corrects: id, plan: plan)
   }
 
   prove keeps_rollouts(old state, state, id)

@@ -318,7 +318,7 @@ test "a withdrawn schedule goes out in its own rollout's correction, whichever r
 
   dim = Schedule.from_steps([Step { minutes_after_dusk: 0, level: 40 }], night.start_of_day(), 0)
   for profile in ["right", "wrong"] {
-    _ = rollouts.start(edit city, edit tx, profile, night, [("x", dim)])
+    _ = starting.start(edit city, edit tx, profile, night, [("x", dim)])
   }
 
   expect city.rollouts.update(2, it => { it.is_canceled = true })

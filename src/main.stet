@@ -8,8 +8,10 @@ import server/config
 import server/http
 import server/jobs
 import server/saved_state
+import ./canceling
 import ./classes
 import ./corrections
+import ./deleting
 import ./gateway
 import ./nightly
 import ./plans
@@ -19,6 +21,7 @@ import ./reviewer
 import ./rollouts
 import ./room
 import ./segments
+import ./starting
 import ./state { database }
 
 // A job is added only along with its push, or in place of another, and nothing but a job pushes.
@@ -32,11 +35,11 @@ claim never uses pusher.add_job except [
 ]
 
 claim never uses pusher.hold except [pusher.save]
-claim never uses pusher.enqueue except [rollouts.start]
+claim never uses pusher.enqueue except [starting.start]
 claim never uses gateway.Gateway.push except [pusher.push]
 
 // Only a near night's review adds a rollout without asking for room.
-claim never uses rollouts.start except [rollouts.create, nightly.roll_out_next, corrections.review]
+claim never uses starting.start except [rollouts.create, nightly.roll_out_next, corrections.review]
 
 claim never uses corrections.review except [
   corrections.review_near_or_past,
@@ -52,16 +55,16 @@ claim never uses saved_state.Database.write except [
 ]
 
 // Only an engineer cancels a rollout.
-claim never uses rollouts.cancel_unconfirmed except [rollouts.cancel]
+claim never uses canceling.cancel_unconfirmed except [rollouts.cancel]
 
 // A rollout is deleted only by hand, or once it has expired.
-claim never uses rollouts.remove_part except [rollouts.delete, nightly.clear_part]
-claim never uses rollouts.remove_pushes except [rollouts.remove_part]
+claim never uses deleting.remove_part except [rollouts.delete, nightly.clear_part]
+claim never uses deleting.remove_pushes except [deleting.remove_part]
 
 // Jobs are removed only where it's proved that they're replaced, or their rollout or push is gone.
 claim never uses jobs.Queue.remove_for except [pusher.remove_all_jobs]
 claim never uses jobs.Queue.cancel except [pusher.move_ahead, pusher.remove_some_jobs]
-claim never uses pusher.remove_some_jobs except [rollouts.remove_pushes]
+claim never uses pusher.remove_some_jobs except [deleting.remove_pushes]
 
 // This would start a job's waits afresh, unless it keeps track of them itself.
 claim never uses jobs.again_in except [pusher.try_job]

@@ -5,10 +5,11 @@ import logging
 import tasks
 import server/rules
 import server/saved_state { Tx }
+import ./deleting
 import ./dusk { Night }
-import ./rollouts { NewRollout }
 import ./room
 import ./sizes { SegmentIds }
+import ./starting { NewRollout }
 import ./state { database, Name, Plan, PushKey, RolloutId, State }
 
 // Nothing says when there's room again, so it keeps looking.
@@ -79,19 +80,19 @@ fn roll_out_next(edit state: State, edit tx: Tx, name: Name, has_room: Bool) {
   }
 
   // With room, it starts one rollout, to all that's waiting on the earliest night that has any.
-  claim rollouts.start.calls.size <= 1
-  claim if has_room and succeeds and rollouts.start never called {
+  claim starting.start.calls.size <= 1
+  claim if has_room and succeeds and starting.start never called {
     every night: Night, segment: Name { not awaits(old state, name, night, segment, tx.now) }
   }
 
-  claim before rollouts.start(_, _, _, night, schedules, corrects, plan) {
+  claim before starting.start(_, _, _, night, schedules, corrects, plan) {
     is_next(old state, name, night, old tx.now)
       and not schedules.is_empty()
       and corrects is none
       and plan == some(name)
   }
 
-  claim before rollouts.start(_, _, _, night, schedules, _, _) {
+  claim before starting.start(_, _, _, night, schedules, _, _) {
     every segment: Name {
       if awaits(old state, name, night, segment, old tx.now) {
         any item in schedules { item.0 == segment }
@@ -107,8 +108,8 @@ fn roll_out_next(edit state: State, edit tx: Tx, name: Name, has_room: Bool) {
   plan = state.plans.get(name) else return
   for night in plan.near_nights(tx.now) {
     segments = SegmentIds.of(waiting_segments(state, plan, night)) else continue
-    schedules = rollouts.schedules_for(state, NewRollout { profile: plan.profile, night, segments })
-    _ = rollouts.start(edit state, edit tx, plan.profile, night, schedules, plan: name)
+    schedules = starting.schedules_for(state, NewRollout { profile: plan.profile, night, segments })
+    _ = starting.start(edit state, edit tx, plan.profile, night, schedules, plan: name)
     return
   }
 }
@@ -133,7 +134,7 @@ fn clear(id: RolloutId) {
 // Removes some of an expired rollout, or the last of it. Returns whether there's more to remove.
 fn clear_part(edit state: State, edit tx: Tx, id: RolloutId) -> Bool {
   claim state.rollouts.differs_only_at(old state.rollouts, id)
-    and rollouts.only_removes(old state, state, id)
+    and deleting.only_removes(old state, state, id)
   claim if (old state).rollouts.row(id) is some(was) {
     if was.plan is not none and tx.now >= was.night.start_of_day() + 240h {
       if succeeds { state.rollouts.has(id) == result }
@@ -146,7 +147,7 @@ fn clear_part(edit state: State, edit tx: Tx, id: RolloutId) -> Bool {
   rollout = state.rollouts.get(id) else return false
   if not rollout.has_expired(tx.now) { return false }
 
-  rollouts.remove_part(edit state, edit tx, id, rollout.night)
+  deleting.remove_part(edit state, edit tx, id, rollout.night)
   if state.rollouts.has(id) { return true }
 
   tx.log_after_commit("cleared up rollout {id}")

@@ -13,7 +13,7 @@ fn push_at(level: Level, status: Status, night: Night = first_night) -> Push {
   Push { night, schedule: Schedule.from_steps(steps_at(level), Moment.epoch(), 0), status }
 }
 
-// Adds the next rollout, as `rollouts.start` would, with this push for one segment.
+// Adds the next rollout, as `starting.start` would, with this push for one segment.
 fn add_rollout(edit state: State, push: Push, segment: Name = "elm") {
   state.last_rollout += 1
   state.last_revision += 1

@@ -78,7 +78,7 @@ pub proof fn a_removal_misses_nothing(before: State, after: State, id: RolloutId
     })
     and after.passed_until >= before.passed_until
     and (before.rollouts.row(id) is some(was) and reviews.has_passed(after, was.night))
-    and rollouts.only_removes(before, after, id)
+    and deleting.only_removes(before, after, id)
     and after.rollouts.differs_only_at(before.rollouts, id)
     and (identical(after.rollouts.row(id), before.rollouts.row(id))
       or every segment: Name { not after.pushes.has((id, segment)) })
