@@ -13,7 +13,10 @@ from concurrent.futures import ThreadPoolExecutor
 
 PROJECT = pathlib.Path(__file__).resolve().parents[1]
 sys.path.append(str(PROJECT / "test"))
-from harness import NIGHT, TOKEN, call, count_awaiting, night_after, send, start, wait_until
+from harness import (
+    NIGHT, TOKEN, USUAL, call, count_awaiting, newest_rollout, night_after, progress, put_profile,
+    put_segments, rollout_of, running, send, set_minimum, wait_until,
+)
 
 PORT = os.environ.setdefault("PORT", "8099")
 os.environ.setdefault("URL", f"http://127.0.0.1:{PORT}")
@@ -26,20 +29,12 @@ CROSSINGS = sum(STREETS, [])
 SAVER = [{"minutes_after_dusk": 120, "level": 70}, {"minutes_after_dusk": 300, "level": 40}]
 
 
-def put_segments(ids, has_crossing):
-    place = {"latitude": 51.5, "longitude": 0, "class": "arterial", "has_crossing": has_crossing}
-    call("POST", "/segments", {"segments": [{"id": name, **place} for name in ids]}, 204)
-
-
-def set_minimum(road_class, level):
-    call("PUT", f"/classes/{road_class}", {"safety_minimum": level})
-
-
 def roll_out_year(ids):
+    """It keeps one connection, since there are too many requests to open one for each."""
     connection = http.client.HTTPConnection("127.0.0.1", int(PORT))
     headers = {"authorization": f"Bearer {TOKEN}", "content-type": "application/json"}
     for days in range(365):
-        rollout = {"profile": "saver", "night": night_after(days), "segments": ids}
+        rollout = rollout_of(ids, night_after(days))
         connection.request("POST", "/rollouts", json.dumps(rollout).encode(), headers)
         reply = connection.getresponse()
         text = reply.read()
@@ -48,14 +43,14 @@ def roll_out_year(ids):
 
 def expect_tonight_corrected(ids, levels, raise_floor):
     """Checks that those segments have a correction with those levels within a minute."""
-    rollout = call("GET", "/rollouts?limit=1")["rollouts"][0]["id"]
+    rollout = newest_rollout()["id"]
     began = time.monotonic()
     raise_floor()
     left = set(ids)
     while left:
         rollout += 1
         wait_until(lambda: send("GET", f"/rollouts/{rollout}")[0] == 200, 60)
-        if call("GET", f"/rollouts/{rollout}")["night"] == NIGHT:
+        if progress(rollout)["night"] == NIGHT:
             for push in call("GET", f"/rollouts/{rollout}/segments")["segments"]:
                 assert [switch["level"] for switch in push["switches"]] == levels, push
                 left.remove(push["id"])
@@ -63,13 +58,12 @@ def expect_tonight_corrected(ids, levels, raise_floor):
     print(f"{len(ids)} corrected in {time.monotonic() - began:.1f} s")
 
 
-server = start(600, STET_MEMORY="2G")
-try:
+with running(USUAL, "2G"):
     set_minimum("arterial", 30)
     set_minimum("unused", 30)
-    call("PUT", "/profiles/saver", {"steps": SAVER})
-    put_segments(CROSSINGS, True)
-    put_segments(["lane"], False)
+    put_profile(SAVER)
+    put_segments(CROSSINGS)
+    put_segments(["lane"], has_crossing=False)
     list(ThreadPoolExecutor(8).map(roll_out_year, STREETS + [["lane"]]))
 
     expect_tonight_corrected(CROSSINGS, [70, 45], lambda: set_minimum("arterial", 45))
@@ -78,9 +72,6 @@ try:
 
     # These come while the later nights are still being corrected.
     set_minimum("unused", 60)
-    expect_tonight_corrected(["lane"], [70, 60], lambda: put_segments(["lane"], True))
+    expect_tonight_corrected(["lane"], [70, 60], lambda: put_segments(["lane"]))
     wait_until(lambda: count_awaiting() == 0, 600)
-    assert call("GET", "/rollouts?limit=1")["rollouts"][0]["id"] == (3 * len(STREETS) + 2) * 365
-finally:
-    server.kill()
-    server.wait()
+    assert newest_rollout()["id"] == (3 * len(STREETS) + 2) * 365

@@ -1,9 +1,11 @@
 #!/usr/bin/env python3
 """Runs the largest plans through the built server, until they've used up all but the kept room."""
 import time
-from harness import STEPS, all_rollouts, call, night_after, nights_at, send, start, wait_until
+from harness import (
+    IDS, SLOWEST, all_rollouts, call, expect_nights_at, night_after, nights_at, put_profile,
+    put_segments, running, send, set_minimum, wait_until,
+)
 
-IDS = [f"{n:064}" for n in range(10_000)]
 NIGHTS = [night_after(0), night_after(1)]  # These stay near if midnight comes during the test.
 
 
@@ -16,27 +18,18 @@ def counts(field):
     return [night[field] for night in call("GET", "/plans/town")["nights"]]
 
 
-def put_segments(latitude):
-    place = {"latitude": latitude, "longitude": 0, "class": "arterial", "has_crossing": True}
-    call("POST", "/segments", {"segments": [{"id": name, **place} for name in IDS]}, 204)
-
-
-# At one request a minute, hardly a job finishes to make room.
-server = start(1, STET_MEMORY="512M")
-try:
-    call("PUT", "/classes/arterial", {"safety_minimum": 50})
-    call("PUT", "/profiles/saver", {"steps": STEPS})
-    put_segments(10)
+with running(SLOWEST, "512M"):
+    set_minimum("arterial", 50)
+    put_profile()
+    put_segments(IDS, latitude=10)
     assert put_plan("town", NIGHTS, IDS + ["one-too-many"]) == 400
     assert put_plan("town", NIGHTS[:1]) == 200
     assert put_plan("city", NIGHTS, IDS[-1:]) == 409
     wait_until(lambda: counts("scheduled") == [len(IDS)], 60)
 
-    # A restart repeats nothing. The pole has no dusk, so the second night can't begin yet.
-    server.kill()
-    server.wait()
-    server = start(1, STET_MEMORY="512M")
-    put_segments(90)
+# A restart repeats nothing. The pole has no dusk, so the second night can't begin yet.
+with running(SLOWEST, "512M"):
+    put_segments(IDS, latitude=90)
     assert put_plan("town", NIGHTS) == 200
     assert counts("no_dusk") == [0, len(IDS)]
 
@@ -50,9 +43,9 @@ try:
 
     # The corrections use the kept room, so there's none to spare even once memory has settled.
     for level in [60, 70]:
-        call("PUT", "/classes/arterial", {"safety_minimum": level})
-        wait_until(lambda: nights_at(level, NIGHTS[:1]), 60)
-    put_segments(10)
+        set_minimum("arterial", level)
+        expect_nights_at(level, NIGHTS[:1])
+    put_segments(IDS, latitude=10)
     time.sleep(7)
     assert counts("waiting") == [0, len(IDS)]
 
@@ -62,6 +55,3 @@ try:
     assert nights_at(70, NIGHTS) == set(NIGHTS)
     made = [(it["night"], it["plan"], it["planned"]) for it in reversed(all_rollouts())]
     assert made == [(night, "town", len(IDS)) for night in [NIGHTS[0]] * 3 + [NIGHTS[1]]]
-finally:
-    server.kill()
-    server.wait()

@@ -1,38 +1,29 @@
 #!/usr/bin/env python3
 """Fills the built server with a year of nights, and then keeps raising their crossings' minimum."""
+from signal import SIGTERM
 from harness import (
-    call, check_corrected_or_shown, count_awaiting, night_after, nights_at, send, start, wait_until
+    USUAL, check_corrected_or_shown, count_awaiting, expect_nights_at, night_after, nights_at,
+    put_profile, put_segments, roll_out_if_room, running, set_minimum, wait_until,
 )
 
-IDS = [f"s{n}" for n in range(2000)]
-STEPS = [{"minutes_after_dusk": 60 * n, "level": 40} for n in range(4)]
+CROSSINGS = [f"s{n}" for n in range(2000)]
 
-server = start(600, STET_MEMORY="512M")
-try:
-    call("PUT", "/classes/arterial", {"safety_minimum": 50})
-    call("PUT", "/profiles/saver", {"steps": STEPS})
-    place = {"latitude": 51.5, "longitude": 0, "class": "arterial", "has_crossing": True}
-    call("POST", "/segments", {"segments": [{"id": name, **place} for name in IDS]}, 204)
+with running(USUAL, "512M", ends_with=SIGTERM):
+    set_minimum("arterial", 50)
+    put_profile([{"minutes_after_dusk": 60 * n, "level": 40} for n in range(4)])
+    put_segments(CROSSINGS)
 
     nights = []
-    while True:
-        rollout = {"profile": "saver", "night": night_after(len(nights)), "segments": IDS}
-        if (status := send("POST", "/rollouts", rollout)[0]) != 201:
-            break
+    while rollout := roll_out_if_room(CROSSINGS, night_after(len(nights))):
         nights.append(rollout["night"])
-    assert status == 507 and len(nights) > 300, (status, len(nights))
+    assert len(nights) > 300, len(nights)
 
     for level in [60, 70, 80, 90]:
-        call("PUT", "/classes/arterial", {"safety_minimum": level})
-        wait_until(lambda: len(nights_at(level, nights[:2])) == 2, seconds=60)
+        set_minimum("arterial", level)
+        expect_nights_at(level, nights[:2])
         check_corrected_or_shown(level, nights)
     assert count_awaiting() > 0
-    server.terminate()
-    assert server.wait(30) == 0
 
-    server = start(600, STET_MEMORY="2G")
+with running(USUAL, "2G"):
     wait_until(lambda: count_awaiting() == 0)
     assert nights_at(90, nights) == set(nights)
-finally:
-    server.kill()
-    server.wait()

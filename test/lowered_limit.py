@@ -1,28 +1,23 @@
 #!/usr/bin/env python3
 """Restarts the built server with too little memory, and does what README.md says will help."""
-from harness import call, night_after, start
-from past_rollouts import (
-    IDS, delete, expect_tonight_at, fill, set_up_tonight, put_crossings, set_minimum
+from signal import SIGTERM
+from harness import (
+    IDS, NIGHT, SLOWEST, call, delete_rollouts, expect_nights_at, fill_with_past_nights,
+    night_after, put_segments, roll_out_dim_crossings, running, set_minimum,
 )
 
-# At one request a minute, hardly a job finishes to make room.
-server = start(1, STET_MEMORY="512M")
-try:
-    set_up_tonight(IDS, "arterial")
+with running(SLOWEST, "512M", ends_with=SIGTERM):
+    roll_out_dim_crossings(IDS, "arterial")
     set_minimum("school", 90)
-    call("PUT", "/plans/town", {"profile": "dim", "segments": IDS[:1], "first_night": night_after(9)})
-    past = fill()
-    delete(past[:2])
-    server.terminate()
-    assert server.wait(30) == 0
+    plan = {"profile": "saver", "segments": IDS[:1], "first_night": night_after(9)}
+    call("PUT", "/plans/town", plan)
+    past = fill_with_past_nights()
+    delete_rollouts(past[:2], with_keys=True)
 
-    server = start(1, STET_MEMORY="220M")
+with running(SLOWEST, "220M"):
     for level in range(50, 60):
         set_minimum("arterial", level, key=f"rise-{level}")
-    put_crossings(IDS[-1:], "school", key="move")
+    put_segments(IDS[-1:], road_class="school", key="move")
     call("DELETE", "/plans/town", status=204, key="end-town")
-    delete(past[2:])
-    expect_tonight_at(level)
-finally:
-    server.kill()
-    server.wait()
+    delete_rollouts(past[2:], with_keys=True)
+    expect_nights_at(level, [NIGHT])

@@ -1,25 +1,14 @@
 #!/usr/bin/env python3
 """Uses up the kept room, and then deletes past rollouts whose pushes are all still pending."""
-import time
-from harness import NIGHT, nights_at, start, wait_until
-from past_rollouts import IDS, delete, expect_tonight_at, fill, set_up_tonight, set_minimum
+from harness import (
+    IDS, NIGHT, SLOWEST, delete_rollouts, expect_nights_at, fill_with_past_nights,
+    roll_out_dim_crossings, running, use_up_kept_room,
+)
 
-# At one request a minute, hardly a job finishes to make room.
-server = start(1, STET_MEMORY="512M")
-try:
-    set_up_tonight(IDS, "arterial")
-    set_up_tonight([f"other-{n}" for n in range(10_000)], "express")
-    past = fill()
-
-    level = 40
-    while nights_at(level, [NIGHT]):
-        level += 1
-        set_minimum("express", level, key=f"rise-{level}")
-        deadline = time.monotonic() + 10
-        wait_until(lambda: nights_at(level, [NIGHT]) or time.monotonic() > deadline)
-
-    delete(past)
-    expect_tonight_at(level)
-finally:
-    server.kill()
-    server.wait()
+with running(SLOWEST, "512M"):
+    roll_out_dim_crossings(IDS, "arterial")
+    roll_out_dim_crossings([f"other-{n}" for n in range(10_000)], "express")
+    past = fill_with_past_nights()
+    level = use_up_kept_room("express", 40, with_keys=True)
+    delete_rollouts(past, with_keys=True)
+    expect_nights_at(level, [NIGHT])
