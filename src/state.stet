@@ -364,11 +364,35 @@ pub State is saved_state.Stored {
       rechecks_requested: _,
     } = after
 
-    keep_city_rules(before, after, edit tx)
-    keep_push_rules(before, after, edit tx)
-    keep_rollout_rules(before, after, edit tx)
-    keep_plan_rules(before, after, edit tx)
-    keep_deleting_rules(before, after, edit tx)
+    // rules/city.stet
+    city_stays(before, after, edit tx)
+    classes_exist(before, after, edit tx)
+
+    // rules/pushes.stet
+    pushes_have_rollouts(before, after, edit tx)
+    pushes_begin_safe(before, after, edit tx)
+    confirmations_stay(before, after, edit tx)
+    no_push_reopens(before, after, edit tx)
+    withdraws_only_too_dark(before, after, edit tx)
+    cancels_stay(before, after, edit tx)
+
+    // rules/rollouts.stet
+    counts_up(before, after, edit tx)
+    rollouts_are_fixed(before, after, edit tx)
+    schedules_are_fixed(before, after, edit tx)
+    stays_small(before, after, edit tx)
+    jobs_match_pushes(before, after, edit tx)
+
+    // rules/plans.stet
+    plans_name_what_exists(before, after, edit tx)
+    inherits_plan(before, after, edit tx)
+    plans_only_fill_gaps(before, after, edit tx)
+
+    // rules/deleting.stet
+    lasts_the_night(before, after, edit tx)
+    leaves_no_pushes(before, after, edit tx)
+    service_removes_only_expired(before, after, edit tx)
+    removes_in_parts(before, after, edit tx)
 
     // This is about rows that a change doesn't touch, so it's proved, and not checked as it runs.
     if not tx.skips_proof {

@@ -1,12 +1,7 @@
 // The rules for classes, profiles and segments.
 part of state
 
-inline fn keep_city_rules(before: State, after: State, edit tx: Tx) {
-  city_stays(before, after, edit tx)
-  classes_exist(before, after, edit tx)
-}
-
-inline fn city_stays(before: State, after: State, edit tx: Tx) {
+fn city_stays(before: State, after: State, edit tx: Tx) {
   holds = after.classes.all_changes(before.classes, (_, _, class) => class is not none)
     and after.profiles.all_changes(before.profiles, (_, _, profile) => profile is not none)
     and after.segments.all_changes(before.segments, (_, _, segment) => segment is not none)
@@ -14,7 +9,7 @@ inline fn city_stays(before: State, after: State, edit tx: Tx) {
   proved require kept
 }
 
-inline fn classes_exist(before: State, after: State, edit tx: Tx) {
+fn classes_exist(before: State, after: State, edit tx: Tx) {
   holds =
     after.segments.all_new_values(before.segments, it => it.class, name => after.classes.has(name))
   kept = tx.keeps_rule("a segment's class exists", holds)

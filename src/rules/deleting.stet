@@ -3,15 +3,8 @@
 // first.
 part of state
 
-inline fn keep_deleting_rules(before: State, after: State, edit tx: Tx) {
-  lasts_the_night(before, after, edit tx)
-  leaves_no_pushes(before, after, edit tx)
-  service_removes_only_expired(before, after, edit tx)
-  removes_in_parts(before, after, edit tx)
-}
-
 // Until then, its schedules may have to be corrected.
-inline fn lasts_the_night(before: State, after: State, edit tx: Tx) {
+fn lasts_the_night(before: State, after: State, edit tx: Tx) {
   rollouts_stay = after.rollouts.all_changes(before.rollouts, (id, old_rollout, _) => {
     was = old_rollout else return true
     after.rollouts.has(id) or dusk.is_over(was.night, tx.now)
@@ -30,7 +23,7 @@ inline fn lasts_the_night(before: State, after: State, edit tx: Tx) {
   proved require kept
 }
 
-inline fn leaves_no_pushes(before: State, after: State, edit tx: Tx) {
+fn leaves_no_pushes(before: State, after: State, edit tx: Tx) {
   holds = after.rollouts.all_changes(before.rollouts, (id, _, rollout) => {
     rollout is not none or after.pushes.count_under(id) == 0
   })

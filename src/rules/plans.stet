@@ -1,13 +1,7 @@
 // The rules for standing plans, and for the rollouts that come of them.
 part of state
 
-inline fn keep_plan_rules(before: State, after: State, edit tx: Tx) {
-  plans_name_what_exists(before, after, edit tx)
-  inherits_plan(before, after, edit tx)
-  plans_only_fill_gaps(before, after, edit tx)
-}
-
-inline fn plans_name_what_exists(before: State, after: State, edit tx: Tx) {
+fn plans_name_what_exists(before: State, after: State, edit tx: Tx) {
   holds = after.plans.all_changes(before.plans, (_, _, new_plan) => {
     plan = new_plan else return true
     after.profiles.has(plan.profile) and plan.segments.all(id => after.segments.has(id))
@@ -17,7 +11,7 @@ inline fn plans_name_what_exists(before: State, after: State, edit tx: Tx) {
   proved require kept
 }
 
-inline fn inherits_plan(before: State, after: State, edit tx: Tx) {
+fn inherits_plan(before: State, after: State, edit tx: Tx) {
   holds = after.rollouts.all_changes(before.rollouts, (_, old_rollout, new_rollout) => {
     if old_rollout is not none { return true }
     rollout = new_rollout else return true
@@ -29,7 +23,7 @@ inline fn inherits_plan(before: State, after: State, edit tx: Tx) {
   proved require kept
 }
 
-inline fn plans_only_fill_gaps(before: State, after: State, edit tx: Tx) {
+fn plans_only_fill_gaps(before: State, after: State, edit tx: Tx) {
   holds = after.pushes.all_changes(before.pushes, (key, old_push, _) => {
     if old_push is not none { return true }
     rollout = after.rollouts.get(key.0) else return true  // `pushes_have_rollouts` covers this.

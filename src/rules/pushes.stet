@@ -1,16 +1,7 @@
 // The rules for adding a push and changing its status. deleting.stet says when it may go.
 part of state
 
-inline fn keep_push_rules(before: State, after: State, edit tx: Tx) {
-  pushes_have_rollouts(before, after, edit tx)
-  pushes_begin_safe(before, after, edit tx)
-  confirmations_stay(before, after, edit tx)
-  no_push_reopens(before, after, edit tx)
-  withdraws_only_too_dark(before, after, edit tx)
-  cancels_stay(before, after, edit tx)
-}
-
-inline fn pushes_have_rollouts(before: State, after: State, edit tx: Tx) {
+fn pushes_have_rollouts(before: State, after: State, edit tx: Tx) {
   holds = after.pushes.all_changes(before.pushes, (key, old_push, new_push) => {
     old_push is not none or after.rollouts.get(key.0)?.night == new_push?.night
   })
@@ -19,7 +10,7 @@ inline fn pushes_have_rollouts(before: State, after: State, edit tx: Tx) {
   proved require kept
 }
 
-inline fn pushes_begin_safe(before: State, after: State, edit tx: Tx) {
+fn pushes_begin_safe(before: State, after: State, edit tx: Tx) {
   holds = after.pushes.all_changes(before.pushes, (key, old_push, new_push) => {
     if old_push is not none { return true }
     new_push is some(push) and push.status is :pending and after.allows(key.1, push.schedule)
@@ -29,7 +20,7 @@ inline fn pushes_begin_safe(before: State, after: State, edit tx: Tx) {
   proved require kept
 }
 
-inline fn confirmations_stay(before: State, after: State, edit tx: Tx) {
+fn confirmations_stay(before: State, after: State, edit tx: Tx) {
   holds = after.pushes.all_changes(before.pushes, (_, old_push, new_push) => {
     push = new_push else return true
     old_push?.status != some(:confirmed) or push.status is :confirmed
@@ -39,7 +30,7 @@ inline fn confirmations_stay(before: State, after: State, edit tx: Tx) {
   proved require kept
 }
 
-inline fn no_push_reopens(before: State, after: State, edit tx: Tx) {
+fn no_push_reopens(before: State, after: State, edit tx: Tx) {
   holds = after.pushes.all_changes(before.pushes, (_, old_push, new_push) => {
     was = old_push else return true
     was.status is :pending or new_push?.status != some(:pending)
@@ -49,7 +40,7 @@ inline fn no_push_reopens(before: State, after: State, edit tx: Tx) {
   proved require kept
 }
 
-inline fn withdraws_only_too_dark(before: State, after: State, edit tx: Tx) {
+fn withdraws_only_too_dark(before: State, after: State, edit tx: Tx) {
   holds = after.pushes.all_changes(before.pushes, (key, old_push, new_push) => {
     push = new_push else return true
     if push.status is not :withdrawn or old_push?.status == some(:withdrawn) { return true }
@@ -60,7 +51,7 @@ inline fn withdraws_only_too_dark(before: State, after: State, edit tx: Tx) {
   proved require kept
 }
 
-inline fn cancels_stay(before: State, after: State, edit tx: Tx) {
+fn cancels_stay(before: State, after: State, edit tx: Tx) {
   never_resumes = after.rollouts.all_changes(before.rollouts, (id, _, new_rollout) => {
     new_rollout is not some(rollout) or rollout.is_canceled or not before.is_canceled(id)
   })

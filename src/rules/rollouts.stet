@@ -1,16 +1,8 @@
 // The rules for starting and editing a rollout. deleting.stet says when it may go.
 part of state
 
-inline fn keep_rollout_rules(before: State, after: State, edit tx: Tx) {
-  counts_up(before, after, edit tx)
-  rollouts_are_fixed(before, after, edit tx)
-  schedules_are_fixed(before, after, edit tx)
-  stays_small(before, after, edit tx)
-  jobs_match_pushes(before, after, edit tx)
-}
-
 // A controller follows the highest revision, and a review takes the highest id to be that one.
-inline fn counts_up(before: State, after: State, edit tx: Tx) {
+fn counts_up(before: State, after: State, edit tx: Tx) {
   holds = after.last_rollout >= before.last_rollout
     and after.last_revision >= before.last_revision
     and after.rollouts.all_changes(before.rollouts, (id, old_rollout, new_rollout) => {
@@ -25,7 +17,7 @@ inline fn counts_up(before: State, after: State, edit tx: Tx) {
 }
 
 // A push that's repeated has to be the same message.
-inline fn rollouts_are_fixed(before: State, after: State, edit tx: Tx) {
+fn rollouts_are_fixed(before: State, after: State, edit tx: Tx) {
   holds = after.rollouts.all_changes(before.rollouts, (_, old_rollout, new_rollout) => {
     was = old_rollout else return true
     rollout = new_rollout else return true
@@ -38,7 +30,7 @@ inline fn rollouts_are_fixed(before: State, after: State, edit tx: Tx) {
 }
 
 // An old rollout can't gain a push either.
-inline fn schedules_are_fixed(before: State, after: State, edit tx: Tx) {
+fn schedules_are_fixed(before: State, after: State, edit tx: Tx) {
   holds = after.pushes.all_changes(before.pushes, (key, old_push, new_push) => {
     was = old_push else return key.0 > before.last_rollout
     push = new_push else return true
@@ -50,7 +42,7 @@ inline fn schedules_are_fixed(before: State, after: State, edit tx: Tx) {
 }
 
 // There may be any number of rollouts, so a change that went through them could be too large.
-inline fn stays_small(before: State, after: State, edit tx: Tx) {
+fn stays_small(before: State, after: State, edit tx: Tx) {
   edits_city = not (after.classes.all_changes(before.classes, (_, _, _) => false)
     and after.segments.all_changes(before.segments, (_, _, _) => false))
   rolls_out = after.last_rollout > before.last_rollout
