@@ -1,10 +1,11 @@
 // A rollout that was started by mistake is canceled.
 import tasks
 import server/scenarios {
-  Peers, becomes_true, checkpoint, kill, power_loss, set_disk_fault, set_peer, start, stored_rows,
-  wait,
+  Peers, checkpoint, kill, power_loss, set_disk_fault, start, stored_rows, wait,
 }
-import ./controllers { Controllers, segments_of }
+import ./controllers {
+  Controllers, let_delayed_pushes_arrive, let_pushes_arrive, mend_and_forget, segments_of,
+}
 import ./scene {
   add_segments, cancel, counts, counts_of, engineer, finishes, put_segments, roll_out, segment,
   segments_with, set_clock, set_minimum, set_up_crossing, set_up_town, with_server,
@@ -22,9 +23,7 @@ fn set_up() {
 
 // Mends every controller, and returns whether the gateway then gets nothing for an hour.
 fn stays_quiet() -> Bool {
-  wait(20ms)  // A push that had begun arrives in this time.
-  Peers.offline.clear()
-  Peers.arrivals.clear()
+  mend_and_forget()
   wait(1h)
   Peers.arrivals.is_empty()
 }
@@ -89,7 +88,7 @@ test "a cancel stops the pushes that are in line, and no other rollout's" {
     _ = roll_out(["lane"])
     wait(1m)
     expect cancel(1).int_at("pending") == 0
-    wait(20ms)
+    let_pushes_arrive()
     sent = Peers.arrivals.count(it => it.message.rollout == 1)
     since = Peers.arrivals.size
     expect 500 < sent < 600
@@ -182,7 +181,7 @@ test "whatever fails, no canceled push is tried after the cancel's reply" {
     wait(500ms)
     had_reply = simulate(() => cancel(1).end is :status(200))
     power_loss()
-    wait(31s)  // Any call that was held up arrives in this time.
+    let_delayed_pushes_arrive()
     Peers.offline.clear()
     Peers.arrivals.clear()
     start([])

@@ -1,14 +1,12 @@
 // The clock is days fast for a while, so tonight counts as over, and then it's put right.
 import server/scenarios { Peers, kill, set_disk_fault, start, wait }
-import ./controllers { Controllers, levels_in_force }
+import ./controllers { Controllers, levels }
 import ./scene {
   all_rollouts, cancel, count_awaiting, counts_of, engineer, finishes, roll_out, set_clock,
   set_minimum, set_up_crossing, with_server,
 }
 
 with scenarios, Peers = Controllers {}
-
-fn levels() -> List<Int> { levels_in_force(Peers.arrivals, "x", "2027-03-01") }
 
 test "a rise while the clock is fast is corrected once it's put right" {
   with_server(() => {
@@ -26,7 +24,7 @@ test "a rise while the clock is fast is corrected once it's put right" {
     set_clock("03-01 13:00")
     if restarts { start([]) }
     wait(1m)
-    expect levels() == [70, 50] and all_rollouts().size == 2
+    expect levels("x") == [70, 50] and all_rollouts().size == 2
     expect counts_of(2) == "1 confirmed" and count_awaiting() == 0
   })
 }
@@ -69,6 +67,6 @@ test "a correction that's canceled or deleted while the clock is fast is made ag
     Peers.offline.clear()
     set_clock("03-01 13:00")
     wait(1m)
-    expect counts_of(3) == "1 confirmed" and levels() == [70, 50]
+    expect counts_of(3) == "1 confirmed" and levels("x") == [70, 50]
   })
 }

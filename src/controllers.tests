@@ -1,7 +1,9 @@
 // A fake of the gateway and the controllers behind it.
 import json
-import server/scenarios { FakeResponse, PeerRequest, Peers }
+import server/scenarios { FakeResponse, PeerRequest, Peers, wait }
 import ./gateway { Message }
+
+with scenarios, Peers = Controllers {}
 
 pub data Arrival { message: Message, at: Moment }
 
@@ -44,9 +46,27 @@ pub fn keeps_to(arrivals: [Arrival], limit: Int, period: Duration) -> Bool {
   every i in limit..arrivals.size { arrivals[i].at - arrivals[i - limit].at >= period }
 }
 
-// Returns the levels that a segment's controller follows in a night, given what has reached it.
+// Returns the levels that a segment's controller would follow in a night, given these arrivals.
 pub fn levels_in_force(arrivals: [Arrival], id: Str, night: Str) -> List<Int> {
   messages = arrivals.map(it => it.message).filter(it => it.segment == id and "{it.night}" == night)
   latest = messages.max_by(it => it.revision) else return []
   latest.switches.map(switch => Int(switch.level))
+}
+
+// Returns the levels that it follows now. The night is written as it is for `roll_out`.
+pub fn levels(id: Str, night: Str = "2027-03-01") -> List<Int> {
+  levels_in_force(Peers.arrivals, id, night)
+}
+
+// Waits for any push that has begun to reach its controller, and be answered.
+pub fn let_pushes_arrive() { wait(20ms) }
+
+// The same after a simulation, which may have held up a call for much longer.
+pub fn let_delayed_pushes_arrive() { wait(31s) }
+
+// Mends the controllers that are offline, and forgets every push that has begun so far.
+pub fn mend_and_forget() {
+  let_pushes_arrive()
+  Peers.offline.clear()
+  Peers.arrivals.clear()
 }

@@ -1,24 +1,18 @@
 import tasks
 import time
 import server/scenarios {
-  Peers, becomes_true, checkpoint, day, kill, move_clock, set_disk_fault, set_peer, start, wait,
+  Peers, becomes_true, day, kill, move_clock, set_disk_fault, set_peer, start, wait,
 }
-import ./controllers { Controllers, levels_in_force, segments_of }
+import ./controllers { Controllers, levels, mend_and_forget, segments_of }
 import ./scene {
-  cancel, counts, counts_of, add_segments, night_after, set_up_town, engineer, finishes,
-  put_segments, roll_out, segment, segments_with, set_minimum, set_up_city, set_up_crossing,
-  with_server,
+  add_segments, cancel, count_awaiting, count_rollouts, counts, counts_of, engineer, finishes,
+  night_after, now, put_segments, roll_out, segment, segments_with, set_minimum, set_up_city,
+  set_up_crossing, set_up_town, with_server,
 }
 import ./schedule { Step }
 import ./state { RoadClass, Segment }
 
 with scenarios, Peers = Controllers {}
-
-fn levels(id: Str, night: Str = "2027-03-01") -> List<Int> {
-  levels_in_force(Peers.arrivals, id, night)
-}
-
-fn rollout_count() -> Int { engineer().get("/rollouts").int_at("rollouts.size") }
 
 test "a confirmed schedule is corrected when its segment gains a crossing" {
   with_server(() => {
@@ -46,7 +40,7 @@ test "a correction keeps its times even if the segment has moved, which a new ro
     expect finishes(1)
     _ = put_segments([segment("x", true, latitude: 51.5, longitude: -15.0)])
     wait(1m)
-    expect rollout_count() == 1
+    expect count_rollouts() == 1
 
     set_minimum("arterial", 50)
     wait(1m)
@@ -79,7 +73,7 @@ test "a pending schedule that has become too dark is never sent again" {
 test "a push that becomes too dark while it's in line for its turn isn't sent" {
   with_server(() => {
     set_up_city()
-    Peers.busy_until = Moment.from_ms(checkpoint().at) + 30s
+    Peers.busy_until = now() + 30s
     _ = roll_out(["high"], night: "2027-03-01")
     _ = roll_out(["high"], night: "2027-02-02")
     wait(10s)
@@ -110,7 +104,7 @@ test "only the latest schedule for each night that isn't over is corrected" {
     expect levels("high", "2027-03-01") == [70, 60]
     expect levels("high", "2027-03-05") == [70, 65]
     expect levels("high", "2027-03-06") == [65]
-    expect rollout_count() == 6
+    expect count_rollouts() == 6
   })
 }
 
@@ -122,7 +116,7 @@ test "a change that leaves every schedule safe corrects nothing" {
     _ = put_segments([segment("elm", true)])
     set_minimum("arterial", 40)
     wait(5s)
-    expect rollout_count() == 1 and segments_with(1, "confirmed") == ["elm", "high"]
+    expect count_rollouts() == 1 and segments_with(1, "confirmed") == ["elm", "high"]
   })
 }
 
@@ -134,7 +128,7 @@ test "nothing awaits correction before a rise, or once the correction exists" {
     expect engineer().get("/rollouts/1").json_at("awaits_correction") == "false"
 
     set_minimum("arterial", 60)
-    expect becomes_true(5s, () => rollout_count() == 2)
+    expect becomes_true(5s, () => count_rollouts() == 2)
     listed = engineer().get("/rollouts")
     for index in 0..2 {
       expect listed.json_at("rollouts.{index}.awaits_correction") == "false"
@@ -190,9 +184,7 @@ test "canceling a correction starts another, since its crossing is still too dar
     wait(2s)
     expect counts(cancel(2)) == "1 canceled"
 
-    wait(20ms)
-    Peers.offline.clear()
-    Peers.arrivals.clear()
+    mend_and_forget()
     wait(10m)
     expect Peers.arrivals.map(it => it.message.rollout) == [3] and levels("high", night) == [75, 75]
     expect engineer().get("/rollouts/3").int_at("corrects") == 1
@@ -215,7 +207,7 @@ test "a schedule that a canceled push was to replace is corrected" {
     wait(2s)
 
     Peers.offline.clear()
-    expect finishes(3) and levels("high", night) == [75, 75] and rollout_count() == 3
+    expect finishes(3) and levels("high", night) == [75, 75] and count_rollouts() == 3
   })
 }
 
@@ -236,7 +228,7 @@ test "a canceled push may have arrived, so it's corrected, from the schedule bef
     wait(1m)
     expected: List<Int> = if has_earlier { [90] } else { [75, 75] }
     expect levels("high", night) == expected
-    expect counts_of(id) == "1 canceled" and rollout_count() == id + 1
+    expect counts_of(id) == "1 canceled" and count_rollouts() == id + 1
   })
 }
 
@@ -249,13 +241,13 @@ test "a cancel that leaves nothing too dark corrects nothing" {
     Peers.offline.add("high")
     _ = roll_out(["high"], night)
     expect counts(cancel(2)) == "1 canceled"
-    expect engineer().get("/rollouts").int_at("awaiting_correction") == 0
+    expect count_awaiting() == 0
 
     // Nor does a rise, once another rollout has replaced the canceled push.
     _ = roll_out(["high"], night, "bright")
     set_minimum("arterial", 75)
     wait(2s)
-    expect rollout_count() == 3
+    expect count_rollouts() == 3
   })
 }
 
@@ -271,7 +263,7 @@ test "a rise reaches every rollout, tonight's first, through a kill and another 
 
     set_disk_fault(:slow(1s))
     set_minimum("arterial", 65)
-    expect engineer().get("/rollouts").int_at("awaiting_correction") == many
+    expect count_awaiting() == many
     expect engineer().get("/rollouts/1").json_at("awaits_correction") == "true"
     wait(each(0s, 1500ms))
     kill()
@@ -281,7 +273,7 @@ test "a rise reaches every rollout, tonight's first, through a kill and another 
     wait(1m)
 
     expect engineer().get("/rollouts/{many + 1}").int_at("corrects") == many
-    expect engineer().get("/rollouts").int_at("awaiting_correction") == 0
+    expect count_awaiting() == 0
     for days in 0..many { expect levels("high", night_after(days)) == [75, 75] }
   })
 }

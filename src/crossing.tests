@@ -2,10 +2,10 @@
 import json
 import random
 import server/scenarios { Peers, becomes_true, kill, move_clock, start, wait }
-import ./controllers { Controllers, levels_in_force }
+import ./controllers { Controllers }
 import ./scene {
-  cancel, count_awaiting, engineer, put_plan, put_segments, roll_out, segment, set_clock,
-  set_minimum, set_up_crossing, with_server,
+  cancel, count_awaiting, engineer, put_plan, put_segments, roll_out, segment, set_minimum,
+  set_up_crossing, with_server,
 }
 
 with scenarios, Peers = Controllers {}
@@ -158,6 +158,6 @@ test "whatever is done, and whatever the clock said then, the crossing gets what
 
     Peers.offline.clear()
     expect becomes_true(10m, () => all_pushes().all(it => it.status != "pending"))
-    expect street.is_safe(levels_in_force(Peers.arrivals, "x", "2027-03-01"))
+    expect street.is_safe(controllers.levels("x"))
   })
 }

@@ -3,7 +3,7 @@ import tasks
 import server/scenarios {
   Peers, Reply, becomes_true, kill, set_disk_fault, start, stored_rows, wait,
 }
-import ./controllers { Controllers }
+import ./controllers { Controllers, let_pushes_arrive }
 import ./scene { add_segments, engineer, roll_out, set_minimum, set_up_city, with_server }
 import ./state { pushes_per_part }
 
@@ -29,7 +29,7 @@ fn delete(key: Str?) -> Reply {
 }
 
 fn is_all_gone() -> Bool {
-  wait(20ms)  // A push that had begun arrives in this time.
+  let_pushes_arrive()
   Peers.arrivals.clear()
   wait(6m)
   stored_rows("rollouts").is_empty()

@@ -2,13 +2,11 @@
 import json
 import server/access_test { Customer }
 import server/request_search
-import server/scenarios {
-  Peers, checkpoint, kill, move_clock, power_loss, send_sigterm, start, wait,
-}
-import ./controllers { Controllers, levels_in_force }
+import server/scenarios { Peers, kill, move_clock, power_loss, send_sigterm, start, wait }
+import ./controllers { Controllers, let_pushes_arrive, levels_in_force }
 import ./scene {
-  cancel, engineer, midnight, nights_of, put_plan, put_segments, roll_out, segment, segments_with,
-  set_minimum, set_up_city, set_up_town, with_server,
+  cancel, count_awaiting, count_rollouts, engineer, midnight, nights_of, put_plan, put_segments,
+  roll_out, segment, segments_with, set_minimum, set_up_city, set_up_town, until, with_server,
 }
 
 with scenarios, Peers = Controllers {}
@@ -120,7 +118,7 @@ fn City.act(edit self, action: Action) {
         @sources.get_or_insert((evening, street), []).push(:by_hand(reply.int_at("id")))
       }
     }
-    :cancel(age) => @cancel(max(engineer().get("/rollouts").int_at("rollouts.size") - age, 1))
+    :cancel(age) => @cancel(max(count_rollouts() - age, 1))
     :put_plan(name, plan) => {
       last = plan.last.map(evening => Text(evening.date))
       days = plan.only_on.map(evening => List.filled(1, Text(evening.weekday)))
@@ -146,7 +144,7 @@ fn City.act(edit self, action: Action) {
       }
     }
     :reach_midnight => {
-      move_clock(max(midnight - Moment.from_ms(checkpoint().at), 0s))
+      move_clock(max(until(midnight), 0s))
       @near.push_unique(:day_after)
     }
     :kill => {
@@ -185,7 +183,7 @@ fn City.cancel(edit self, id: Int) {
   pending = segments_with(id, "pending")
   reply = cancel(id)
   expect reply.int_at("pending") == 0
-  wait(20ms)  // One that's on its way may be confirmed in this time.
+  let_pushes_arrive()
 
   evening = Evening.all.first_where(it => it.date == reply.text_at("night")) else panic("it's one")
   canceled = pending.filter(it => not segments_with(id, "confirmed").has(it))
@@ -217,7 +215,7 @@ fn City.check_plans(self) {
 
 // Returns the rollout and the segment of each push that the service says has this status.
 fn pushes_that_are(status: Str) -> List<(Int, Text)> {
-  rollouts = List.filled_by(engineer().get("/rollouts").int_at("rollouts.size"), index => index + 1)
+  rollouts = List.filled_by(count_rollouts(), index => index + 1)
   rollouts.flat_map(id => segments_with(id, status).map(name => (id, name)))
 }
 
@@ -240,11 +238,11 @@ test "the lamps end up as a plain model says, and a restart pushes exactly what'
       confirmed = pushes_that_are("confirmed")
       before = Peers.arrivals.size
       city.act(action)
-      wait(20ms)  // A push that began before the action arrives in this time.
+      let_pushes_arrive()
       since = Peers.arrivals.size
       wait(2s)
 
-      expect engineer().get("/rollouts").int_at("awaiting_correction") == 0
+      expect count_awaiting() == 0
       if not city.plans.is_empty() { wait(4s) }  // Plans are looked at every five seconds.
       city.check_plans()
       expect pushes_that_are("canceled") == city.canceled.sorted()
@@ -257,10 +255,10 @@ test "the lamps end up as a plain model says, and a restart pushes exactly what'
     }
 
     Peers.offline.extend(["elm", "high"])
-    wait(20ms)
+    let_pushes_arrive()
     pending = pushes_that_are("pending")
     kill()
-    wait(20ms)
+    let_pushes_arrive()
     Peers.offline.clear()
     before = Peers.arrivals.size
     start([])

@@ -2,15 +2,15 @@ import tasks
 import server/scenarios {
   Peers, becomes_true, kill, power_loss, set_disk_fault, start, stored_rows, wait,
 }
-import ./controllers { Controllers, levels_in_force, segments_of }
+import ./controllers {
+  Controllers, let_delayed_pushes_arrive, levels, mend_and_forget, segments_of,
+}
 import ./scene {
   add_segments, all_rollouts, cancel, counts, engineer, nights_of, put_plan, put_segments, roll_out,
   segment, segments_with, set_clock, set_minimum, set_up_town, start_town, with_server,
 }
 
 with scenarios, Peers = Controllers {}
-
-fn levels(id: Str, night: Str) -> List<Int> { levels_in_force(Peers.arrivals, id, "2027-{night}") }
 
 // Returns how `all_rollouts` describes the whole of "town" on those nights.
 fn town_on(nights: [Str]) -> List<Text> {
@@ -27,7 +27,8 @@ test "a plan rolls out each of its nights as it becomes near" {
     start_town()
     expect all_rollouts() == town_on(["03-01", "03-02"])
     expect nights_of("town") == ["2027-03-01 2 0 0", "2027-03-02 2 0 0"]
-    expect levels("high-st", "03-01") == [70, 60] and levels("side-st", "03-01") == [70, 40]
+    expect levels("high-st", "2027-03-01") == [70, 60]
+      and levels("side-st", "2027-03-01") == [70, 40]
     for arrival in Peers.arrivals.filter(it => it.message.rollout == 1) {
       times = arrival.message.switches.map(it => "{it.at}")
       expect times == ["2027-03-01T20:13:52.000Z", "2027-03-01T23:13:52.000Z"]
@@ -89,7 +90,7 @@ test "a rollout by hand wins, whether it comes before the plan's or after" {
     wait_until("03-04 00:00")
     Peers.offline.clear()
     wait(6m)
-    expect levels("high-st", "03-01") == [90] and levels("high-st", "03-05") == [90]
+    expect levels("high-st", "2027-03-01") == [90] and levels("high-st", "2027-03-05") == [90]
     expect all_rollouts().filter(it => it.starts_with("03-05"))
       == ["03-05 bright high-st", "03-05 saver side-st for town"]
     expect nights_of("town").has("2027-03-05 2 0 0")
@@ -116,7 +117,7 @@ test "a canceled push by hand doesn't cost a street its plan's night" {
     expect all_rollouts().filter(it => it.starts_with("03-05"))
       == ["03-05 bright mews,side-st", "03-05 saver mews for town"]
     expect nights_of("town").has("2027-03-05 2 0 0")
-    expect levels("mews", "03-05") == [70, 40] and levels("side-st", "03-05") == [90]
+    expect levels("mews", "2027-03-05") == [70, 40] and levels("side-st", "2027-03-05") == [90]
   })
 }
 
@@ -163,14 +164,12 @@ test "a plan doesn't send again what's been canceled, and clears it up on time" 
     wait(1m)
     set_clock("03-01 13:00")
     expect counts(cancel(1)) == "1 confirmed, 1 canceled"
-    wait(20ms)  // A push that had begun arrives in this time.
-    Peers.offline.clear()
-    Peers.arrivals.clear()
+    mend_and_forget()
     wait(6m)
     kill()
     start([])
     wait(6m)
-    expect levels("mews", "03-01") == [] and levels("mews", "03-02") == [70, 40]
+    expect levels("mews", "2027-03-01") == [] and levels("mews", "2027-03-02") == [70, 40]
     expect all_rollouts().size == 2 and nights_of("town")[0] == "2027-03-01 2 0 0"
 
     wait_until("03-10 23:58")
@@ -203,7 +202,7 @@ test "a night follows its profile as it is when it's rolled out" {
     start_town()
     _ = engineer().put("/profiles/saver", `{"steps":[{"minutes_after_dusk":0,"level":20}]}`)
     wait_until("03-02 00:00")
-    expect levels("side-st", "03-02") == [70, 40] and levels("side-st", "03-03") == [20]
+    expect levels("side-st", "2027-03-02") == [70, 40] and levels("side-st", "2027-03-03") == [20]
   })
 }
 
@@ -214,7 +213,8 @@ test "a deleted plan's rollouts carry on, and it starts no more" {
     _ = engineer().delete("/plans/town")
     Peers.offline.clear()
     wait_until("03-02 00:00")
-    expect all_rollouts() == town_on(["03-01", "03-02"]) and levels("side-st", "03-02") == [70, 40]
+    expect all_rollouts() == town_on(["03-01", "03-02"])
+      and levels("side-st", "2027-03-02") == [70, 40]
   })
 }
 
@@ -255,7 +255,9 @@ fn raise_twice() {
     set_clock(time)
     set_minimum("arterial", minimum)
     wait(1m)
-    for night in ["03-01", "03-02"] { expect levels("high-st", night) == [minimum, minimum] }
+    for night in ["2027-03-01", "2027-03-02"] {
+      expect levels("high-st", night) == [minimum, minimum]
+    }
   }
 }
 
@@ -267,7 +269,7 @@ test "a plan's corrections have its name and are cleared up, and a new night nee
     expect all_rollouts()[2..] == corrections + corrections
 
     wait_until("03-02 00:00")
-    expect all_rollouts()[6..] == town_on(["03-03"]) and levels("high-st", "03-03") == [80, 80]
+    expect all_rollouts()[6..] == town_on(["03-03"]) and levels("high-st", "2027-03-03") == [80, 80]
 
     set_clock("03-05 12:00")
     _ = engineer().delete("/plans/town")
@@ -351,13 +353,13 @@ test "whatever fails, each night gets one rollout, and no push is sent after it'
     }
 
     power_loss()
-    wait(31s)  // Any call that was held up arrives in this time.
+    let_delayed_pushes_arrive()
     since = Peers.arrivals.size
     start([])
     wait(1m)
     expect all_rollouts() == town_on(["03-04", "03-05"])
     expect Peers.arrivals[since..].all(it => not seen.has((it.message.rollout, it.message.segment)))
-    for night in ["03-04", "03-05"] { expect levels("high-st", night) == [70, 60] }
+    for night in ["2027-03-04", "2027-03-05"] { expect levels("high-st", night) == [70, 60] }
   })
 }
 
@@ -394,7 +396,7 @@ test "a rollout by hand wins when it, an edit and the plan's own rollout come to
     })
 
     wait(1m)
-    expect levels("high-st", "03-03") == [90] and nights_of("town") == ["2027-03-03 3 0 0"]
+    expect levels("high-st", "2027-03-03") == [90] and nights_of("town") == ["2027-03-03 3 0 0"]
     for id in ["side-st", "mews", "elm"] {
       expect Peers.arrivals.count(it => it.message.segment == id) == 1
     }

@@ -4,7 +4,7 @@ import server/scenarios {
 }
 import ./controllers { Controllers, keeps_to, segments_of }
 import ./scene {
-  add_segments, engineer, finishes, roll_out, segments_with, set_up_city, with_server,
+  add_segments, engineer, finishes, now, roll_out, segments_with, set_up_city, with_server,
 }
 
 with scenarios, Peers = Controllers {}
@@ -96,7 +96,7 @@ test "a low limit is kept across restarts" {
 test "every push waits when the gateway asks for a pause" {
   with_server(() => {
     set_up_city()
-    Peers.busy_until = Moment.from_ms(checkpoint().at) + each(30s, 6m)
+    Peers.busy_until = now() + each(30s, 6m)
     _ = roll_out(["elm", "high", "oak"])
     expect finishes(1)
     expect Peers.arrivals.count(arrival => arrival.at < Peers.busy_until) == 1

@@ -1,11 +1,11 @@
 // A rollout is terminated partway through, and has to resume where it left off.
 import server/scenarios {
-  Peers, becomes_true, checkpoint, kill, move_clock, power_loss, send_sigterm, set_disk_fault,
-  set_peer, start, wait,
+  Peers, kill, move_clock, power_loss, send_sigterm, set_disk_fault, set_peer, start, wait,
 }
-import ./controllers { Controllers, segments_of }
+import ./controllers { Controllers, let_delayed_pushes_arrive, segments_of }
 import ./scene {
-  add_segments, engineer, finishes, roll_out, segments_with, set_up_city, with_server,
+  Ending, add_segments, count_rollouts, engineer, finishes, roll_out, segments_with, set_up_city,
+  stop, with_server,
 }
 
 with scenarios, Peers = Controllers {}
@@ -20,12 +20,7 @@ test "a resumed rollout pushes exactly the planned segments minus the confirmed 
     confirmed = segments_with(1, "confirmed")
     expect confirmed.size == 8
 
-    match each("kill", "power", "sigterm") {
-      "kill" => kill()
-      "power" => power_loss()
-      else => send_sigterm()
-    }
-
+    stop(each(Ending.all))
     Peers.offline.clear()
     Peers.arrivals.clear()
     start([])
@@ -88,7 +83,7 @@ test "whatever fails, every segment is confirmed, and none is pushed after that'
     seen = segments_with(1, "confirmed")
     expect seen.all(id => segments_of(Peers.arrivals).has(id))
     power_loss()
-    wait(31s)  // Any call that was held up arrives in this time.
+    let_delayed_pushes_arrive()
     Peers.arrivals.clear()
     start([])
     expect finishes(1)
@@ -107,7 +102,7 @@ test "whatever fails, a request that's repeated with its key starts one whole ro
     expect client.post("/rollouts", body).int_at("id") == 1
     expect finishes(1)
     expect Set.of(segments_of(Peers.arrivals)).keys() == ["elm", "high"]
-    expect engineer().get("/rollouts").int_at("rollouts.size") == 1
+    expect count_rollouts() == 1
   })
 }
 

@@ -1,6 +1,8 @@
 import tasks
 import server/scenarios { kill }
-import ./scene { engineer, put_segments, roll_out, segment, set_up_city, with_server }
+import ./scene {
+  count_rollouts, engineer, put_segments, roll_out, segment, set_up_city, with_server,
+}
 
 with scenarios
 
@@ -49,7 +51,7 @@ test "a rollout that can't be planned in full isn't started" {
 
     expect roll_out(["elm"], profile: "other").text_at("error") == "unknown_profile"
     expect roll_out([]).status() == 400
-    expect engineer().get("/rollouts").int_at("rollouts.size") == 0
+    expect count_rollouts() == 0
     expect engineer().get("/rollouts/1/segments").status() == 404
   })
 }

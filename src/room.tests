@@ -2,11 +2,11 @@
 import server/scenarios {
   Peers, checkpoint, day, kill, move_clock, send_sigterm, set_peer, start, stored_rows, wait,
 }
-import ./controllers { Controllers, levels_in_force, segments_of }
+import ./controllers { Controllers, levels, segments_of }
 import ./scene {
-  add_segments, all_rollouts, cancel, counts, set_up_town, start_town, engineer, finishes,
-  nights_of, segments_with, set_clock, night_after, put_plan, put_segments, roll_out, segment,
-  set_minimum, set_up_city, with_server,
+  add_segments, all_rollouts, cancel, counts, engineer, finishes, night_after, nights_of, now,
+  put_plan, put_segments, roll_out, segment, segments_with, set_clock, set_minimum, set_up_city,
+  set_up_town, start_town, with_server,
 }
 
 locked type FakeMemory { percent_used: Int = 0, more_bytes: Int = 0 }
@@ -18,10 +18,6 @@ FakeMemory is Memory {
 }
 
 with scenarios, Peers = Controllers {}, Memory = FakeMemory {}
-
-fn levels(id: Str, days: Int) -> List<Int> {
-  levels_in_force(Peers.arrivals, id, night_after(days))
-}
 
 // Returns the rollouts that say that they await correction, and checks the count of them.
 fn awaiting() -> List<Int> {
@@ -50,8 +46,8 @@ test "with only the kept room left, near nights are corrected, and later ones ar
   with_server(() => {
     raise_without_room()
     wait(5m)
-    expect levels("high", 0) == [70, 65] and levels("high", 1) == [70, 65]
-    expect levels("high", 2) == [70, 60] and levels("high", 3) == [70, 60]
+    expect levels("high") == [70, 65] and levels("high", night_after(1)) == [70, 65]
+    expect levels("high", night_after(2)) == [70, 60] and levels("high", night_after(3)) == [70, 60]
     expect awaiting() == [3, 4]
     expect engineer().get("/rollouts/3").json_at("awaits_correction") == "true"
   })
@@ -68,7 +64,7 @@ test "a correction that's waiting is made once there's room, to the minimum as i
 
     Memory.percent_used = 37
     wait(3s)
-    for days in 0..4 { expect levels("high", days) == [75, 75] }
+    for days in 0..4 { expect levels("high", night_after(days)) == [75, 75] }
     expect awaiting() == []
   })
 }
@@ -80,7 +76,7 @@ test "a correction that's waiting is made once its night is near" {
     wait(50s)
     expect awaiting() == [3, 4]
     wait(15s)
-    expect awaiting() == [4] and levels("high", 2) == [70, 65]
+    expect awaiting() == [4] and levels("high", night_after(2)) == [70, 65]
   })
 }
 
@@ -94,7 +90,7 @@ test "a correction that's no longer needed stops waiting" {
     }
 
     wait(2s)
-    expect awaiting() == [] and levels("high", 2) == [70, 60]
+    expect awaiting() == [] and levels("high", night_after(2)) == [70, 60]
   })
 }
 
@@ -105,7 +101,7 @@ test "a night that's rolled out again stops waiting for room" {
     expect roll_out(["high"], night_after(3)).status() == 201
     Memory.percent_used = 38
     wait(2s)
-    expect awaiting() == [3] and levels("high", 3) == [70, 65]
+    expect awaiting() == [3] and levels("high", night_after(3)) == [70, 65]
   })
 }
 
@@ -124,7 +120,7 @@ fn raise_while_pending() -> List<Text> {
   ids = add_segments(400)
   crossings = copy ids[..200]
   _ = put_segments(crossings.map(id => segment(id, true)))
-  Peers.busy_until = Moment.from_ms(checkpoint().at) + 5s
+  Peers.busy_until = now() + 5s
   _ = roll_out(crossings + ["elm"], night_after(7))
   _ = roll_out(copy ids[200..], night_after(8))
   Memory.percent_used = 38
@@ -167,7 +163,8 @@ test "however a correction's wait ends, each of its crossings is pushed once" {
 
     wait(2m)
     expect segments_of(Peers.arrivals).filter(id => crossings.has(id)) == crossings
-    expect levels(crossings[0], 7) == [70, if outcome is :minimum_falls { 60 } else { 65 }]
+    expect levels(crossings[0], night_after(7))
+      == [70, if outcome is :minimum_falls { 60 } else { 65 }]
     expect awaiting() == [] and finishes(1) and stored_rows("held").is_empty()
   })
 }
@@ -258,11 +255,12 @@ test "a plan's night can't use the kept room, and is rolled out once there's oth
 
     set_minimum("arterial", 75)
     wait(1m)
-    expect levels("high-st", 0) == [75, 75] and all_rollouts().size == 2
+    expect levels("high-st") == [75, 75] and all_rollouts().size == 2
 
     Memory.percent_used = 37
     wait(1m)
-    expect levels("high-st", 2) == [75, 75] and nights_of("town") == ["2027-03-03 2 0 0"]
+    expect levels("high-st", night_after(2)) == [75, 75]
+      and nights_of("town") == ["2027-03-03 2 0 0"]
   })
 }
 
@@ -362,6 +360,6 @@ test "a withdrawn schedule that a cancel brings back waits for room, unless it's
     if is_canceled { _ = cancel(1) } else { Memory.percent_used = 37 }
     wait(5s)
     expect awaiting() == [] and all_rollouts().size == if is_canceled { 2 } else { 3 }
-    if not is_canceled { expect levels("high", 7) == [70, 60] }
+    if not is_canceled { expect levels("high", night_after(7)) == [70, 60] }
   })
 }

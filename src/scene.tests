@@ -2,7 +2,8 @@
 import json
 import time
 import server/scenarios {
-  Reply, TestClient, as_user, becomes_true, checkpoint, move_clock, peer_address, wait,
+  Reply, TestClient, as_user, becomes_true, checkpoint, kill, move_clock, peer_address, power_loss,
+  send_sigterm, wait,
 }
 import ./main
 
@@ -17,6 +18,16 @@ pub fn with_server(scene: fn()) {
   ]
 
   scenarios.run(main.main, settings: settings, scene)
+}
+
+pub type Ending = kill | power_loss | sigterm
+
+pub fn stop(ending: Ending) {
+  match ending {
+    :kill => kill()
+    :power_loss => power_loss()
+    :sigterm => send_sigterm()
+  }
 }
 
 pub fn engineer() -> TestClient {
@@ -136,10 +147,13 @@ pub fn nights_of(plan: Str) -> List<Text> {
   })
 }
 
+pub fn now() -> Moment { Moment.from_ms(checkpoint().at) }
+pub fn until(moment: Moment) -> Duration { moment - now() }
+
 // Sets the clock to a time in 2027, which is given as in "03-01 12:00".
 pub fn set_clock(to: Str) {
   moment = time.parse("2027-{to.replace(" ", "T")}:00Z") else panic("that's a time")
-  move_clock(moment - Moment.from_ms(checkpoint().at))
+  move_clock(until(moment))
 }
 
 // Describes each rollout, oldest first, by its night, profile, segments and any plan.
@@ -176,4 +190,5 @@ pub fn set_up_crossing() {
   set_clock("03-01 12:00")
 }
 
+pub fn count_rollouts() -> Int { engineer().get("/rollouts").int_at("rollouts.size") }
 pub fn count_awaiting() -> Int { engineer().get("/rollouts").int_at("awaiting_correction") }

@@ -1,12 +1,11 @@
 // Pushes for near nights go ahead of the rest.
 import server/scenarios {
-  Peers, becomes_true, checkpoint, kill, move_clock, send_sigterm, set_disk_fault, set_peer, start,
-  wait,
+  Peers, kill, move_clock, send_sigterm, set_disk_fault, set_peer, start, wait,
 }
 import ./controllers { Arrival, Controllers, keeps_to }
 import ./scene {
   add_segments, engineer, finishes, midnight, night_after, put_segments, roll_out, segment,
-  set_minimum, set_up_city, with_server,
+  set_minimum, set_up_city, until, with_server,
 }
 
 with scenarios, Peers = Controllers {}
@@ -133,8 +132,6 @@ test "when no near push is due, past nights get one turn in nine, and later nigh
     expect count_for(Peers.arrivals[10..190], night_after(-7)) == 20
   })
 }
-
-fn until(moment: Moment) -> Duration { moment - Moment.from_ms(checkpoint().at) }
 
 test "a night goes ahead once it's near, whether or not the service was running" {
   set_time_limit(5m)

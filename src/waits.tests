@@ -1,10 +1,9 @@
 // When pushes are made: the waits between tries, and whose turn it is.
-import server/scenarios {
-  Peers, becomes_true, checkpoint, day, kill, move_clock, power_loss, send_sigterm, start, wait,
-}
+import server/scenarios { Peers, becomes_true, day, kill, move_clock, start, wait }
 import ./controllers { Controllers }
 import ./scene {
-  add_segments, finishes, put_segments, roll_out, segment, segments_with, set_up_city, with_server,
+  Ending, add_segments, finishes, now, put_segments, roll_out, segment, segments_with, set_up_city,
+  stop, with_server,
 }
 
 with scenarios, Peers = Controllers {}
@@ -21,23 +20,13 @@ fn wait_for_waits(id: Str, count: Int) {
   expect becomes_true(20m, () => waits_of(id).size >= count)
 }
 
-type Ending = kill | power_loss | sigterm
-
-fn stop(ending: Ending) {
-  match ending {
-    :kill => kill()
-    :power_loss => power_loss()
-    :sigterm => send_sigterm()
-  }
-}
-
 // Has elm fail five times, and then the gateway ask for a pause that outlasts elm's next wait.
 fn hold_up_elm(pause: Duration) {
   set_up_city()
   Peers.offline.add("elm")
   _ = roll_out(["elm"])
   wait_for_waits("elm", 4)
-  Peers.busy_until = Moment.from_ms(checkpoint().at) + pause
+  Peers.busy_until = now() + pause
   _ = roll_out(["oak"])
 }
 
@@ -114,7 +103,7 @@ test "a push is tried early just once as its night becomes near, and its waits g
 test "after a restart, one push finds out that the gateway still wants its pause" {
   with_server(() => {
     set_up_city()
-    Peers.busy_until = Moment.from_ms(checkpoint().at) + 2m
+    Peers.busy_until = now() + 2m
     _ = roll_out(["elm", "high", "oak"])
     wait(5s)
     stop(each(Ending.all))
