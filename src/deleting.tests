@@ -1,14 +1,38 @@
-// A large rollout is deleted in parts. The scripts in test/ do that with memory full.
+// An engineer deletes a past rollout. The scripts in test/ do that with memory full.
 import tasks
 import server/scenarios {
-  Peers, Reply, becomes_true, kill, set_disk_fault, start, stored_rows, wait,
+  Peers, Reply, becomes_true, day, kill, move_clock, set_disk_fault, start, stored_rows, wait,
 }
-import ./controllers { Controllers, let_pushes_arrive }
+import ./controllers { Controllers, let_pushes_arrive, segments_of }
 import ./scene { add_segments, engineer, roll_out, set_minimum, set_up_city, with_server }
 import ./state { pushes_per_part }
 
 with scenarios, Peers = Controllers {}
 
+test "a rollout can be deleted once its night is over, which ends its retries alone" {
+  with_server(() => {
+    set_up_city()
+    Peers.offline.extend(["elm", "oak"])
+    _ = roll_out(["elm", "high"])
+    _ = roll_out(["oak"])
+    wait(5s)
+    expect engineer().delete("/rollouts/1").text_at("error") == "not_over"
+
+    move_clock(day * 3)
+    wait(each(0s, 10m))  // By the later time, the jobs have moved to the queue for late pushes.
+    expect engineer().delete("/rollouts/1").status() == 204
+    wait(1s)
+    Peers.arrivals.clear()
+    Peers.offline.clear()
+    wait(10m)
+    expect segments_of(Peers.arrivals) == ["oak"]
+    expect engineer().get("/rollouts/1").status() == 404
+    expect stored_rows("pushes").size == 1
+    expect roll_out(["elm"]).int_at("id") == 3
+  })
+}
+
+// A rollout this large is deleted in parts.
 const size = 3 * pushes_per_part + 1
 
 // Rollout 1 is over, and most of its pushes are pending.

@@ -1,5 +1,5 @@
 import server/scenarios {
-  Peers, anonymous, checkpoint, fill_in_path, served_routes, count_writes_containing, wait,
+  Peers, anonymous, checkpoint, count_writes_containing, fill_in_path, served_routes, wait,
 }
 import server/two_worlds
 import ./controllers { Controllers }
@@ -7,37 +7,19 @@ import ./scene { engineer, gateway_token, roll_out, set_up_city, token, with_ser
 
 with scenarios, Peers = Controllers {}
 
-test "only an engineer can see or change anything" {
-  with_server(() => {
-    stranger = each(anonymous(), anonymous().with_header("authorization", "Bearer a-wrong-guess"))
-    expect stranger.get("/classes/arterial").status() == 401
-    expect stranger.put("/classes/arterial", `{"safety_minimum":0}`).status() == 401
-    expect stranger.get("/profiles/saver").status() == 401
-    expect stranger.put("/profiles/saver", "\{}").status() == 401
-    expect stranger.post("/segments", `{"segments":[]}`).status() == 401
-    expect stranger.get("/segments/elm").status() == 401
-    expect stranger.get("/segments/elm/schedule?profile=saver&night=2027-03-01").status() == 401
-    expect stranger.post("/rollouts", "\{}").status() == 401
-    expect stranger.get("/rollouts").status() == 401
-    expect stranger.get("/rollouts/1").status() == 401
-    expect stranger.get("/rollouts/1/segments").status() == 401
-    expect stranger.post("/rollouts/1/cancel", "").status() == 401
-    expect stranger.delete("/rollouts/1").status() == 401
-    expect stranger.put("/plans/town", "\{}").status() == 401
-    expect stranger.get("/plans").status() == 401
-    expect stranger.get("/plans/town").status() == 401
-    expect stranger.delete("/plans/town").status() == 401
-    expect stranger.get("/healthz").status() == 200
-  })
-}
-
 test "every route but the health check refuses a stranger, including any that's added later" {
   with_server(() => {
     set_up_city()
     _ = roll_out(["elm"])
-    stranger = each(anonymous(), anonymous().with_header("authorization", "Bearer {gateway_token}"))
+    stranger = each(
+      anonymous(),
+      anonymous().with_header("authorization", "Bearer a-wrong-guess"),
+      anonymous().with_header("authorization", "Bearer {gateway_token}"),
+    )
+
+    expect stranger.get("/healthz").status() == 200
     routes = served_routes().filter(((_, pattern)) => pattern != "/healthz")
-    expect routes.size >= 12
+    expect routes.size >= 17
     for (method, pattern) in routes {
       for path in fill_in_path(pattern, ["1", "elm", "saver", "arterial"]) {
         expect stranger.call(method, path, "").status() == 401

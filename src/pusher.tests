@@ -1,11 +1,6 @@
-import tasks
-import server/scenarios {
-  Peers, becomes_true, checkpoint, day, kill, move_clock, set_peer, start, stored_rows, wait,
-}
-import ./controllers { Controllers, keeps_to, segments_of }
-import ./scene {
-  add_segments, engineer, finishes, now, roll_out, segments_with, set_up_city, with_server,
-}
+import server/scenarios { Peers, becomes_true, checkpoint, day, move_clock, set_peer, wait }
+import ./controllers { Controllers, segments_of }
+import ./scene { engineer, finishes, roll_out, segments_with, set_up_city, with_server }
 
 with scenarios, Peers = Controllers {}
 
@@ -64,75 +59,5 @@ test "a later rollout has a higher revision, even if the clock is set back" {
     _ = roll_out(["elm"])
     expect becomes_true(1m, () => Peers.arrivals.size == 2)
     expect Peers.arrivals[0].message.revision < Peers.arrivals[1].message.revision
-  })
-}
-
-test "two rollouts and their retries share the gateway's limit, and use most of it" {
-  with_server(() => {
-    set_up_city()
-    ids = add_segments(40)
-    Peers.offline.extend(ids[..5])
-    _ = tasks.map_index(2, _ => roll_out(ids))
-    wait(15s)
-    expect keeps_to(Peers.arrivals, 10, 1s)
-    expect segments_with(1, "confirmed") == ids[5..] and segments_with(2, "confirmed") == ids[5..]
-  })
-}
-
-test "a low limit is kept across restarts" {
-  with_server(() => {
-    set_up_city()
-    kill()
-    start(["GATEWAY_REQUESTS_PER_MINUTE=1"])
-    _ = roll_out(["elm", "high", "oak"])
-    expect becomes_true(2m, () => Peers.arrivals.size == 1)
-    kill()
-    start([])
-    expect finishes(1)
-    expect keeps_to(Peers.arrivals, 1, 1m)
-  })
-}
-
-test "every push waits when the gateway asks for a pause" {
-  with_server(() => {
-    set_up_city()
-    Peers.busy_until = now() + each(30s, 6m)
-    _ = roll_out(["elm", "high", "oak"])
-    expect finishes(1)
-    expect Peers.arrivals.count(arrival => arrival.at < Peers.busy_until) == 1
-  })
-}
-
-test "controllers that hang don't hold up the others" {
-  with_server(() => {
-    set_up_city()
-    ids = add_segments(60)
-    Peers.stalling.extend(ids[..40])
-    _ = roll_out(ids)
-    wait(8s)
-    expect segments_with(1, "confirmed") == ids[40..]
-  })
-}
-
-test "a rollout can be deleted once its night is over, which ends its retries alone" {
-  with_server(() => {
-    set_up_city()
-    Peers.offline.extend(["elm", "oak"])
-    _ = roll_out(["elm", "high"])
-    _ = roll_out(["oak"])
-    wait(5s)
-    expect engineer().delete("/rollouts/1").text_at("error") == "not_over"
-
-    move_clock(day * 3)
-    wait(each(0s, 10m))  // By the later time, the jobs have moved to the queue for late pushes.
-    expect engineer().delete("/rollouts/1").status() == 204
-    wait(1s)
-    Peers.arrivals.clear()
-    Peers.offline.clear()
-    wait(10m)
-    expect segments_of(Peers.arrivals) == ["oak"]
-    expect engineer().get("/rollouts/1").status() == 404
-    expect stored_rows("pushes").size == 1
-    expect roll_out(["elm"]).int_at("id") == 3
   })
 }

@@ -1,11 +1,12 @@
-// Pushes for near nights go ahead of the rest.
+// Whose turn it is: the gateway's limit and pauses, and how rollouts and nights share the turns.
+import tasks
 import server/scenarios {
-  Peers, kill, move_clock, send_sigterm, set_disk_fault, set_peer, start, wait,
+  Peers, becomes_true, day, kill, move_clock, send_sigterm, set_disk_fault, set_peer, start, wait,
 }
 import ./controllers { Arrival, Controllers, keeps_to }
 import ./scene {
-  add_segments, engineer, finishes, midnight, night_after, put_segments, roll_out, segment,
-  set_minimum, set_up_city, until, with_server,
+  Ending, add_segments, engineer, finishes, midnight, night_after, now, put_segments, roll_out,
+  segment, segments_with, set_minimum, set_up_city, stop, until, with_server,
 }
 
 with scenarios, Peers = Controllers {}
@@ -15,6 +16,96 @@ fn confirmed(rollout: Int) -> Int { engineer().get("/rollouts/{rollout}").int_at
 fn has_no_repeats() -> Bool {
   pushes = Peers.arrivals.map(it => (it.message.rollout, Text(it.message.segment)))
   Set.of(pushes).size == pushes.size
+}
+
+test "two rollouts and their retries share the gateway's limit, and use most of it" {
+  with_server(() => {
+    set_up_city()
+    ids = add_segments(40)
+    Peers.offline.extend(ids[..5])
+    _ = tasks.map_index(2, _ => roll_out(ids))
+    wait(15s)
+    expect keeps_to(Peers.arrivals, 10, 1s)
+    expect segments_with(1, "confirmed") == ids[5..] and segments_with(2, "confirmed") == ids[5..]
+  })
+}
+
+test "a low limit is kept across restarts" {
+  with_server(() => {
+    set_up_city()
+    kill()
+    start(["GATEWAY_REQUESTS_PER_MINUTE=1"])
+    _ = roll_out(["elm", "high", "oak"])
+    expect becomes_true(2m, () => Peers.arrivals.size == 1)
+    kill()
+    start([])
+    expect finishes(1)
+    expect keeps_to(Peers.arrivals, 1, 1m)
+  })
+}
+
+test "every push waits when the gateway asks for a pause" {
+  with_server(() => {
+    set_up_city()
+    Peers.busy_until = now() + each(30s, 6m)
+    _ = roll_out(["elm", "high", "oak"])
+    expect finishes(1)
+    expect Peers.arrivals.count(arrival => arrival.at < Peers.busy_until) == 1
+  })
+}
+
+test "after a restart, one push finds out that the gateway still wants its pause" {
+  with_server(() => {
+    set_up_city()
+    Peers.busy_until = now() + 2m
+    _ = roll_out(["elm", "high", "oak"])
+    wait(5s)
+    stop(each(Ending.all))
+    Peers.arrivals.clear()
+    start([])
+    expect finishes(1)
+    expect Peers.arrivals.count(arrival => arrival.at < Peers.busy_until) == 1
+  })
+}
+
+test "controllers that hang don't hold up the others" {
+  with_server(() => {
+    set_up_city()
+    ids = add_segments(60)
+    Peers.stalling.extend(ids[..40])
+    _ = roll_out(ids)
+    wait(8s)
+    expect segments_with(1, "confirmed") == ids[40..]
+  })
+}
+
+test "a small rollout isn't held up by a large one" {
+  with_server(() => {
+    set_up_city()
+    _ = roll_out(add_segments(300))
+    wait(1s)
+    _ = roll_out(["elm", "high", "oak"])
+
+    // The large one takes 33 seconds, and has at most 8 seconds' worth of pushes in line.
+    wait(8s)
+    expect segments_with(2, "confirmed") == ["elm", "high", "oak"]
+  })
+}
+
+test "two large rollouts take turns" {
+  with_server(() => {
+    set_up_city()
+    ids = add_segments(300)
+    for _ in 0..2 { _ = roll_out(ids) }
+    wait(45s)
+
+    // Once those that were already in line have gone, each gets a fair part of any hundred turns.
+    turns = Peers.arrivals.map(it => it.message.rollout)
+    expect turns.size > 400
+    for from in 82..300 {
+      expect 35 <= turns[from..from + 100].count(id => id == 1) <= 65
+    }
+  })
 }
 
 test "tonight's rollout isn't held up by the next thirty nights" {
@@ -118,6 +209,85 @@ test "whatever else is planned, a near night gets four turns in five, and nothin
     }
 
     expect keeps_to(Peers.arrivals, 10, 1s)
+  })
+}
+
+test "dead controllers' pushes for past nights don't hold up tonight's rollout" {
+  with_server(() => {
+    set_up_city()
+    ids = add_segments(120)
+    (dead, working) = (copy ids[..20], copy ids[20..])
+    Peers.offline.extend(dead)
+    for date in 1..=10 { _ = roll_out(dead, night: "2027-03-{date.zero_pad(2)}") }
+    move_clock(day * 13)
+
+    // With the gateway to itself, it would take 11 seconds.
+    _ = roll_out(working, night: "2027-03-14")
+    wait(25s)
+    expect segments_with(11, "confirmed") == working
+  })
+}
+
+type Nights = Int where 1 <= it <= 20
+type Fault = offline | garbling | stalling
+
+// What dead controllers have left pending, in one rollout for each of some nights that are over.
+data Backlog { nights: Nights, fault: Fault, was_planned_in_time: Bool, then: Ending? }
+
+test "whatever is pending from past nights, tonight's pushes go first and the rest still go" (
+  backlog: Backlog,
+  is_correction: Bool,
+) {
+  set_time_limit(10m)
+  with_server(() => {
+    set_up_city()
+    ids = add_segments(70)
+    (dead, working) = (copy ids[..10], copy ids[10..])
+    _ = roll_out(working, night: "2027-03-25")
+    expect finishes(1)
+
+    match backlog.fault {
+      :offline => Peers.offline.extend(dead)
+      :garbling => Peers.garbling.extend(dead)
+      :stalling => Peers.stalling.extend(dead)
+    }
+
+    month = if backlog.was_planned_in_time { "2027-03" } else { "2027-01" }
+    for date in 1..=backlog.nights { _ = roll_out(dead, night: "{month}-{date.zero_pad(2)}") }
+    move_clock(day * 24)
+    if backlog.then is some(ending) {
+      stop(ending)
+      start([])
+    }
+
+    if is_correction {
+      _ = put_segments(working.map(id => segment(id, true)))
+    } else {
+      _ = roll_out(working, night: "2027-03-25")
+    }
+
+    // Those that were already in line may take 9 seconds. Then 60 pushes take 68 turns at most.
+    wait(17s)
+    expect segments_with(backlog.nights + 2, "confirmed") == working
+
+    Peers.offline.clear()
+    Peers.garbling.clear()
+    Peers.stalling.clear()
+    wait(6m)
+    for id in 2..backlog.nights + 2 { expect segments_with(id, "confirmed") == dead }
+  })
+}
+
+test "pushes for nights that are over get one turn in nine, and any that are spare" {
+  with_server(() => {
+    set_up_city()
+    ids = add_segments(180)
+    _ = roll_out(ids)
+    _ = roll_out(ids, night: "2027-02-01")
+    wait(41s)
+
+    turns = Peers.arrivals.map(it => it.message.rollout)
+    expect turns.size == 360 and turns[10..190].count(id => id == 2) == 20
   })
 }
 

@@ -1,10 +1,7 @@
-// When pushes are made: the waits between tries, and whose turn it is.
-import server/scenarios { Peers, becomes_true, day, kill, move_clock, start, wait }
+// The waits between the tries of a push that keeps failing.
+import server/scenarios { Peers, becomes_true, kill, move_clock, start, wait }
 import ./controllers { Controllers }
-import ./scene {
-  Ending, add_segments, finishes, now, put_segments, roll_out, segment, segments_with, set_up_city,
-  stop, with_server,
-}
+import ./scene { Ending, now, roll_out, set_up_city, stop, with_server }
 
 with scenarios, Peers = Controllers {}
 
@@ -100,115 +97,6 @@ test "a push is tried early just once as its night becomes near, and its waits g
   })
 }
 
-test "after a restart, one push finds out that the gateway still wants its pause" {
-  with_server(() => {
-    set_up_city()
-    Peers.busy_until = now() + 2m
-    _ = roll_out(["elm", "high", "oak"])
-    wait(5s)
-    stop(each(Ending.all))
-    Peers.arrivals.clear()
-    start([])
-    expect finishes(1)
-    expect Peers.arrivals.count(arrival => arrival.at < Peers.busy_until) == 1
-  })
-}
-
-test "a small rollout isn't held up by a large one" {
-  with_server(() => {
-    set_up_city()
-    _ = roll_out(add_segments(300))
-    wait(1s)
-    _ = roll_out(["elm", "high", "oak"])
-
-    // The large one takes 33 seconds, and has at most 8 seconds' worth of pushes in line.
-    wait(8s)
-    expect segments_with(2, "confirmed") == ["elm", "high", "oak"]
-  })
-}
-
-test "two large rollouts take turns" {
-  with_server(() => {
-    set_up_city()
-    ids = add_segments(300)
-    for _ in 0..2 { _ = roll_out(ids) }
-    wait(45s)
-
-    // Once those that were already in line have gone, each gets a fair part of any hundred turns.
-    turns = Peers.arrivals.map(it => it.message.rollout)
-    expect turns.size > 400
-    for from in 82..300 {
-      expect 35 <= turns[from..from + 100].count(id => id == 1) <= 65
-    }
-  })
-}
-
-test "dead controllers' pushes for past nights don't hold up tonight's rollout" {
-  with_server(() => {
-    set_up_city()
-    ids = add_segments(120)
-    (dead, working) = (copy ids[..20], copy ids[20..])
-    Peers.offline.extend(dead)
-    for date in 1..=10 { _ = roll_out(dead, night: "2027-03-{date.zero_pad(2)}") }
-    move_clock(day * 13)
-
-    // With the gateway to itself, it would take 11 seconds.
-    _ = roll_out(working, night: "2027-03-14")
-    wait(25s)
-    expect segments_with(11, "confirmed") == working
-  })
-}
-
-type Nights = Int where 1 <= it <= 20
-type Fault = offline | garbling | stalling
-
-// What dead controllers have left pending, in one rollout for each of some nights that are over.
-data Backlog { nights: Nights, fault: Fault, was_planned_in_time: Bool, then: Ending? }
-
-test "whatever is pending from past nights, tonight's pushes go first and the rest still go" (
-  backlog: Backlog,
-  is_correction: Bool,
-) {
-  set_time_limit(10m)
-  with_server(() => {
-    set_up_city()
-    ids = add_segments(70)
-    (dead, working) = (copy ids[..10], copy ids[10..])
-    _ = roll_out(working, night: "2027-03-25")
-    expect finishes(1)
-
-    match backlog.fault {
-      :offline => Peers.offline.extend(dead)
-      :garbling => Peers.garbling.extend(dead)
-      :stalling => Peers.stalling.extend(dead)
-    }
-
-    month = if backlog.was_planned_in_time { "2027-03" } else { "2027-01" }
-    for date in 1..=backlog.nights { _ = roll_out(dead, night: "{month}-{date.zero_pad(2)}") }
-    move_clock(day * 24)
-    if backlog.then is some(ending) {
-      stop(ending)
-      start([])
-    }
-
-    if is_correction {
-      _ = put_segments(working.map(id => segment(id, true)))
-    } else {
-      _ = roll_out(working, night: "2027-03-25")
-    }
-
-    // Those that were already in line may take 9 seconds. Then 60 pushes take 68 turns at most.
-    wait(17s)
-    expect segments_with(backlog.nights + 2, "confirmed") == working
-
-    Peers.offline.clear()
-    Peers.garbling.clear()
-    Peers.stalling.clear()
-    wait(6m)
-    for id in 2..backlog.nights + 2 { expect segments_with(id, "confirmed") == dead }
-  })
-}
-
 test "a push for a night that's over is tried every five minutes" {
   with_server(() => {
     set_up_city()
@@ -216,18 +104,5 @@ test "a push for a night that's over is tried every five minutes" {
     _ = roll_out(["elm"], night: "2027-02-01")
     wait_for_waits("elm", 3)
     expect waits_of("elm") == [300, 300, 300]
-  })
-}
-
-test "pushes for nights that are over get one turn in nine, and any that are spare" {
-  with_server(() => {
-    set_up_city()
-    ids = add_segments(180)
-    _ = roll_out(ids)
-    _ = roll_out(ids, night: "2027-02-01")
-    wait(41s)
-
-    turns = Peers.arrivals.map(it => it.message.rollout)
-    expect turns.size == 360 and turns[10..190].count(id => id == 2) == 20
   })
 }
