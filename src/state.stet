@@ -369,8 +369,7 @@ pub State is saved_state.Stored {
     classes_exist(before, after, edit tx)
 
     // rules/pushes.stet
-    pushes_have_rollouts(before, after, edit tx)
-    pushes_begin_safe(before, after, edit tx)
+    new_pushes_are_sound(before, after, edit tx)
     confirmations_stay(before, after, edit tx)
     no_push_reopens(before, after, edit tx)
     withdraws_only_too_dark(before, after, edit tx)

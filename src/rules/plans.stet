@@ -26,7 +26,7 @@ fn inherits_plan(before: State, after: State, edit tx: Tx) {
 fn plans_only_fill_gaps(before: State, after: State, edit tx: Tx) {
   holds = after.pushes.all_changes(before.pushes, (key, old_push, _) => {
     if old_push is not none { return true }
-    rollout = after.rollouts.get(key.0) else return true  // `pushes_have_rollouts` covers this.
+    rollout = after.rollouts.get(key.0) else return true  // `new_pushes_are_sound` covers this.
     if rollout.plan is none or rollout.corrects is not none { return true }
     dusk.stage(rollout.night, tx.now) is :near and not before.is_scheduled(rollout.night, key.1)
   })

@@ -1,22 +1,16 @@
 // The rules for adding a push and changing its status. deleting.stet says when it may go.
 part of state
 
-fn pushes_have_rollouts(before: State, after: State, edit tx: Tx) {
-  holds = after.pushes.all_changes(before.pushes, (key, old_push, new_push) => {
-    old_push is not none or after.rollouts.get(key.0)?.night == new_push?.night
-  })
-
-  kept = tx.keeps_rule("a push has a rollout for its night", holds)
-  proved require kept
-}
-
-fn pushes_begin_safe(before: State, after: State, edit tx: Tx) {
+fn new_pushes_are_sound(before: State, after: State, edit tx: Tx) {
   holds = after.pushes.all_changes(before.pushes, (key, old_push, new_push) => {
     if old_push is not none { return true }
-    new_push is some(push) and push.status is :pending and after.allows(key.1, push.schedule)
+    new_push is some(push)
+      and after.rollouts.read(key.0, it => it.night) == some(push.night)
+      and push.status is :pending
+      and after.allows(key.1, push.schedule)
   })
 
-  kept = tx.keeps_rule("a push begins safe and pending", holds)
+  kept = tx.keeps_rule("a push begins safe and pending, in a rollout for its night", holds)
   proved require kept
 }
 
