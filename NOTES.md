@@ -37,7 +37,7 @@ README.md explains the terms, such as *withdrawn*, *correction* and *near*.
   none that night, as in a northern summer, a rollout by hand is refused.
 - A night is named by its evening's date in the segment's solar time, in the years 2000 to 2099, and
   a past one is accepted. Where the date line bends, as in Samoa, that date is a day behind the local
-  one. A night is over 72 hours after its date begins in UTC.
+  one.
 
 ### Pushes
 - A controller keeps a schedule for each night, and applies at once a switch whose time has passed.
@@ -67,19 +67,28 @@ README.md explains the terms, such as *withdrawn*, *correction* and *near*.
   schedules came from.
 - A correction is worked out when it's made, so one covers several rises. It's dropped if the minimum
   falls back first, unless it's for a push that's already withdrawn. Later nights' corrections get
-  room soonest first. Until then their too-dark pushes stay pending, and take no turns.
+  room soonest first, or use the kept room once they're near. Until then their too-dark pushes stay
+  pending, but aren't sent and take no turns.
 - After a cancel, a segment is corrected if a canceled push is too dark, or if the latest push that
   isn't canceled is too dark or withdrawn. The correction sends that latest schedule, raised to the
   minimum of that moment. Only if all are canceled does it raise the too-dark one, even if that was
   never sent. A correction counts until it's canceled itself.
+- A cancel needs no room, and changes nothing if nothing is pending or withdrawn. A withdrawn push
+  still shows as that afterward, but counts as canceled.
 - A cancel ignores `idempotency-key`, so a repeat shows the progress as it is then. Canceled pushes
   that are already in line still use up their turns.
-- After the clock is set back, corrections go by the rollouts that are left. So if one was deleted
-  while the clock was fast, a too-dark schedule that it had replaced is corrected.
+- If the clock is days fast, tonight counts as over, and isn't corrected until within a minute of the
+  clock's being put right. Corrections then go by the rollouts that are left, so if one was deleted
+  meanwhile, a too-dark schedule that it had replaced is corrected.
+- Every rollout may also show `awaits_correction` for a moment after a large cancel, an upgrade, or
+  setting the clock back. Near nights are reviewed first.
 
 ### Plans
-- A plan without a last night runs to the end of 2099. Two plans overlap even if the only night that
-  they share is past.
+- A plan without a last night runs to the end of 2099. One with no nights gets 422 `no_nights`, and
+  one that shares a segment and a night with another, even a past one, gets 409 `overlap`.
+- Editing a plan affects only what hasn't been rolled out.
+- To a plan, a segment has a schedule if any rollout for that night includes it, unless that rollout
+  has no `plan` and the push is canceled, or only corrects one that is.
 - Saving a plan needs room even if it's unchanged. Deleting one needs none, and its rollouts carry on.
 - A plan rolls out its earliest night first. A night waits for room until it's over, and when some
   comes, it goes ahead of the later nights' corrections that were waiting too.
@@ -89,7 +98,8 @@ README.md explains the terms, such as *withdrawn*, *correction* and *near*.
 
 ### Deleting, and idempotency keys
 - A plan's rollouts are deleted within a minute of their time, even if they have pending pushes or
-  the plan has been deleted.
+  the plan has been deleted, and even if there's no room.
 - A rollout of over 50 segments is deleted in parts, so its counts fall for a moment first.
 - Setting a class or segments, and deleting a rollout or a plan, ignore an `idempotency-key` if
-  there's no room to keep it, or the engineer has used 100,000 in a day. A repeat then runs again.
+  there's no room to keep it, or the engineer has used 100,000 in a day. A repeat then runs again, so
+  a repeat of a finished delete gets 404.
