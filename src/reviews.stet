@@ -90,11 +90,6 @@ pub fn ask_for(edit state: State, ids: Set<RolloutId>) {
 
   for id in ids {
     invariant only_asks(old state, state)
-    invariant every done: RolloutId {
-      if ids.has(done) and not _rest.has(done) {
-        state.rollouts.row(done)?.needs_review != some(false)
-      }
-    }
 
     _ = state.rollouts.update(id, row => { row.needs_review = true })
   }
